@@ -1,0 +1,79 @@
+// A series' calendar, as its editor writes it, and the release times that follow from it.
+import json { Json }
+import time
+import zone
+
+pub type Positive = Int where it >= 1
+
+// Weeks begin on Monday, and week 0 is the one that has 1 January 1970 in it. A series has at most
+// one release in each, so a change to its day or time can't give it the same week twice.
+pub type Week = Int
+
+const first_monday = -3  // as a day number
+
+pub type Weekday = monday | tuesday | wednesday | thursday | friday | saturday | sunday
+
+// Both dates are part of the break. With no `to`, it lasts until further notice.
+pub data Break { from: time.Date, to: time.Date?, note: Text = "" }
+  where (to else from) >= from, "a break can't end before it begins"
+
+pub data Calendar {
+  title: Text,
+  day: Weekday,
+  at: time.TimeOfDay,
+  preview: Positive,    // how many episodes are sold ahead of the free ones
+  paid_days: Positive,  // the period that's promised to buyers
+  starts: time.Date? = none,
+  last_episode: Positive? = none,
+  breaks: List<Break> = [],
+}
+
+pub Calendar is Json
+
+// A calendar, with the time zone that its dates and times are in.
+pub data Schedule { calendar: Calendar, local: zone.Zone }
+
+pub data Release { week: Week, at: Moment }
+
+// An unknown field is refused, since a misspelled "breaks" would release episodes during one.
+pub fn parse(text: [u8]) -> Calendar { json.decode_strict<Calendar>(text) }
+
+fn week_of(date: time.Date) -> Week { (date.day_number() - first_monday).floor_div(7) }
+
+fn Break.covers(self, date: time.Date) -> Bool { @from <= date and date <= (@to else date) }
+
+// Returns the series' day in this week, or none if that's after the year 9999.
+fn Calendar.date_in(self, week: Week) -> time.Date? {
+  time.Date.from_day_number(try time.DayNumber.of(week * 7 + first_monday + Int(@day)))
+}
+
+// A time that a clock change repeats or skips is taken at its later reading, so it's never early.
+fn Schedule.time_on(self, date: time.Date) -> Moment {
+  match @local.to_moment(zone.LocalTime { date, time: @calendar.at }) {
+    :unique(at) => at
+    :ambiguous(first, second) | :skipped(first, second) => max(first, second)
+  }
+}
+
+// Returns the first release in this week or a later one, or none if a break has no end.
+pub fn Schedule.next_release(self, from: Week) -> Release? {
+  var week = from
+  loop {
+    date = try @calendar.date_in(week)
+    if @calendar.starts is some(start) and date < start {
+      week = max(week + 1, week_of(start))
+    } else if @calendar.breaks.first_where(pause => pause.covers(date)) is some(pause) {
+      week = max(week + 1, week_of(try pause.to))
+    } else {
+      return Release { week, at: @time_on(date) }
+    }
+  }
+}
+
+// Returns the first week whose usual release time is after `moment`, even if it's in a break.
+pub fn Schedule.first_week_after(self, moment: Moment) -> Week {
+  // A clock change can push Sunday's release into Monday, so this begins a week early.
+  var week = week_of(@local.to_local(moment).date) - 1
+  while @calendar.date_in(week) is some(date) and @time_on(date) <= moment { week += 1 }
+  week
+}
