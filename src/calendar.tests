@@ -1,9 +1,4 @@
-fn moment(text: Str) -> Moment { time.parse(text) else panic("that isn't a time") }
-
-fn fridays(more_fields: Str = "") -> Schedule {
-  fields = `"title": "Moth", "day": "friday", "at": "18:00", "preview": 2, "paid_days": 14`
-  Schedule { calendar: parse("\{{fields}{more_fields}\}"), local: zone.Zone.new_utc() }
-}
+import ./samples { fridays, moment }
 
 fn Schedule.release_after(self, text: Str) -> Moment? {
   @next_release(@first_week_after(moment(text)))?.at

@@ -1,0 +1,194 @@
+// What the keeper remembers about a series, and the rules for what it may do next. A release is
+// booked here before the storefront is touched, so that a crash can't repeat it or lose it.
+import json { Json }
+import ./calendar { Calendar, Release, Schedule, Week }
+
+// How late an upload may be, and still go out in its own week.
+const grace = 24h
+
+pub type Access = paid(until: Moment) | free
+
+// A series as the storefront showed it at `as_of`, by its own clock. Episode 1 comes first.
+pub data Shelf { as_of: Moment, episodes: List<Access> }
+
+// The releases so far put the episodes up to `sold` on sale, and make those up to `freed` free.
+pub data Progress { sold: Size, freed: Size }
+
+pub type Ledger {
+  pub readonly next_week: Week,  // the first week whose release hasn't been booked or passed over
+  pub readonly booked: Progress,
+  pub readonly episodes: List<Access>,  // each one that the storefront has shown
+}
+  // A second sale is never booked until the storefront has shown the first.
+  claim @episodes.size <= @booked.sold <= @episodes.size + 1
+  claim @booked.freed <= @episodes.size
+  claim every method { keeps_history(old self, self) }
+
+pub Ledger is Json { is_saved = true }
+
+// No week comes again, no free episode is forgotten, and no promise gets shorter.
+spec fn keeps_history(was: Ledger, now: Ledger) -> Bool {
+  was.next_week <= now.next_week and covers(now.episodes, was.episodes)
+}
+
+spec fn covers(remembered: [Access], seen: [Access]) -> Bool {
+  seen.size <= remembered.size and every i in 0..seen.size {
+    match remembered[i] {
+      :free => true
+      :paid(until) => seen[i] is :paid(promised) and promised <= until
+    }
+  }
+}
+
+pub type Step =
+  | restore(episode: Int)  // free it again, since the storefront has gone back to charging for it
+  | sell(episode: Int)
+  | free(episode: Int)
+  | book(week: Week)
+
+// A release usually sells one episode and frees one. It does just one of those while the preview is
+// too short or too long, and once the last episode is on sale.
+pub fn Progress.after_release(self, series: Calendar) -> Progress {
+  claim @sold <= result.sold <= @sold + 1 and @freed <= result.freed <= @freed + 1
+  claim result.freed == @freed or result.freed <= @sold
+
+  ahead = @sold - @freed
+  has_ended = series.last_episode is some(last) and @sold >= last
+  sells = not has_ended and ahead <= series.preview
+  frees = ahead >= series.preview or (has_ended and ahead > 0)
+  Progress {
+    sold: if sells { @sold + 1 } else { @sold },
+    freed: if frees { @freed + 1 } else { @freed },
+  }
+}
+
+// Takes over a series as the storefront has it. No earlier release counts as missed.
+pub fn Ledger.adopt(shelf: Shelf, schedule: Schedule) -> Ledger {
+  sold = shelf.episodes.size
+  freed = shelf.episodes.find_where(access => access is :paid(_)) else sold
+  Ledger {
+    next_week: schedule.first_week_after(shelf.as_of),
+    booked: Progress { sold, freed },
+    episodes: shelf.episodes,
+  }
+}
+
+fn merge(remembered: Access, seen: Access) -> Access {
+  if remembered is :paid(a) and seen is :paid(b) { :paid(max(a, b)) } else { :free }
+}
+
+// Notes what the storefront shows, including what its staff have changed by hand.
+pub fn Ledger.observe(edit self, shelf: Shelf) {
+  claim covers(@episodes, shelf.episodes)
+
+  // An episode only counts as free if the storefront has shown it so.
+  claim every i in 0..@episodes.size {
+    if @episodes[i] is :free {
+      (old @episodes).get(i) is some(:free) or shelf.episodes.get(i) is some(:free)
+    }
+  }
+
+  count = max(@episodes.size, shelf.episodes.size)
+  @episodes = List.filled_by(count, i => {
+    if i >= @episodes.size { return shelf.episodes[i] }
+    if i >= shelf.episodes.size { return @episodes[i] }
+    merge(@episodes[i], shelf.episodes[i])
+  })
+
+  @booked.sold = max(@booked.sold, count)
+}
+
+// Moves past the weeks of a break as they go by, so that they can't look like missed releases if
+// the break is later removed from the calendar.
+pub fn Ledger.pass_breaks(edit self, schedule: Schedule, now: Moment) {
+  coming = schedule.first_week_after(now)
+  owed = schedule.next_release(@next_week)?.week else coming
+  @next_week = max(@next_week, min(coming, owed))
+}
+
+// Gives up the weeks that an upload has missed by more than the grace period.
+pub fn Ledger.postpone(edit self, schedule: Schedule, now: Moment) {
+  @next_week = max(@next_week, schedule.first_week_after(now - grace))
+}
+
+// Returns the episode that the next release would put on sale.
+pub fn Ledger.next_for_sale(self, series: Calendar) -> Int? {
+  sold = @booked.after_release(series).sold
+  if sold > @booked.sold { sold } else { none }
+}
+
+pub fn Ledger.book(edit self, week: Week, series: Calendar) {
+  require week >= @next_week and @booked.sold == @episodes.size
+  claim @next_week > week and @booked == (old @booked).after_release(series)
+
+  @booked = @booked.after_release(series)
+  @next_week = week + 1
+}
+
+// Returns the episodes that have been free, but that the storefront now charges for.
+fn Ledger.to_restore(self, shelf: Shelf) -> List<Int> {
+  claim every episode in result { @episodes.get(episode - 1) is some(:free) }
+  claim every i in 0..min(@episodes.size, shelf.episodes.size) {
+    if @episodes[i] is :free and shelf.episodes[i] is :paid(_) { result.has(i + 1) }
+  }
+
+  var episodes = List<Int>()
+  for i in 0..min(@episodes.size, shelf.episodes.size) {
+    if @episodes[i] is :free and shelf.episodes[i] is :paid(_) { episodes.push(i + 1) }
+  }
+
+  episodes
+}
+
+fn Ledger.to_sell(self, shelf: Shelf) -> Int? {
+  // It follows the storefront's newest, and has never been there before, whether free or paid.
+  claim if result is some(episode) {
+    episode == shelf.episodes.size + 1 and episode > @episodes.size
+  }
+
+  is_owed = @booked.sold > @episodes.size
+  if is_owed and shelf.episodes.size == @episodes.size { @booked.sold } else { none }
+}
+
+// This episode is the oldest that's paid, and its promised period is over.
+pub spec fn is_ready_to_free(shelf: Shelf, episode: Int) -> Bool {
+  1 <= episode <= shelf.episodes.size
+    and shelf.episodes[episode - 1] is :paid(until)
+    and until <= shelf.as_of
+    and every i in 0..episode - 1 { shelf.episodes[i] is :free }
+}
+
+fn Ledger.to_free(self, shelf: Shelf) -> Int? {
+  claim if result is some(episode) {
+    is_ready_to_free(shelf, episode) and episode <= @booked.freed
+  }
+
+  // A longer promise that the storefront showed earlier is kept too.
+  claim if result is some(episode) {
+    @episodes[episode - 1] is :paid(until) and until <= shelf.as_of
+  }
+
+  oldest = try shelf.episodes.find_where(access => access is :paid(_))
+  if oldest >= @booked.freed { return none }
+  :paid(until) = merge(@episodes[oldest], shelf.episodes[oldest]) else return none
+  if until <= shelf.as_of { oldest + 1 } else { none }
+}
+
+fn Ledger.to_book(self, shelf: Shelf, schedule: Schedule) -> Release? {
+  claim if result is some(release) { release.at <= shelf.as_of }
+
+  if @booked.sold > @episodes.size or shelf.episodes.size < @episodes.size { return none }
+  if @booked.after_release(schedule.calendar) == @booked { return none }  // The series is over.
+  release = try schedule.next_release(@next_week)
+  if release.at <= shelf.as_of { release } else { none }
+}
+
+// Returns all that may be done now, most urgent first. Each step is safe whether or not the others
+// succeed.
+pub fn Ledger.steps(self, shelf: Shelf, schedule: Schedule) -> List<Step> {
+  var steps = @to_restore(shelf).map(episode => Step.restore(episode))
+  if @to_sell(shelf) is some(episode) { steps.push(:sell(episode)) }
+  if @to_free(shelf) is some(episode) { steps.push(:free(episode)) }
+  if @to_book(shelf, schedule) is some(release) { steps.push(:book(release.week)) }
+  steps
+}

@@ -1,0 +1,89 @@
+import ./samples { friday, fridays }
+
+// Episode 1 is free, and 2 and 3 are promised until the next two Fridays.
+fn usual_shelf(as_of: Moment) -> Shelf {
+  Shelf { as_of, episodes: [:free, :paid(friday(0)), :paid(friday(1))] }
+}
+
+fn usual_ledger() -> Ledger { Ledger.adopt(usual_shelf(friday(0) - 48h), fridays()) }
+
+fn booked_ledger() -> Ledger {
+  var ledger = usual_ledger()
+  ledger.book(ledger.next_week, fridays().calendar)
+  ledger
+}
+
+fn Ledger.next_time(self) -> Moment? { fridays().next_release(@next_week)?.at }
+
+test "a series fills its preview, moves on a step at a time, and drains after its last episode" {
+  series = fridays(`, "last_episode": 4`).calendar
+  var progress = Progress { sold: 0, freed: 0 }
+  for (sold, freed) in [(1, 0), (2, 0), (3, 1), (4, 2), (4, 3), (4, 4), (4, 4)] {
+    progress = progress.after_release(series)
+    expect progress == Progress { sold, freed }
+  }
+}
+
+test "a preview that's too long shrinks by one a week" {
+  expect Progress { sold: 5, freed: 1 }.after_release(fridays().calendar)
+    == Progress { sold: 5, freed: 2 }
+}
+
+test "a release is booked at its time, and then sells one episode and frees one" {
+  ledger = usual_ledger()
+  expect ledger.steps(usual_shelf(friday(0) - 1ms), fridays()) == []
+  expect ledger.steps(usual_shelf(friday(0)), fridays()) == [:book(ledger.next_week)]
+  expect booked_ledger().steps(usual_shelf(friday(0)), fridays()) == [:sell(4), :free(2)]
+}
+
+test "a promise is kept even if the storefront later shows a shorter one" {
+  var ledger = booked_ledger(), longer = usual_shelf(friday(0))
+  longer.episodes[1] = :paid(friday(0) + 1h)
+  ledger.observe(longer)
+  ledger.observe(usual_shelf(friday(0)))
+  expect ledger.steps(usual_shelf(friday(0) + 59m), fridays()) == [:sell(4)]
+  expect ledger.steps(usual_shelf(friday(0) + 1h), fridays()) == [:sell(4), :free(2)]
+}
+
+test "an episode whose promise is over still waits for the one before it" {
+  shelf = Shelf { as_of: friday(1), episodes: [:paid(friday(2)), :paid(friday(-1))] }
+  ledger = Ledger {
+    next_week: fridays().first_week_after(friday(1)),
+    booked: Progress { sold: 2, freed: 2 },
+    episodes: shelf.episodes,
+  }
+
+  expect ledger.steps(shelf, fridays()) == []
+}
+
+test "a free episode that turns paid is restored, and one that vanishes isn't sold again" {
+  var ledger = booked_ledger()
+  reverted = Shelf { as_of: friday(1), episodes: [:paid(friday(3))] }
+  ledger.observe(reverted)
+  expect ledger.steps(reverted, fridays()) == [:restore(1)]
+  expect ledger.steps(Shelf { as_of: friday(1), episodes: [] }, fridays()) == []
+}
+
+test "a late upload keeps its week for a day" {
+  var ledger = usual_ledger()
+  ledger.postpone(fridays(), friday(0) + 24h - 1ms)
+  expect ledger.next_time() == friday(0)
+  ledger.postpone(fridays(), friday(0) + 24h)
+  expect ledger.next_time() == friday(1)
+}
+
+test "the past weeks of a break are used up, but not its future ones or a missed release" {
+  var ledger = usual_ledger()
+  ledger.pass_breaks(fridays(`, "breaks": [{"from": "2027-03-10"}]`), friday(1) + 1h)
+  expect ledger.next_time() == friday(0)
+  ledger.pass_breaks(fridays(`, "breaks": [{"from": "2027-03-01"}]`), friday(1) + 1h)
+  expect ledger.next_time() == friday(2)
+}
+
+test "a new release day doesn't give a week a second release" {
+  var ledger = booked_ledger(), saturdays = fridays(), shelf = usual_shelf(friday(0) + 48h)
+  saturdays.calendar.day = :saturday
+  shelf.episodes = [:free, :free, :paid(friday(1)), :paid(friday(2))]
+  ledger.observe(shelf)
+  expect ledger.steps(shelf, saturdays) == []
+}
