@@ -11,6 +11,8 @@ pub type Access = paid(until: Moment) | free
 // A series as the storefront showed it at `as_of`, by its own clock. Episode 1 comes first.
 pub data Shelf { as_of: Moment, episodes: List<Access> }
 
+pub fn Shelf.is_free(self, episode: Int) -> Bool { @episodes.get(episode - 1) is some(:free) }
+
 // The releases so far put the episodes up to `sold` on sale, and make those up to `freed` free.
 pub data Progress { sold: Size, freed: Size }
 
@@ -98,12 +100,14 @@ pub fn Ledger.observe(edit self, shelf: Shelf) {
   @booked.sold = max(@booked.sold, count)
 }
 
-// Moves past the weeks of a break as they go by, so that they can't look like missed releases if
-// the break is later removed from the calendar.
-pub fn Ledger.pass_breaks(edit self, schedule: Schedule, now: Moment) {
+fn Ledger.is_over(self, series: Calendar) -> Bool { @booked.after_release(series) == @booked }
+
+// Moves past the weeks with no release as they go by, so that they can't look like missed ones if a
+// break is later removed from the calendar, or a finished series goes on.
+pub fn Ledger.pass_idle_weeks(edit self, schedule: Schedule, now: Moment) {
   coming = schedule.first_week_after(now)
-  owed = schedule.next_release(@next_week)?.week else coming
-  @next_week = max(@next_week, min(coming, owed))
+  owed = if @is_over(schedule.calendar) { none } else { schedule.next_release(@next_week) }
+  @next_week = max(@next_week, min(coming, owed?.week else coming))
 }
 
 // Gives up the weeks that an upload has missed by more than the grace period.
@@ -178,7 +182,7 @@ fn Ledger.to_book(self, shelf: Shelf, schedule: Schedule) -> Release? {
   claim if result is some(release) { release.at <= shelf.as_of }
 
   if @booked.sold > @episodes.size or shelf.episodes.size < @episodes.size { return none }
-  if @booked.after_release(schedule.calendar) == @booked { return none }  // The series is over.
+  if @is_over(schedule.calendar) { return none }
   release = try schedule.next_release(@next_week)
   if release.at <= shelf.as_of { release } else { none }
 }

@@ -74,9 +74,9 @@ test "a late upload keeps its week for a day" {
 
 test "the past weeks of a break are used up, but not its future ones or a missed release" {
   var ledger = usual_ledger()
-  ledger.pass_breaks(fridays(`, "breaks": [{"from": "2027-03-10"}]`), friday(1) + 1h)
+  ledger.pass_idle_weeks(fridays(`, "breaks": [{"from": "2027-03-10"}]`), friday(1) + 1h)
   expect ledger.next_time() == friday(0)
-  ledger.pass_breaks(fridays(`, "breaks": [{"from": "2027-03-01"}]`), friday(1) + 1h)
+  ledger.pass_idle_weeks(fridays(`, "breaks": [{"from": "2027-03-01"}]`), friday(1) + 1h)
   expect ledger.next_time() == friday(2)
 }
 

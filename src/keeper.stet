@@ -1,0 +1,113 @@
+// Brings one series up to date.
+import system
+import zone
+import ./calendar { Schedule }
+import ./folder { Folder, Incomplete }
+import ./ledger { Ledger, Shelf, Step }
+import ./storefront { Storefront }
+
+pub data Keeper { folder: Folder, local: zone.Zone, storefront: Storefront }
+
+// The work on one series, from reading its files until nothing more can be done.
+type Visit {
+  series: Text,
+  schedule: Schedule,
+  ledger: Ledger,
+  saved: Ledger?,
+  // Each step that was tried, with what to report if it turns out not to have taken effect.
+  attempts: Map<Step, LogLine> = Map(),
+}
+
+pub fn log(series: Str, message: LogLine) { Log.line("{system.unquoted_line(series)}: {message}") }
+
+// Does all that's due, and returns what couldn't be done. The storefront is read again after every
+// step, so a step is judged by what it changed and not by its reply.
+pub fn Keeper.tend(self, series: Str) -> List<LogLine> {
+  schedule = Schedule { calendar: @folder.calendar(series), local: @local }
+  saved = @folder.ledger(series)
+  var shelf = @storefront.shelf(series)
+  var visit = Visit { series, ledger: saved else Ledger.adopt(shelf, schedule), schedule, saved }
+  loop {
+    visit.ledger.observe(shelf)
+    visit.ledger.pass_idle_weeks(visit.schedule, shelf.as_of)
+    visit.save(@folder)
+
+    steps = visit.ledger.steps(shelf, visit.schedule)
+    step = steps.first_where(each => not visit.attempts.has(each)) else return visit.problems(shelf)
+    visit.attempt(self, step, shelf.as_of)
+
+    // A booking or a postponement is saved now, in case the storefront can't be read again.
+    visit.save(@folder)
+    shelf = @storefront.shelf(series)
+    visit.log_if_shown(step, shelf)
+  }
+}
+
+fn Visit.save(edit self, folder: Folder) {
+  if @saved == @ledger { return }
+  folder.save_ledger(@series, @ledger)
+  @saved = @ledger
+}
+
+fn Visit.attempt(edit self, keeper: Keeper, step: Step, now: Moment) {
+  @attempts[step] = "the storefront accepted the change, but doesn't show it"
+  @perform(keeper, step) catch e {
+    @attempts[step] = "{e}"
+    if e is Incomplete(_) and step is :sell(_) | :book(_) { @postpone(now, "{e}") }
+  }
+}
+
+fn Visit.perform(edit self, keeper: Keeper, step: Step) {
+  match step {
+    :book(week) => {
+      if @ledger.next_for_sale(@schedule.calendar) is some(episode) {
+        _ = keeper.folder.upload(@series, episode)
+      }
+
+      @ledger.book(week, @schedule.calendar)
+    }
+    :sell(episode) => {
+      upload = keeper.folder.upload(@series, episode)
+      keeper.storefront.sell(@series, episode, upload, @schedule.calendar.paid_days)
+    }
+    :free(episode) | :restore(episode) => keeper.storefront.make_free(@series, episode)
+  }
+}
+
+fn Visit.postpone(edit self, now: Moment, reason: LogLine) {
+  week = @ledger.next_week
+  @ledger.postpone(@schedule, now)
+  if @ledger.next_week != week { log(@series, "later dates have moved, as {reason}") }
+}
+
+fn Visit.log_if_shown(self, step: Step, shelf: Shelf) {
+  match step {
+    :sell(episode) if episode <= shelf.episodes.size => log(@series, "episode {episode} is on sale")
+    :free(episode) if shelf.is_free(episode) => log(@series, "episode {episode} is free")
+    :restore(episode) if shelf.is_free(episode) => {
+      log(@series, "episode {episode} had gone back to paid, and is free again")
+    }
+    else => {}
+  }
+}
+
+fn Visit.problems(self, shelf: Shelf) -> List<LogLine> {
+  var problems = List<LogLine>()
+  if shelf.episodes.size < @ledger.episodes.size {
+    problems.push("the storefront has lost episode {shelf.episodes.size + 1}, so releases are held")
+  }
+
+  for step in @ledger.steps(shelf, @schedule) {
+    reason = @attempts.get(step) else panic("a visit only ends once every step has been tried")
+    problems.push("can't {describe(step)}: {reason}")
+  }
+
+  problems
+}
+
+table describe(step: Step) -> LogLine {
+  :restore(episode) => "make episode {episode} free again"
+  :sell(episode)    => "put episode {episode} on sale"
+  :free(episode)    => "make episode {episode} free"
+  :book(_)          => "start the release that's due"
+}

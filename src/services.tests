@@ -1,0 +1,90 @@
+// The publisher's other services, as they behave on a good day. They fail a test as soon as a call
+// would break one of the rules in NOTES.md.
+import json
+import server/scenarios { FakeResponse, PeerRequest, Peers }
+
+pub data Stocked {
+  paid_since: Moment,
+  paid_days: Int,
+  is_free: Bool = false,
+  was_free: Bool = false,
+}
+
+pub shared type Services {
+  pub shelves: Map<Text, List<Stocked>> = Map(),
+  pub ignores_writes: Bool = false,
+  pub clock_error: Duration = 0s,
+}
+
+pub Services is Peers {
+  fn respond(edit self, request: PeerRequest) -> FakeResponse {
+    if request.header("authorization") != "Bearer staff-token" {
+      return FakeResponse { status: 401 }
+    }
+
+    match request.route {
+      ["GET", "series", series, "episodes"] => @listing(series, request.at)
+      _ if @ignores_writes => FakeResponse {}
+      ["PUT", "series", series, "episodes", episode] => @sell(series, number(episode), request)
+      ["POST", "series", series, "episodes", episode, "free"] => {
+        @make_free(series, number(episode), request.at)
+      }
+      else => FakeResponse { status: 404 }
+    }
+  }
+}
+
+fn number(text: Str) -> Int { text.to_int() else panic("that isn't a number") }
+
+fn Services.listing(self, series: Str, now: Moment) -> FakeResponse {
+  shelf = @shelves.get(series) else return FakeResponse { status: 404 }
+  var entries = List<Text>()
+  for i, stocked in reverse shelf {
+    entry = json.object()
+      .put("number", i + 1)
+      .put("access", if stocked.is_free { "free" } else { "paid" })
+      .put("paid_since", stocked.paid_since)
+      .put("paid_days", stocked.paid_days)
+    entries.push(entry.finish())
+  }
+
+  FakeResponse {
+    body: json.object().put("now", now + @clock_error).raw_list("episodes", entries).finish(),
+  }
+}
+
+fn Services.sell(edit self, series: Str, episode: Int, request: PeerRequest) -> FakeResponse {
+  edit shelf = @shelves.get(series) else return FakeResponse { status: 404 }
+  if episode <= shelf.size and request.header("if-none-match") == "*" {
+    return FakeResponse { status: 412 }
+  }
+
+  expect episode == shelf.size + 1  // Episodes go on sale in order, and only once.
+  shelf.push(Stocked { paid_since: request.at, paid_days: request.int_at("paid_days") })
+  FakeResponse { status: 201 }
+}
+
+fn Services.make_free(edit self, series: Str, episode: Int, now: Moment) -> FakeResponse {
+  edit shelf = @shelves.get(series) else return FakeResponse { status: 404 }
+  if not shelf[episode - 1].was_free {
+    expect shelf[..episode - 1].all(earlier => earlier.is_free)
+    expect now - shelf[episode - 1].paid_since >= 24h * shelf[episode - 1].paid_days
+  }
+
+  shelf[episode - 1].is_free = true
+  shelf[episode - 1].was_free = true
+  FakeResponse {}
+}
+
+// Returns a letter for each episode, which is F if it's free and P if it's paid.
+pub fn Services.letters(self, series: Str = "moth") -> Text {
+  shelf = @shelves.get(series) else panic("there's no such series")
+  shelf.map(stocked => if stocked.is_free { "F" } else { "P" }).join("")
+}
+
+// Changes an episode as the storefront's staff might.
+pub fn Services.set_free(edit self, episode: Int, is_free: Bool) {
+  edit shelf = @shelves.get("moth") else panic("there's no such series")
+  shelf[episode - 1].is_free = is_free
+  if is_free { shelf[episode - 1].was_free = true }
+}

@@ -1,0 +1,69 @@
+// The storefront's API, which README.md describes.
+import error
+import json { Json }
+import web
+import ./calendar { Positive }
+import ./folder { Episode }
+import ./ledger { Access, Shelf }
+
+// Releases go by the storefront's clock, as long as it's this close to the keeper's own.
+const max_clock_difference = 5m
+
+pub type Storefront { staff: web.Client }
+
+pub fn Storefront.from_env() -> Storefront {
+  Storefront { staff: web.from_env(url: "STORE_URL", bearer: "STORE_TOKEN") }
+}
+
+data Listing is Json { now: Moment, episodes: List<Listed> }
+type Listed = paid(Paid) | free(Free)
+data Paid { number: Int, paid_since: Moment, paid_days: Positive }
+data Free { number: Int }
+Listed is Json { tag = :member("access") }
+
+data Sale is Json { title: Text, panels: List<Text>, paid_days: Positive }
+
+fn Listed.number(self) -> Int {
+  match self {
+    :paid(paid) => paid.number
+    :free(free) => free.number
+  }
+}
+
+fn Listed.access(self) -> Access {
+  match self {
+    :paid(paid) => :paid(paid.paid_since + 24h * paid.paid_days)
+    :free(_) => :free
+  }
+}
+
+fn Listing.shelf(self, now: Moment) -> Shelf {
+  if @now < now - max_clock_difference or @now > now + max_clock_difference {
+    fail error.other("the storefront's clock says {@now}, and the keeper's says {now}")
+  }
+
+  in_order = @episodes.sorted_by(listed => listed.number())
+  for i, listed in in_order {
+    if listed.number() != i + 1 {
+      fail error.other("the storefront lists episode {listed.number()} where {i + 1} should be")
+    }
+  }
+
+  Shelf { as_of: @now, episodes: in_order.map(listed => listed.access()) }
+}
+
+pub fn Storefront.shelf(self, series: Str) -> Shelf {
+  @staff.get_json<Listing>("/series/{series}/episodes").shelf(Clock.now())
+}
+
+// The condition makes a delayed or repeated request harmless. Without it, one could restart a
+// promised period, or charge for an episode that has since become free.
+pub fn Storefront.sell(self, series: Str, episode: Int, upload: Episode, paid_days: Positive) {
+  body = json.encode(Sale { title: upload.title, panels: upload.panels, paid_days })
+  call = web.Request { method: "PUT", headers: [("if-none-match", "*")], body: :json(body) }
+  _ = @staff.request("/series/{series}/episodes/{episode}", call)
+}
+
+pub fn Storefront.make_free(self, series: Str, episode: Int) {
+  _ = @staff.request("/series/{series}/episodes/{episode}/free", web.Request { method: "POST" })
+}
