@@ -2,11 +2,12 @@
 import system
 import zone
 import ./calendar { Schedule }
-import ./folder { Folder, Incomplete }
+import ./folder { Episode, Folder, Incomplete }
 import ./ledger { Ledger, Shelf, Step }
+import ./panels { PanelHost }
 import ./storefront { Storefront }
 
-pub data Keeper { folder: Folder, local: zone.Zone, storefront: Storefront }
+pub data Keeper { folder: Folder, local: zone.Zone, storefront: Storefront, panels: PanelHost }
 
 // The work on one series, from reading its files until nothing more can be done.
 type Visit {
@@ -19,6 +20,18 @@ type Visit {
 }
 
 pub fn log(series: Str, message: LogLine) { Log.line("{system.unquoted_line(series)}: {message}") }
+
+// Returns an upload whose panels have all just been fetched.
+fn Keeper.checked_upload(self, series: Str, episode: Int) -> Episode {
+  upload = @folder.upload(series, episode)
+  @panels.check(episode, upload)
+  upload
+}
+
+// Fetches the panels of an episode that's already at the storefront.
+fn Keeper.check_listed(self, series: Str, episode: Int) {
+  @panels.check(episode, @storefront.episode(series, episode))
+}
 
 // Does all that's due, and returns what couldn't be done. The storefront is read again after every
 // step, so a step is judged by what it changed and not by its reply.
@@ -61,16 +74,20 @@ fn Visit.perform(edit self, keeper: Keeper, step: Step) {
   match step {
     :book(week) => {
       if @ledger.next_for_sale(@schedule.calendar) is some(episode) {
-        _ = keeper.folder.upload(@series, episode)
+        _ = keeper.checked_upload(@series, episode)
       }
 
       @ledger.book(week, @schedule.calendar)
     }
     :sell(episode) => {
-      upload = keeper.folder.upload(@series, episode)
+      upload = keeper.checked_upload(@series, episode)
       keeper.storefront.sell(@series, episode, upload, @schedule.calendar.paid_days)
     }
-    :free(episode) | :restore(episode) => keeper.storefront.make_free(@series, episode)
+    :free(episode) => {
+      keeper.check_listed(@series, episode)
+      keeper.storefront.make_free(@series, episode)
+    }
+    :restore(episode) => keeper.storefront.make_free(@series, episode)
   }
 }
 

@@ -10,6 +10,7 @@ import tasks
 import zone
 import ./folder { Folder }
 import ./keeper { Keeper, log }
+import ./panels { PanelHost }
 import ./storefront { Storefront }
 
 // Moves weekly comics from paid preview to free reading, on schedule.
@@ -28,6 +29,7 @@ fn configure(top: Path) -> Keeper {
     folder: Folder { top },
     local: zone.local(system.time_zone()),
     storefront: Storefront.from_env(),
+    panels: PanelHost.from_env(),
   }
 }
 

@@ -1,11 +1,11 @@
 // These tests run the real main against fake services, on a simulated machine. Each begins on
 // Monday 1 March 2027, and the series "moth" comes out on Fridays.
 import server/scenarios {
-  CommandResult, Peers, checkpoint, peer_address, read_file, run_command, set_peer, wait,
-  write_file,
+  CommandResult, FakeResponse, Peers, checkpoint, peer_address, read_file, run_command, set_peer,
+  wait, write_file,
 }
 import ./samples { calendar_text, friday }
-import ./services { Services, Stocked }
+import ./services { Services, Stocked, episode_json }
 
 with scenarios
 with Peers = Services {}
@@ -17,11 +17,7 @@ fn set_calendar(more_fields: Str) {
 }
 
 fn upload(episode: Int, series: Str = "moth") {
-  panels = "[\"{series}/{episode}/a.png\", \"{series}/{episode}/b.png\"]"
-  write_file(
-    "comics/uploads/{series}/{episode}.json",
-    "\{\"title\": \"Part {episode}\", \"panels\": {panels}\}",
-  )
+  write_file("comics/uploads/{series}/{episode}.json", episode_json(series, episode))
 }
 
 // Adds a series whose episode 1 is free, and whose 2 and 3 are promised until the next two Fridays.
@@ -43,7 +39,11 @@ fn once_at(moment: Moment) -> CommandResult {
 
 // Runs a story in which the keeper has met "moth", and its episodes have been uploaded this far.
 fn with_moth(uploaded: Int, story: fn()) {
-  variables: [Str] = ["STORE_URL={peer_address("store")}", "STORE_TOKEN=staff-token"]
+  variables: [Str] = [
+    "STORE_URL={peer_address("store")}",
+    "STORE_TOKEN=staff-token",
+    "PANELS_URL={peer_address("panels")}",
+  ]
   scenarios.run(main, autostart: false, settings: variables, () => {
     add_series("moth")
     for episode in 4..=uploaded { upload(episode) }
@@ -122,6 +122,51 @@ test "after the last episode the rest become free, and a sequel has no releases 
     for episode in 4..=6 { upload(episode) }
     set_calendar("")
     expect once_at(friday(3)).exit_code == 0 and Peers.letters() == "FFFP"
+  })
+}
+
+// ## Panels
+
+test "an upload with a bad panel is as late as one that hasn't come" {
+  with_moth(6, () => {
+    (response, complaint) = each(
+      (FakeResponse { status: 404 }, "is missing"),
+      (FakeResponse { body: "" }, "is empty"),
+      (FakeResponse { headers: [("content-type", "text/html")] }, "isn't a picture"),
+    )
+    Peers.bad_panels["moth/4/b.png"] = response
+    expect once_at(friday(0)).stderr.contains("panel moth/4/b.png of episode 4 {complaint}")
+    expect once_at(friday(0) + 25h).stderr.contains("later dates have moved")
+    Peers.bad_panels.clear()
+    expect once() == CommandResult {} and Peers.letters() == "FPP"
+  })
+}
+
+test "an upload with no panels, or one outside the panel host's folder, isn't sold" {
+  with_moth(3, () => {
+    panels = each("[]", `["../secret.png"]`, `["https://elsewhere.example/a.png"]`)
+    write_file("comics/uploads/moth/4.json", "\{\"title\": \"Four\", \"panels\": {panels}\}")
+    expect once_at(friday(0)).exit_code == 1 and Peers.letters() == "FPP"
+    expect Peers.fetched.is_empty()
+  })
+}
+
+test "an outage of the panel host delays a release, but moves no later dates" {
+  with_moth(6, () => {
+    set_peer("panels", :status(503))
+    expect once_at(friday(0) + 48h).stderr.contains("can't be fetched")
+    expect Peers.letters() == "FPP"
+    set_peer("panels", :ok)
+    expect once().exit_code == 0 and Peers.letters() == "FFPP"
+  })
+}
+
+test "a paid episode that has lost a panel isn't made free, and nor is the one after it" {
+  with_moth(6, () => {
+    Peers.bad_panels["moth/2/a.png"] = FakeResponse { status: 404 }
+    expect once_at(friday(1)).exit_code == 1 and Peers.letters() == "FPPPP"
+    Peers.bad_panels.clear()
+    expect once().exit_code == 0 and Peers.letters() == "FFFPP"
   })
 }
 

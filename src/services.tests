@@ -12,18 +12,24 @@ pub data Stocked {
 
 pub shared type Services {
   pub shelves: Map<Text, List<Stocked>> = Map(),
+  pub bad_panels: Map<Text, FakeResponse> = Map(),
+  pub fetched: Set<Text> = Set(),
   pub ignores_writes: Bool = false,
   pub clock_error: Duration = 0s,
 }
 
 pub Services is Peers {
   fn respond(edit self, request: PeerRequest) -> FakeResponse {
+    if request.peer == "panels" { return @panel(request.route[1..].join("/")) }
     if request.header("authorization") != "Bearer staff-token" {
       return FakeResponse { status: 401 }
     }
 
     match request.route {
       ["GET", "series", series, "episodes"] => @listing(series, request.at)
+      ["GET", "series", series, "episodes", episode] => {
+        FakeResponse { body: episode_json(series, number(episode)) }
+      }
       _ if @ignores_writes => FakeResponse {}
       ["PUT", "series", series, "episodes", episode] => @sell(series, number(episode), request)
       ["POST", "series", series, "episodes", episode, "free"] => {
@@ -35,6 +41,24 @@ pub Services is Peers {
 }
 
 fn number(text: Str) -> Int { text.to_int() else panic("that isn't a number") }
+
+fn panels_of(series: Str, episode: Int) -> List<Text> {
+  ["{series}/{episode}/a.png", "{series}/{episode}/b.png"]
+}
+
+pub fn episode_json(series: Str, episode: Int) -> Text {
+  json.object().put("title", "Part {episode}").put("panels", panels_of(series, episode)).finish()
+}
+
+fn Services.panel(edit self, path: Str) -> FakeResponse {
+  if @bad_panels.get(path) is some(response) { return response }
+  @fetched.add(path)
+  FakeResponse { headers: [("content-type", "image/png")], body: "pixels" }
+}
+
+fn Services.has_served(self, series: Str, episode: Int) -> Bool {
+  panels_of(series, episode).all(panel => @fetched.has(panel) and not @bad_panels.has(panel))
+}
 
 fn Services.listing(self, series: Str, now: Moment) -> FakeResponse {
   shelf = @shelves.get(series) else return FakeResponse { status: 404 }
@@ -54,6 +78,8 @@ fn Services.listing(self, series: Str, now: Moment) -> FakeResponse {
 }
 
 fn Services.sell(edit self, series: Str, episode: Int, request: PeerRequest) -> FakeResponse {
+  expect @has_served(series, episode)
+  expect request.text_at("panels.1") == panels_of(series, episode)[1]
   edit shelf = @shelves.get(series) else return FakeResponse { status: 404 }
   if episode <= shelf.size and request.header("if-none-match") == "*" {
     return FakeResponse { status: 412 }

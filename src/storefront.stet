@@ -56,6 +56,10 @@ pub fn Storefront.shelf(self, series: Str) -> Shelf {
   @staff.get_json<Listing>("/series/{series}/episodes").shelf(Clock.now())
 }
 
+pub fn Storefront.episode(self, series: Str, episode: Int) -> Episode {
+  @staff.get_json<Episode>("/series/{series}/episodes/{episode}")
+}
+
 // The condition makes a delayed or repeated request harmless. Without it, one could restart a
 // promised period, or charge for an episode that has since become free.
 pub fn Storefront.sell(self, series: Str, episode: Int, upload: Episode, paid_days: Positive) {

@@ -1,0 +1,53 @@
+// The host that readers fetch an episode's pictures from.
+import error
+import settings
+import system
+import tasks
+import web
+import ./folder { Episode, Incomplete }
+
+const panels_at_once = 6
+const time_for_a_panel = 2m
+
+pub type PanelHost { host: web.Client }
+
+pub fn PanelHost.from_env() -> PanelHost {
+  url = settings.url("PANELS_URL") else fail error.other("PANELS_URL isn't set")
+  PanelHost { host: web.Client { site: web.site(url), retry: web.Retry { max_attempts: 3 } } }
+}
+
+// The host is in trouble, which is no fault of the upload's.
+pub data Unreachable { reason: LogLine }
+
+Unreachable is Shown {
+  fn text(self) -> LogLine { @reason }
+}
+
+// Downloads every panel to its end.
+pub fn PanelHost.check(self, number: Int, episode: Episode) {
+  _ = tasks.map(episode.panels, max_tasks: panels_at_once, panel => @fetch(number, panel))
+}
+
+fn PanelHost.fetch(self, episode: Int, panel: Str) {
+  name: LogLine = "panel {panel} of episode {episode}"
+  path = web.object_path("/", panel) else fail Incomplete { reason: "{name} isn't a valid path" }
+  (response, size) = @download(path) catch failure {
+    if failure.status() is some(404 | 410) { fail Incomplete { reason: "{name} is missing" } }
+    fail Unreachable { reason: "{name} can't be fetched: {failure}" }
+  }
+
+  if size == 0 { fail Incomplete { reason: "{name} is empty" } }
+
+  // Some hosts answer for a missing file with an error page and a status of 200.
+  if (response.header("content-type") else "").lower_ascii().starts_with("text/") {
+    fail Incomplete { reason: "{name} isn't a picture" }
+  }
+}
+
+fn PanelHost.download(self, path: Url) -> (web.Response, Int) {
+  request = web.Request { max_body: system.no_limit, max_redirects: 5 }
+  var call = @host.open(path, request, time_limit: time_for_a_panel)
+  var piece = List<u8>(), size = 0
+  while call.next(edit piece) { size += piece.size }
+  (call.response, size)
+}
