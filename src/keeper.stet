@@ -1,13 +1,20 @@
 // Brings one series up to date.
 import system
 import zone
+import ./announcer { Announcer }
 import ./calendar { Schedule }
 import ./folder { Episode, Folder, Incomplete }
 import ./ledger { Ledger, Shelf, Step }
 import ./panels { PanelHost }
 import ./storefront { Storefront }
 
-pub data Keeper { folder: Folder, local: zone.Zone, storefront: Storefront, panels: PanelHost }
+pub data Keeper {
+  folder: Folder,
+  local: zone.Zone,
+  storefront: Storefront,
+  panels: PanelHost,
+  announcer: Announcer,
+}
 
 // The work on one series, from reading its files until nothing more can be done.
 type Visit {
@@ -33,6 +40,11 @@ fn Keeper.check_listed(self, series: Str, episode: Int) {
   @panels.check(episode, @storefront.episode(series, episode))
 }
 
+// Reads the whole episode as a reader would.
+fn Keeper.check_readable(self, series: Str, episode: Int) {
+  @panels.check(episode, @storefront.episode_as_reader(series, episode))
+}
+
 // Does all that's due, and returns what couldn't be done. The storefront is read again after every
 // step, so a step is judged by what it changed and not by its reply.
 pub fn Keeper.tend(self, series: Str) -> List<LogLine> {
@@ -49,7 +61,7 @@ pub fn Keeper.tend(self, series: Str) -> List<LogLine> {
     step = steps.first_where(each => not visit.attempts.has(each)) else return visit.problems(shelf)
     visit.attempt(self, step, shelf.as_of)
 
-    // A booking or a postponement is saved now, in case the storefront can't be read again.
+    // What the step did to the ledger is saved now, in case the storefront can't be read again.
     visit.save(@folder)
     shelf = @storefront.shelf(series)
     visit.log_if_shown(step, shelf)
@@ -88,6 +100,12 @@ fn Visit.perform(edit self, keeper: Keeper, step: Step) {
       keeper.storefront.make_free(@series, episode)
     }
     :restore(episode) => keeper.storefront.make_free(@series, episode)
+    :announce(episode) => {
+      keeper.check_readable(@series, episode)
+      keeper.announcer.announce(@series, episode)
+      @ledger.note_announcement()
+      log(@series, "episode {episode} is announced")
+    }
   }
 }
 
@@ -123,8 +141,9 @@ fn Visit.problems(self, shelf: Shelf) -> List<LogLine> {
 }
 
 table describe(step: Step) -> LogLine {
-  :restore(episode) => "make episode {episode} free again"
-  :sell(episode)    => "put episode {episode} on sale"
-  :free(episode)    => "make episode {episode} free"
-  :book(_)          => "start the release that's due"
+  :restore(episode)  => "make episode {episode} free again"
+  :sell(episode)     => "put episode {episode} on sale"
+  :free(episode)     => "make episode {episode} free"
+  :announce(episode) => "announce episode {episode}"
+  :book(_)           => "start the release that's due"
 }

@@ -20,17 +20,20 @@ pub type Ledger {
   pub readonly next_week: Week,  // the first week whose release hasn't been booked or passed over
   pub readonly booked: Progress,
   pub readonly episodes: List<Access>,  // each one that the storefront has shown
+  pub readonly announced: Size,         // readers have been told of the episodes up to this one
 }
   // A second sale is never booked until the storefront has shown the first.
   claim @episodes.size <= @booked.sold <= @episodes.size + 1
-  claim @booked.freed <= @episodes.size
+  claim @announced <= @booked.freed <= @episodes.size
   claim every method { keeps_history(old self, self) }
 
 pub Ledger is Json { is_saved = true }
 
-// No week comes again, no free episode is forgotten, and no promise gets shorter.
+// No week or announcement comes again, no free episode is forgotten, and no promise gets shorter.
 spec fn keeps_history(was: Ledger, now: Ledger) -> Bool {
-  was.next_week <= now.next_week and covers(now.episodes, was.episodes)
+  was.next_week <= now.next_week
+    and was.announced <= now.announced
+    and covers(now.episodes, was.episodes)
 }
 
 spec fn covers(remembered: [Access], seen: [Access]) -> Bool {
@@ -46,6 +49,7 @@ pub type Step =
   | restore(episode: Int)  // free it again, since the storefront has gone back to charging for it
   | sell(episode: Int)
   | free(episode: Int)
+  | announce(episode: Int)
   | book(week: Week)
 
 // A release usually sells one episode and frees one. It does just one of those while the preview is
@@ -64,7 +68,8 @@ pub fn Progress.after_release(self, series: Calendar) -> Progress {
   }
 }
 
-// Takes over a series as the storefront has it. No earlier release counts as missed.
+// Takes over a series as the storefront has it. No earlier release or announcement counts as
+// missed.
 pub fn Ledger.adopt(shelf: Shelf, schedule: Schedule) -> Ledger {
   sold = shelf.episodes.size
   freed = shelf.episodes.find_where(access => access is :paid(_)) else sold
@@ -72,6 +77,7 @@ pub fn Ledger.adopt(shelf: Shelf, schedule: Schedule) -> Ledger {
     next_week: schedule.first_week_after(shelf.as_of),
     booked: Progress { sold, freed },
     episodes: shelf.episodes,
+    announced: freed,
   }
 }
 
@@ -129,6 +135,12 @@ pub fn Ledger.book(edit self, week: Week, series: Calendar) {
   @next_week = week + 1
 }
 
+pub fn Ledger.note_announcement(edit self) {
+  require @announced < @booked.freed
+
+  @announced += 1
+}
+
 // Returns the episodes that have been free, but that the storefront now charges for.
 fn Ledger.to_restore(self, shelf: Shelf) -> List<Int> {
   claim every episode in result { @episodes.get(episode - 1) is some(:free) }
@@ -178,6 +190,11 @@ fn Ledger.to_free(self, shelf: Shelf) -> Int? {
   if until <= shelf.as_of { oldest + 1 } else { none }
 }
 
+fn Ledger.to_announce(self, shelf: Shelf) -> Int? {
+  next = @announced + 1
+  if next <= @booked.freed and shelf.is_free(next) { next } else { none }
+}
+
 fn Ledger.to_book(self, shelf: Shelf, schedule: Schedule) -> Release? {
   claim if result is some(release) { release.at <= shelf.as_of }
 
@@ -193,6 +210,7 @@ pub fn Ledger.steps(self, shelf: Shelf, schedule: Schedule) -> List<Step> {
   var steps = @to_restore(shelf).map(episode => Step.restore(episode))
   if @to_sell(shelf) is some(episode) { steps.push(:sell(episode)) }
   if @to_free(shelf) is some(episode) { steps.push(:free(episode)) }
+  if @to_announce(shelf) is some(episode) { steps.push(:announce(episode)) }
   if @to_book(shelf, schedule) is some(release) { steps.push(:book(release.week)) }
   steps
 }

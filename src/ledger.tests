@@ -51,6 +51,7 @@ test "an episode whose promise is over still waits for the one before it" {
     next_week: fridays().first_week_after(friday(1)),
     booked: Progress { sold: 2, freed: 2 },
     episodes: shelf.episodes,
+    announced: 0,
   }
 
   expect ledger.steps(shelf, fridays()) == []
@@ -85,5 +86,5 @@ test "a new release day doesn't give a week a second release" {
   saturdays.calendar.day = :saturday
   shelf.episodes = [:free, :free, :paid(friday(1)), :paid(friday(2))]
   ledger.observe(shelf)
-  expect ledger.steps(shelf, saturdays) == []
+  expect ledger.steps(shelf, saturdays) == [:announce(2)]
 }

@@ -8,6 +8,7 @@ import io
 import system
 import tasks
 import zone
+import ./announcer { Announcer }
 import ./folder { Folder }
 import ./keeper { Keeper, log }
 import ./panels { PanelHost }
@@ -30,6 +31,7 @@ fn configure(top: Path) -> Keeper {
     local: zone.local(system.time_zone()),
     storefront: Storefront.from_env(),
     panels: PanelHost.from_env(),
+    announcer: Announcer.from_env(),
   }
 }
 

@@ -1,5 +1,6 @@
 // These tests run the real main against fake services, on a simulated machine. Each begins on
 // Monday 1 March 2027, and the series "moth" comes out on Fridays.
+import tasks
 import server/scenarios {
   CommandResult, FakeResponse, Peers, checkpoint, peer_address, read_file, run_command, set_peer,
   wait, write_file,
@@ -43,6 +44,8 @@ fn with_moth(uploaded: Int, story: fn()) {
     "STORE_URL={peer_address("store")}",
     "STORE_TOKEN=staff-token",
     "PANELS_URL={peer_address("panels")}",
+    "ANNOUNCE_URL={peer_address("announcer")}",
+    "ANNOUNCE_TOKEN=announcer-token",
   ]
   scenarios.run(main, autostart: false, settings: variables, () => {
     add_series("moth")
@@ -57,8 +60,15 @@ fn with_moth(uploaded: Int, story: fn()) {
 test "a release sells one episode and frees one, at its time and only once" {
   with_moth(6, () => {
     expect once_at(friday(0) - 1m) == CommandResult {} and Peers.letters() == "FPP"
-    expect once_at(friday(0))
-      == CommandResult { stderr: "moth: episode 4 is on sale\nmoth: episode 2 is free\n" }
+    expect once_at(friday(0)) == CommandResult {
+      stderr: """
+        moth: episode 4 is on sale
+        moth: episode 2 is free
+        moth: episode 2 is announced
+
+        """,
+    }
+
     expect once_at(friday(1) - 1m) == CommandResult {} and Peers.letters() == "FFPP"
   })
 }
@@ -170,6 +180,42 @@ test "a paid episode that has lost a panel isn't made free, and nor is the one a
   })
 }
 
+// ## Announcements
+
+test "an episode isn't announced until a reader can open it" {
+  with_moth(6, () => {
+    Peers.keeps_paywall = true
+    expect once_at(friday(0)).stderr.contains("can't announce episode 2")
+    expect Peers.letters() == "FFPP" and Peers.announced() == []
+
+    Peers.keeps_paywall = false
+    Peers.bad_panels["moth/2/a.png"] = FakeResponse { status: 404 }
+    expect once().exit_code == 1 and Peers.announced() == []
+
+    Peers.bad_panels.clear()
+    expect once().exit_code == 0 and Peers.announced() == ["moth 2"]
+  })
+}
+
+test "releases go on while the announcer is down, and are announced in order when it's back" {
+  with_moth(6, () => {
+    set_peer("announcer", :down)
+    expect once_at(friday(0)).exit_code == 1 and once_at(friday(1)).exit_code == 1
+    expect Peers.letters() == "FFFPP"
+    set_peer("announcer", :ok)
+    expect once().exit_code == 0 and Peers.announced() == ["moth 2", "moth 3"]
+  })
+}
+
+test "an episode that the staff free early is announced on its own day" {
+  with_moth(6, () => {
+    Peers.set_free(2, true)
+    expect once() == CommandResult {} and Peers.announced() == []
+    expect once_at(friday(0)).exit_code == 0 and Peers.letters() == "FFPP"
+    expect Peers.announced() == ["moth 2"]
+  })
+}
+
 // ## Trouble at the storefront, and in the folder
 
 test "an episode that has been free is freed again if the storefront charges for it" {
@@ -226,5 +272,27 @@ test "a folder with no series/ in it is refused" {
   with_moth(3, () => {
     run = run_command("once comics/uploads")
     expect run.exit_code == 2 and run.stderr.contains("no such file or folder")
+  })
+}
+
+// ## Crashes and lost replies
+
+test "whatever fails, a release happens once and is announced once" {
+  with_moth(6, () => {
+    wait_until(friday(0))
+    _ = simulate(() => once())
+
+    // One of the faults sets the date back, and the release then rightly waits for its time.
+    expect once_at(friday(0) + 48h).exit_code == 0
+    expect Peers.letters() == "FFPP" and Peers.announced() == ["moth 2"]
+  })
+}
+
+test "two keepers that start together make one release" {
+  with_moth(6, () => {
+    wait_until(friday(0))
+    runs = simulate(only: [], () => tasks.map_index(2, _ => once()))
+    expect runs.all(run => run.exit_code == 0 or run.stderr.contains("another keeper"))
+    expect Peers.letters() == "FFPP" and Peers.announced() == ["moth 2"]
   })
 }

@@ -14,13 +14,26 @@ pub shared type Services {
   pub shelves: Map<Text, List<Stocked>> = Map(),
   pub bad_panels: Map<Text, FakeResponse> = Map(),
   pub fetched: Set<Text> = Set(),
+  pub announcements: Map<Text, Text> = Map(),  // by idempotency key
+  pub keeps_paywall: Bool = false,             // readers are turned away even from a free episode
   pub ignores_writes: Bool = false,
   pub clock_error: Duration = 0s,
+  // Promises are judged by this, since time that has passed stays passed if the date is set back.
+  pub latest: Moment = Moment.epoch(),
 }
 
 pub Services is Peers {
   fn respond(edit self, request: PeerRequest) -> FakeResponse {
+    @latest = max(@latest, request.at)
     if request.peer == "panels" { return @panel(request.route[1..].join("/")) }
+    if request.peer == "announcer" { return @announce(request) }
+    if request.header("authorization") is none {
+      ["GET", "series", series, "episodes", episode] = request.route
+        else return FakeResponse { status: 401 }
+      if not @is_open(series, number(episode)) { return FakeResponse { status: 402 } }
+      return FakeResponse { body: episode_json(series, number(episode)) }
+    }
+
     if request.header("authorization") != "Bearer staff-token" {
       return FakeResponse { status: 401 }
     }
@@ -33,7 +46,7 @@ pub Services is Peers {
       _ if @ignores_writes => FakeResponse {}
       ["PUT", "series", series, "episodes", episode] => @sell(series, number(episode), request)
       ["POST", "series", series, "episodes", episode, "free"] => {
-        @make_free(series, number(episode), request.at)
+        @make_free(series, number(episode))
       }
       else => FakeResponse { status: 404 }
     }
@@ -90,17 +103,36 @@ fn Services.sell(edit self, series: Str, episode: Int, request: PeerRequest) -> 
   FakeResponse { status: 201 }
 }
 
-fn Services.make_free(edit self, series: Str, episode: Int, now: Moment) -> FakeResponse {
+fn Services.make_free(edit self, series: Str, episode: Int) -> FakeResponse {
   edit shelf = @shelves.get(series) else return FakeResponse { status: 404 }
   if not shelf[episode - 1].was_free {
     expect shelf[..episode - 1].all(earlier => earlier.is_free)
-    expect now - shelf[episode - 1].paid_since >= 24h * shelf[episode - 1].paid_days
+    expect @latest - shelf[episode - 1].paid_since >= 24h * shelf[episode - 1].paid_days
   }
 
   shelf[episode - 1].is_free = true
   shelf[episode - 1].was_free = true
   FakeResponse {}
 }
+
+fn Services.is_open(self, series: Str, episode: Int) -> Bool {
+  not @keeps_paywall and @letters(series).get(episode - 1) == 'F'
+}
+
+fn Services.announce(edit self, request: PeerRequest) -> FakeResponse {
+  expect request.header("authorization") == "Bearer announcer-token"
+  series = request.text_at("series")
+  episode = request.int_at("episode")
+  expect @is_open(series, episode) and @has_served(series, episode)
+
+  key = request.header("idempotency-key") else return FakeResponse { status: 400 }
+  message = "{series} {episode}"
+  expect @announcements.all((other_key, other) => (other_key == key) == (other == message))
+  @announcements[key] = message
+  FakeResponse { status: 202 }
+}
+
+pub fn Services.announced(self) -> List<Text> { @announcements.values() }
 
 // Returns a letter for each episode, which is F if it's free and P if it's paid.
 pub fn Services.letters(self, series: Str = "moth") -> Text {

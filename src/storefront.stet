@@ -9,10 +9,11 @@ import ./ledger { Access, Shelf }
 // Releases go by the storefront's clock, as long as it's this close to the keeper's own.
 const max_clock_difference = 5m
 
-pub type Storefront { staff: web.Client }
+pub type Storefront { staff: web.Client, reader: web.Client }
 
 pub fn Storefront.from_env() -> Storefront {
-  Storefront { staff: web.from_env(url: "STORE_URL", bearer: "STORE_TOKEN") }
+  staff = web.from_env(url: "STORE_URL", bearer: "STORE_TOKEN")
+  Storefront { reader: web.Client { site: staff.site }, staff }
 }
 
 data Listing is Json { now: Moment, episodes: List<Listed> }
@@ -58,6 +59,11 @@ pub fn Storefront.shelf(self, series: Str) -> Shelf {
 
 pub fn Storefront.episode(self, series: Str, episode: Int) -> Episode {
   @staff.get_json<Episode>("/series/{series}/episodes/{episode}")
+}
+
+// Asks with no token, so it fails unless anyone can read the episode.
+pub fn Storefront.episode_as_reader(self, series: Str, episode: Int) -> Episode {
+  @reader.get_json<Episode>("/series/{series}/episodes/{episode}")
 }
 
 // The condition makes a delayed or repeated request harmless. Without it, one could restart a

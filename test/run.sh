@@ -18,7 +18,7 @@ expect_text() {
   grep -qF -- "$2" "$1" || { echo "expected '$2' in $1, but got: $(cat "$1")"; exit 1; }
 }
 
-export STORE_URL="$URL" STORE_TOKEN=token PANELS_URL="$URL"
+export STORE_URL="$URL" STORE_TOKEN=token PANELS_URL="$URL" ANNOUNCE_URL="$URL" ANNOUNCE_TOKEN=token
 
 expect_exit 2 "$PROGRAM" once missing
 expect_text err 'no such file or folder'
