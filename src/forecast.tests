@@ -1,0 +1,94 @@
+import time
+import ./calendar { Break }
+import ./ledger { Shelf }
+import ./samples { friday, fridays }
+
+fn usual_shelf() -> Shelf {
+  Shelf { as_of: friday(0) - 48h, episodes: [:free, :paid(friday(0)), :paid(friday(1))] }
+}
+
+fn events_at(now: Moment, more_fields: Str = "") -> List<(Moment, Int, Change)> {
+  schedule = fridays(more_fields)
+  coming_events(Ledger.adopt(usual_shelf(), schedule), schedule, now)
+    .map(event => (event.at, event.episode, event.change))
+}
+
+test "a break shifts the dates after it" {
+  fields = `, "last_episode": 5, "breaks": [{"from": "2027-03-12", "to": "2027-03-12"}]`
+  expect events_at(friday(0) - 1h, fields) == [
+    (friday(0), 4, :on_sale),
+    (friday(0), 2, :free),
+    (friday(2), 5, :on_sale),
+    (friday(2), 3, :free),
+    (friday(3), 4, :free),
+    (friday(4), 5, :free),
+  ]
+}
+
+test "an overdue sale pushes back the day when that episode is free" {
+  now = friday(0) + 5h
+  expect events_at(now)[0] == (now, 4, :on_sale)
+  expect events_at(now).has((friday(2) + 5h, 4, :free))
+}
+
+test "an endless series has twelve releases ahead, and an endless break has none" {
+  expect events_at(friday(0) - 1h).size == 24
+  expect events_at(friday(0) - 1h, `, "breaks": [{"from": "2027-03-01"}]`) == []
+}
+
+// Takes every step that the ledger allows, with a storefront that never fails.
+fn act(edit ledger: Ledger, edit shelf: Shelf, schedule: Schedule, edit events: List<Event>) {
+  loop {
+    ledger.observe(shelf)
+    ledger.pass_idle_weeks(schedule, shelf.as_of)
+    steps = ledger.steps(shelf, schedule)
+    step = steps.first() else return
+    match step {
+      :book(week) => ledger.book(week, schedule.calendar)
+      :sell(episode) => {
+        shelf.episodes.push(:paid(shelf.as_of + 24h * schedule.calendar.paid_days))
+        events.push(Event { at: shelf.as_of, episode, change: :on_sale })
+      }
+      :free(episode) => {
+        shelf.episodes[episode - 1] = :free
+        events.push(Event { at: shelf.as_of, episode, change: :free })
+      }
+      :announce(_) => ledger.note_announcement()
+      :restore(_) => panic("this storefront never goes back")
+    }
+  }
+}
+
+type Few = Int where 1 <= it <= 6
+type Days = Int where 1 <= it <= 40
+
+test "the forecast is what then happens, after any downtime" (
+  preview: Few,
+  paid_days: Days,
+  last_episode: Few?,
+  days_down: Days,
+  pause: (Days, Days)?,
+) {
+  var schedule = fridays(), shelf = usual_shelf()
+  schedule.calendar.preview = preview
+  schedule.calendar.paid_days = paid_days
+  if last_episode is some(last) { schedule.calendar.last_episode = last }
+  if pause is some((start, length)) {
+    from = friday(0) + 24h * start
+    schedule.calendar.breaks = [Break { from: time.date(from), to: time.date(from + 24h * length) }]
+  }
+
+  var ledger = Ledger.adopt(shelf, schedule), happened = List<Event>()
+  shelf.as_of += 24h * days_down
+  expected = coming_events(ledger, schedule, shelf.as_of)
+  end = shelf.as_of + 24h * 70
+  while shelf.as_of < end {
+    act(edit ledger, edit shelf, schedule, edit happened)
+    shelf.as_of += 24h
+  }
+
+  for change in Change.all {
+    expect happened.filter(event => event.change == change)
+      == expected.filter(event => event.change == change and event.at < end)
+  }
+}
