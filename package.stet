@@ -4,4 +4,4 @@ stet 55 sha384:26ddffcae810c9e652173bd82c143449b901fbec22662ef3d37be99e9c436ea6b
 limits src/main.stet
   may connect to $STORE_URL with STORE_TOKEN, $PANELS_URL, $ANNOUNCE_URL with ANNOUNCE_TOKEN
   may read $1/series, $1/uploads, /etc/localtime, /usr/share/zoneinfo
-  may edit $1/state
+  may edit $1/state, $1/public

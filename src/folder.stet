@@ -1,4 +1,5 @@
-// The publisher's folder. People write series/ and uploads/, and the keeper writes state/.
+// The publisher's folder. People write series/ and uploads/, and the keeper writes state/ and
+// public/.
 import error
 import io
 import json { Json }
@@ -63,4 +64,12 @@ pub fn Folder.ledger(self, series: Str) -> Ledger? {
 
 pub fn Folder.save_ledger(self, series: Str, record: Ledger) {
   io.save("{@top}/state/{series}.json", json.encode(record))
+}
+
+// A file that hasn't changed is left alone, so that a web server can go on caching it.
+pub fn Folder.publish(self, name: Str, contents: Str) {
+  path: Path = "{@top}/public/{name}"
+  if io.exists(path) and io.read(path) == contents.bytes { return }
+  io.make_folders("{@top}/public")
+  io.save(path, contents)
 }

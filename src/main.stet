@@ -12,6 +12,7 @@ import ./announcer { Announcer }
 import ./folder { Folder }
 import ./keeper { Keeper, log }
 import ./panels { PanelHost }
+import ./publish
 import ./storefront { Storefront }
 
 // Moves weekly comics from paid preview to free reading, on schedule.
@@ -42,6 +43,11 @@ fn run_once(keeper: Keeper) -> Bool {
     for problem in problems { log(series, problem) }
     problems.is_empty()
   })
+
+  publish.write_calendar(keeper.folder, keeper.local) catch e {
+    Log.line("can't publish the calendar: {e}")
+    return false
+  }
 
   outcomes.all(is_done => is_done)
 }

@@ -1,5 +1,6 @@
 // These tests run the real main against fake services, on a simulated machine. Each begins on
 // Monday 1 March 2027, and the series "moth" comes out on Fridays.
+import json
 import tasks
 import server/scenarios {
   CommandResult, FakeResponse, Peers, checkpoint, peer_address, read_file, run_command, set_peer,
@@ -213,6 +214,47 @@ test "an episode that the staff free early is announced on its own day" {
     expect once() == CommandResult {} and Peers.announced() == []
     expect once_at(friday(0)).exit_code == 0 and Peers.letters() == "FFPP"
     expect Peers.announced() == ["moth 2"]
+  })
+}
+
+// ## The published calendar
+
+fn published(extension: Str) -> Text {
+  read_file("comics/public/calendar.{extension}") else panic("nothing is published")
+}
+
+// Returns the calendar's time for the first change to moth, or none if that's overdue.
+fn first_published_time() -> Text? {
+  calendar = json.parse(published("json"))
+  copy try calendar.at("series").item(0).at("coming").item(0).at("at").opt_text()
+}
+
+test "the calendar shows a late upload as delayed, and then its new date" {
+  with_moth(3, () => {
+    expect first_published_time() == "2027-03-05T18:00:00Z"
+    _ = once_at(friday(0) + 1h)
+    expect first_published_time() is none
+    expect published("html").contains("<td>Delayed</td><td>Episode 4</td><td>Early access</td>")
+    _ = once_at(friday(0) + 25h)
+    expect first_published_time() == "2027-03-12T18:00:00Z"
+  })
+}
+
+test "the calendar shows a break and the dates after it, in the publisher's time zone" {
+  with_moth(3, () => {
+    set_calendar(`, "breaks": [{"from": "2027-03-01", "to": "2027-03-07", "note": "Back <soon>"}]`)
+    expect run_command("TZ=JST-9 once comics") == CommandResult {}
+    expect first_published_time() == "2027-03-12T09:00:00Z"
+    expect published("html").contains("from 1 Mar 2027 to 7 Mar 2027.</b> Back &lt;soon&gt;")
+    expect published("html").contains("Fri 12 Mar 2027, 18:00 JST</td><td>Episode 2</td><td>Free")
+  })
+}
+
+test "a series whose calendar can't be read has no published dates" {
+  with_moth(3, () => {
+    set_calendar(`, "brakes": []`)
+    expect once().stderr.contains("its calendar has a mistake")
+    expect published("html").contains("to be confirmed") and not published("json").contains("2027")
   })
 }
 
