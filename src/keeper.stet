@@ -1,12 +1,16 @@
-// Brings one series up to date.
+// Brings one series up to date, and checks that its next release is ready.
 import system
 import zone
 import ./announcer { Announcer }
 import ./calendar { Schedule }
 import ./folder { Episode, Folder, Incomplete }
+import ./forecast
 import ./ledger { Ledger, Shelf, Step }
 import ./panels { PanelHost }
 import ./storefront { Storefront }
+
+// How long before a release its panels are first checked.
+const notice = 24h
 
 pub data Keeper {
   folder: Folder,
@@ -43,6 +47,31 @@ fn Keeper.check_listed(self, series: Str, episode: Int) {
 // Reads the whole episode as a reader would.
 fn Keeper.check_readable(self, series: Str, episode: Int) {
   @panels.check(episode, @storefront.episode_as_reader(series, episode))
+}
+
+// Checks the episodes that will soon be sold or freed, and returns a warning for each that isn't
+// ready. It changes nothing, so it can run during a visit. What's overdue is left to the visits.
+pub fn Keeper.look_ahead(self, series: Str) -> List<LogLine> {
+  schedule = Schedule { calendar: @folder.calendar(series), local: @local }
+  ledger = @folder.ledger(series) else return []
+  now = Clock.now()
+  var warnings = List<LogLine>()
+  for event in forecast.coming_events(ledger, schedule, now) {
+    if event.at <= now or event.at > now + notice { continue }
+    @check_coming(series, event.episode, ledger) catch e {
+      warnings.push("not ready for {@local.to_local(event.at)}: {e}")
+    }
+  }
+
+  warnings
+}
+
+fn Keeper.check_coming(self, series: Str, episode: Int, ledger: Ledger) {
+  if episode <= ledger.episodes.size {
+    @check_listed(series, episode)
+  } else {
+    _ = @checked_upload(series, episode)
+  }
 }
 
 // Does all that's due, and returns what couldn't be done. The storefront is read again after every

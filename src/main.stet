@@ -6,13 +6,12 @@ import cli
 import client
 import io
 import system
-import tasks
 import zone
 import ./announcer { Announcer }
 import ./folder { Folder }
-import ./keeper { Keeper, log }
+import ./keeper { Keeper }
 import ./panels { PanelHost }
-import ./publish
+import ./rounds
 import ./storefront { Storefront }
 
 // Moves weekly comics from paid preview to free reading, on schedule.
@@ -22,9 +21,6 @@ type Command =
   | once(folder: cli.File)  // do what's due now, and exit
 
 Options is cli.Cli { command as "COMMAND" }
-
-// This keeps the open connections well under a process's usual limit.
-const series_at_once = 16
 
 fn configure(top: Path) -> Keeper {
   Keeper {
@@ -36,27 +32,11 @@ fn configure(top: Path) -> Keeper {
   }
 }
 
-// Returns true if all that was due has been done.
-fn run_once(keeper: Keeper) -> Bool {
-  outcomes = tasks.map(keeper.folder.series_names(), max_tasks: series_at_once, series => {
-    problems = keeper.tend(series) catch e { ["{e}"] }
-    for problem in problems { log(series, problem) }
-    problems.is_empty()
-  })
-
-  publish.write_calendar(keeper.folder, keeper.local) catch e {
-    Log.line("can't publish the calendar: {e}")
-    return false
-  }
-
-  outcomes.all(is_done => is_done)
-}
-
 fn run(command: Command) -> u8 {
   :once(top) = command
   keeper = configure(top.path())
   _lock = keeper.folder.lock()
-  if run_once(keeper) { 0 } else { 1 }
+  if rounds.run_once(keeper) { 0 } else { 1 }
 }
 
 fn main() -> u8 {

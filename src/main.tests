@@ -181,6 +181,25 @@ test "a paid episode that has lost a panel isn't made free, and nor is the one a
   })
 }
 
+test "both of a release's episodes are checked in the day before it" {
+  with_moth(3, () => {
+    Peers.bad_panels["moth/2/b.png"] = FakeResponse { status: 404 }
+    expect once_at(friday(0) - 25h) == CommandResult {}
+    expect once_at(friday(0) - 23h) == CommandResult {
+      exit_code: 1,
+      stderr: """
+        moth: not ready for 2027-03-05T18:00:00: episode 4 hasn't been uploaded
+        moth: not ready for 2027-03-05T18:00:00: panel moth/2/b.png of episode 2 is missing
+
+        """,
+    }
+
+    upload(4)
+    Peers.bad_panels.clear()
+    expect once() == CommandResult {} and Peers.fetched.size == 4 and Peers.letters() == "FPP"
+  })
+}
+
 // ## Announcements
 
 test "an episode isn't announced until a reader can open it" {
