@@ -30,6 +30,9 @@ type Visit {
   attempts: Map<Step, LogLine> = Map(),
 }
 
+// What a visit couldn't do, and how long it is until the series' next change.
+pub data Outcome { problems: List<LogLine>, next_change: Duration? = none }
+
 pub fn log(series: Str, message: LogLine) { Log.line("{system.unquoted_line(series)}: {message}") }
 
 // Returns an upload whose panels have all just been fetched.
@@ -74,9 +77,9 @@ fn Keeper.check_coming(self, series: Str, episode: Int, ledger: Ledger) {
   }
 }
 
-// Does all that's due, and returns what couldn't be done. The storefront is read again after every
-// step, so a step is judged by what it changed and not by its reply.
-pub fn Keeper.tend(self, series: Str) -> List<LogLine> {
+// Does all that's due. The storefront is read again after every step, so a step is judged by what
+// it changed and not by its reply.
+pub fn Keeper.tend(self, series: Str) -> Outcome {
   schedule = Schedule { calendar: @folder.calendar(series), local: @local }
   saved = @folder.ledger(series)
   var shelf = @storefront.shelf(series)
@@ -87,7 +90,7 @@ pub fn Keeper.tend(self, series: Str) -> List<LogLine> {
     visit.save(@folder)
 
     steps = visit.ledger.steps(shelf, visit.schedule)
-    step = steps.first_where(each => not visit.attempts.has(each)) else return visit.problems(shelf)
+    step = steps.first_where(each => not visit.attempts.has(each)) else return visit.outcome(shelf)
     visit.attempt(self, step, shelf.as_of)
 
     // What the step did to the ledger is saved now, in case the storefront can't be read again.
@@ -155,7 +158,7 @@ fn Visit.log_if_shown(self, step: Step, shelf: Shelf) {
   }
 }
 
-fn Visit.problems(self, shelf: Shelf) -> List<LogLine> {
+fn Visit.outcome(self, shelf: Shelf) -> Outcome {
   var problems = List<LogLine>()
   if shelf.episodes.size < @ledger.episodes.size {
     problems.push("the storefront has lost episode {shelf.episodes.size + 1}, so releases are held")
@@ -166,7 +169,9 @@ fn Visit.problems(self, shelf: Shelf) -> List<LogLine> {
     problems.push("can't {describe(step)}: {reason}")
   }
 
-  problems
+  events = forecast.coming_events(@ledger, @schedule, shelf.as_of)
+  next = events.first_where(event => event.at > shelf.as_of)
+  Outcome { problems, next_change: next.map(event => event.at - shelf.as_of) }
 }
 
 table describe(step: Step) -> LogLine {

@@ -1,3 +1,4 @@
+// keeper run FOLDER
 // keeper once FOLDER
 //
 // Moves weekly comics from paid preview to free reading. README.md describes the folder and the
@@ -5,6 +6,7 @@
 import cli
 import client
 import io
+import sockets
 import system
 import zone
 import ./announcer { Announcer }
@@ -18,9 +20,12 @@ import ./storefront { Storefront }
 data Options { command: Command }
 
 type Command =
+  | run(folder: cli.File)   // keep running, until SIGTERM or Ctrl-C
   | once(folder: cli.File)  // do what's due now, and exit
 
 Options is cli.Cli { command as "COMMAND" }
+
+const shutdown_grace = 10s
 
 fn configure(top: Path) -> Keeper {
   Keeper {
@@ -33,10 +38,19 @@ fn configure(top: Path) -> Keeper {
 }
 
 fn run(command: Command) -> u8 {
-  :once(top) = command
-  keeper = configure(top.path())
+  top = match command {
+    :run(folder) | :once(folder) => folder.path()
+  }
+
+  keeper = configure(top)
   _lock = keeper.folder.lock()
-  if rounds.run_once(keeper) { 0 } else { 1 }
+  match command {
+    :once(_) => if rounds.run_once(keeper) { 0 } else { 1 }
+    :run(_) => {
+      _ = sockets.until_signal([:term, :int], shutdown_grace, () => rounds.run_forever(keeper))
+      0
+    }
+  }
 }
 
 fn main() -> u8 {

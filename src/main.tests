@@ -3,8 +3,9 @@
 import json
 import tasks
 import server/scenarios {
-  CommandResult, FakeResponse, Peers, checkpoint, peer_address, read_file, run_command, set_peer,
-  wait, write_file,
+  Behavior, CommandResult, FakeResponse, HostProcess, Peers, becomes_true, checkpoint, peer_address,
+  power_loss, read_file, remove_file, run_command, set_peer, set_peer_behavior, start_command, wait,
+  write_file,
 }
 import ./samples { calendar_text, friday }
 import ./services { Services, Stocked, episode_json }
@@ -355,5 +356,90 @@ test "two keepers that start together make one release" {
     runs = simulate(only: [], () => tasks.map_index(2, _ => once()))
     expect runs.all(run => run.exit_code == 0 or run.stderr.contains("another keeper"))
     expect Peers.letters() == "FFPP" and Peers.announced() == ["moth 2"]
+  })
+}
+
+// ## A keeper that keeps running
+
+fn start_keeper(moment: Moment) -> HostProcess {
+  wait_until(moment)
+  start_command("run comics")
+}
+
+test "a running keeper warns ahead, releases on the second, publishes, and stops at SIGTERM" {
+  with_moth(3, () => {
+    keeper = start_keeper(friday(0) - 150s)
+    wait(10s)
+    expect keeper.stderr().contains("not ready for 2027-03-05T18:00:00: episode 4 hasn't been")
+    expect once().stderr.contains("another keeper is using this folder")
+    upload(4)
+
+    wait_until(friday(0) - 1s)
+    expect Peers.letters() == "FPP"
+    wait(2s)
+    expect Peers.letters() == "FFPP" and Peers.announced() == ["moth 2"]
+    wait(1m)
+    expect first_published_time() == "2027-03-12T18:00:00Z"
+
+    keeper.signal(:term)
+    expect keeper.wait_for_exit(1s) == 0
+  })
+}
+
+test "a running keeper notices a late upload, a new series, a new break and a change at the storefront" {
+  with_moth(3, () => {
+    _ = start_keeper(friday(0) + 1h)
+    wait(1m)
+    upload(4)
+    add_series("owl")
+    expect becomes_true(2m, () => Peers.letters() == "FFPP" and published("html").contains("owl"))
+
+    Peers.set_free(1, false)
+    set_calendar(`, "breaks": [{"from": "2027-03-12", "to": "2027-03-12"}]`)
+    wait(61s)
+    expect Peers.letters() == "FFPP" and first_published_time() == "2027-03-19T18:00:00Z"
+  })
+}
+
+test "a series whose panel hangs holds up no other, and one that's removed is left alone" {
+  with_moth(4, () => {
+    for series in ["owl", "wren"] {
+      add_series(series)
+      upload(4, series)
+    }
+
+    set_peer_behavior("panels", Behavior { path: "/moth/", response: :stall })
+    _ = start_keeper(friday(0) - 90s)
+    wait(1s)
+    remove_file("comics/series/wren.json")
+    wait_until(friday(0) + 2s)
+    expect Peers.letters("moth") == "FPP" and Peers.letters("wren") == "FPP"
+    expect Peers.announced() == ["owl 2"]
+  })
+}
+
+test "several series keep to their dates for weeks, through flaky services and power cuts" {
+  with_moth(9, () => {
+    names = ["moth", "owl", "wren"]
+    for series in names[1..] {
+      add_series(series)
+      for episode in 4..=9 { upload(episode, series) }
+    }
+
+    expect once().exit_code == 0
+    for week in 0..4 {
+      for peer in ["store", "panels", "announcer"] { set_peer(peer, :flaky(30), optional: true) }
+      _ = start_keeper(friday(week) - 5s)
+      wait(40s)
+      power_loss()
+
+      for peer in ["store", "panels", "announcer"] { set_peer(peer, :ok) }
+      keeper = start_command("run comics")
+      wait(4m)
+      expect names.all(series => Peers.letters(series) == "F".repeat(week + 2) + "PP")
+      expect Peers.announced().size == 3 * (week + 1)
+      keeper.signal(:term)
+      expect keeper.wait_for_exit(1s) == 0
+    }
   })
 }

@@ -1,43 +1,112 @@
-// Runs the keeper's three jobs over all the series: releasing, publishing and checking ahead. Each
-// job logs its own problems, and returns true if it had none.
+// Runs the keeper's three jobs over all the series: releasing, publishing and checking ahead.
 import tasks
-import ./keeper { Keeper, log }
+import ./keeper { Keeper, Outcome, log }
 import ./publish
+import ./roster { Roster, poll_interval }
 
 // These keep the open connections well under a process's usual limit.
 const visits_at_once = 16
 const checks_at_once = 4
 
-fn report(series: Str, problems: [LogLine]) -> Bool {
-  for problem in problems { log(series, problem) }
-  problems.is_empty()
+const check_interval = 1h
+
+// A shutdown makes every call fail, which isn't worth reporting.
+fn report(subject: Str, problems: [LogLine]) {
+  if tasks.is_canceled() { return }
+  for problem in problems { log(subject, problem) }
 }
 
-fn visit(keeper: Keeper, series: Str) -> Bool {
-  report(series, keeper.tend(series) catch e { ["{e}"] })
+// Even a panic ends only this series' visit.
+fn visit(keeper: Keeper, series: Str) -> Outcome {
+  outcome = tasks.isolated(() => keeper.tend(series)) catch e { Outcome { problems: ["{e}"] } }
+  report(series, outcome.problems)
+  outcome
 }
 
+// Returns true if the published calendar is now up to date.
 fn write_calendar(keeper: Keeper) -> Bool {
   publish.write_calendar(keeper.folder, keeper.local) catch e {
-    Log.line("can't publish the calendar: {e}")
+    report("keeper", ["can't publish the calendar: {e}"])
     return false
   }
 
   true
 }
 
+// Returns true if all that's due soon is ready.
 fn check_ahead(keeper: Keeper, names: [Text]) -> Bool {
   outcomes = tasks.map(names, max_tasks: checks_at_once, series => {
-    report(series, keeper.look_ahead(series) catch e { ["can't check ahead: {e}"] })
+    warnings = keeper.look_ahead(series) catch e { ["can't check ahead: {e}"] }
+    report(series, warnings)
+    warnings.is_empty()
   })
 
   not outcomes.has(false)
 }
 
+// Returns true if no job had a problem.
 pub fn run_once(keeper: Keeper) -> Bool {
   names = keeper.folder.series_names()
   visits = tasks.map(names, max_tasks: visits_at_once, series => visit(keeper, series))
   is_published = write_calendar(keeper)
   is_ready = check_ahead(keeper, names)
-  not visits.has(false) and is_published and is_ready
+  visits.all(outcome => outcome.problems.is_empty()) and is_published and is_ready
+}
+
+shared port Turns = Roster { enroll, first_due, start_visit, end_visit }
+
+const roster_changed = tasks.Notify.new()
+
+// Runs the jobs side by side until it's canceled, so that a slow one holds up no other.
+pub fn run_forever(keeper: Keeper) {
+  start = Clock.monotonic()
+  with Turns = Roster.new() {
+    _ = tasks.all(
+      () => repeat_every(poll_interval, () => enroll_series(keeper, start)),
+      () => visit_in_turn(keeper, start),
+      () => repeat_every(poll_interval, () => { _ = write_calendar(keeper) }),
+      () => repeat_every(check_interval, () => {
+        _ = check_ahead(keeper, keeper.folder.series_names())
+      }),
+    )
+  }
+}
+
+fn repeat_every<E: Shown>(interval: Duration, job: fn() fails E) {
+  loop {
+    job() catch e { report("keeper", ["{e}"]) }
+    if tasks.sleep(interval) is not :woke { return }
+  }
+}
+
+fn enroll_series(keeper: Keeper, start: MonotonicTime) {
+  Turns.enroll(keeper.folder.series_names(), Clock.monotonic() - start)
+  roster_changed.wake_all()
+}
+
+fn visit_in_turn(keeper: Keeper, start: MonotonicTime) {
+  tasks.workers(
+    max_tasks: visits_at_once,
+    () => wait_for_turn(start),
+    series => {
+      outcome = visit(keeper, series)
+      Turns.end_visit(
+        series,
+        Clock.monotonic() - start,
+        outcome.problems.is_empty(),
+        outcome.next_change,
+      )
+      roster_changed.wake_all()
+    },
+  )
+}
+
+fn wait_for_turn(start: MonotonicTime) -> tasks.Next<Text> {
+  while not tasks.is_canceled() {
+    now = Clock.monotonic() - start
+    if Turns.start_visit(now) is some(series) { return :ok(series) }
+    _ = roster_changed.wait(if Turns.first_due() is some((_, due)) { due - now } else { forever })
+  }
+
+  :done
 }
