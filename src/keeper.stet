@@ -5,7 +5,7 @@ import ./announcer { Announcer }
 import ./calendar { Schedule }
 import ./folder { Episode, Folder, Incomplete }
 import ./forecast
-import ./ledger { Ledger, Shelf, Step }
+import ./ledger { Ledger, Shelf, Step, is_ready_to_free }
 import ./panels { PanelHost }
 import ./storefront { Storefront }
 
@@ -80,11 +80,37 @@ fn Keeper.check_coming(self, series: Str, episode: Int, ledger: Ledger) {
 // Does all that's due. The storefront is read again after every step, so a step is judged by what
 // it changed and not by its reply.
 pub fn Keeper.tend(self, series: Str) -> Outcome {
+  // Only the episode after the storefront's newest is sold, and only if the ledger has never seen
+  // it.
+  claim before Storefront.sell(_, name, episode, _, _) {
+    last Storefront.shelf(_, name) returned shelf and episode == shelf.episodes.size + 1
+  }
+
+  claim before Storefront.sell(_, _, episode, _, _) {
+    every Folder.ledger returned loaded {
+      if loaded is some(known) { episode > known.episodes.size }
+    }
+  }
+
+  // An episode is freed only in its turn and after its promised period, unless it has been free.
+  claim before Storefront.make_free(_, name, episode) {
+    last Storefront.shelf(_, name) returned shelf
+      and (is_ready_to_free(shelf, episode)
+        or last Ledger.steps(known, _, _) returned _ and known.was_free(episode))
+  }
+
   schedule = Schedule { calendar: @folder.calendar(series), local: @local }
   saved = @folder.ledger(series)
   var shelf = @storefront.shelf(series)
   var visit = Visit { series, ledger: saved else Ledger.adopt(shelf, schedule), schedule, saved }
   loop {
+    invariant visit.series == series
+      and last Storefront.shelf(_, series) returned latest
+      and latest == shelf
+    invariant every Folder.ledger returned loaded {
+      if loaded is some(known) { known.episodes.size <= visit.ledger.episodes.size }
+    }
+
     visit.ledger.observe(shelf)
     visit.ledger.pass_idle_weeks(visit.schedule, shelf.as_of)
     visit.save(@folder)
@@ -115,6 +141,18 @@ fn Visit.attempt(edit self, keeper: Keeper, step: Step, now: Moment) {
 }
 
 fn Visit.perform(edit self, keeper: Keeper, step: Step) {
+  // What's sold is the upload whose panels were just checked.
+  claim before Storefront.sell(_, _, episode, sold, _) {
+    last PanelHost.check(_, episode, checked) returned _ and checked == sold
+  }
+
+  // An announcement waits until a reader has been given the episode, and its panels are checked.
+  claim before Announcer.announce(_, name, episode) {
+    last Storefront.episode_as_reader(_, name, episode) returned seen
+      and last PanelHost.check(_, _, checked) returned _
+      and checked == seen
+  }
+
   match step {
     :book(week) => {
       if @ledger.next_for_sale(@schedule.calendar) is some(episode) {

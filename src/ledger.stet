@@ -141,6 +141,10 @@ pub fn Ledger.note_announcement(edit self) {
   @announced += 1
 }
 
+pub spec fn Ledger.was_free(self, episode: Int) -> Bool {
+  @episodes.get(episode - 1) is some(:free)
+}
+
 // Returns the episodes that have been free, but that the storefront now charges for.
 fn Ledger.to_restore(self, shelf: Shelf) -> List<Int> {
   claim every episode in result { @episodes.get(episode - 1) is some(:free) }
@@ -207,6 +211,16 @@ fn Ledger.to_book(self, shelf: Shelf, schedule: Schedule) -> Release? {
 // Returns all that may be done now, most urgent first. Each step is safe whether or not the others
 // succeed.
 pub fn Ledger.steps(self, shelf: Shelf, schedule: Schedule) -> List<Step> {
+  claim every step in result {
+    match step {
+      :restore(episode) => @was_free(episode)
+      :sell(episode) => episode == shelf.episodes.size + 1 and episode > @episodes.size
+      :free(episode) => is_ready_to_free(shelf, episode)
+      :announce(episode) => shelf.is_free(episode) and episode == @announced + 1
+      :book(_) => true
+    }
+  }
+
   var steps = @to_restore(shelf).map(episode => Step.restore(episode))
   if @to_sell(shelf) is some(episode) { steps.push(:sell(episode)) }
   if @to_free(shelf) is some(episode) { steps.push(:free(episode)) }

@@ -16,6 +16,12 @@ import ./panels { PanelHost }
 import ./rounds
 import ./storefront { Storefront }
 
+// The claims in keeper.stet cover every sale, freeing and announcement, since no other code makes
+// one.
+claim never uses Storefront.sell except [Keeper.tend]
+claim never uses Storefront.make_free except [Keeper.tend]
+claim never uses Announcer.announce except [Keeper.tend]
+
 // Moves weekly comics from paid preview to free reading, on schedule.
 data Options { command: Command }
 
