@@ -1,0 +1,67 @@
+#!/usr/bin/env python3
+"""Runs the built keeper through a real release of a large catalog, in real time."""
+import json
+import os
+import subprocess
+import sys
+import time
+from datetime import timedelta
+from pathlib import Path
+
+sys.path.insert(0, str(Path(__file__).resolve().parent.parent / "demo"))
+from publisher import TOKEN, Publisher, now
+
+SERIES, EPISODES = 200, 1000
+
+# In this zone it's about noon, so no day ends and no clock changes during the test.
+os.environ["TZ"] = f"NOON{now().hour - 12}"
+time.tzset()
+
+url = os.environ["URL"]
+os.environ.update(
+    STORE_URL=url,
+    STORE_TOKEN=TOKEN,
+    PANELS_URL=f"{url}/panels",
+    ANNOUNCE_URL=url,
+    ANNOUNCE_TOKEN=TOKEN,
+)
+publisher = Publisher(int(os.environ["PORT"]), "comics", panel_count=20, panel_bytes=200_000)
+names = [f"series-{i:03}" for i in range(SERIES)]
+
+# The keeper has to meet every series before its release, however slow this machine is. So it first
+# sees calendars that start in a later year, and then the real ones.
+for name in names:
+    publisher.add_series(name, EPISODES, now())
+    Path(f"comics/series/{name}.json").write_text(
+        '{"title": "Soon", "day": "sunday", "at": "23:59:59.999", "preview": 2, "paid_days": 14,'
+        f' "starts": "{now().year + 2}-01-01"}}'
+    )
+subprocess.run([os.environ["PROGRAM"], "once", "comics"], check=True)
+
+release = now() + timedelta(seconds=5)
+for name in names:
+    publisher.add_series(name, EPISODES, release)
+
+with open("log", "w") as log:
+    keeper = subprocess.Popen([os.environ["PROGRAM"], "run", "comics"], stderr=log)
+try:
+    deadline = time.monotonic() + 180
+    while len(publisher.announcements) < SERIES:
+        assert keeper.poll() is None and time.monotonic() < deadline, Path("log").read_text()
+        time.sleep(0.1)
+    print(f"{SERIES} series were announced within {(now() - release).total_seconds():.1f} s")
+    keeper.terminate()
+    assert keeper.wait(15) == 0
+finally:
+    keeper.kill()
+
+# A second keeper finds nothing left to release.
+subprocess.run([os.environ["PROGRAM"], "once", "comics"], check=True)
+for name in names:
+    shelf = publisher.shelves[name]
+    assert [each["number"] for each in shelf if each["access"] == "paid"] == [EPISODES, EPISODES + 1]
+    assert publisher.announcements[f"{name}/{EPISODES - 1}"] == {"series": name, "episode": EPISODES - 1}
+assert len(publisher.announcements) == SERIES
+
+calendar = json.loads(Path("comics/public/calendar.json").read_text())
+assert [series["coming"][0]["episode"] for series in calendar["series"]] == [EPISODES + 2] * SERIES
