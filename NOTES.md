@@ -23,3 +23,30 @@ SPEC.md is a brief, so these were decided here. The owner may want them otherwis
 5. I'm never sold an episode that has a panel missing.
 6. A series moves one step for each release day outside its breaks, and a crash never repeats or
    loses a step.
+
+## Other rules
+- The keeper takes a new series as the storefront has it, and begins at its next release time. It
+  doesn't announce the episodes before the oldest paid one.
+- A series has at most one release in each week from Monday to Sunday, even if its day is changed.
+- While the preview is too short, a release sells an episode and frees none. While it's too long, or
+  once the last episode is on sale, a release frees one and sells none.
+- A break cancels the releases whose dates fall in it. What's owed from before it still goes out.
+- An episode whose promise outlasts its release day becomes free as soon as the promise ends, on any
+  day. So a catch-up can free several episodes together.
+- A change to `paid_days` applies only to later sales. A day is 24 hours.
+- A release time that a clock change skips or repeats is taken at its later reading.
+- An upload counts as late if its file is missing or malformed, or if a panel has a bad path, gets a
+  404 or 410, is empty or is served as text. Any other failure is an outage, which delays the release
+  but moves no later dates.
+- An upload that arrived while the keeper was down, or couldn't reach the storefront, counts as
+  having been in time.
+- A paid episode with a bad panel stays paid, and holds back the free dates of those after it.
+- An episode that's freed by hand stays free, and is announced on the day that it was due.
+- Announcements go out in number order, so one that fails holds back the later ones of its series.
+- A series is held, and then catches up, while its calendar or its state file can't be read, its
+  list at the storefront has a gap, or the storefront's clock is over five minutes from the keeper's.
+- If the storefront loses a series' newest episodes, nothing is sold until its staff put them back.
+- `run` tries a series with a problem again after 10 seconds, slowing to every five minutes.
+- The published calendar has the next 12 releases, and supposes that uploads will be in time. It
+  gives no episode titles, and no time for a change that's overdue.
+- Only one keeper can use a folder at a time.
