@@ -206,7 +206,7 @@ test "both of a release's episodes are checked in the day before it" {
 test "an episode isn't announced until a reader can open it" {
   with_moth(6, () => {
     Peers.keeps_paywall = true
-    expect once_at(friday(0)).stderr.contains("can't announce episode 2")
+    expect once_at(friday(0)).stderr.contains("can't announce episode 2: a reader can't open it")
     expect Peers.letters() == "FFPP" and Peers.announced() == []
 
     Peers.keeps_paywall = false
@@ -307,6 +307,20 @@ test "episodes that the storefront has lost aren't sold again" {
     message = "moth: the storefront has lost episode 1, so releases are held\n"
     expect once_at(friday(0)) == CommandResult { exit_code: 1, stderr: message }
     expect Peers.letters() == ""
+  })
+}
+
+test "a list that can't be had or has a gap holds the series, and the log says why" {
+  with_moth(6, () => {
+    gapped = `{"now": "2027-03-05T18:00:00Z", "episodes": [{"number": 2, "access": "free"}]}`
+    (behavior, complaint) = each(
+      (Behavior { response: :down }, "moth: can't get the storefront's list: "),
+      (Behavior { body: gapped }, "moth: the storefront lists episode 2 where 1 should be"),
+    )
+    set_peer_behavior("store", behavior)
+    expect once_at(friday(0)).stderr.starts_with(complaint) and Peers.letters() == "FPP"
+    set_peer("store", :ok)
+    expect once_at(friday(0) + 48h).exit_code == 0 and Peers.letters() == "FFPP"
   })
 }
 

@@ -16,6 +16,13 @@ pub fn Storefront.from_env() -> Storefront {
   Storefront { reader: web.Client { site: staff.site }, staff }
 }
 
+// The HTTP client's own errors don't say which service was called, or what for.
+pub data ReadFailure { reason: LogLine }
+
+ReadFailure is Shown {
+  fn text(self) -> LogLine { @reason }
+}
+
 data Listing is Json { now: Moment, episodes: List<Listed> }
 type Listed = paid(Paid) | free(Free)
 data Paid { number: Int, paid_since: Moment, paid_days: Positive }
@@ -54,16 +61,24 @@ fn Listing.shelf(self, now: Moment) -> Shelf {
 }
 
 pub fn Storefront.shelf(self, series: Str) -> Shelf {
-  @staff.get_json<Listing>("/series/{series}/episodes").shelf(Clock.now())
+  listing = @staff.get_json<Listing>("/series/{series}/episodes") catch e {
+    fail ReadFailure { reason: "can't get the storefront's list: {e}" }
+  }
+
+  listing.shelf(Clock.now())
 }
 
 pub fn Storefront.episode(self, series: Str, episode: Int) -> Episode {
-  @staff.get_json<Episode>("/series/{series}/episodes/{episode}")
+  @staff.get_json<Episode>("/series/{series}/episodes/{episode}") catch e {
+    fail ReadFailure { reason: "can't get episode {episode} from the storefront: {e}" }
+  }
 }
 
 // Asks with no token, so it fails unless anyone can read the episode.
 pub fn Storefront.episode_as_reader(self, series: Str, episode: Int) -> Episode {
-  @reader.get_json<Episode>("/series/{series}/episodes/{episode}")
+  @reader.get_json<Episode>("/series/{series}/episodes/{episode}") catch e {
+    fail ReadFailure { reason: "a reader can't open it at the storefront: {e}" }
+  }
 }
 
 // The condition makes a delayed or repeated request harmless. Without it, one could restart a
