@@ -18,9 +18,10 @@ import ./storefront { Storefront }
 
 // The claims in keeper.stet cover every sale, freeing and announcement, since no other code makes
 // one.
-claim never uses Storefront.sell except [Keeper.tend]
-claim never uses Storefront.make_free except [Keeper.tend]
-claim never uses Announcer.announce except [Keeper.tend]
+claim never uses Storefront.sell except [keeper.Visit.perform]
+claim never uses Storefront.make_free except [keeper.Visit.perform]
+claim never uses Announcer.announce except [keeper.Visit.perform]
+claim never uses keeper.Visit.perform except [Keeper.tend]
 
 // Moves weekly comics from paid preview to free reading, on schedule.
 data Options { command: Command }
