@@ -124,6 +124,21 @@ test "a break isn't made up afterward, even if it's taken out of the calendar" {
   })
 }
 
+test "a new series waits for its start, and fills its preview before anything is free" {
+  with_moth(3, () => {
+    set_calendar(`, "breaks": [{"from": "2027-03-01"}]`)
+    Peers.shelves["owl"] = []
+    write_file("comics/series/owl.json", calendar_text(`, "starts": "2027-03-12"`))
+    for episode in 1..=3 { upload(episode, "owl") }
+    for week, letters in ["", "P", "PP", "FPP"] {
+      expect once_at(friday(week) + 1m * week).exit_code == 0 and Peers.letters("owl") == letters
+    }
+
+    expect Peers.announced() == ["owl 1"]
+    expect published("html").contains("until further notice") and Peers.letters("moth") == "FPP"
+  })
+}
+
 test "after the last episode the rest become free, and a sequel has no releases to make up" {
   with_moth(3, () => {
     set_calendar(`, "last_episode": 3`)
