@@ -92,6 +92,13 @@ pub fn Keeper.tend(self, series: Str) -> Outcome {
     }
   }
 
+  // Buyers are promised the period that's in this series' own calendar.
+  claim before Storefront.sell(_, name, _, _, paid_days) {
+    name == series
+      and last Folder.calendar(_, series) returned written
+      and paid_days == written.paid_days
+  }
+
   // An episode is freed only in its turn and after its promised period, unless it has been free.
   claim before Storefront.make_free(_, name, episode) {
     last Storefront.shelf(_, name) returned shelf
@@ -107,6 +114,8 @@ pub fn Keeper.tend(self, series: Str) -> Outcome {
     invariant visit.series == series
       and last Storefront.shelf(_, series) returned latest
       and latest == shelf
+    invariant last Folder.calendar(_, series) returned written
+      and written == visit.schedule.calendar
     invariant every Folder.ledger returned loaded {
       if loaded is some(known) { known.episodes.size <= visit.ledger.episodes.size }
     }

@@ -96,6 +96,22 @@ test "a shorter period in the calendar doesn't apply to what's already on sale" 
   })
 }
 
+test "a sale promises the calendar's period, and is freed no sooner and no later" {
+  with_moth(9, () => {
+    days = each(15, 20, 30)
+    write_file("comics/series/moth.json", calendar_text().replace("14", "{days}"))
+    expect once_at(friday(0)).exit_code == 0 and Peers.stocked(4).paid_days == days
+
+    // The next sale has a period of its own, which changes nothing for this one.
+    write_file("comics/series/moth.json", calendar_text().replace("14", "3"))
+    expect once_at(friday(1)).exit_code == 0 and Peers.stocked(5).paid_days == 3
+
+    end = Peers.stocked(4).paid_since + 24h * days
+    expect once_at(end - 2s).exit_code == 0 and Peers.letters().starts_with("FFFP")
+    expect once_at(end).exit_code == 0 and Peers.letters().starts_with("FFFF")
+  })
+}
+
 test "an upload that's a few hours late still goes out that week" {
   with_moth(3, () => {
     message = "moth: can't start the release that's due: episode 4 hasn't been uploaded\n"

@@ -93,10 +93,9 @@ fn Services.listing(self, series: Str, now: Moment) -> FakeResponse {
 fn Services.sell(edit self, series: Str, episode: Int, request: PeerRequest) -> FakeResponse {
   expect @has_served(series, episode)
   expect request.text_at("panels.1") == panels_of(series, episode)[1]
+  expect request.header("if-none-match") == "*"  // Without it, a late repeat would sell it again.
   edit shelf = @shelves.get(series) else return FakeResponse { status: 404 }
-  if episode <= shelf.size and request.header("if-none-match") == "*" {
-    return FakeResponse { status: 412 }
-  }
+  if episode <= shelf.size { return FakeResponse { status: 412 } }
 
   expect episode == shelf.size + 1  // Episodes go on sale in order, and only once.
   shelf.push(Stocked { paid_since: request.at, paid_days: request.int_at("paid_days") })
@@ -138,6 +137,11 @@ pub fn Services.announced(self) -> List<Text> { @announcements.values() }
 pub fn Services.letters(self, series: Str = "moth") -> Text {
   shelf = @shelves.get(series) else panic("there's no such series")
   shelf.map(stocked => if stocked.is_free { "F" } else { "P" }).join("")
+}
+
+pub fn Services.stocked(self, episode: Int) -> Stocked {
+  shelf = @shelves.get("moth") else panic("there's no such series")
+  shelf[episode - 1]
 }
 
 // Changes an episode as the storefront's staff might.

@@ -46,6 +46,24 @@ fn Listed.access(self) -> Access {
 }
 
 fn Listing.shelf(self, now: Moment) -> Shelf {
+  // Each episode is read under its own number, and a promise runs its full length from the sale.
+  claim if succeeds {
+    result.episodes.size == @episodes.size and every listed in @episodes {
+      match listed {
+        :free(free) => result.episodes.get(free.number - 1) is some(:free)
+        :paid(paid) => result.episodes.get(paid.number - 1) is some(:paid(until))
+          and until == paid.paid_since + 24h * paid.paid_days
+      }
+    }
+  }
+
+  claim if succeeds {
+    every number in 1..=result.episodes.size { @episodes.any(listed => listed.number() == number) }
+  }
+
+  // Promises are timed by the clock that started them.
+  claim if succeeds { result.as_of == @now and now - 5m <= @now <= now + 5m }
+
   if @now < now - max_clock_difference or @now > now + max_clock_difference {
     fail error.other("the storefront's clock says {@now}, and the keeper's says {now}")
   }
@@ -61,6 +79,12 @@ fn Listing.shelf(self, now: Moment) -> Shelf {
 }
 
 pub fn Storefront.shelf(self, series: Str) -> Shelf {
+  claim if succeeds {
+    last web.Client.get_json<Listing>(_, _) returned listing
+      and last Listing.shelf(listing, _) returned shelf
+      and shelf == result
+  }
+
   listing = @staff.get_json<Listing>("/series/{series}/episodes") catch e {
     fail ReadFailure { reason: "can't get the storefront's list: {e}" }
   }
@@ -84,6 +108,12 @@ pub fn Storefront.episode_as_reader(self, series: Str, episode: Int) -> Episode 
 // The condition makes a delayed or repeated request harmless. Without it, one could restart a
 // promised period, or charge for an episode that has since become free.
 pub fn Storefront.sell(self, series: Str, episode: Int, upload: Episode, paid_days: Positive) {
+  claim before web.Client.request(_, _, sent) {
+    sent.headers.has(("if-none-match", "*"))
+      and sent.body is :json(text)
+      and text == json.encode(Sale { title: upload.title, panels: upload.panels, paid_days })
+  }
+
   body = json.encode(Sale { title: upload.title, panels: upload.panels, paid_days })
   call = web.Request { method: "PUT", headers: [("if-none-match", "*")], body: :json(body) }
   _ = @staff.request("/series/{series}/episodes/{episode}", call)
