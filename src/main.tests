@@ -8,7 +8,7 @@ import server/scenarios {
   write_file,
 }
 import ./samples { calendar_text, friday }
-import ./services { Services, Stocked, episode_json }
+import ./services { Services, Stocked }
 
 with scenarios
 with Peers = Services {}
@@ -20,7 +20,7 @@ fn set_calendar(more_fields: Str) {
 }
 
 fn upload(episode: Int, series: Str = "moth") {
-  write_file("comics/uploads/{series}/{episode}.json", episode_json(series, episode))
+  write_file("comics/uploads/{series}/{episode}.json", Peers.episode_json(series, episode))
 }
 
 // Adds a series whose episode 1 is free, and whose 2 and 3 are promised until the next two Fridays.
@@ -174,14 +174,60 @@ test "an upload with a bad panel is as late as one that hasn't come" {
   with_moth(6, () => {
     (response, complaint) = each(
       (FakeResponse { status: 404 }, "is missing"),
+      (FakeResponse { status: 410 }, "is missing"),
       (FakeResponse { body: "" }, "is empty"),
       (FakeResponse { headers: [("content-type", "text/html")] }, "isn't a picture"),
+      (FakeResponse { headers: [("content-type", "Text/Plain")] }, "isn't a picture"),
     )
     Peers.bad_panels["moth/4/b.png"] = response
     expect once_at(friday(0)).stderr.contains("panel moth/4/b.png of episode 4 {complaint}")
     expect once_at(friday(0) + 25h).stderr.contains("later dates have moved")
     Peers.bad_panels.clear()
     expect once() == CommandResult {} and Peers.letters() == "FPP"
+  })
+}
+
+test "any one bad panel of a long episode holds its sale, its freeing and its announcement" {
+  with_moth(3, () => {
+    Peers.panel_count = 20
+    upload(4)
+    at = each(0, 5, 6, 12, 19)
+    gone = FakeResponse { status: 404 }
+
+    Peers.bad_panels[Peers.panels_of("moth", 4)[at]] = gone
+    expect once_at(friday(0)).exit_code == 1 and Peers.letters() == "FPP"
+
+    Peers.bad_panels.clear()
+    Peers.bad_panels[Peers.panels_of("moth", 2)[at]] = gone
+    expect once().exit_code == 1 and Peers.letters() == "FPPP"
+
+    Peers.set_free(2, true)
+    expect once().exit_code == 1 and Peers.announced() == []
+
+    Peers.bad_panels.clear()
+    expect once().exit_code == 0 and Peers.announced() == ["moth 2"] and Peers.fetched.size == 40
+  })
+}
+
+test "a panel that's refused, cut short or endless delays a release, but moves no later dates" {
+  with_moth(6, () => {
+    trouble = each(
+      Behavior { response: :status(403) },
+      Behavior { headers: [("content-length", "100")], body: "pix" },
+      Behavior { body: "pix".repeat(1000), send_duration: 150s },
+    )
+    set_peer_behavior("panels", Behavior { ..trouble, path: "/moth/4/b.png" })
+    expect once_at(friday(0) + 49h).stderr.contains("moth/4/b.png of episode 4 can't be fetched")
+    expect Peers.letters() == "FPP"
+    set_peer("panels", :ok)
+    expect once().exit_code == 0 and Peers.letters() == "FFPP"
+  })
+}
+
+test "a panel may be large, or have moved" {
+  with_moth(4, () => {
+    if each(true, false) { Peers.panel_bytes = 17 << 20 } else { Peers.moves_panels = true }
+    expect once_at(friday(0)).exit_code == 0 and Peers.letters() == "FFPP"
   })
 }
 

@@ -25,12 +25,23 @@ Unreachable is Shown {
 
 // Downloads every panel to its end.
 pub fn PanelHost.check(self, number: Int, episode: Episode) {
+  claim if succeeds {
+    every panel in episode.panels { PanelHost.fetch(_, _, panel) returned _ }
+  }
+
   _ = tasks.map(episode.panels, max_tasks: panels_at_once, panel => @fetch(number, panel))
 }
 
+// Returns none for a panel that would be outside the host's folder.
+fn path_of(panel: Str) -> Url? { web.object_path("/", panel) }
+
 fn PanelHost.fetch(self, episode: Int, panel: Str) {
+  claim if succeeds {
+    last PanelHost.download(_, asked) returned (_, bytes) and path_of(panel) == asked and bytes > 0
+  }
+
   name: LogLine = "panel {panel} of episode {episode}"
-  path = web.object_path("/", panel) else fail Incomplete { reason: "{name} isn't a valid path" }
+  path = path_of(panel) else fail Incomplete { reason: "{name} isn't a valid path" }
   (response, size) = @download(path) catch failure {
     if failure.status() is some(404 | 410) { fail Incomplete { reason: "{name} is missing" } }
     fail Unreachable { reason: "{name} can't be fetched: {failure}" }
@@ -45,6 +56,11 @@ fn PanelHost.fetch(self, episode: Int, panel: Str) {
 }
 
 fn PanelHost.download(self, path: Url) -> (web.Response, Int) {
+  // A download that breaks off doesn't count.
+  claim if succeeds {
+    web.Client.open(_, path) returned _ and last web.Call.next returned false
+  }
+
   request = web.Request { max_body: system.no_limit, max_redirects: 5 }
   var call = @host.open(path, request, time_limit: time_for_a_panel)
   var piece = List<u8>(), size = 0

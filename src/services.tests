@@ -13,6 +13,9 @@ pub data Stocked {
 pub shared type Services {
   pub shelves: Map<Text, List<Stocked>> = Map(),
   pub bad_panels: Map<Text, FakeResponse> = Map(),
+  pub panel_count: Int = 2,  // in each episode, named a.png, b.png and so on
+  pub panel_bytes: Size = 6,
+  pub moves_panels: Bool = false,  // each is redirected to a folder named moved
   pub fetched: Set<Text> = Set(),
   pub announcements: Map<Text, Text> = Map(),  // by idempotency key
   pub keeps_paywall: Bool = false,             // readers are turned away even from a free episode
@@ -31,7 +34,7 @@ pub Services is Peers {
       ["GET", "series", series, "episodes", episode] = request.route
         else return FakeResponse { status: 401 }
       if not @is_open(series, number(episode)) { return FakeResponse { status: 402 } }
-      return FakeResponse { body: episode_json(series, number(episode)) }
+      return FakeResponse { body: @episode_json(series, number(episode)) }
     }
 
     if request.header("authorization") != "Bearer staff-token" {
@@ -41,7 +44,7 @@ pub Services is Peers {
     match request.route {
       ["GET", "series", series, "episodes"] => @listing(series, request.at)
       ["GET", "series", series, "episodes", episode] => {
-        FakeResponse { body: episode_json(series, number(episode)) }
+        FakeResponse { body: @episode_json(series, number(episode)) }
       }
       _ if @ignores_writes => FakeResponse {}
       ["PUT", "series", series, "episodes", episode] => @sell(series, number(episode), request)
@@ -55,22 +58,27 @@ pub Services is Peers {
 
 fn number(text: Str) -> Int { text.to_int() else panic("that isn't a number") }
 
-fn panels_of(series: Str, episode: Int) -> List<Text> {
-  ["{series}/{episode}/a.png", "{series}/{episode}/b.png"]
+pub fn Services.panels_of(self, series: Str, episode: Int) -> List<Text> {
+  List.filled_by(@panel_count, i => "{series}/{episode}/{Char('a' + u8(i))}.png")
 }
 
-pub fn episode_json(series: Str, episode: Int) -> Text {
-  json.object().put("title", "Part {episode}").put("panels", panels_of(series, episode)).finish()
+pub fn Services.episode_json(self, series: Str, episode: Int) -> Text {
+  json.object().put("title", "Part {episode}").put("panels", @panels_of(series, episode)).finish()
 }
 
-fn Services.panel(edit self, path: Str) -> FakeResponse {
+fn Services.panel(edit self, asked: Str) -> FakeResponse {
+  path = asked.trim_prefix("moved/")
+  if @moves_panels and path == asked {
+    return FakeResponse { status: 302, headers: [("location", "/moved/{path}")] }
+  }
+
   if @bad_panels.get(path) is some(response) { return response }
   @fetched.add(path)
-  FakeResponse { headers: [("content-type", "image/png")], body: "pixels" }
+  FakeResponse { headers: [("content-type", "image/png")], body: "x".repeat(@panel_bytes) }
 }
 
 fn Services.has_served(self, series: Str, episode: Int) -> Bool {
-  panels_of(series, episode).all(panel => @fetched.has(panel) and not @bad_panels.has(panel))
+  @panels_of(series, episode).all(panel => @fetched.has(panel) and not @bad_panels.has(panel))
 }
 
 fn Services.listing(self, series: Str, now: Moment) -> FakeResponse {
@@ -92,7 +100,9 @@ fn Services.listing(self, series: Str, now: Moment) -> FakeResponse {
 
 fn Services.sell(edit self, series: Str, episode: Int, request: PeerRequest) -> FakeResponse {
   expect @has_served(series, episode)
-  expect request.text_at("panels.1") == panels_of(series, episode)[1]
+  expect request.text_at("title") == "Part {episode}"
+  expect request.int_at("panels.size") == @panel_count
+  for i, panel in @panels_of(series, episode) { expect request.text_at("panels.{i}") == panel }
   expect request.header("if-none-match") == "*"  // Without it, a late repeat would sell it again.
   edit shelf = @shelves.get(series) else return FakeResponse { status: 404 }
   if episode <= shelf.size { return FakeResponse { status: 412 } }
