@@ -9,6 +9,9 @@ pub type Positive = Int where it >= 1
 // one release in each, so a change to its day or time can't give it the same week twice.
 pub type Week = Int
 
+// Dates run from the year 0 to 9999, and this allows a week more at each end.
+pub fn is_possible_week(week: Week) -> Bool { -102_791 <= week <= 418_986 }
+
 const first_monday = -3  // as a day number
 
 pub type Weekday = monday | tuesday | wednesday | thursday | friday | saturday | sunday

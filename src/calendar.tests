@@ -25,6 +25,13 @@ test "a break with no end leaves no release" {
   expect schedule.release_after("2027-03-01T00:00:00Z") is none
 }
 
+test "every week that a ledger can reach is a possible one" {
+  var schedule = fridays()
+  schedule.calendar.day = each(Weekday.all)
+  end = each("0000-01-01T00:00:00Z", "9999-12-31T23:59:59Z")
+  expect is_possible_week(schedule.first_week_after(moment(end)))
+}
+
 test "releases keep their local time when the clocks change" {
   berlin = zone.parse_posix("CET-1CEST,M3.5.0,M10.5.0/3") else panic("that's a zone")
   var schedule = Schedule { ..fridays(), local: berlin }

@@ -59,7 +59,15 @@ pub fn Folder.ledger(self, series: Str) -> Ledger? {
     return none
   }
 
-  json.decode<Ledger>(text) catch e { fail error.other("its file in state/ is damaged: {e}") }
+  record = json.decode<Ledger>(text) catch e {
+    fail error.other("its file in state/ is damaged: {e}")
+  }
+
+  if not calendar.is_possible_week(record.next_week) {
+    fail error.other("its file in state/ is damaged: there's no week {record.next_week}")
+  }
+
+  record
 }
 
 pub fn Folder.save_ledger(self, series: Str, record: Ledger) {

@@ -421,6 +421,28 @@ test "a damaged calendar or ledger holds its own series, and no other" {
   })
 }
 
+test "a ledger whose numbers are impossible is damaged, and stops nothing but its own series" {
+  with_moth(4, () => {
+    add_series("owl")
+    upload(4, "owl")
+    expect once().exit_code == 0
+    (right, wrong) = each(
+      (`"next_week":2983`, `"next_week":9223372036854775807`),
+      (`"next_week":2983`, `"next_week":-2983000`),
+      (`"sold":3`, `"sold":5`),
+      (`"freed":1`, `"freed":4`),
+      (`"announced":1`, `"announced":2`),
+    )
+    saved = read_file("comics/state/moth.json") else panic("the keeper has met moth")
+    write_file("comics/state/moth.json", saved.replace(right, wrong))
+
+    run = once_at(friday(0))
+    expect run.exit_code == 1 and run.stderr.contains("its file in state/ is damaged")
+    expect Peers.letters("moth") == "FPP" and Peers.letters("owl") == "FFPP"
+    expect published("html").contains("to be confirmed")
+  })
+}
+
 test "a folder with no series/ in it is refused" {
   with_moth(3, () => {
     run = run_command("once comics/uploads")
