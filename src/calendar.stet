@@ -47,21 +47,58 @@ fn Break.covers(self, date: time.Date) -> Bool { @from <= date and date <= (@to 
 
 // Returns the series' day in this week, or none if that's after the year 9999.
 fn Calendar.date_in(self, week: Week) -> time.Date? {
+  claim if result is some(date) { date.weekday() == Int(@day) + 1 and week_of(date) == week }
+
   time.Date.from_day_number(try time.DayNumber.of(week * 7 + first_monday + Int(@day)))
 }
 
 // A time that a clock change repeats or skips is taken at its later reading, so it's never early.
 fn Schedule.time_on(self, date: time.Date) -> Moment {
+  claim if 0 < date.year < 9999 {
+    every moment: Moment {
+      if @local.shows(moment, zone.LocalTime { date, time: @calendar.at }) {
+        moment <= result and @local.shows(result, zone.LocalTime { date, time: @calendar.at })
+      }
+    }
+  }
+
   match @local.to_moment(zone.LocalTime { date, time: @calendar.at }) {
     :unique(at) => at
     :ambiguous(first, second) | :skipped(first, second) => max(first, second)
   }
 }
 
+// The series has started by its day in this week, and that day isn't in any break.
+pub spec fn Calendar.has_release(self, week: Week) -> Bool {
+  @date_in(week) is some(date)
+    and (if @starts is some(start) { start <= date })
+    and every pause in @breaks { date < pause.from or pause.to is some(last) and last < date }
+}
+
+// This week has a release, and its time has come.
+pub spec fn Schedule.is_due(self, week: Week, now: Moment) -> Bool {
+  @calendar.has_release(week) and @calendar.date_in(week) is some(date) and @time_on(date) <= now
+}
+
 // Returns the first release in this week or a later one, or none if a break has no end.
 pub fn Schedule.next_release(self, from: Week) -> Release? {
+  claim if result is some(release) {
+    release.week >= from and every now: Moment { @is_due(release.week, now) == (release.at <= now) }
+  }
+
+  // No release is passed over.
+  claim if @calendar.date_in(from) is not none {
+    every later: Week {
+      if later >= from and @calendar.has_release(later) {
+        result is some(release) and release.week <= later
+      }
+    }
+  }
+
   var week = from
   loop {
+    invariant week >= from and every passed in from..week { not @calendar.has_release(passed) }
+
     date = try @calendar.date_in(week)
     if @calendar.starts is some(start) and date < start {
       week = max(week + 1, week_of(start))
@@ -75,6 +112,8 @@ pub fn Schedule.next_release(self, from: Week) -> Release? {
 
 // Returns the first week whose usual release time is after `moment`, even if it's in a break.
 pub fn Schedule.first_week_after(self, moment: Moment) -> Week {
+  claim not @is_due(result, moment)
+
   // A clock change can push Sunday's release into Monday, so this begins a week early.
   var week = week_of(@local.to_local(moment).date) - 1
   while @calendar.date_in(week) is some(date) and @time_on(date) <= moment { week += 1 }

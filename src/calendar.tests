@@ -45,6 +45,14 @@ test "releases keep their local time when the clocks change" {
   expect schedule.release_after("2027-10-30T00:00:00Z") == moment("2027-10-31T01:30:00Z")
 }
 
+test "a Sunday release that a clock change pushes into Monday still happens" {
+  var schedule = fridays()
+  schedule.local = zone.parse_posix("UTC0DST,M3.5.0/23,M10.5.0") else panic("that's a zone")
+  schedule.calendar.day = :sunday
+  schedule.calendar.at = time.TimeOfDay.of(23, 30, 0) else panic("that's a time")
+  expect schedule.release_after("2027-03-28T23:15:00Z") == moment("2027-03-28T23:30:00Z")
+}
+
 test "a calendar with a mistake in it is refused" {
   mistake = each(
     `, "brakes": []`,
