@@ -5,7 +5,7 @@ import ./announcer { Announcer }
 import ./calendar { Schedule }
 import ./folder { Episode, Folder, Incomplete }
 import ./forecast
-import ./ledger { Ledger, Shelf, Step, is_ready_to_free }
+import ./ledger { Access, Ledger, Shelf, Step, covers, is_ready_to_free, keeps_history }
 import ./panels { PanelHost }
 import ./storefront { Storefront }
 
@@ -77,6 +77,30 @@ fn Keeper.check_coming(self, series: Str, episode: Int, ledger: Ledger) {
   }
 }
 
+// The storefront has shown this episode as free, in this visit or as the loaded ledger has it.
+spec fn has_been_free(episode: Int) -> Bool {
+  (any Storefront.shelf returned seen { seen.episodes.get(episode - 1) is some(:free) })
+    or any Folder.ledger returned loaded { loaded is some(known) and known.was_free(episode) }
+}
+
+spec fn has_outlasted_promises(episode: Int, now: Moment) -> Bool {
+  (every Storefront.shelf returned seen { is_promise_over(seen.episodes, episode, now) })
+    and every Folder.ledger returned loaded {
+      if loaded is some(known) { is_promise_over(known.episodes, episode, now) }
+    }
+}
+
+spec fn is_promise_over(episodes: [Access], episode: Int, now: Moment) -> Bool {
+  if episodes.get(episode - 1) is some(:paid(until)) { until <= now }
+}
+
+spec fn remembers_all(record: Ledger) -> Bool {
+  (every Storefront.shelf returned seen { covers(record.episodes, seen.episodes) })
+    and every Folder.ledger returned loaded {
+      if loaded is some(known) { keeps_history(known, record) }
+    }
+}
+
 // Does all that's due. The storefront is read again after every step, so a step is judged by what
 // it changed and not by its reply.
 pub fn Keeper.tend(self, series: Str) -> Outcome {
@@ -99,12 +123,17 @@ pub fn Keeper.tend(self, series: Str) -> Outcome {
       and paid_days == written.paid_days
   }
 
-  // An episode is freed only in its turn and after its promised period, unless it has been free.
+  // An episode is freed only in its turn, and once every promise that was seen for it is over, in
+  // this visit or an earlier one. The exception is an episode that has been free already.
   claim before Storefront.make_free(_, name, episode) {
-    last Storefront.shelf(_, name) returned shelf
-      and (is_ready_to_free(shelf, episode)
-        or last Ledger.steps(known, _, _) returned _ and known.was_free(episode))
+    name == series
+      and last Storefront.shelf(_, series) returned shelf
+      and (has_been_free(episode)
+        or is_ready_to_free(shelf, episode) and has_outlasted_promises(episode, shelf.as_of))
   }
+
+  // A save keeps all that was loaded, and all that the storefront has shown since.
+  claim before Folder.save_ledger(_, name, record) { name == series and remembers_all(record) }
 
   schedule = Schedule { calendar: @folder.calendar(series), local: @local }
   saved = @folder.ledger(series)
@@ -117,7 +146,15 @@ pub fn Keeper.tend(self, series: Str) -> Outcome {
     invariant last Folder.calendar(_, series) returned written
       and written == visit.schedule.calendar
     invariant every Folder.ledger returned loaded {
-      if loaded is some(known) { known.episodes.size <= visit.ledger.episodes.size }
+      if loaded is some(known) { keeps_history(known, visit.ledger) }
+    }
+
+    invariant every Storefront.shelf returned seen {
+      seen == shelf or covers(visit.ledger.episodes, seen.episodes)
+    }
+
+    invariant every episode in 1..=visit.ledger.episodes.size {
+      if visit.ledger.was_free(episode) { has_been_free(episode) }
     }
 
     visit.ledger.observe(shelf)
@@ -142,6 +179,8 @@ fn Visit.save(edit self, folder: Folder) {
 }
 
 fn Visit.attempt(edit self, keeper: Keeper, step: Step, now: Moment) {
+  claim keeps_history(old @ledger, @ledger) and @ledger.episodes == old @ledger.episodes
+
   @attempts[step] = "the storefront accepted the change, but doesn't show it"
   @perform(keeper, step) catch e {
     @attempts[step] = "{e}"

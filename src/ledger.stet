@@ -30,13 +30,13 @@ pub type Ledger {
 pub Ledger is Json { is_saved = true }
 
 // No week or announcement comes again, no free episode is forgotten, and no promise gets shorter.
-spec fn keeps_history(was: Ledger, now: Ledger) -> Bool {
+pub spec fn keeps_history(was: Ledger, now: Ledger) -> Bool {
   was.next_week <= now.next_week
     and was.announced <= now.announced
     and covers(now.episodes, was.episodes)
 }
 
-spec fn covers(remembered: [Access], seen: [Access]) -> Bool {
+pub spec fn covers(remembered: [Access], seen: [Access]) -> Bool {
   seen.size <= remembered.size and every i in 0..seen.size {
     match remembered[i] {
       :free => true
@@ -216,6 +216,8 @@ pub fn Ledger.steps(self, shelf: Shelf, schedule: Schedule) -> List<Step> {
       :restore(episode) => @was_free(episode)
       :sell(episode) => episode == shelf.episodes.size + 1 and episode > @episodes.size
       :free(episode) => is_ready_to_free(shelf, episode)
+        and @episodes.get(episode - 1) is some(:paid(until))
+        and until <= shelf.as_of
       :announce(episode) => shelf.is_free(episode) and episode == @announced + 1
       :book(_) => true
     }

@@ -367,6 +367,17 @@ test "an episode that has been free is freed again if the storefront charges for
   })
 }
 
+test "a longer promise that the storefront once showed is kept, even after a power cut" {
+  with_moth(4, () => {
+    Peers.set_period(2, 16)
+    expect once() == CommandResult {}
+    power_loss()
+    Peers.set_period(2, 14)
+    expect once_at(friday(0) + 48h - 2s).exit_code == 0 and Peers.letters() == "FPPP"
+    expect once_at(friday(0) + 48h).exit_code == 0 and Peers.letters() == "FFPP"
+  })
+}
+
 test "a change that the storefront accepts but doesn't make is reported, and tried again" {
   with_moth(6, () => {
     Peers.ignores_writes = true

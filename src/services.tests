@@ -160,3 +160,8 @@ pub fn Services.set_free(edit self, episode: Int, is_free: Bool) {
   shelf[episode - 1].is_free = is_free
   if is_free { shelf[episode - 1].was_free = true }
 }
+
+pub fn Services.set_period(edit self, episode: Int, paid_days: Int) {
+  edit shelf = @shelves.get("moth") else panic("there's no such series")
+  shelf[episode - 1].paid_days = paid_days
+}
