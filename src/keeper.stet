@@ -101,6 +101,19 @@ spec fn remembers_all(record: Ledger) -> Bool {
     }
 }
 
+// The next visit would load this ledger, if the keeper crashed now.
+spec fn is_saved(record: Ledger) -> Bool {
+  if Folder.save_ledger called {
+    last Folder.save_ledger(_, _, saved) returned _ and saved == record
+  } else {
+    last Folder.ledger returned some(loaded) and loaded == record
+  }
+}
+
+spec fn is_new_series() -> Bool {
+  Folder.save_ledger never called and last Folder.ledger returned none
+}
+
 // Does all that's due. The storefront is read again after every step, so a step is judged by what
 // it changed and not by its reply.
 pub fn Keeper.tend(self, series: Str) -> Outcome {
@@ -132,6 +145,31 @@ pub fn Keeper.tend(self, series: Str) -> Outcome {
         or is_ready_to_free(shelf, episode) and has_outlasted_promises(episode, shelf.as_of))
   }
 
+  // Nothing is sold or freed until its release has been booked and saved.
+  claim before Storefront.sell(_, _, episode, _, _) {
+    any record: Ledger { is_saved(record) and episode <= record.booked.sold }
+  }
+
+  claim before Storefront.make_free(_, _, episode) {
+    any record: Ledger {
+      is_saved(record) and (episode <= record.booked.freed or record.was_free(episode))
+    }
+  }
+
+  // A release is only booked once it's due, and a new series starts with none outstanding.
+  claim before Folder.save_ledger(_, _, record) {
+    last Storefront.shelf(_, series) returned shelf
+      and last Folder.calendar(_, series) returned written
+      and if is_new_series() {
+        record.owes_nothing(shelf)
+      } else {
+        any was: Ledger {
+          is_saved(was)
+            and record.books_only_due(was, shelf, Schedule { calendar: written, local: @local })
+        }
+      }
+  }
+
   // A save keeps all that was loaded, and all that the storefront has shown since.
   claim before Folder.save_ledger(_, name, record) { name == series and remembers_all(record) }
 
@@ -144,7 +182,13 @@ pub fn Keeper.tend(self, series: Str) -> Outcome {
       and last Storefront.shelf(_, series) returned latest
       and latest == shelf
     invariant last Folder.calendar(_, series) returned written
-      and written == visit.schedule.calendar
+      and identical(visit.schedule, Schedule { calendar: written, local: @local })
+    invariant if visit.saved is some(record) {
+      record == visit.ledger and is_saved(record)
+    } else {
+      is_new_series() and visit.ledger.owes_nothing(shelf)
+    }
+
     invariant every Folder.ledger returned loaded {
       if loaded is some(known) { keeps_history(known, visit.ledger) }
     }
@@ -180,6 +224,10 @@ fn Visit.save(edit self, folder: Folder) {
 
 fn Visit.attempt(edit self, keeper: Keeper, step: Step, now: Moment) {
   claim keeps_history(old @ledger, @ledger) and @ledger.episodes == old @ledger.episodes
+  claim @ledger.booked == old @ledger.booked
+    or step is :book(week)
+      and @ledger.next_week == week + 1
+      and @ledger.booked == (old @ledger.booked).after_release(@schedule.calendar)
 
   @attempts[step] = "the storefront accepted the change, but doesn't show it"
   @perform(keeper, step) catch e {

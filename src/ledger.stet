@@ -11,7 +11,11 @@ pub type Access = paid(until: Moment) | free
 // A series as the storefront showed it at `as_of`, by its own clock. Episode 1 comes first.
 pub data Shelf { as_of: Moment, episodes: List<Access> }
 
-pub fn Shelf.is_free(self, episode: Int) -> Bool { @episodes.get(episode - 1) is some(:free) }
+pub fn Shelf.is_free(self, episode: Int) -> Bool {
+  claim result == (1 <= episode <= @episodes.size and @episodes[episode - 1] is :free)
+
+  @episodes.get(episode - 1) is some(:free)
+}
 
 // The releases so far put the episodes up to `sold` on sale, and make those up to `freed` free.
 pub data Progress { sold: Size, freed: Size }
@@ -45,6 +49,25 @@ pub spec fn covers(remembered: [Access], seen: [Access]) -> Bool {
   }
 }
 
+// Every release that's booked is one that the storefront shows as made.
+pub spec fn Ledger.owes_nothing(self, shelf: Shelf) -> Bool {
+  @booked.sold == shelf.episodes.size
+    and @announced == @booked.freed
+    and every i in 0..@booked.freed { shelf.episodes[i] is :free }
+}
+
+// Since `was`, this has booked no release, or else one that's due and whose week hasn't been used.
+// An episode that the storefront's staff sold by hand needs no release.
+pub spec fn Ledger.books_only_due(self, was: Ledger, shelf: Shelf, schedule: Schedule) -> Bool {
+  week = @next_week - 1
+  books_none = @booked.freed == was.booked.freed
+    and was.booked.sold <= @booked.sold <= max(was.booked.sold, shelf.episodes.size)
+  books_one = week >= was.next_week
+    and schedule.is_due(week, shelf.as_of)
+    and @booked == was.booked.after_release(schedule.calendar)
+  books_none or books_one
+}
+
 pub type Step =
   | restore(episode: Int)  // free it again, since the storefront has gone back to charging for it
   | sell(episode: Int)
@@ -57,6 +80,16 @@ pub type Step =
 pub fn Progress.after_release(self, series: Calendar) -> Progress {
   claim @sold <= result.sold <= @sold + 1 and @freed <= result.freed <= @freed + 1
   claim result.freed == @freed or result.freed <= @sold
+
+  // Nothing is sold past the last episode, and after that each release frees one.
+  claim if series.last_episode is some(last) and @sold >= last {
+    result.sold == @sold and (result.freed > @freed or @freed >= @sold)
+  } else {
+    // A series that's still running never stands still, and its preview nears the right length.
+    result != self
+      and (result.sold - result.freed) - (@sold - @freed)
+        == (series.preview - (@sold - @freed)).sign()
+  }
 
   ahead = @sold - @freed
   has_ended = series.last_episode is some(last) and @sold >= last
@@ -129,7 +162,7 @@ pub fn Ledger.next_for_sale(self, series: Calendar) -> Int? {
 
 pub fn Ledger.book(edit self, week: Week, series: Calendar) {
   require week >= @next_week and @booked.sold == @episodes.size
-  claim @next_week > week and @booked == (old @booked).after_release(series)
+  claim @next_week == week + 1 and @booked == (old @booked).after_release(series)
 
   @booked = @booked.after_release(series)
   @next_week = week + 1
@@ -200,7 +233,9 @@ fn Ledger.to_announce(self, shelf: Shelf) -> Int? {
 }
 
 fn Ledger.to_book(self, shelf: Shelf, schedule: Schedule) -> Release? {
-  claim if result is some(release) { release.at <= shelf.as_of }
+  claim if result is some(release) {
+    release.at <= shelf.as_of and schedule.is_due(release.week, shelf.as_of)
+  }
 
   if @booked.sold > @episodes.size or shelf.episodes.size < @episodes.size { return none }
   if @is_over(schedule.calendar) { return none }
@@ -214,12 +249,14 @@ pub fn Ledger.steps(self, shelf: Shelf, schedule: Schedule) -> List<Step> {
   claim every step in result {
     match step {
       :restore(episode) => @was_free(episode)
-      :sell(episode) => episode == shelf.episodes.size + 1 and episode > @episodes.size
+      :sell(episode) =>
+        episode == shelf.episodes.size + 1 and @episodes.size < episode <= @booked.sold
       :free(episode) => is_ready_to_free(shelf, episode)
+        and episode <= @booked.freed
         and @episodes.get(episode - 1) is some(:paid(until))
         and until <= shelf.as_of
       :announce(episode) => shelf.is_free(episode) and episode == @announced + 1
-      :book(_) => true
+      :book(week) => week >= @next_week and schedule.is_due(week, shelf.as_of)
     }
   }
 

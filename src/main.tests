@@ -4,8 +4,8 @@ import json
 import tasks
 import server/scenarios {
   Behavior, CommandResult, FakeResponse, HostProcess, Peers, becomes_true, checkpoint, peer_address,
-  power_loss, read_file, remove_file, run_command, set_peer, set_peer_behavior, start_command, wait,
-  write_file,
+  power_loss, read_file, remove_file, run_command, set_disk_fault, set_peer, set_peer_behavior,
+  start_command, wait, write_file,
 }
 import ./samples { calendar_text, friday }
 import ./services { Services, Stocked }
@@ -451,6 +451,15 @@ test "a ledger whose numbers are impossible is damaged, and stops nothing but it
     expect run.exit_code == 1 and run.stderr.contains("its file in state/ is damaged")
     expect Peers.letters("moth") == "FPP" and Peers.letters("owl") == "FFPP"
     expect published("html").contains("to be confirmed")
+  })
+}
+
+test "a release that can't be saved isn't made" {
+  with_moth(6, () => {
+    set_disk_fault(:full)
+    expect once_at(friday(0)).exit_code == 1 and Peers.letters() == "FPP"
+    set_disk_fault(:ok)
+    expect once().exit_code == 0 and Peers.letters() == "FFPP"
   })
 }
 
