@@ -170,6 +170,27 @@ pub fn Keeper.tend(self, series: Str) -> Outcome {
       }
   }
 
+  // Episodes are announced in number order, once they're released and listed as free.
+  claim before Announcer.announce(_, name, episode) {
+    name == series
+      and last Storefront.shelf(_, series) returned shelf
+      and shelf.is_free(episode)
+      and any record: Ledger {
+        is_saved(record) and record.announced + 1 == episode and episode <= record.booked.freed
+      }
+  }
+
+  // An episode only counts as announced once the announcer has accepted it.
+  claim before Folder.save_ledger(_, _, record) {
+    is_new_series() or any was: Ledger {
+      is_saved(was)
+        and (record.announced == was.announced
+          or record.announced == was.announced + 1
+            and last Announcer.announce(_, _, episode) returned _
+            and episode == record.announced)
+    }
+  }
+
   // A save keeps all that was loaded, and all that the storefront has shown since.
   claim before Folder.save_ledger(_, name, record) { name == series and remembers_all(record) }
 

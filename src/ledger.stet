@@ -255,7 +255,8 @@ pub fn Ledger.steps(self, shelf: Shelf, schedule: Schedule) -> List<Step> {
         and episode <= @booked.freed
         and @episodes.get(episode - 1) is some(:paid(until))
         and until <= shelf.as_of
-      :announce(episode) => shelf.is_free(episode) and episode == @announced + 1
+      :announce(episode) =>
+        shelf.is_free(episode) and episode == @announced + 1 and episode <= @booked.freed
       :book(week) => week >= @next_week and schedule.is_due(week, shelf.as_of)
     }
   }

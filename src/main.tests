@@ -305,6 +305,31 @@ test "releases go on while the announcer is down, and are announced in order whe
   })
 }
 
+test "series with odd or similar names each get their own announcement" {
+  with_moth(4, () => {
+    // Episode 2 of "owl1" and episode 12 of "owl" are due together.
+    for series in ["owl", "owl1", "café #2?"] {
+      add_series(series)
+      upload(4, series)
+    }
+
+    back_issue = Stocked { paid_since: friday(-20), paid_days: 14, is_free: true, was_free: true }
+    Peers.shelves["owl"] = List.filled(10, back_issue) + (Peers.shelves.get("owl") else [])
+    upload(14, "owl")
+    expect once().exit_code == 0 and once_at(friday(0)).exit_code == 0
+    expect Peers.announced().sorted() == ["café #2? 2", "moth 2", "owl 12", "owl1 2"]
+  })
+}
+
+test "an announcement that was accepted isn't requested again" {
+  with_moth(4, () => {
+    Peers.closes_after_announcement = true
+    expect once_at(friday(0)).stderr.contains("can't get the storefront's list")
+    Peers.closes_after_announcement = false
+    expect once() == CommandResult {} and Peers.announced() == ["moth 2"]
+  })
+}
+
 test "an episode that the staff free early is announced on its own day" {
   with_moth(6, () => {
     Peers.set_free(2, true)

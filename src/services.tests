@@ -17,8 +17,9 @@ pub shared type Services {
   pub panel_bytes: Size = 6,
   pub moves_panels: Bool = false,  // each is redirected to a folder named moved
   pub fetched: Set<Text> = Set(),
-  pub announcements: Map<Text, Text> = Map(),  // by idempotency key
-  pub keeps_paywall: Bool = false,             // readers are turned away even from a free episode
+  pub announcements: Map<Text, Text> = Map(),   // by idempotency key
+  pub keeps_paywall: Bool = false,              // readers are turned away even from a free episode
+  pub closes_after_announcement: Bool = false,  // the storefront goes down once there's been one
   pub ignores_writes: Bool = false,
   pub clock_error: Duration = 0s,
   // Promises are judged by this, since time that has passed stays passed if the date is set back.
@@ -30,6 +31,10 @@ pub Services is Peers {
     @latest = max(@latest, request.at)
     if request.peer == "panels" { return @panel(request.route[1..].join("/")) }
     if request.peer == "announcer" { return @announce(request) }
+    if @closes_after_announcement and not @announcements.is_empty() {
+      return FakeResponse { status: 503 }
+    }
+
     if request.header("authorization") is none {
       ["GET", "series", series, "episodes", episode] = request.route
         else return FakeResponse { status: 401 }

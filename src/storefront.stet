@@ -10,6 +10,7 @@ import ./ledger { Access, Shelf }
 const max_clock_difference = 5m
 
 pub type Storefront { staff: web.Client, reader: web.Client }
+  claim @reader.auth is none and @reader.headers.is_empty()
 
 pub fn Storefront.from_env() -> Storefront {
   staff = web.from_env(url: "STORE_URL", bearer: "STORE_TOKEN")
@@ -100,6 +101,13 @@ pub fn Storefront.episode(self, series: Str, episode: Int) -> Episode {
 
 // Asks with no token, so it fails unless anyone can read the episode.
 pub fn Storefront.episode_as_reader(self, series: Str, episode: Int) -> Episode {
+  claim if succeeds {
+    last web.Client.get_json<Episode>(caller, _) returned given
+      and caller.auth is none
+      and caller.headers.is_empty()
+      and given == result
+  }
+
   @reader.get_json<Episode>("/series/{series}/episodes/{episode}") catch e {
     fail ReadFailure { reason: "a reader can't open it at the storefront: {e}" }
   }
