@@ -71,6 +71,12 @@ pub fn Folder.ledger(self, series: Str) -> Ledger? {
 }
 
 pub fn Folder.save_ledger(self, series: Str, record: Ledger) {
+  claim if succeeds {
+    last io.save(_, contents, is_durable) returned _
+      and is_durable
+      and contents == json.encode(record).bytes
+  }
+
   io.save("{@top}/state/{series}.json", json.encode(record))
 }
 

@@ -117,6 +117,10 @@ spec fn is_new_series() -> Bool {
 // Does all that's due. The storefront is read again after every step, so a step is judged by what
 // it changed and not by its reply.
 pub fn Keeper.tend(self, series: Str) -> Outcome {
+  // The other claims are all about this series' own ledger and list.
+  claim before Folder.ledger(_, name) { name == series }
+  claim before Storefront.shelf(_, name) { name == series }
+
   // Only the episode after the storefront's newest is sold, and only if the ledger has never seen
   // it.
   claim before Storefront.sell(_, name, episode, _, _) {
@@ -258,9 +262,21 @@ fn Visit.attempt(edit self, keeper: Keeper, step: Step, now: Moment) {
 }
 
 fn Visit.perform(edit self, keeper: Keeper, step: Step) {
-  // What's sold is the upload whose panels were just checked.
+  // What's sold is that episode's own upload, whose panels were just checked.
   claim before Storefront.sell(_, _, episode, sold, _) {
     last PanelHost.check(_, episode, checked) returned _ and checked == sold
+  }
+
+  claim before Storefront.sell(_, name, episode, sold, _) {
+    last Folder.upload(_, name, episode) returned uploaded and uploaded == sold
+  }
+
+  // An episode's panels are checked again before it first becomes free.
+  claim before Storefront.make_free(_, name, episode) {
+    step == :restore(episode)
+      or last Storefront.episode(_, name, episode) returned listed
+        and last PanelHost.check(_, _, checked) returned _
+        and checked == listed
   }
 
   // An announcement waits until a reader has been given the episode, and its panels are checked.

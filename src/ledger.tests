@@ -88,3 +88,7 @@ test "a new release day doesn't give a week a second release" {
   ledger.observe(shelf)
   expect ledger.steps(shelf, saturdays) == [:announce(2)]
 }
+
+test "a ledger reads back as it was saved" (ledger: Ledger) {
+  expect json.decode<Ledger>(json.encode(ledger)) == ledger
+}
