@@ -174,6 +174,26 @@ pub fn Keeper.tend(self, series: Str) -> Outcome {
       }
   }
 
+  // A release is never dropped, unless an upload is missing or faulty.
+  claim before Folder.save_ledger(_, _, record) {
+    is_new_series()
+      or Keeper.checked_upload failed Incomplete { .. }
+      or last Folder.calendar(_, series) returned written and any was: Ledger {
+        is_saved(was)
+          and record.drops_no_release(was, Schedule { calendar: written, local: @local })
+      }
+  }
+
+  // If a visit reports no problem, it has left nothing undone.
+  claim if succeeds and result.problems.is_empty() {
+    last Storefront.shelf(_, series) returned shelf
+      and last Folder.calendar(_, series) returned written
+      and any record: Ledger {
+        is_saved(record)
+          and record.is_up_to_date(shelf, Schedule { calendar: written, local: @local })
+      }
+  }
+
   // Episodes are announced in number order, once they're released and listed as free.
   claim before Announcer.announce(_, name, episode) {
     name == series
@@ -193,6 +213,11 @@ pub fn Keeper.tend(self, series: Str) -> Outcome {
             and last Announcer.announce(_, _, episode) returned _
             and episode == record.announced)
     }
+  }
+
+  // A visit saves all that it has seen before it ends.
+  claim if succeeds {
+    any record: Ledger { is_saved(record) and remembers_all(record) }
   }
 
   // A save keeps all that was loaded, and all that the storefront has shown since.
@@ -250,6 +275,11 @@ fn Visit.save(edit self, folder: Folder) {
 fn Visit.attempt(edit self, keeper: Keeper, step: Step, now: Moment) {
   claim keeps_history(old @ledger, @ledger) and @ledger.episodes == old @ledger.episodes
   claim @ledger.booked == old @ledger.booked
+    or step is :book(week)
+      and @ledger.next_week == week + 1
+      and @ledger.booked == (old @ledger.booked).after_release(@schedule.calendar)
+  claim @ledger.next_week == old @ledger.next_week
+    or Keeper.checked_upload failed Incomplete { .. }
     or step is :book(week)
       and @ledger.next_week == week + 1
       and @ledger.booked == (old @ledger.booked).after_release(@schedule.calendar)
@@ -330,6 +360,10 @@ fn Visit.log_if_shown(self, step: Step, shelf: Shelf) {
 }
 
 fn Visit.outcome(self, shelf: Shelf) -> Outcome {
+  claim if result.problems.is_empty() {
+    @ledger.episodes.size <= shelf.episodes.size and @ledger.steps(shelf, @schedule).is_empty()
+  }
+
   var problems = List<LogLine>()
   if shelf.episodes.size < @ledger.episodes.size {
     problems.push("the storefront has lost episode {shelf.episodes.size + 1}, so releases are held")

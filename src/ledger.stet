@@ -68,6 +68,31 @@ pub spec fn Ledger.books_only_due(self, was: Ledger, shelf: Shelf, schedule: Sch
   books_none or books_one
 }
 
+// If this has gone past the release that `was` waited for, it has booked that one and stopped
+// there. A series that has nothing left to sell or free has no release to wait for.
+pub spec fn Ledger.drops_no_release(self, was: Ledger, schedule: Schedule) -> Bool {
+  if schedule.next_release(was.next_week) is some(owed) and owed.week < @next_week {
+    @is_over(schedule.calendar)
+      or @next_week == owed.week + 1 and @booked == was.booked.after_release(schedule.calendar)
+  }
+}
+
+// No release is due, and those that are booked have been made and announced, as far as the promises
+// allow. Nothing that has been free is paid.
+pub spec fn Ledger.is_up_to_date(self, shelf: Shelf, schedule: Schedule) -> Bool {
+  oldest_paid = shelf.episodes.find_where(access => access is :paid(_)) else shelf.episodes.size
+  @booked.sold == shelf.episodes.size
+    and (every i in 0..shelf.episodes.size {
+      if @was_free(i + 1) { shelf.episodes[i] is :free }
+    })
+    and (oldest_paid >= @booked.freed
+      or @episodes[oldest_paid] is :paid(until) and until > shelf.as_of)
+    and @announced >= min(oldest_paid, @booked.freed)
+    and if schedule.next_release(@next_week) is some(next) {
+      next.at > shelf.as_of or @is_over(schedule.calendar)
+    }
+}
+
 pub type Step =
   | restore(episode: Int)  // free it again, since the storefront has gone back to charging for it
   | sell(episode: Int)
@@ -139,7 +164,14 @@ pub fn Ledger.observe(edit self, shelf: Shelf) {
   @booked.sold = max(@booked.sold, count)
 }
 
-fn Ledger.is_over(self, series: Calendar) -> Bool { @booked.after_release(series) == @booked }
+fn Ledger.is_over(self, series: Calendar) -> Bool {
+  claim result
+    == (series.last_episode is some(last)
+      and last <= @booked.sold
+      and @booked.freed == @booked.sold)
+
+  @booked.after_release(series) == @booked
+}
 
 // Moves past the weeks with no release as they go by, so that they can't look like missed ones if a
 // break is later removed from the calendar, or a finished series goes on.
@@ -257,8 +289,16 @@ pub fn Ledger.steps(self, shelf: Shelf, schedule: Schedule) -> List<Step> {
         and until <= shelf.as_of
       :announce(episode) =>
         shelf.is_free(episode) and episode == @announced + 1 and episode <= @booked.freed
-      :book(week) => week >= @next_week and schedule.is_due(week, shelf.as_of)
+      :book(week) => week >= @next_week
+        and schedule.is_due(week, shelf.as_of)
+        and schedule.next_release(@next_week)?.week == week
     }
+  }
+
+  claim if result.is_empty()
+      and @episodes.size == shelf.episodes.size
+      and covers(@episodes, shelf.episodes) {
+    @is_up_to_date(shelf, schedule)
   }
 
   var steps = @to_restore(shelf).map(episode => Step.restore(episode))

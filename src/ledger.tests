@@ -29,6 +29,21 @@ test "a preview that's too long shrinks by one a week" {
     == Progress { sold: 5, freed: 2 }
 }
 
+test "a series that's already past its last episode sells no more" {
+  expect Progress { sold: 5, freed: 3 }.after_release(fridays(`, "last_episode": 4`).calendar)
+    == Progress { sold: 5, freed: 4 }
+}
+
+test "a new series owes nothing, even if an episode was freed out of turn" {
+  shelf = Shelf { as_of: friday(0) + 1h, episodes: [:free, :paid(friday(-1)), :free] }
+  expect Ledger.adopt(shelf, fridays()).steps(shelf, fridays()) == []
+}
+
+test "a release isn't booked while the storefront has lost an episode" {
+  shelf = Shelf { as_of: friday(0), episodes: [:free, :paid(friday(0))] }
+  expect usual_ledger().steps(shelf, fridays()) == []
+}
+
 test "a release is booked at its time, and then sells one episode and frees one" {
   ledger = usual_ledger()
   expect ledger.steps(usual_shelf(friday(0) - 1ms), fridays()) == []

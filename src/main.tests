@@ -250,12 +250,34 @@ test "an outage of the panel host delays a release, but moves no later dates" {
   })
 }
 
+test "an upload that breaks after its release has begun moves the later dates" {
+  with_moth(6, () => {
+    Peers.ignores_writes = true
+    expect once_at(friday(0)).exit_code == 1
+    Peers.ignores_writes = false
+    Peers.bad_panels["moth/4/a.png"] = FakeResponse { status: 404 }
+    expect once_at(friday(1) + 25h).stderr.contains("later dates have moved")
+
+    // The release that had begun is finished, and the one that it held up isn't made up.
+    Peers.bad_panels.clear()
+    expect once().exit_code == 0 and Peers.letters() == "FFPP"
+  })
+}
+
 test "a paid episode that has lost a panel isn't made free, and nor is the one after it" {
   with_moth(6, () => {
     Peers.bad_panels["moth/2/a.png"] = FakeResponse { status: 404 }
     expect once_at(friday(1)).exit_code == 1 and Peers.letters() == "FPPPP"
     Peers.bad_panels.clear()
     expect once().exit_code == 0 and Peers.letters() == "FFFPP"
+  })
+}
+
+test "a bad panel in an episode that's been sold costs no release" {
+  with_moth(6, () => {
+    Peers.set_free(2, each(false, true))
+    Peers.bad_panels["moth/2/a.png"] = FakeResponse { status: 404 }
+    expect once_at(friday(2) + 48h).exit_code == 1 and Peers.letters().size == 6
   })
 }
 
@@ -420,6 +442,10 @@ test "episodes that the storefront has lost aren't sold again" {
     message = "moth: the storefront has lost episode 1, so releases are held\n"
     expect once_at(friday(0)) == CommandResult { exit_code: 1, stderr: message }
     expect Peers.letters() == ""
+
+    // The release that was held is made once they're back.
+    add_series("moth")
+    expect once_at(friday(0) + 48h).exit_code == 0 and Peers.letters() == "FFPP"
   })
 }
 
