@@ -2,11 +2,13 @@
 // Monday 1 March 2027, and the series "moth" comes out on Fridays.
 import json
 import tasks
+import time
 import server/scenarios {
   Behavior, CommandResult, FakeResponse, HostProcess, Peers, becomes_true, checkpoint, peer_address,
   power_loss, read_file, remove_file, run_command, set_disk_fault, set_peer, set_peer_behavior,
   start_command, wait, write_file,
 }
+import ./model { Model }
 import ./samples { calendar_text, friday }
 import ./services { Services, Stocked }
 
@@ -519,6 +521,113 @@ test "a folder with no series/ in it is refused" {
     run = run_command("once comics/uploads")
     expect run.exit_code == 2 and run.stderr.contains("no such file or folder")
   })
+}
+
+// ## Months of changes, against a plain model
+
+type Few = Int where 1 <= it <= 4
+type Period = Int where 1 <= it <= 30
+type Gap = Int where 0 <= it <= 22
+
+type Change =
+  | upload(count: Few)
+  | set_preview(Few)
+  | set_period(Period)
+  | end_after(episodes: Few)
+  | go_on
+  | skip_next_friday
+  | sell_by_hand
+  | free_newest_by_hand
+  | charge_again
+  | power_cut
+
+// Each change is followed by some days with no keeper, and then by one run.
+type Story = List<(Change, Gap)> where it.size <= 16
+
+fn evening(day: Int) -> Moment { friday(0) + 1h + 24h * (day - 4) }
+
+fn write_calendar_of(plain: Model) {
+  breaks = plain.days_off.map(day => {
+    date = "{time.date(evening(day))}"
+    json.object().put("from", date).put("to", date).finish()
+  })
+
+  written = json.object()
+    .put("title", "Moth")
+    .put("day", "friday")
+    .put("at", "18:00")
+    .put("preview", plain.preview)
+    .put("paid_days", plain.paid_days)
+    .put("last_episode", plain.last_episode)
+    .raw_list("breaks", breaks)
+  write_file("comics/series/moth.json", written.finish())
+}
+
+fn make_change(change: Change, edit plain: Model) {
+  match change {
+    :upload(count) => for _ in 0..count {
+      plain.uploaded += 1
+      upload(plain.uploaded)
+    }
+    :set_preview(preview) => plain.preview = preview
+    :set_period(days) => plain.paid_days = days
+    :end_after(episodes) => plain.last_episode = plain.episodes.size + episodes - 1
+    :go_on => plain.last_episode = none
+    :skip_next_friday => plain.days_off.push(plain.next_friday())
+    :sell_by_hand => {
+      plain.sell()
+      Peers.stock(Stocked { paid_since: evening(plain.today), paid_days: plain.paid_days })
+    }
+    :free_newest_by_hand => {
+      plain.episodes[plain.episodes.size - 1].is_free = true
+      Peers.set_free(plain.episodes.size, true)
+    }
+    :charge_again => Peers.set_free(plain.announced, false)
+    :power_cut => power_loss()
+  }
+
+  write_calendar_of(plain)
+}
+
+fn compare_with_model(uploaded: Int, story: [(Change, Gap)]) {
+  with_moth(uploaded, () => {
+    var plain = Model { uploaded }
+    for turn, (change, gap) in story {
+      make_change(change, edit plain)
+      for _ in 0..gap { plain.pass_day() }
+      plain.visit()
+
+      // Each run is a minute later in its day than the last, so a promise that ends today has
+      // ended.
+      _ = once_at(evening(plain.today) + 1m * (turn + 1))
+      expect Peers.letters() == plain.letters() and Peers.announced() == plain.announcements()
+    }
+  })
+}
+
+test "the storefront and the announcements match a plain model" (is_ahead: Bool, story: Story) {
+  compare_with_model(if is_ahead { 12 } else { 3 }, story)
+}
+
+test "a story with every kind of change matches the model" {
+  compare_with_model(3, [
+    (:upload(2), 4),
+    (:set_period(30), 7),
+    (:skip_next_friday, 14),
+    (:upload(4), 0),
+    (:set_period(3), 22),
+    (:free_newest_by_hand, 6),
+    (:set_preview(4), 1),
+    (:upload(4), 13),
+    (:sell_by_hand, 7),
+    (:charge_again, 2),
+    (:set_preview(1), 12),
+    (:power_cut, 7),
+    (:end_after(1), 22),
+    (:power_cut, 22),
+    (:go_on, 0),
+    (:upload(1), 7),
+  ])
 }
 
 // ## Crashes and lost replies

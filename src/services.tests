@@ -170,3 +170,8 @@ pub fn Services.set_period(edit self, episode: Int, paid_days: Int) {
   edit shelf = @shelves.get("moth") else panic("there's no such series")
   shelf[episode - 1].paid_days = paid_days
 }
+
+pub fn Services.stock(edit self, episode: Stocked) {
+  edit shelf = @shelves.get("moth") else panic("there's no such series")
+  shelf.push(episode)
+}

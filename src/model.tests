@@ -1,0 +1,78 @@
+// A plain version of NOTES.md for the series "moth", which main.tests compares with the keeper. It
+// counts whole days from Monday 1 March 2027, and shares no code with the keeper.
+
+pub data Issued { promised_until: Int, is_free: Bool = false }
+
+pub data Model {
+  today: Int = 0,
+  preview: Int = 2,
+  paid_days: Int = 14,
+  last_episode: Int? = none,
+  days_off: List<Int> = [],
+  uploaded: Int = 3,
+  episodes: List<Issued> = [
+    Issued { promised_until: -3, is_free: true },
+    Issued { promised_until: 4 },
+    Issued { promised_until: 11 },
+  ],
+  releases_owed: Int = 0,
+  due_to_be_free: Int = 1,  // how many episodes have had their release as free ones
+  announced: Int = 1,
+}
+
+fn is_friday(day: Int) -> Bool { day % 7 == 4 }
+
+pub fn Model.next_friday(self) -> Int {
+  var day = @today + 1
+  while not is_friday(day) { day += 1 }
+  day
+}
+
+fn Model.is_release_day(self) -> Bool { is_friday(@today) and not @days_off.has(@today) }
+
+pub fn Model.pass_day(edit self) {
+  @today += 1
+  if @is_release_day() { @releases_owed += 1 }
+}
+
+pub fn Model.sell(edit self) {
+  @episodes.push(Issued { promised_until: @today + @paid_days })
+}
+
+// Returns false if the release needs an upload that hasn't come.
+fn Model.release(edit self) -> Bool {
+  ahead = @episodes.size - @due_to_be_free
+  if @last_episode is some(last) and @episodes.size >= last {
+    if ahead > 0 { @due_to_be_free += 1 }
+  } else if ahead > @preview {
+    @due_to_be_free += 1
+  } else {
+    if @uploaded <= @episodes.size { return false }
+    @sell()
+    if ahead == @preview { @due_to_be_free += 1 }
+  }
+
+  true
+}
+
+// The keeper runs this evening, a little after the release time.
+pub fn Model.visit(edit self) {
+  while @releases_owed > 0 and @release() { @releases_owed -= 1 }
+
+  // Of the releases that wait for an upload, only today's is under 24 hours late.
+  @releases_owed = min(@releases_owed, if @is_release_day() { 1 } else { 0 })
+
+  for i in 0..@due_to_be_free {
+    if not @episodes[i].is_free and @episodes[i].promised_until > @today { break }
+    @episodes[i].is_free = true
+    @announced = max(@announced, i + 1)
+  }
+}
+
+pub fn Model.letters(self) -> Text {
+  @episodes.map(issued => if issued.is_free { "F" } else { "P" }).join("")
+}
+
+pub fn Model.announcements(self) -> List<Text> {
+  List.filled_by(@announced - 1, i => "moth {i + 2}")
+}
