@@ -242,6 +242,20 @@ test "an upload with no panels, or one outside the panel host's folder, isn't so
   })
 }
 
+test "an upload that's malformed or has a bad path is late, and one that can't be read isn't" {
+  with_moth(3, () => {
+    (path, contents, is_late) = each(
+      ("4.json", "\{", true),
+      ("4.json", `{"title": "Four", "panels": []}`, true),
+      ("4.json", `{"title": "Four", "panels": ["../secret.png"]}`, true),
+      ("4.json/inner", "", false),
+    )
+    write_file("comics/uploads/moth/{path}", contents)
+    expect once_at(friday(0) + 25h).stderr.contains("later dates have moved") == is_late
+    expect Peers.letters() == "FPP"
+  })
+}
+
 test "an outage of the panel host delays a release, but moves no later dates" {
   with_moth(6, () => {
     set_peer("panels", :status(503))
@@ -507,6 +521,14 @@ test "a ledger whose numbers are impossible is damaged, and stops nothing but it
   })
 }
 
+test "an editor's working copies aren't series" {
+  with_moth(3, () => {
+    write_file("comics/series/.moth.json", calendar_text())
+    write_file("comics/series/moth.json~", calendar_text())
+    expect once() == CommandResult {} and not published("json").contains(".moth")
+  })
+}
+
 test "a release that can't be saved isn't made" {
   with_moth(6, () => {
     set_disk_fault(:full)
@@ -640,6 +662,18 @@ test "whatever fails, a release happens once and is announced once" {
     // One of the faults sets the date back, and the release then rightly waits for its time.
     expect once_at(friday(0) + 48h).exit_code == 0
     expect Peers.letters() == "FFPP" and Peers.announced() == ["moth 2"]
+  })
+}
+
+test "whatever fails in a catch-up, each missed release happens once" {
+  set_time_limit(120s)
+  with_moth(8, () => {
+    wait_until(friday(2))
+    _ = simulate(() => once())
+
+    // Episode 4 is due to be free, but its period has only just begun.
+    expect once_at(friday(2) + 48h).exit_code == 0
+    expect Peers.letters() == "FFFPPP" and Peers.announced() == ["moth 2", "moth 3"]
   })
 }
 

@@ -1,0 +1,12 @@
+import system { FakeDisk }
+
+with Fs, Disk, FileInfo, FileControl = FakeDisk.new()
+
+fn comics() -> Folder { Folder { top: "comics" } }
+
+test "a ledger that can't be read isn't taken for a new series" {
+  expect comics().ledger("moth") is none
+  Fs.write_file("comics/state/moth.json", "")
+  Fs.denied = ["comics/state/moth.json"]
+  expect comics().ledger("moth") fails io.Error { reason: :denied, .. }
+}
