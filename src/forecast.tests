@@ -31,6 +31,30 @@ test "an overdue sale pushes back the day when that episode is free" {
   expect events_at(now).has((friday(2) + 5h, 4, :free))
 }
 
+test "a long promise holds back the episodes after it, and events stay in order of time" {
+  var shelf = usual_shelf()
+  shelf.episodes[1] = :paid(friday(1) + 5h)
+  schedule = fridays(`, "last_episode": 5`)
+  events = coming_events(Ledger.adopt(shelf, schedule), schedule, shelf.as_of)
+  expect events[..4].map(event => (event.at, event.episode, event.change)) == [
+    (friday(0), 4, :on_sale),
+    (friday(1), 5, :on_sale),
+    (friday(1) + 5h, 2, :free),
+    (friday(1) + 5h, 3, :free),
+  ]
+}
+
+test "a release that's booked but not yet made is overdue" {
+  schedule = fridays()
+  var ledger = Ledger.adopt(usual_shelf(), schedule)
+  ledger.book(ledger.next_week, schedule.calendar)
+  now = friday(0) + 1h
+  expect coming_events(ledger, schedule, now)[..2] == [
+    Event { at: now, episode: 4, change: :on_sale },
+    Event { at: now, episode: 2, change: :free },
+  ]
+}
+
 test "an endless series has twelve releases ahead, and an endless break has none" {
   expect events_at(friday(0) - 1h).size == 24
   expect events_at(friday(0) - 1h, `, "breaks": [{"from": "2027-03-01"}]`) == []

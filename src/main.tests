@@ -4,9 +4,9 @@ import json
 import tasks
 import time
 import server/scenarios {
-  Behavior, CommandResult, FakeResponse, HostProcess, Peers, becomes_true, checkpoint, peer_address,
-  power_loss, read_file, remove_file, run_command, set_disk_fault, set_peer, set_peer_behavior,
-  start_command, wait, write_file,
+  Behavior, CommandResult, FakeResponse, HostProcess, Peers, becomes_true, checkpoint, main_host,
+  peer_address, power_loss, read_file, remove_file, run_command, set_disk_fault, set_peer,
+  set_peer_behavior, start_command, wait, write_file,
 }
 import ./model { Model }
 import ./samples { calendar_text, friday }
@@ -410,6 +410,28 @@ test "the calendar shows a break and the dates after it, in the publisher's time
   })
 }
 
+test "the calendar lists breaks in order, until their last day is over" {
+  with_moth(3, () => {
+    april = `{"from": "2027-04-01", "to": "2027-04-02"}`
+    ends_today = `{"from": "2027-02-27", "to": "2027-03-01"}`
+    past = `{"from": "2027-02-01", "to": "2027-02-28"}`
+    set_calendar(", \"breaks\": [{april}, {past}, {ends_today}]")
+    expect once() == CommandResult {}
+    notices = published("html").lines().filter(line => line.contains("On a break"))
+    expect notices.size == 2 and notices[0].contains("27 Feb") and notices[1].contains("1 Apr")
+  })
+}
+
+test "a calendar that can't be published is reported, and holds up no release" {
+  with_moth(4, () => {
+    remove_file("comics/public/calendar.html")
+    write_file("comics/public/calendar.html/inner", "")
+    run = once_at(friday(0))
+    expect run.exit_code == 1 and run.stderr.contains("can't publish the calendar")
+    expect Peers.letters() == "FFPP"
+  })
+}
+
 test "a series whose calendar can't be read has no published dates" {
   with_moth(3, () => {
     set_calendar(`, "brakes": []`)
@@ -725,6 +747,53 @@ test "a running keeper notices a late upload, a new series, a new break and a ch
     set_calendar(`, "breaks": [{"from": "2027-03-12", "to": "2027-03-12"}]`)
     wait(61s)
     expect Peers.letters() == "FFPP" and first_published_time() == "2027-03-19T18:00:00Z"
+  })
+}
+
+test "a running keeper tries a problem again after ten seconds" {
+  with_moth(3, () => {
+    _ = start_keeper(friday(0) + 1h)
+    wait(1s)
+    upload(4)
+    wait(8s)
+    expect Peers.letters() == "FPP"
+    wait(2s)
+    expect Peers.letters() == "FFPP"
+  })
+}
+
+test "a running keeper checks the coming release again every hour" {
+  with_moth(4, () => {
+    keeper = start_keeper(friday(0) - 5h)
+    wait(1m)
+    Peers.bad_panels["moth/4/a.png"] = FakeResponse { status: 404 }
+    expect keeper.stderr() == ""
+    expect becomes_true(1h, () => keeper.stderr().contains("moth/4/a.png of episode 4 is missing"))
+  })
+}
+
+test "a running keeper goes on after its folder was unreadable for a while" {
+  with_moth(3, () => {
+    keeper = start_keeper(friday(0) - 1h)
+    wait(1s)
+    main_host().edit_disk((edit disk) => disk.denied = ["comics/series"])
+    wait(1m)
+    expect keeper.stderr().contains("keeper: ")
+    main_host().edit_disk((edit disk) => disk.denied = [])
+    add_series("owl")
+    expect becomes_true(2m, () => read_file("comics/state/owl.json") is not none)
+  })
+}
+
+test "a keeper that's stopped during a release says nothing of it, and the next one finishes it" {
+  with_moth(4, () => {
+    set_peer("panels", :stall)
+    keeper = start_keeper(friday(0))
+    wait(1s)
+    keeper.signal(:term)
+    expect keeper.wait_for_exit(1s) == 0 and keeper.stderr() == ""
+    set_peer("panels", :ok)
+    expect once().exit_code == 0 and Peers.letters() == "FFPP"
   })
 }
 

@@ -24,3 +24,10 @@ test "a series with a problem is tried less and less often, until it's mended" {
   roster.end_visit("moth", 0s, false, none)
   expect roster.first_due() == ("moth", 10s)
 }
+
+test "a series with a problem is still visited when its next change is due" {
+  var roster = Roster.new()
+  roster.enroll(["moth"], 0s)
+  roster.end_visit("moth", 0s, false, 3s)
+  expect roster.first_due() == ("moth", 3s)
+}
