@@ -133,6 +133,10 @@ pub fn Keeper.tend(self, series: Str) -> Outcome {
     }
   }
 
+  claim before Storefront.sell(_, _, episode, _, _) {
+    every Storefront.shelf returned seen { episode > seen.episodes.size }
+  }
+
   // Buyers are promised the period that's in this series' own calendar.
   claim before Storefront.sell(_, name, _, _, paid_days) {
     name == series
