@@ -41,6 +41,9 @@ SPEC.md is a brief, so these were decided here. The owner may want them otherwis
 - An upload that arrived while the keeper was down, or couldn't reach the storefront, counts as
   having been in time.
 - A paid episode with a bad panel stays paid, and holds back the free dates of those after it.
+- An episode counts as having been free once the keeper has seen it so in the storefront's list. One
+  that's freed and charged for again between two reads keeps its promise as listed.
+- If the storefront shortens an episode's period, the longest that the keeper has seen still applies.
 - An episode that's freed by hand stays free, and is announced on the day that it was due.
 - Announcements go out in number order, so one that fails holds back the later ones of its series.
 - A series is held, and then catches up, while its calendar or its state file can't be read, its

@@ -54,23 +54,44 @@ ANNOUNCE_TOKEN as bearer tokens, so they have to be https or on the same machine
 | Announcer: `POST /announcements` | Announce `{"series": NAME, "episode": 7}` once for each `Idempotency-Key`, and answer a repeat with a 2xx. |
 
 ## What's proved, and what's tested
-These are proved, of the storefront's list as the keeper last read it:
-- The keeper only sells the episode after the storefront's newest, and never one that its saved
-  record has seen there before, whether free or paid.
-- It only frees an episode once all earlier ones are free and its promised period is over. The one
-  exception is an episode that its record has as free already.
-- That record never forgets a free episode, shortens a promise, or goes back a week or an
-  announcement.
-- It only asks for an announcement after the storefront has given that episode to a caller with no
-  token, and its panel check has passed. It only sells an upload whose panel check has passed.
+These are proved of every visit to a series, and no other code can sell, free, announce or save:
+- **Sales.** The keeper only sells the episode after the storefront's newest, and never one that it
+  has seen there before, whether free or paid. The request has that episode's upload, and promises
+  the `paid_days` of the series' calendar.
+- **Promises.** It only frees an episode once all earlier ones are free, and the longest promise that
+  it has seen for it is over by the storefront's clock. The one exception is an episode that it has
+  seen free already. A promise ends `paid_days` times 24 hours after `paid_since`.
+- **Dates.** Nothing is sold, first freed or announced until its release has been saved, and a
+  release is only saved once its time has come. That's on the series' day, from its start and outside
+  its breaks. No week has two releases, and each sells at most one episode and frees at most one.
+- **Panels.** Before an episode is sold, first freed or announced, every one of its panels has been
+  downloaded to its end, and wasn't empty.
+- **Announcements.** They're requested in number order, and only after the storefront has listed the
+  episode as free and given it to a caller with no token. One only counts as made once its request
+  has succeeded.
+- **The record.** A save never forgets a free episode, shortens a promise, or goes back a week or an
+  announcement. Nor does it skip a release, unless that visit found an upload missing or faulty, or
+  the series has nothing left to sell or free.
+- **Nothing is left in silence.** After a visit that reports no problem, the next release isn't due
+  yet, or the series is over. Those before it have been made and announced as far as promises allow,
+  and nothing that was seen free is paid.
+
+The proofs are about the calendar and the storefront's lists as the keeper read them. They can't
+cover what changes between a read and the next call, or what the services do with a request.
 
 The rest is only tested, mostly by running the whole program against fake services that enforce the
-rules, with crashes, power cuts and lost replies:
-- that releases and announcements do happen, on time and once, and that an episode which has gone
-  back to paid is freed again
-- reading the storefront's list, including when a promise ends, and saving the record
-- that the panel check fetches every panel
-- release dates, breaks, postponements and the published calendar
+rules, with crashes, power cuts and lost replies, and by comparing it with a plain model over months
+of generated changes:
+- that visits happen on time, get through, and don't overlap with another keeper's
+- that readers are told only once, which rests on the announcer honoring `Idempotency-Key`
+- the addresses that are called, the names of the files, and reading their JSON, including that a
+  saved record reads back the same
+- that a panel served as text is refused, which failures make an upload late, and its 24 hours' grace
+- a release time that a clock change skips
+- the checks ahead of a release, and the published calendar
 
-A script also runs the built program through a release of 200 series, of 1,000 episodes each. The
-record's consistency is checked whenever it's read from state/.
+A script also runs the built program through a release of 200 series, of 1,000 episodes each.
+
+Some things are checked at run time, and a series is held if they fail. The record's consistency is
+checked whenever it's read from state/. Each list from the storefront is checked for gaps and
+repeats, and its clock against the keeper's.
