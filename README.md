@@ -58,14 +58,14 @@ These are proved of every visit to a series, and no other code can sell, free, a
 - **Sales.** The keeper only sells the episode after the storefront's newest, and never one that it
   has seen there before, whether free or paid. The request has that episode's upload, and promises
   the `paid_days` of the series' calendar.
-- **Promises.** It only frees an episode once all earlier ones are free, and the longest promise that
-  it has seen for it is over by the storefront's clock. The one exception is an episode that it has
-  seen free already. A promise ends `paid_days` times 24 hours after `paid_since`.
+- **Promises.** It only frees an episode once all earlier ones are free, and the longest promise
+  that it has seen for it is over by the storefront's clock. The one exception is an episode that it
+  has seen free already. A promise ends `paid_days` times 24 hours after `paid_since`.
 - **Dates.** Nothing is sold, first freed or announced until its release has been saved, and a
-  release is only saved once its time has come. That's on the series' day, from its start and outside
-  its breaks. No week has two releases, and each sells at most one episode and frees at most one.
+  release is only saved once its time has come. That's on the series' day, from its start and
+  outside its breaks. No week has two releases, and each is for at most one sale and one freeing.
 - **Panels.** Before an episode is sold, first freed or announced, every one of its panels has been
-  downloaded to its end, and wasn't empty.
+  downloaded to its end.
 - **Announcements.** They're requested in number order, and only after the storefront has listed the
   episode as free and given it to a caller with no token. One only counts as made once its request
   has succeeded.
@@ -86,7 +86,8 @@ of generated changes:
 - that readers are told only once, which rests on the announcer honoring `Idempotency-Key`
 - the addresses that are called, the names of the files, and reading their JSON, including that a
   saved record reads back the same
-- that a panel served as text is refused, which failures make an upload late, and its 24 hours' grace
+- that a panel which is empty or served as text is refused
+- which failures make an upload late, and its 24 hours of grace
 - a release time that a clock change skips
 - the checks ahead of a release, and the published calendar
 
