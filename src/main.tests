@@ -170,6 +170,25 @@ test "after the last episode the rest become free, and a sequel has no releases 
   })
 }
 
+test "a sale that hasn't gone through is called off if the series ends before that episode" {
+  with_moth(4, () => {
+    Peers.ignores_writes = true
+    expect once_at(friday(0)).exit_code == 1
+    Peers.ignores_writes = false
+
+    set_calendar(`, "last_episode": 3`)
+    if each(false, true) { remove_file("comics/uploads/moth/4.json") }
+    expect once().exit_code == 0 and Peers.letters() == "FFP"
+    expect once_at(friday(1)).exit_code == 0 and Peers.letters() == "FFF"
+
+    // If the series goes on after all, that episode has a release of its own.
+    upload(4)
+    set_calendar("")
+    expect once_at(friday(2) - 1m).exit_code == 0 and Peers.letters() == "FFF"
+    expect once_at(friday(2)).exit_code == 0 and Peers.letters() == "FFFP"
+  })
+}
+
 // ## Panels
 
 test "an upload with a bad panel is as late as one that hasn't come" {
