@@ -144,6 +144,18 @@ pub fn Keeper.tend(self, series: Str) -> Outcome {
       and paid_days == written.paid_days
   }
 
+  // Nothing is sold past the last episode, as the calendar has it now.
+  claim before Storefront.sell(_, _, episode, _, _) {
+    last Folder.calendar(_, series) returned written
+      and episode <= (written.last_episode else episode)
+  }
+
+  // Nor does a visit leave the series waiting for such a sale.
+  claim if succeeds {
+    last Folder.calendar(_, series) returned written
+      and any record: Ledger { is_saved(record) and record.owes_no_sale_past_end(written) }
+  }
+
   // An episode is freed only in its turn, and once every promise that was seen for it is over, in
   // this visit or an earlier one. The exception is an episode that has been free already.
   claim before Storefront.make_free(_, name, episode) {

@@ -56,6 +56,10 @@ pub spec fn Ledger.owes_nothing(self, shelf: Shelf) -> Bool {
     and every i in 0..@booked.freed { shelf.episodes[i] is :free }
 }
 
+pub spec fn Ledger.owes_no_sale_past_end(self, series: Calendar) -> Bool {
+  if series.last_episode is some(last) { @booked.sold <= max(last, @episodes.size) }
+}
+
 // Since `was`, this has booked no release, or else one that's due and whose week hasn't been used.
 // An episode that the storefront's staff sold by hand needs no release.
 pub spec fn Ledger.books_only_due(self, was: Ledger, shelf: Shelf, schedule: Schedule) -> Bool {
