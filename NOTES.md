@@ -30,6 +30,8 @@ SPEC.md is a brief, so these were decided here. The owner may want them otherwis
 - A series has at most one release in each week from Monday to Sunday, even if its day is changed.
 - While the preview is too short, a release sells an episode and frees none. While it's too long, or
   once the last episode is on sale, a release frees one and sells none.
+- A release that has begun is finished, unless `last_episode` is then set before the episode that it
+  hasn't yet managed to sell. That sale is called off.
 - A break cancels the releases whose dates fall in it. What's owed from before it still goes out.
 - An episode whose promise outlasts its release day becomes free as soon as the promise ends, on any
   day. So a catch-up can free several episodes together.

@@ -56,8 +56,8 @@ ANNOUNCE_TOKEN as bearer tokens, so they have to be https or on the same machine
 ## What's proved, and what's tested
 These are proved of every visit to a series, and no other code can sell, free, announce or save:
 - **Sales.** The keeper only sells the episode after the storefront's newest, and never one that it
-  has seen there before, whether free or paid. The request has that episode's upload, and promises
-  the `paid_days` of the series' calendar.
+  has seen there before, whether free or paid, or one past `last_episode`. The request has that
+  episode's upload, and promises the `paid_days` of the series' calendar.
 - **Promises.** It only frees an episode once all earlier ones are free, and the longest promise
   that it has seen for it is over by the storefront's clock. The one exception is an episode that it
   has seen free already. A promise ends `paid_days` times 24 hours after `paid_since`.

@@ -268,6 +268,7 @@ pub fn Keeper.tend(self, series: Str) -> Outcome {
     }
 
     visit.ledger.observe(shelf)
+    visit.ledger.cancel_sale_past_end(visit.schedule.calendar)
     visit.ledger.pass_idle_weeks(visit.schedule, shelf.as_of)
     visit.save(@folder)
 

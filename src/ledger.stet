@@ -61,11 +61,13 @@ pub spec fn Ledger.owes_no_sale_past_end(self, series: Calendar) -> Bool {
 }
 
 // Since `was`, this has booked no release, or else one that's due and whose week hasn't been used.
-// An episode that the storefront's staff sold by hand needs no release.
+// An episode that the storefront's staff sold by hand needs no release, and a sale is only called
+// off if it's past the last episode.
 pub spec fn Ledger.books_only_due(self, was: Ledger, shelf: Shelf, schedule: Schedule) -> Bool {
   week = @next_week - 1
   books_none = @booked.freed == was.booked.freed
-    and was.booked.sold <= @booked.sold <= max(was.booked.sold, shelf.episodes.size)
+    and @booked.sold <= max(was.booked.sold, shelf.episodes.size)
+    and (@booked.sold >= was.booked.sold or not was.owes_no_sale_past_end(schedule.calendar))
   books_one = week >= was.next_week
     and schedule.is_due(week, shelf.as_of)
     and @booked == was.booked.after_release(schedule.calendar)
@@ -166,6 +168,13 @@ pub fn Ledger.observe(edit self, shelf: Shelf) {
   })
 
   @booked.sold = max(@booked.sold, count)
+}
+
+// Calls off a sale that hasn't gone through, if the series now ends before that episode.
+pub fn Ledger.cancel_sale_past_end(edit self, series: Calendar) {
+  claim @owes_no_sale_past_end(series)
+
+  if series.last_episode is some(last) and @booked.sold > last { @booked.sold = @episodes.size }
 }
 
 fn Ledger.is_over(self, series: Calendar) -> Bool {
