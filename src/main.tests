@@ -142,6 +142,30 @@ test "a break isn't made up afterward, even if it's taken out of the calendar" {
   })
 }
 
+test "a change to a day that has gone by this week releases nothing until that day comes again" {
+  with_moth(6, () => {
+    (breaks, next_monday) =
+      each(("", "FFPP"), (`, "breaks": [{"from": "2027-03-03", "to": "2027-03-31"}]`, "FPP"))
+    set_calendar(breaks)
+    expect once_at(friday(0) - 25h) == CommandResult {}
+
+    write_file("comics/series/moth.json", calendar_text(breaks).replace("friday", "monday"))
+    expect once() == CommandResult {} and Peers.letters() == "FPP"
+    expect once_at(friday(0) + 72h - 1m) == CommandResult {} and Peers.letters() == "FPP"
+    expect once_at(friday(0) + 72h).exit_code == 0 and Peers.letters() == next_monday
+  })
+}
+
+test "a change to an earlier time on the release day still releases that day" {
+  with_moth(6, () => {
+    expect once_at(friday(0) - 6h) == CommandResult {}
+    write_file("comics/series/moth.json", calendar_text().replace("18:00", each("09:00", "00:00")))
+
+    // Episode 2 is promised until 18:00.
+    expect once().exit_code == 0 and Peers.letters() == "FPPP"
+  })
+}
+
 test "a new series waits for its start, and fills its preview before anything is free" {
   with_moth(3, () => {
     set_calendar(`, "breaks": [{"from": "2027-03-01"}]`)
