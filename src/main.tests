@@ -8,6 +8,7 @@ import server/scenarios {
   peer_address, power_loss, read_file, remove_file, run_command, set_disk_fault, set_peer,
   set_peer_behavior, start_command, wait, write_file,
 }
+import ./calendar { Weekday }
 import ./model { Model }
 import ./samples { calendar_text, friday }
 import ./services { Services, Stocked }
@@ -620,9 +621,10 @@ type Change =
   | upload(count: Few)
   | set_preview(Few)
   | set_period(Period)
+  | set_day(Weekday)
   | end_after(episodes: Few)
   | go_on
-  | skip_next_friday
+  | skip_next_release
   | sell_by_hand
   | free_newest_by_hand
   | charge_again
@@ -641,7 +643,7 @@ fn write_calendar_of(plain: Model) {
 
   written = json.object()
     .put("title", "Moth")
-    .put("day", "friday")
+    .put("day", Weekday.all[plain.weekday].name)
     .put("at", "18:00")
     .put("preview", plain.preview)
     .put("paid_days", plain.paid_days)
@@ -658,9 +660,10 @@ fn make_change(change: Change, edit plain: Model) {
     }
     :set_preview(preview) => plain.preview = preview
     :set_period(days) => plain.paid_days = days
+    :set_day(day) => plain.set_weekday(Int(day))
     :end_after(episodes) => plain.last_episode = plain.episodes.size + episodes - 1
     :go_on => plain.last_episode = none
-    :skip_next_friday => plain.days_off.push(plain.next_friday())
+    :skip_next_release => plain.days_off.push(plain.next_usual_day())
     :sell_by_hand => {
       plain.sell()
       Peers.stock(Stocked { paid_since: evening(plain.today), paid_days: plain.paid_days })
@@ -700,7 +703,7 @@ test "a story with every kind of change matches the model" {
   compare_with_model(3, [
     (:upload(2), 4),
     (:set_period(30), 7),
-    (:skip_next_friday, 14),
+    (:skip_next_release, 14),
     (:upload(4), 0),
     (:set_period(3), 22),
     (:free_newest_by_hand, 6),
@@ -714,6 +717,10 @@ test "a story with every kind of change matches the model" {
     (:power_cut, 22),
     (:go_on, 0),
     (:upload(1), 7),
+    (:upload(4), 0),
+    (:set_day(:sunday), 10),
+    (:set_day(:monday), 5),
+    (:set_day(:thursday), 7),
   ])
 }
 

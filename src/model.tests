@@ -5,6 +5,7 @@ pub data Issued { promised_until: Int, is_free: Bool = false }
 
 pub data Model {
   today: Int = 0,
+  weekday: Int = 4,  // of its releases, where Monday is 0
   preview: Int = 2,
   paid_days: Int = 14,
   last_episode: Int? = none,
@@ -16,23 +17,41 @@ pub data Model {
     Issued { promised_until: 11 },
   ],
   releases_owed: Int = 0,
+  last_turn: Int = -3,      // the latest release day that has come, even if it was a day off
   due_to_be_free: Int = 1,  // how many episodes have had their release as free ones
   announced: Int = 1,
 }
 
-fn is_friday(day: Int) -> Bool { day % 7 == 4 }
-
-pub fn Model.next_friday(self) -> Int {
+pub fn Model.next_usual_day(self) -> Int {
   var day = @today + 1
-  while not is_friday(day) { day += 1 }
+  while day % 7 != @weekday { day += 1 }
   day
 }
 
-fn Model.is_release_day(self) -> Bool { is_friday(@today) and not @days_off.has(@today) }
+fn Model.is_release_day(self) -> Bool { @last_turn == @today and not @days_off.has(@today) }
+
+// A week has one turn, which is used up once the series' day has come.
+fn Model.take_turn(edit self) {
+  monday = @today - @today % 7
+  if @last_turn >= monday or monday + @weekday > @today { return }
+  @last_turn = monday + @weekday
+  if @is_release_day() { @releases_owed += 1 }
+}
 
 pub fn Model.pass_day(edit self) {
   @today += 1
-  if @is_release_day() { @releases_owed += 1 }
+  @take_turn()
+}
+
+pub fn Model.set_weekday(edit self, weekday: Int) {
+  // If today's release is still waiting for its upload, it moves too.
+  if @releases_owed > 0 {
+    @releases_owed = 0
+    @last_turn -= 7
+  }
+
+  @weekday = weekday
+  @take_turn()
 }
 
 pub fn Model.sell(edit self) {
