@@ -28,6 +28,7 @@ SPEC.md is a brief, so these were decided here. The owner may want them otherwis
 - The keeper takes a new series as the storefront has it, and begins at its next release time. It
   doesn't announce the episodes before the oldest paid one.
 - A series has at most one release in each week from Monday to Sunday, even if its day is changed.
+  If it's changed to a day that the keeper has already seen go by, that week has no release.
 - While the preview is too short, a release sells an episode and frees none. While it's too long, or
   once the last episode is on sale, a release frees one and sells none.
 - A release that has begun is finished, unless `last_episode` is then set before the episode that it

@@ -70,8 +70,8 @@ These are proved of every visit to a series, and no other code can sell, free, a
   episode as free and given it to a caller with no token. One only counts as made once its request
   has succeeded.
 - **The record.** A save never forgets a free episode, shortens a promise, or goes back a week or an
-  announcement. Nor does it skip a release, unless that visit found an upload missing or faulty, or
-  the series has nothing left to sell or free.
+  announcement. Nor does it skip a release, unless that visit found an upload missing or faulty, the
+  series has nothing left to sell or free, or an edit has moved the release to a day that's gone by.
 - **Nothing is left in silence.** After a visit that reports no problem, the next release isn't due
   yet, or the series is over. Those before it have been made and announced as far as promises allow,
   and nothing that was seen free is paid.
@@ -89,6 +89,7 @@ of generated changes:
 - that a panel which is empty or served as text is refused
 - which failures make an upload late, and its 24 hours of grace
 - a release time that a clock change skips
+- that a change of day never sets off a release for a day that's gone by
 - the checks ahead of a release, and the published calendar
 
 A script also runs the built program through a release of 200 series, of 1,000 episodes each.

@@ -64,7 +64,7 @@ test "an endless series has twelve releases ahead, and an endless break has none
 fn act(edit ledger: Ledger, edit shelf: Shelf, schedule: Schedule, edit events: List<Event>) {
   loop {
     ledger.observe(shelf)
-    ledger.pass_idle_weeks(schedule, shelf.as_of)
+    ledger.pass_idle_time(schedule, shelf.as_of)
     steps = ledger.steps(shelf, schedule)
     step = steps.first() else return
     match step {

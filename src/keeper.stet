@@ -190,13 +190,22 @@ pub fn Keeper.tend(self, series: Str) -> Outcome {
       }
   }
 
-  // A release is never dropped, unless an upload is missing or faulty.
+  // A release is never dropped, unless an upload is missing or faulty, or an edit has backdated it.
   claim before Folder.save_ledger(_, _, record) {
     is_new_series()
       or Keeper.checked_upload failed Incomplete { .. }
       or last Folder.calendar(_, series) returned written and any was: Ledger {
         is_saved(was)
           and record.drops_no_release(was, Schedule { calendar: written, local: @local })
+      }
+  }
+
+  // Nor can a save make a release that's owed look backdated, which would let the next one drop it.
+  claim before Folder.save_ledger(_, _, record) {
+    is_new_series()
+      or last Folder.calendar(_, series) returned written and any was: Ledger {
+        is_saved(was)
+          and record.backdates_no_release(was, Schedule { calendar: written, local: @local })
       }
   }
 
@@ -269,7 +278,7 @@ pub fn Keeper.tend(self, series: Str) -> Outcome {
 
     visit.ledger.observe(shelf)
     visit.ledger.cancel_sale_past_end(visit.schedule.calendar)
-    visit.ledger.pass_idle_weeks(visit.schedule, shelf.as_of)
+    visit.ledger.pass_idle_time(visit.schedule, shelf.as_of)
     visit.save(@folder)
 
     steps = visit.ledger.steps(shelf, visit.schedule)

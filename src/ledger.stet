@@ -25,6 +25,9 @@ pub type Ledger {
   pub readonly booked: Progress,
   pub readonly episodes: List<Access>,  // each one that the storefront has shown
   pub readonly announced: Size,         // readers have been told of the episodes up to this one
+  // The start of the latest day that began with no release owed. If the calendar has one before
+  // this, an edit has put it there since.
+  pub readonly clear_at: Moment? = none,
 }
   // A second sale is never booked until the storefront has shown the first.
   claim @episodes.size <= @booked.sold <= @episodes.size + 1
@@ -75,12 +78,21 @@ pub spec fn Ledger.books_only_due(self, was: Ledger, shelf: Shelf, schedule: Sch
 }
 
 // If this has gone past the release that `was` waited for, it has booked that one and stopped
-// there. A series that has nothing left to sell or free has no release to wait for.
+// there. A series that has nothing left to sell or free has no release to wait for, and nor is one
+// owed that an edit has put in the past.
 pub spec fn Ledger.drops_no_release(self, was: Ledger, schedule: Schedule) -> Bool {
   if schedule.next_release(was.next_week) is some(owed) and owed.week < @next_week {
     @is_over(schedule.calendar)
+      or (was.is_backdated(owed)
+        and if schedule.next_release(owed.week + 1) is some(next) { @next_week <= next.week })
       or @next_week == owed.week + 1 and @booked == was.booked.after_release(schedule.calendar)
   }
+}
+
+// A release that's waited for never comes to look backdated, unless the calendar changes.
+pub spec fn Ledger.backdates_no_release(self, was: Ledger, schedule: Schedule) -> Bool {
+  @clear_at == was.clear_at
+    or if schedule.next_release(@next_week) is some(next) { not @is_backdated(next) }
 }
 
 // No release is due, and those that are booked have been made and announced, as far as the promises
@@ -186,12 +198,25 @@ fn Ledger.is_over(self, series: Calendar) -> Bool {
   @booked.after_release(series) == @booked
 }
 
-// Moves past the weeks with no release as they go by, so that they can't look like missed ones if a
-// break is later removed from the calendar, or a finished series goes on.
-pub fn Ledger.pass_idle_weeks(edit self, schedule: Schedule, now: Moment) {
+fn Ledger.is_backdated(self, release: Release) -> Bool {
+  @clear_at is some(clear_at) and release.at < clear_at
+}
+
+// Moves past the weeks and days with no release as they go by, so that they can't look like missed
+// ones if a break is later removed from the calendar, a finished series goes on, or its day
+// changes.
+pub fn Ledger.pass_idle_time(edit self, schedule: Schedule, now: Moment) {
+  if schedule.next_release(@next_week) is some(release) and @is_backdated(release) {
+    @next_week = release.week + 1
+  }
+
   coming = schedule.first_week_after(now)
   owed = if @is_over(schedule.calendar) { none } else { schedule.next_release(@next_week) }
   @next_week = max(@next_week, min(coming, owed?.week else coming))
+
+  today = schedule.local.start_of_day(schedule.local.to_local(now).date)
+  is_behind = schedule.next_release(@next_week) is some(next) and next.at < today
+  if not is_behind { @clear_at = today }
 }
 
 // Gives up the weeks that an upload has missed by more than the grace period.

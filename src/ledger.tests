@@ -90,9 +90,9 @@ test "a late upload keeps its week for a day" {
 
 test "the past weeks of a break are used up, but not its future ones or a missed release" {
   var ledger = usual_ledger()
-  ledger.pass_idle_weeks(fridays(`, "breaks": [{"from": "2027-03-10"}]`), friday(1) + 1h)
+  ledger.pass_idle_time(fridays(`, "breaks": [{"from": "2027-03-10"}]`), friday(1) + 1h)
   expect ledger.next_time() == friday(0)
-  ledger.pass_idle_weeks(fridays(`, "breaks": [{"from": "2027-03-01"}]`), friday(1) + 1h)
+  ledger.pass_idle_time(fridays(`, "breaks": [{"from": "2027-03-01"}]`), friday(1) + 1h)
   expect ledger.next_time() == friday(2)
 }
 
@@ -102,6 +102,13 @@ test "a new release day doesn't give a week a second release" {
   shelf.episodes = [:free, :free, :paid(friday(1)), :paid(friday(2))]
   ledger.observe(shelf)
   expect ledger.steps(shelf, saturdays) == [:announce(2)]
+}
+
+test "a ledger that was saved without `clear_at` still owes its missed release" {
+  saved = `{"next_week":2983,"booked":{"sold":0,"freed":0},"episodes":[],"announced":0}`
+  var ledger = json.decode<Ledger>(saved)
+  ledger.pass_idle_time(fridays(), friday(2))
+  expect ledger.next_time() == friday(0)
 }
 
 test "a ledger reads back as it was saved" (ledger: Ledger) {
