@@ -224,6 +224,7 @@ test "an upload with a bad panel is as late as one that hasn't come" {
       (FakeResponse { body: "" }, "is empty"),
       (FakeResponse { headers: [("content-type", "text/html")] }, "isn't a picture"),
       (FakeResponse { headers: [("content-type", "Text/Plain")] }, "isn't a picture"),
+      (FakeResponse { headers: [("content-type", "application/json")] }, "isn't a picture"),
     )
     Peers.bad_panels["moth/4/b.png"] = response
     expect once_at(friday(0)).stderr.contains("panel moth/4/b.png of episode 4 {complaint}")
@@ -259,6 +260,11 @@ test "a panel that's refused, cut short or endless delays a release, but moves n
   with_moth(6, () => {
     trouble = each(
       Behavior { response: :status(403) },
+      Behavior {
+        response: :status(206),
+        headers: [("content-range", "bytes 0-2/100")],
+        body: "pix",
+      },
       Behavior { headers: [("content-length", "100")], body: "pix" },
       Behavior { body: "pix".repeat(1000), send_duration: 150s },
     )
