@@ -37,7 +37,10 @@ fn path_of(panel: Str) -> Url? { web.object_path("/", panel) }
 
 fn PanelHost.fetch(self, episode: Int, panel: Str) {
   claim if succeeds {
-    last PanelHost.download(_, asked) returned (_, bytes) and path_of(panel) == asked and bytes > 0
+    last PanelHost.download(_, asked) returned (reply, bytes)
+      and path_of(panel) == asked
+      and bytes > 0
+      and reply.status is 200 | 203
   }
 
   name: LogLine = "panel {panel} of episode {episode}"
