@@ -39,8 +39,8 @@ SPEC.md is a brief, so these were decided here. The owner may want them otherwis
 - A change to `paid_days` applies only to later sales. A day is 24 hours.
 - A release time that a clock change skips or repeats is taken at its later reading.
 - An upload counts as late if its file is missing or malformed, or if a panel has a bad path, gets a
-  404 or 410, is empty or is served as text. Any other failure is an outage, which delays the release
-  but moves no later dates.
+  404 or 410, is empty or is served as text, which includes JSON and XML. Any other failure, such as a
+  202 or a 206, is an outage, which delays the release but moves no later dates.
 - An upload that arrived while the keeper was down, or couldn't reach the storefront, counts as
   having been in time.
 - A paid episode with a bad panel stays paid, and holds back the free dates of those after it.

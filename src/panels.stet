@@ -35,6 +35,13 @@ pub fn PanelHost.check(self, number: Int, episode: Episode) {
 // Returns none for a panel that would be outside the host's folder.
 fn path_of(panel: Str) -> Url? { web.object_path("/", panel) }
 
+// JSON and XML count as text, unless they're a picture's format, as in SVG.
+fn is_text(content_type: Str) -> Bool {
+  kind = content_type.cut(';').0.trim().lower_ascii()
+  kind.starts_with("text/")
+    or kind.starts_with("application/") and (kind.ends_with("json") or kind.ends_with("xml"))
+}
+
 fn PanelHost.fetch(self, episode: Int, panel: Str) {
   claim if succeeds {
     last PanelHost.download(_, asked) returned (reply, bytes)
@@ -50,10 +57,15 @@ fn PanelHost.fetch(self, episode: Int, panel: Str) {
     fail Unreachable { reason: "{name} can't be fetched: {failure}" }
   }
 
-  if size == 0 { fail Incomplete { reason: "{name} is empty" } }
+  // Another 2xx is only a part of the file, or a note that it isn't ready. A 204 is an empty one.
+  if response.status is not 200 | 203 | 204 {
+    fail Unreachable { reason: "{name} can't be fetched: the host answered {response.status}" }
+  }
+
+  if size == 0 or response.status == 204 { fail Incomplete { reason: "{name} is empty" } }
 
   // Some hosts answer for a missing file with an error page and a status of 200.
-  if (response.header("content-type") else "").lower_ascii().starts_with("text/") {
+  if is_text(response.header("content-type") else "") {
     fail Incomplete { reason: "{name} isn't a picture" }
   }
 }
