@@ -182,6 +182,47 @@ test "a new series waits for its start, and fills its preview before anything is
   })
 }
 
+// Gives the series "owl" these episodes, whose promises are long over.
+fn stock_owl(letters: Str) {
+  Peers.shelves["owl"] = letters.bytes.map(letter => {
+    is_free = letter == 'F'
+    Stocked { paid_since: friday(-20), paid_days: 14, is_free, was_free: is_free }
+  })
+}
+
+// Runs a story in which the keeper has met "owl" with these episodes, and "moth" is gone.
+fn with_owl(letters: Str, story: fn()) {
+  with_moth(3, () => {
+    remove_file("comics/series/moth.json")
+    stock_owl(letters)
+    write_file("comics/series/owl.json", calendar_text())
+    expect once() == CommandResult {}
+    story()
+  })
+}
+
+test "back issues that are loaded after the keeper has met an empty series take no releases" {
+  with_owl("", () => {
+    stock_owl("F".repeat(40) + "PP")
+    upload(43, "owl")
+    expect once() == CommandResult {} and published("html").contains("Episode 43")
+    expect once_at(friday(0)).exit_code == 0 and Peers.letters("owl") == "F".repeat(41) + "PP"
+    expect Peers.announced() == ["owl 41"]
+  })
+}
+
+test "a release that will sell and free nothing is warned of in the day before it" {
+  with_owl("FPP", () => {
+    stock_owl("FFFFFPP")
+    expect once_at(friday(0) - 25h) == CommandResult {}
+    expect once_at(friday(0) - 23h) == CommandResult {
+      exit_code: 1,
+      stderr: "owl: nothing will be sold or freed at 2027-03-05T18:00:00, since that's the turn of "
+        + "episode 2, which is free already\n",
+    }
+  })
+}
+
 test "after the last episode the rest become free, and a sequel has no releases to make up" {
   with_moth(3, () => {
     set_calendar(`, "last_episode": 3`)
