@@ -223,6 +223,46 @@ test "a release that will sell and free nothing is warned of in the day before i
   })
 }
 
+// Tries every way for up to four episodes to be free or paid.
+fn each_stock() -> Text { List.filled_by(each(1..=4), _ => each("P", "F")).join("") }
+
+// Returns, for each of the next four releases, whether it was warned of, and what it left for sale.
+fn watch_owl() -> List<(Bool, Text)> {
+  for episode in 1..=12 { upload(episode, "owl") }
+  List.filled_by(4, week => {
+    is_warned = once_at(friday(week) - 1h).exit_code != 0
+    expect once_at(friday(week) + 1m * (week + 1)).exit_code == 0
+    (is_warned, Peers.letters("owl"))
+  })
+}
+
+test "whatever the staff have stocked, a release changes the storefront or is warned of" {
+  letters = each_stock()
+  with_owl(each("", "P"), () => {
+    stock_owl(letters)
+    var before = letters
+    for (is_warned, after) in watch_owl() {
+      expect is_warned == (after == before)
+      before = after
+    }
+  })
+}
+
+test "a series goes the same way whether its back issues or its calendar came first" {
+  letters = each_stock()
+  with_owl("", () => {
+    stock_owl(letters)
+    Peers.shelves["wren"] = Peers.shelves.get("owl") else panic("owl is stocked")
+    write_file("comics/series/wren.json", calendar_text())
+    for episode in 1..=12 { upload(episode, "wren") }
+
+    _ = watch_owl()
+    expect Peers.letters("owl") == Peers.letters("wren")
+    expect Peers.announced().filter_map(each => copy try each.strip_prefix("owl"))
+      == Peers.announced().filter_map(each => copy try each.strip_prefix("wren"))
+  })
+}
+
 test "after the last episode the rest become free, and a sequel has no releases to make up" {
   with_moth(3, () => {
     set_calendar(`, "last_episode": 3`)
