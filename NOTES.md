@@ -10,6 +10,11 @@ SPEC.md is a brief, so these were decided here. The owner may want them otherwis
   week. After that, the release and all later ones move by a week.
 - **Are releases that were missed during downtime made up?** Here they are, at once, as far as there
   are uploads for them. Each promised period counts from when the sale really began.
+- **Should each episode that the staff add or free by hand use up a release?** Here it does, which
+  suits a release made early by hand. But ten of them can stop a series for ten weeks, with a warning
+  before each, and each is announced in its turn. So can an old paid episode that's followed by free
+  ones, or back issues that are still being loaded when the keeper first lists them. The alternative
+  is to pass over them unannounced.
 - **Which episodes are announced?** Only those that become free, and not those that go on sale.
 - **What if the storefront charges again for an episode that was free?** Two rules then pull apart.
   Here the keeper frees it again at once, whatever period the storefront now shows for it.
@@ -26,7 +31,8 @@ SPEC.md is a brief, so these were decided here. The owner may want them otherwis
 
 ## Other rules
 - The keeper takes a new series as the storefront has it, and begins at its next release time. It
-  doesn't announce the episodes before the oldest paid one.
+  doesn't announce the episodes before the oldest paid one. It does the same for a series that was
+  empty, if episode 1 is free when it's first listed.
 - A series has at most one release in each week from Monday to Sunday, even if its day is changed.
   If it's changed to a day that the keeper has already seen go by, that week has no release.
 - While the preview is too short, a release sells an episode and frees none. While it's too long, or
@@ -47,7 +53,9 @@ SPEC.md is a brief, so these were decided here. The owner may want them otherwis
 - An episode counts as having been free once the keeper has seen it so in the storefront's list. One
   that's freed and charged for again between two reads keeps its promise as listed.
 - If the storefront shortens an episode's period, the longest that the keeper has seen still applies.
-- An episode that's freed by hand stays free, and is announced on the day that it was due.
+- An episode that's freed by hand stays free, and is announced on the day that it was due. It counts
+  as part of the preview until then, so a release may have nothing to sell or free. The keeper warns
+  of such a release in the day before it.
 - Announcements go out in number order, so one that fails holds back the later ones of its series.
 - A series is held, and then catches up, while its calendar or its state file can't be read, its
   list at the storefront has a gap, or the storefront's clock is over five minutes from the keeper's.

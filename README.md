@@ -41,6 +41,10 @@ and times are in the keeper's time zone, which TZ sets.
       "breaks": [{"from": "2027-07-01", "to": "2027-07-31", "note": "Back in August"}]
     }
 
+If the keeper warns that nothing will be sold or freed, the staff have got ahead of it. To take the
+series as it now stands, stop the keeper and remove its file in state/. That drops any announcement
+that's still owed, and the keeper forgets the promises and free episodes that it saw before.
+
 ## The services
 Panels are fetched from below PANELS_URL. STORE_URL and ANNOUNCE_URL get STORE_TOKEN and
 ANNOUNCE_TOKEN as bearer tokens, so they have to be https or on the same machine.
@@ -68,10 +72,11 @@ These are proved of every visit to a series, and no other code can sell, free, a
   downloaded to its end.
 - **Announcements.** They're requested in number order, and only after the storefront has listed the
   episode as free and given it to a caller with no token. One only counts as made once its request
-  has succeeded.
+  has succeeded. Back issues aren't announced.
 - **The record.** A save never forgets a free episode, shortens a promise, or goes back a week or an
   announcement. Nor does it skip a release, unless that visit found an upload missing or faulty, the
-  series has nothing left to sell or free, or an edit has moved the release to a day that's gone by.
+  series has nothing left to sell or free, an edit has moved the release to a day that's gone by, or
+  an empty series has just been given its back issues.
 - **Nothing is left in silence.** After a visit that reports no problem, the next release isn't due
   yet, or the series is over. Those before it have been made and announced as far as promises allow,
   and nothing that was seen free is paid.
@@ -90,7 +95,7 @@ of generated changes:
 - which failures make an upload late, and its 24 hours of grace
 - a release time that a clock change skips
 - that a change of day never sets off a release for a day that's gone by
-- the checks ahead of a release, and the published calendar
+- the checks and warnings ahead of a release, and the published calendar
 
 A script also runs the built program through a release of 200 series, of 1,000 episodes each.
 

@@ -52,15 +52,25 @@ fn Keeper.check_readable(self, series: Str, episode: Int) {
   @panels.check(episode, @storefront.episode_as_reader(series, episode))
 }
 
+fn is_soon(at: Moment, now: Moment) -> Bool { now < at and at <= now + notice }
+
 // Checks the episodes that will soon be sold or freed, and returns a warning for each that isn't
-// ready. It changes nothing, so it can run during a visit. What's overdue is left to the visits.
+// ready, or for a release that has nothing to do. It changes nothing, so it can run during a visit.
+// What's overdue is left to the visits.
 pub fn Keeper.look_ahead(self, series: Str) -> List<LogLine> {
   schedule = Schedule { calendar: @folder.calendar(series), local: @local }
   ledger = @folder.ledger(series) else return []
   now = Clock.now()
   var warnings = List<LogLine>()
+  if ledger.next_freed_in_vain(schedule.calendar) is some(episode)
+      and schedule.next_release(ledger.next_week) is some(release)
+      and is_soon(release.at, now) {
+    reason: LogLine = "that's the turn of episode {episode}, which is free already"
+    warnings.push("nothing will be sold or freed at {@local.to_local(release.at)}, since {reason}")
+  }
+
   for event in forecast.coming_events(ledger, schedule, now) {
-    if event.at <= now or event.at > now + notice { continue }
+    if not is_soon(event.at, now) { continue }
     @check_coming(series, event.episode, ledger) catch e {
       warnings.push("not ready for {@local.to_local(event.at)}: {e}")
     }
@@ -112,6 +122,10 @@ spec fn is_saved(record: Ledger) -> Bool {
 
 spec fn is_new_series() -> Bool {
   Folder.save_ledger never called and last Folder.ledger returned none
+}
+
+spec fn is_given_back_issues(record: Ledger) -> Bool {
+  last Storefront.shelf returned shelf and record.lacks_back_issues(shelf)
 }
 
 // Does all that's due. The storefront is read again after every step, so a step is judged by what
@@ -176,7 +190,7 @@ pub fn Keeper.tend(self, series: Str) -> Outcome {
     }
   }
 
-  // A release is only booked once it's due, and a new series starts with none outstanding.
+  // A release is only booked once it's due, and a series that's adopted has none outstanding.
   claim before Folder.save_ledger(_, _, record) {
     last Storefront.shelf(_, series) returned shelf
       and last Folder.calendar(_, series) returned written
@@ -185,18 +199,24 @@ pub fn Keeper.tend(self, series: Str) -> Outcome {
       } else {
         any was: Ledger {
           is_saved(was)
-            and record.books_only_due(was, shelf, Schedule { calendar: written, local: @local })
+            and if was.lacks_back_issues(shelf) {
+              record.owes_nothing(shelf)
+            } else {
+              record.books_only_due(was, shelf, Schedule { calendar: written, local: @local })
+            }
         }
       }
   }
 
-  // A release is never dropped, unless an upload is missing or faulty, or an edit has backdated it.
+  // A release is never dropped, unless an upload is missing or faulty, an edit has backdated it, or
+  // the series is being adopted.
   claim before Folder.save_ledger(_, _, record) {
     is_new_series()
       or Keeper.checked_upload failed Incomplete { .. }
       or last Folder.calendar(_, series) returned written and any was: Ledger {
         is_saved(was)
-          and record.drops_no_release(was, Schedule { calendar: written, local: @local })
+          and (is_given_back_issues(was)
+            or record.drops_no_release(was, Schedule { calendar: written, local: @local }))
       }
   }
 
@@ -233,7 +253,8 @@ pub fn Keeper.tend(self, series: Str) -> Outcome {
   claim before Folder.save_ledger(_, _, record) {
     is_new_series() or any was: Ledger {
       is_saved(was)
-        and (record.announced == was.announced
+        and (is_given_back_issues(was)
+          or record.announced == was.announced
           or record.announced == was.announced + 1
             and last Announcer.announce(_, _, episode) returned _
             and episode == record.announced)
@@ -276,6 +297,7 @@ pub fn Keeper.tend(self, series: Str) -> Outcome {
       if visit.ledger.was_free(episode) { has_been_free(episode) }
     }
 
+    visit.ledger.adopt_back_issues(shelf, visit.schedule)
     visit.ledger.observe(shelf)
     visit.ledger.cancel_sale_past_end(visit.schedule.calendar)
     visit.ledger.pass_idle_time(visit.schedule, shelf.as_of)

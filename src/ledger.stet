@@ -157,6 +157,22 @@ pub fn Ledger.adopt(shelf: Shelf, schedule: Schedule) -> Ledger {
   }
 }
 
+// The series was empty, and the storefront now has episodes that were never the keeper's to free.
+pub fn Ledger.lacks_back_issues(self, shelf: Shelf) -> Bool {
+  claim result == (@booked.sold == 0 and shelf.episodes.first() is some(:free))
+
+  @booked.sold == 0 and shelf.is_free(1)
+}
+
+// Takes such a series over afresh, or its back issues would each use up a release.
+pub fn Ledger.adopt_back_issues(edit self, shelf: Shelf, schedule: Schedule) {
+  claim if (old self).lacks_back_issues(shelf) { @owes_nothing(shelf) } else { self == old self }
+
+  if not @lacks_back_issues(shelf) { return }
+  adopted = Ledger.adopt(shelf, schedule)
+  self = Ledger { ..adopted, next_week: max(@next_week, adopted.next_week), clear_at: @clear_at }
+}
+
 fn merge(remembered: Access, seen: Access) -> Access {
   if remembered is :paid(a) and seen is :paid(b) { :paid(max(a, b)) } else { :free }
 }
@@ -206,6 +222,8 @@ fn Ledger.is_backdated(self, release: Release) -> Bool {
 // ones if a break is later removed from the calendar, a finished series goes on, or its day
 // changes.
 pub fn Ledger.pass_idle_time(edit self, schedule: Schedule, now: Moment) {
+  claim @drops_no_release(old self, schedule) and @backdates_no_release(old self, schedule)
+
   if schedule.next_release(@next_week) is some(release) and @is_backdated(release) {
     @next_week = release.week + 1
   }
@@ -228,6 +246,13 @@ pub fn Ledger.postpone(edit self, schedule: Schedule, now: Moment) {
 pub fn Ledger.next_for_sale(self, series: Calendar) -> Int? {
   sold = @booked.after_release(series).sold
   if sold > @booked.sold { sold } else { none }
+}
+
+// If the next release would sell nothing and free only what's free already, returns that episode.
+pub fn Ledger.next_freed_in_vain(self, series: Calendar) -> Int? {
+  next = @booked.after_release(series)
+  only_frees = next.sold == @booked.sold and next.freed > @booked.freed
+  if only_frees and @episodes[next.freed - 1] is :free { next.freed } else { none }
 }
 
 pub fn Ledger.book(edit self, week: Week, series: Calendar) {

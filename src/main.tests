@@ -211,6 +211,16 @@ test "back issues that are loaded after the keeper has met an empty series take 
   })
 }
 
+test "a backup from before a series began repeats none of its releases" {
+  with_owl("", () => {
+    backup = read_file("comics/state/owl.json") else panic("the keeper has met owl")
+    _ = watch_owl()
+    write_file("comics/state/owl.json", backup)
+    expect once() == CommandResult {} and Peers.letters("owl") == "FFPP"
+    expect once_at(friday(4) + 1h).exit_code == 0 and Peers.letters("owl") == "FFFPP"
+  })
+}
+
 test "a release that will sell and free nothing is warned of in the day before it" {
   with_owl("FPP", () => {
     stock_owl("FFFFFPP")
