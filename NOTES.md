@@ -11,13 +11,25 @@ SPEC.md is a brief, so these were decided here. The owner may want them otherwis
 - **Are releases that were missed during downtime made up?** Here they are, at once, as far as there
   are uploads for them. Each promised period counts from when the sale really began.
 - **Should each episode that the staff add or free by hand use up a release?** Here it does, which
-  suits a release made early by hand. But ten of them can stop a series for ten weeks, with a warning
-  before each, and each is announced in its turn. So can an old paid episode that's followed by free
-  ones, or back issues that are still being loaded when the keeper first lists them. The alternative
-  is to pass over them unannounced.
+  suits a release made early by hand. But ten of them can stop a series for ten weeks, with a
+  warning before each, and each is announced in its turn. So can an old paid episode that's followed
+  by free ones, or back issues that are still being loaded when the keeper first lists them. The
+  alternative is to pass over them unannounced.
 - **Which episodes are announced?** Only those that become free, and not those that go on sale.
 - **What if the storefront charges again for an episode that was free?** Two rules then pull apart.
   Here the keeper frees it again at once, whatever period the storefront now shows for it.
+- **Should the keeper remember a break that's deleted while it's down?** Here it doesn't, so those
+  weeks look missed, and it sells an upload for each of them at once. Giving the break a `to` is
+  safe.
+- **Does the panel host answer 403 for a missing file, as a private bucket may?** Here that's an
+  outage, so no dates move, and the weeks are made up together once the panel arrives. The other way
+  round, a maintenance page with a 200 or an unmounted uploads/ is a late upload, and can cost
+  weeks.
+- **Should a panel with no stated length be refused over plain http?** Here it's accepted, although
+  a download that broke off looks the same. A redirect to another host, such as a CDN, is never
+  followed.
+- **Should what a reader is given be compared with what was sold?** Here it isn't, so a storefront
+  that answered with a teaser of its own in place of a refusal would get the episode announced.
 
 ## Rules that must always hold
 1. Episodes go on sale in number order, and become free in number order.
@@ -45,22 +57,25 @@ SPEC.md is a brief, so these were decided here. The owner may want them otherwis
 - A change to `paid_days` applies only to later sales. A day is 24 hours.
 - A release time that a clock change skips or repeats is taken at its later reading.
 - An upload counts as late if its file is missing or malformed, or if a panel has a bad path, gets a
-  404 or 410, is empty or is served as text, which includes JSON and XML. Any other failure, such as a
-  202 or a 206, is an outage, which delays the release but moves no later dates.
+  404 or 410, is empty or is served as text, which includes JSON and XML. Any other failure, such as
+  a 202 or a 206, is an outage, which delays the release but moves no later dates.
 - An upload that arrived while the keeper was down, or couldn't reach the storefront, counts as
   having been in time.
 - A paid episode with a bad panel stays paid, and holds back the free dates of those after it.
 - An episode counts as having been free once the keeper has seen it so in the storefront's list. One
   that's freed and charged for again between two reads keeps its promise as listed.
-- If the storefront shortens an episode's period, the longest that the keeper has seen still applies.
+- If the storefront shortens an episode's period, the longest that the keeper has seen still
+  applies.
 - An episode that's freed by hand stays free, and is announced on the day that it was due. It counts
   as part of the preview until then, so a release may have nothing to sell or free. The keeper warns
   of such a release in the day before it.
 - Announcements go out in number order, so one that fails holds back the later ones of its series.
 - A series is held, and then catches up, while its calendar or its state file can't be read, its
-  list at the storefront has a gap, or the storefront's clock is over five minutes from the keeper's.
+  list at the storefront has a gap, or the storefront's clock is over five minutes from the
+  keeper's.
 - If the storefront loses a series' newest episodes, nothing is sold until its staff put them back.
 - `run` tries a series with a problem again after 10 seconds, slowing to every five minutes.
 - The published calendar has the next 12 releases, and supposes that uploads will be in time. It
   gives no episode titles, and no time for a change that's overdue.
-- Only one keeper can use a folder at a time.
+- Only one keeper can use a folder at a time. Its lock is on state/, so stop it before replacing
+  that.

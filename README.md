@@ -32,7 +32,8 @@ tmp/comics/public/calendar.html.
 
 In a calendar, `preview` is how many episodes are sold ahead, and `paid_days` is the period that's
 promised to buyers. The last three fields are optional, and so are a break's `to` and `note`. Dates
-and times are in the keeper's time zone, which TZ sets.
+and times are in the keeper's time zone, which TZ sets. End a break by giving it a `to`, since one
+that's deleted while the keeper is down is made up like missed releases.
 
     {
       "title": "Moth", "day": "friday", "at": "18:00", "preview": 3, "paid_days": 21,
@@ -66,10 +67,12 @@ These are proved of every visit to a series, and no other code can sell, free, a
   that it has seen for it is over by the storefront's clock. The one exception is an episode that it
   has seen free already. A promise ends `paid_days` times 24 hours after `paid_since`.
 - **Dates.** Nothing is sold, first freed or announced until its release has been saved, and a
-  release is only saved once its time has come. That's on the series' day, from its start and
-  outside its breaks. No week has two releases, and each is for at most one sale and one freeing.
+  release is only saved once its time has come. That time is on the series' day, from its start and
+  outside its breaks, though a release that's held up can go out on any later day. No week has two
+  release times, and each is for at most one sale and one freeing.
 - **Panels.** Before an episode is sold, first freed or announced, every one of its panels has been
-  downloaded to its end.
+  served as a whole file, and downloaded to its end. Over plain http, a host that gives no length
+  can cut one short unnoticed. Nothing checks what a panel shows.
 - **Announcements.** They're requested in number order, and only after the storefront has listed the
   episode as free and given it to a caller with no token. One only counts as made once its request
   has succeeded. Back issues aren't announced.
@@ -79,10 +82,11 @@ These are proved of every visit to a series, and no other code can sell, free, a
   an empty series has just been given its back issues.
 - **Nothing is left in silence.** After a visit that reports no problem, the next release isn't due
   yet, or the series is over. Those before it have been made and announced as far as promises allow,
-  and nothing that was seen free is paid.
+  and nothing that was seen free is paid. A release counts as made if its episode was free already.
 
 The proofs are about the calendar and the storefront's lists as the keeper read them. They can't
-cover what changes between a read and the next call, or what the services do with a request.
+cover what changes between a read and the next call, or what the services do with a request. The
+panels are downloaded in between, so a promise that's extended during that time is missed.
 
 The rest is only tested, mostly by running the whole program against fake services that enforce the
 rules, with crashes, power cuts and lost replies, and by comparing it with a plain model over months
@@ -92,7 +96,7 @@ of generated changes:
 - the addresses that are called, the names of the files, and reading their JSON, including that a
   saved record reads back the same
 - that a panel which is empty or served as text is refused
-- which failures make an upload late, and its 24 hours of grace
+- which failures make an upload late, its 24 hours of grace, and how far the later dates then move
 - a release time that a clock change skips
 - that a change of day never sets off a release for a day that's gone by
 - the checks and warnings ahead of a release, and the published calendar
