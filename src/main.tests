@@ -43,8 +43,7 @@ fn once_at(moment: Moment) -> CommandResult {
   once()
 }
 
-// Runs a story in which the keeper has met "moth", and its episodes have been uploaded this far.
-fn with_moth(uploaded: Int, story: fn()) {
+fn with_services(story: fn()) {
   variables: [Str] = [
     "STORE_URL={peer_address("store")}",
     "STORE_TOKEN=staff-token",
@@ -52,7 +51,12 @@ fn with_moth(uploaded: Int, story: fn()) {
     "ANNOUNCE_URL={peer_address("announcer")}",
     "ANNOUNCE_TOKEN=announcer-token",
   ]
-  scenarios.run(main, autostart: false, settings: variables, () => {
+  scenarios.run(main, autostart: false, settings: variables, story)
+}
+
+// Runs a story in which the keeper has met "moth", and its episodes have been uploaded this far.
+fn with_moth(uploaded: Int, story: fn()) {
+  with_services(() => {
     add_series("moth")
     for episode in 4..=uploaded { upload(episode) }
     expect once() == CommandResult {}
@@ -302,6 +306,116 @@ test "a sale that hasn't gone through is called off if the series ends before th
     set_calendar("")
     expect once_at(friday(2) - 1m).exit_code == 0 and Peers.letters() == "FFF"
     expect once_at(friday(2)).exit_code == 0 and Peers.letters() == "FFFP"
+  })
+}
+
+// ## Episodes that are free already
+
+// Gives "moth" this many free episodes, and then some that are promised until the next Fridays.
+fn stock_moth(free: Int, paid: Int) {
+  back_issue = Stocked { paid_since: friday(-20), paid_days: 21, is_free: true, was_free: true }
+  Peers.shelves["moth"] = List.filled(free, back_issue)
+    + List.filled_by(paid, week => Stocked { paid_since: friday(week - 3), paid_days: 21 })
+}
+
+fn set_long_preview(more_fields: Str = "") {
+  text = calendar_text(more_fields).replace(`"preview": 2`, `"preview": 3`).replace("14", "21")
+  write_file("comics/series/moth.json", text)
+}
+
+// Runs a story in which "moth" sells three episodes ahead for 21 days, and has all its uploads. The
+// keeper has met it on Tuesday 2 March, and it's now the day after.
+fn with_long_preview(free: Int, paid: Int, story: fn()) {
+  with_services(() => {
+    stock_moth(free, paid)
+    set_long_preview()
+    for episode in 5..=50 { upload(episode) }
+    expect once_at(friday(0) - 72h) == CommandResult {}
+    wait(24h)
+    story()
+  })
+}
+
+fn sell_by_hand(at: Moment) { Peers.stock(Stocked { paid_since: at, paid_days: 21 }) }
+
+fn add_as_free() {
+  Peers.stock(Stocked { paid_since: friday(-20), paid_days: 21, is_free: true, was_free: true })
+}
+
+// Runs the keeper a minute later each week, so that a promise which began at a release has ended.
+fn release(week: Int) -> CommandResult { once_at(friday(week) + 1m * week) }
+
+test "back issues that were still being loaded when the keeper met a series are passed over" {
+  with_long_preview(5, 0, () => {
+    stock_moth(40, 3)
+    expect once_at(friday(0) - 2h) == CommandResult {}
+    expect published("html").contains("5 Mar 2027, 18:00 UTC</td><td>Episode 44</td><td>Early")
+    expect published("html").contains("5 Mar 2027, 18:00 UTC</td><td>Episode 41</td><td>Free")
+
+    expect release(0) == CommandResult {
+      stderr: """
+        moth: episodes 6 to 40 are free already, so they're passed over as back issues
+        moth: episode 44 is on sale
+        moth: episode 41 is free
+        moth: episode 41 is announced
+
+        """,
+    }
+
+    expect Peers.letters() == "F".repeat(41) + "PPP" and Peers.announced() == ["moth 41"]
+    expect once() == CommandResult {}
+  })
+}
+
+test "one release that the staff make early isn't made again" {
+  with_long_preview(1, 3, () => {
+    sell_by_hand(friday(0) - 24h)
+    Peers.set_free(2, true)
+    expect once_at(friday(0) - 2h).stderr.contains("nothing will be sold or freed")
+    expect release(0) == CommandResult { stderr: "moth: episode 2 is announced\n" }
+    expect release(1).exit_code == 0 and Peers.letters() == "FFFPPP"
+    expect Peers.announced() == ["moth 2", "moth 3"]
+  })
+}
+
+test "a release that has an episode to sell passes over nothing" {
+  with_long_preview(1, 3, () => {
+    for episode in 2..=4 { Peers.set_free(episode, true) }
+    for week in 0..3 {
+      expect release(week) == CommandResult {
+        stderr: "moth: episode {week + 5} is on sale\nmoth: episode {week + 2} is announced\n",
+      }
+    }
+  })
+}
+
+test "releases that the staff made while the keeper was down are announced, and not made again" {
+  with_long_preview(1, 3, () => {
+    for week in 0..3 {
+      sell_by_hand(friday(week))
+      Peers.set_free(week + 2, true)
+    }
+
+    expect once_at(friday(2) + 24h).exit_code == 0 and Peers.letters() == "FFFFPPP"
+    expect Peers.announced() == ["moth 2", "moth 3", "moth 4"]
+    expect release(3).exit_code == 0 and Peers.letters() == "FFFFFPPP"
+    expect Peers.announced()[3..] == ["moth 5"]
+  })
+}
+
+test "an announcement that's owed still goes out after later episodes are passed over" {
+  with_long_preview(1, 3, () => {
+    set_peer("announcer", :down)
+    expect release(0).exit_code == 1 and Peers.letters() == "FFPPP"
+    for episode in 3..=5 { Peers.set_free(episode, true) }
+    add_as_free()
+    expect release(1).exit_code == 1 and Peers.letters() == "FFFFFFP"
+
+    set_peer("announcer", :ok)
+    expect once() == CommandResult { stderr: "moth: episode 2 is announced\n" }
+    expect release(2).exit_code == 0 and release(3).exit_code == 0
+    expect Peers.announced() == ["moth 2"]
+    expect release(4).exit_code == 0 and Peers.announced() == ["moth 2", "moth 7"]
   })
 }
 
