@@ -86,12 +86,37 @@ fn act(edit ledger: Ledger, edit shelf: Shelf, schedule: Schedule, edit events: 
 type Few = Int where 1 <= it <= 6
 type Days = Int where 1 <= it <= 40
 
+// Adds an episode by hand for each of these. One that's paid has no promise left to wait for.
+fn stock(edit shelf: Shelf, are_free: [Bool]) {
+  for is_free in are_free {
+    shelf.episodes.push(if is_free { :free } else { :paid(friday(0)) })
+  }
+}
+
+test "whatever the staff have loaded, one of any two coming releases sells or frees an episode" (
+  preview: Few,
+  are_free: List<Bool>,
+) {
+  var schedule = fridays(), shelf = Shelf { as_of: friday(0) - 48h, episodes: [:paid(friday(0))] }
+  schedule.calendar.preview = preview
+  schedule.calendar.paid_days = 7
+  var ledger = Ledger.adopt(shelf, schedule)
+  stock(edit shelf, are_free)
+  ledger.observe(shelf)
+
+  times = coming_events(ledger, schedule, shelf.as_of).map(event => event.at)
+  for week in 1..12 {
+    expect times.has(friday(week - 1)) or times.has(friday(week))
+  }
+}
+
 test "the forecast is what then happens, after any downtime" (
   preview: Few,
   paid_days: Days,
   last_episode: Few?,
   days_down: Days,
   pause: (Days, Days)?,
+  are_free: List<Bool>,
 ) {
   var schedule = fridays(), shelf = usual_shelf()
   schedule.calendar.preview = preview
@@ -103,6 +128,8 @@ test "the forecast is what then happens, after any downtime" (
   }
 
   var ledger = Ledger.adopt(shelf, schedule), happened = List<Event>()
+  stock(edit shelf, are_free)
+  ledger.observe(shelf)
   shelf.as_of += 24h * days_down
   expected = coming_events(ledger, schedule, shelf.as_of)
   end = shelf.as_of + 24h * 70

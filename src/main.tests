@@ -9,7 +9,7 @@ import server/scenarios {
   set_peer_behavior, start_command, wait, write_file,
 }
 import ./calendar { Weekday }
-import ./model { Model }
+import ./model { Issued, Model }
 import ./samples { calendar_text, friday }
 import ./services { Services, Stocked }
 
@@ -259,6 +259,15 @@ test "whatever the staff have stocked, a release changes the storefront or is wa
       expect is_warned == (after == before)
       before = after
     }
+  })
+}
+
+test "whatever the staff have stocked, no two releases in a row leave the storefront as it was" {
+  letters = each_stock() + each("", "FFP")
+  with_owl("P", () => {
+    stock_owl(letters)
+    shelves = [letters] + watch_owl().map(((_, after)) => after)
+    for week in 2..shelves.size { expect shelves[week] != shelves[week - 2] }
   })
 }
 
@@ -838,6 +847,8 @@ type Change =
   | skip_next_release
   | sell_by_hand
   | free_newest_by_hand
+  | free_oldest_by_hand(count: Few)
+  | add_as_free(count: Few)
   | charge_again
   | power_cut
 
@@ -882,6 +893,15 @@ fn make_change(change: Change, edit plain: Model) {
     :free_newest_by_hand => {
       plain.episodes[plain.episodes.size - 1].is_free = true
       Peers.set_free(plain.episodes.size, true)
+    }
+    :free_oldest_by_hand(count) => for _ in 0..count {
+      oldest = plain.episodes.find_where(issued => not issued.is_free) else break
+      plain.episodes[oldest].is_free = true
+      Peers.set_free(oldest + 1, true)
+    }
+    :add_as_free(count) => for _ in 0..count {
+      plain.episodes.push(Issued { promised_until: plain.today, is_free: true })
+      add_as_free()
     }
     :charge_again => Peers.set_free(plain.announced, false)
     :power_cut => power_loss()
@@ -932,6 +952,10 @@ test "a story with every kind of change matches the model" {
     (:set_day(:sunday), 10),
     (:set_day(:monday), 5),
     (:set_day(:thursday), 7),
+    (:free_oldest_by_hand(4), 0),
+    (:add_as_free(4), 14),
+    (:upload(4), 7),
+    (:upload(4), 14),
   ])
 }
 

@@ -19,7 +19,8 @@ pub data Model {
   releases_owed: Int = 0,
   last_turn: Int = -3,      // the latest release day that has come, even if it was a day off
   due_to_be_free: Int = 1,  // how many episodes have had their release as free ones
-  announced: Int = 1,
+  back_issues: List<Int> = [1],
+  announced: Int = 1,  // each episode up to this one has been announced, or is a back issue
 }
 
 pub fn Model.next_usual_day(self) -> Int {
@@ -58,10 +59,27 @@ pub fn Model.sell(edit self) {
   @episodes.push(Issued { promised_until: @today + @paid_days })
 }
 
+fn Model.has_ended(self) -> Bool { @last_episode is some(last) and @episodes.size >= last }
+
+// Returns the episodes that the next release passes over.
+fn Model.to_pass_over(self) -> List<Int> {
+  would_sell = not @has_ended() and @episodes.size - @due_to_be_free <= @preview
+  if would_sell or @releases_owed > 1 { return [] }
+
+  var free_already = List<Int>()
+  for i in @due_to_be_free..@episodes.size {
+    if not @episodes[i].is_free { break }
+    free_already.push(i + 1)
+  }
+
+  if free_already.size >= 2 { free_already } else { [] }
+}
+
 // Returns false if the release needs an upload that hasn't come.
 fn Model.release(edit self) -> Bool {
-  ahead = @episodes.size - @due_to_be_free
-  if @last_episode is some(last) and @episodes.size >= last {
+  passed = @to_pass_over()
+  ahead = @episodes.size - @due_to_be_free - passed.size
+  if @has_ended() {
     if ahead > 0 { @due_to_be_free += 1 }
   } else if ahead > @preview {
     @due_to_be_free += 1
@@ -71,6 +89,8 @@ fn Model.release(edit self) -> Bool {
     if ahead == @preview { @due_to_be_free += 1 }
   }
 
+  @due_to_be_free += passed.size
+  @back_issues.extend(passed)
   true
 }
 
@@ -93,5 +113,8 @@ pub fn Model.letters(self) -> Text {
 }
 
 pub fn Model.announcements(self) -> List<Text> {
-  List.filled_by(@announced - 1, i => "moth {i + 2}")
+  List
+    .filled_by(@announced, i => i + 1)
+    .filter(episode => not @back_issues.has(episode))
+    .map(episode => "moth {episode}")
 }
