@@ -10,11 +10,6 @@ SPEC.md is a brief, so these were decided here. The owner may want them otherwis
   week. After that, the release and all later ones move by a week.
 - **Are releases that were missed during downtime made up?** Here they are, at once, as far as there
   are uploads for them. Each promised period counts from when the sale really began.
-- **Should each episode that the staff add or free by hand use up a release?** Here it does, which
-  suits a release made early by hand. But ten of them can stop a series for ten weeks, with a
-  warning before each, and each is announced in its turn. So can an old paid episode that's followed
-  by free ones, or back issues that are still being loaded when the keeper first lists them. The
-  alternative is to pass over them unannounced.
 - **Which episodes are announced?** Only those that become free, and not those that go on sale.
 - **What if the storefront charges again for an episode that was free?** Two rules then pull apart.
   Here the keeper frees it again at once, whatever period the storefront now shows for it.
@@ -40,6 +35,8 @@ SPEC.md is a brief, so these were decided here. The owner may want them otherwis
 5. I'm never sold an episode that has a panel missing.
 6. A series moves one step for each release day outside its breaks, and a crash never repeats or
    loses a step.
+7. However many episodes the staff have loaded or freed, that never leaves a running series with two
+   coming releases in a row that have nothing to sell or free.
 
 ## Other rules
 - The keeper takes a new series as the storefront has it, and begins at its next release time. It
@@ -66,16 +63,22 @@ SPEC.md is a brief, so these were decided here. The owner may want them otherwis
   that's freed and charged for again between two reads keeps its promise as listed.
 - If the storefront shortens an episode's period, the longest that the keeper has seen still
   applies.
-- An episode that's freed by hand stays free, and is announced on the day that it was due. It counts
-  as part of the preview until then, so a release may have nothing to sell or free. The keeper warns
-  of such a release in the day before it.
+- If a release would sell nothing, and the episode whose turn it is to become free and the one after
+  it are both free already, it passes over them and all the free episodes that directly follow. Then
+  it goes ahead as usual from there. A missed release passes over nothing if a later one is due.
+- Episodes that are passed over count as back issues, so they're never announced. The log names them
+  once, and that isn't a problem. An announcement that was already owed still goes out.
+- Any other episode that's freed by hand stays free, and is announced on the day that it was due. It
+  counts as part of the preview until then.
+- The keeper warns in the day before a release that will sell and free nothing. That includes one
+  that passes over all that's left of a series which has ended.
 - Announcements go out in number order, so one that fails holds back the later ones of its series.
 - A series is held, and then catches up, while its calendar or its state file can't be read, its
   list at the storefront has a gap, or the storefront's clock is over five minutes from the
   keeper's.
 - If the storefront loses a series' newest episodes, nothing is sold until its staff put them back.
 - `run` tries a series with a problem again after 10 seconds, slowing to every five minutes.
-- The published calendar has the next 12 releases, and supposes that uploads will be in time. It
-  gives no episode titles, and no time for a change that's overdue.
+- The published calendar has the next 12 releases as they will really go, and supposes that uploads
+  will be in time. It gives no episode titles, and no time for a change that's overdue.
 - Only one keeper can use a folder at a time. Its lock is on state/, so stop it before replacing
   that.

@@ -42,10 +42,6 @@ that's deleted while the keeper is down is made up like missed releases.
       "breaks": [{"from": "2027-07-01", "to": "2027-07-31", "note": "Back in August"}]
     }
 
-If the keeper warns that nothing will be sold or freed, the staff have got ahead of it. To take the
-series as it now stands, stop the keeper and remove its file in state/. That drops any announcement
-that's still owed, and the keeper forgets the promises and free episodes that it saw before.
-
 ## The services
 Panels are fetched from below PANELS_URL. STORE_URL and ANNOUNCE_URL get STORE_TOKEN and
 ANNOUNCE_TOKEN as bearer tokens, so they have to be https or on the same machine.
@@ -57,6 +53,12 @@ ANNOUNCE_TOKEN as bearer tokens, so they have to be https or on the same machine
 | Store: `PUT /series/NAME/episodes/7` | Put it on sale from now, given `title`, `panels` and `paid_days`. The call has `If-None-Match: *`, so change nothing if the episode exists. |
 | Store: `POST /series/NAME/episodes/7/free` | Make it free. |
 | Announcer: `POST /announcements` | Announce `{"series": NAME, "episode": 7}` once for each `Idempotency-Key`, and answer a repeat with a 2xx. |
+
+## Limits
+- **The keeper can't always tell a few back issues from early releases.** A release that has nothing
+  to sell passes over two or more free episodes in a row, so releases that the staff made early can
+  go unannounced. A single back issue is announced as new, and can use up a release. Back issues are
+  also announced by a release that has an episode to sell, and by each missed one but the latest.
 
 ## What's proved, and what's tested
 These are proved of every visit to a series, and no other code can sell, free, announce or save:
@@ -75,7 +77,9 @@ These are proved of every visit to a series, and no other code can sell, free, a
   can cut one short unnoticed. Nothing checks what a panel shows.
 - **Announcements.** They're requested in number order, and only after the storefront has listed the
   episode as free and given it to a caller with no token. One only counts as made once its request
-  has succeeded. Back issues aren't announced.
+  has succeeded. What the keeper has counted as a back issue is never announced.
+- **Back issues.** A release passes over episodes exactly when NOTES.md says, and then over the whole
+  run of free ones and nothing else. An announcement that was owed stays owed.
 - **The record.** A save never forgets a free episode, shortens a promise, or goes back a week or an
   announcement. Nor does it skip a release, unless that visit found an upload missing or faulty, the
   series has nothing left to sell or free, an edit has moved the release to a day that's gone by, or

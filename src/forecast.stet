@@ -25,11 +25,12 @@ pub fn coming_events(ledger: Ledger, schedule: Schedule, now: Moment) -> List<Ev
   for episode in 1..=progress.freed { forecast.add_free(episode, now, ledger) }
 
   while releases < releases_ahead and schedule.next_release(week) is some(release) {
-    next = progress.after_release(schedule.calendar)
+    start = ledger.past_back_issues(progress, release.week, schedule, now)
+    next = start.after_release(schedule.calendar)
     if next == progress { break }
     at = max(release.at, now)
     forecast.add_sales(next.sold, at, schedule)
-    if next.freed > progress.freed { forecast.add_free(next.freed, at, ledger) }
+    if next.freed > start.freed { forecast.add_free(next.freed, at, ledger) }
 
     progress = next
     week = release.week + 1

@@ -47,7 +47,7 @@ test "a long promise holds back the episodes after it, and events stay in order 
 test "a release that's booked but not yet made is overdue" {
   schedule = fridays()
   var ledger = Ledger.adopt(usual_shelf(), schedule)
-  ledger.book(ledger.next_week, schedule.calendar)
+  _ = ledger.book(ledger.next_week, schedule, friday(0))
   now = friday(0) + 1h
   expect coming_events(ledger, schedule, now)[..2] == [
     Event { at: now, episode: 4, change: :on_sale },
@@ -68,7 +68,7 @@ fn act(edit ledger: Ledger, edit shelf: Shelf, schedule: Schedule, edit events: 
     steps = ledger.steps(shelf, schedule)
     step = steps.first() else return
     match step {
-      :book(week) => ledger.book(week, schedule.calendar)
+      :book(week) => _ = ledger.book(week, schedule, shelf.as_of)
       :sell(episode) => {
         shelf.episodes.push(:paid(shelf.as_of + 24h * schedule.calendar.paid_days))
         events.push(Event { at: shelf.as_of, episode, change: :on_sale })
@@ -77,7 +77,7 @@ fn act(edit ledger: Ledger, edit shelf: Shelf, schedule: Schedule, edit events: 
         shelf.episodes[episode - 1] = :free
         events.push(Event { at: shelf.as_of, episode, change: :free })
       }
-      :announce(_) => ledger.note_announcement()
+      :announce(episode) => ledger.note_announcement(episode)
       :restore(_) => panic("this storefront never goes back")
     }
   }

@@ -5,7 +5,7 @@ import ./announcer { Announcer }
 import ./calendar { Schedule }
 import ./folder { Episode, Folder, Incomplete }
 import ./forecast
-import ./ledger { Access, Ledger, Shelf, Step, covers, is_ready_to_free, keeps_history }
+import ./ledger { Access, BackIssues, Ledger, Shelf, Step, covers, is_ready_to_free, keeps_history }
 import ./panels { PanelHost }
 import ./storefront { Storefront }
 
@@ -28,6 +28,7 @@ type Visit {
   saved: Ledger?,
   // Each step that was tried, with what to report if it turns out not to have taken effect.
   attempts: Map<Step, LogLine> = Map(),
+  passed_over: BackIssues? = none,  // logged once their release is saved
 }
 
 // What a visit couldn't do, and how long it is until the series' next change.
@@ -62,9 +63,9 @@ pub fn Keeper.look_ahead(self, series: Str) -> List<LogLine> {
   ledger = @folder.ledger(series) else return []
   now = Clock.now()
   var warnings = List<LogLine>()
-  if ledger.next_freed_in_vain(schedule.calendar) is some(episode)
-      and schedule.next_release(ledger.next_week) is some(release)
-      and is_soon(release.at, now) {
+  if schedule.next_release(ledger.next_week) is some(release)
+      and is_soon(release.at, now)
+      and ledger.next_freed_in_vain(release.week, schedule, now) is some(episode) {
     reason: LogLine = "that's the turn of episode {episode}, which is free already"
     warnings.push("nothing will be sold or freed at {@local.to_local(release.at)}, since {reason}")
   }
@@ -124,8 +125,18 @@ spec fn is_new_series() -> Bool {
   Folder.save_ledger never called and last Folder.ledger returned none
 }
 
-spec fn is_given_back_issues(record: Ledger) -> Bool {
-  last Storefront.shelf returned shelf and record.lacks_back_issues(shelf)
+spec fn settles_rightly(record: Ledger, was: Ledger, schedule: Schedule, now: Moment) -> Bool {
+  if record.booked.freed > was.booked.freed {
+    record.settles_back_issues(was, schedule, now)
+  } else {
+    every episode: Int {
+      if was.is_settled(episode) {
+        record.is_settled(episode)
+      } else if record.is_settled(episode) {
+        last Announcer.announce(_, _, accepted) returned _ and accepted == episode
+      }
+    }
+  }
 }
 
 // Does all that's due. The storefront is read again after every step, so a step is judged by what
@@ -213,11 +224,17 @@ pub fn Keeper.tend(self, series: Str) -> Outcome {
   claim before Folder.save_ledger(_, _, record) {
     is_new_series()
       or Keeper.checked_upload failed Incomplete { .. }
-      or last Folder.calendar(_, series) returned written and any was: Ledger {
-        is_saved(was)
-          and (is_given_back_issues(was)
-            or record.drops_no_release(was, Schedule { calendar: written, local: @local }))
-      }
+      or last Storefront.shelf(_, series) returned shelf
+        and last Folder.calendar(_, series) returned written
+        and any was: Ledger {
+          is_saved(was)
+            and (was.lacks_back_issues(shelf)
+              or record.drops_no_release(
+                was,
+                Schedule { calendar: written, local: @local },
+                shelf.as_of,
+              ))
+        }
   }
 
   // Nor can a save make a release that's owed look backdated, which would let the next one drop it.
@@ -244,21 +261,25 @@ pub fn Keeper.tend(self, series: Str) -> Outcome {
     name == series
       and last Storefront.shelf(_, series) returned shelf
       and shelf.is_free(episode)
-      and any record: Ledger {
-        is_saved(record) and record.announced + 1 == episode and episode <= record.booked.freed
-      }
+      and any record: Ledger { is_saved(record) and record.is_next_to_announce(episode) }
   }
 
-  // An episode only counts as announced once the announcer has accepted it.
+  // An episode is settled if its release passes over it, and otherwise only once the announcer has
+  // accepted it.
   claim before Folder.save_ledger(_, _, record) {
-    is_new_series() or any was: Ledger {
-      is_saved(was)
-        and (is_given_back_issues(was)
-          or record.announced == was.announced
-          or record.announced == was.announced + 1
-            and last Announcer.announce(_, _, episode) returned _
-            and episode == record.announced)
-    }
+    is_new_series()
+      or last Storefront.shelf(_, series) returned shelf
+        and last Folder.calendar(_, series) returned written
+        and any was: Ledger {
+          is_saved(was)
+            and (was.lacks_back_issues(shelf)
+              or settles_rightly(
+                record,
+                was,
+                Schedule { calendar: written, local: @local },
+                shelf.as_of,
+              ))
+        }
   }
 
   // A visit saves all that it has seen before it ends.
@@ -318,6 +339,10 @@ fn Visit.save(edit self, folder: Folder) {
   if @saved == @ledger { return }
   folder.save_ledger(@series, @ledger)
   @saved = @ledger
+  if @passed_over.take() is some(run) {
+    episodes: LogLine = "episodes {run.first} to {run.last}"
+    log(@series, "{episodes} are free already, so they're passed over as back issues")
+  }
 }
 
 fn Visit.attempt(edit self, keeper: Keeper, step: Step, now: Moment) {
@@ -325,21 +350,21 @@ fn Visit.attempt(edit self, keeper: Keeper, step: Step, now: Moment) {
   claim @ledger.booked == old @ledger.booked
     or step is :book(week)
       and @ledger.next_week == week + 1
-      and @ledger.booked == (old @ledger.booked).after_release(@schedule.calendar)
+      and @ledger.books_one(old @ledger, @schedule, now)
   claim @ledger.next_week == old @ledger.next_week
     or Keeper.checked_upload failed Incomplete { .. }
     or step is :book(week)
       and @ledger.next_week == week + 1
-      and @ledger.booked == (old @ledger.booked).after_release(@schedule.calendar)
+      and @ledger.books_one(old @ledger, @schedule, now)
 
   @attempts[step] = "the storefront accepted the change, but doesn't show it"
-  @perform(keeper, step) catch e {
+  @perform(keeper, step, now) catch e {
     @attempts[step] = "{e}"
     if e is Incomplete(_) and step is :sell(_) | :book(_) { @postpone(now, "{e}") }
   }
 }
 
-fn Visit.perform(edit self, keeper: Keeper, step: Step) {
+fn Visit.perform(edit self, keeper: Keeper, step: Step, now: Moment) {
   // What's sold is that episode's own upload, whose panels were just checked.
   claim before Storefront.sell(_, _, episode, sold, _) {
     last PanelHost.check(_, episode, checked) returned _ and checked == sold
@@ -366,11 +391,11 @@ fn Visit.perform(edit self, keeper: Keeper, step: Step) {
 
   match step {
     :book(week) => {
-      if @ledger.next_for_sale(@schedule.calendar) is some(episode) {
+      if @ledger.next_for_sale(week, @schedule, now) is some(episode) {
         _ = keeper.checked_upload(@series, episode)
       }
 
-      @ledger.book(week, @schedule.calendar)
+      @passed_over = @ledger.book(week, @schedule, now)
     }
     :sell(episode) => {
       upload = keeper.checked_upload(@series, episode)
@@ -384,7 +409,7 @@ fn Visit.perform(edit self, keeper: Keeper, step: Step) {
     :announce(episode) => {
       keeper.check_readable(@series, episode)
       keeper.announcer.announce(@series, episode)
-      @ledger.note_announcement()
+      @ledger.note_announcement(episode)
       log(@series, "episode {episode} is announced")
     }
   }

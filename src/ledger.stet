@@ -24,7 +24,10 @@ pub type Ledger {
   pub readonly next_week: Week,  // the first week whose release hasn't been booked or passed over
   pub readonly booked: Progress,
   pub readonly episodes: List<Access>,  // each one that the storefront has shown
-  pub readonly announced: Size,         // readers have been told of the episodes up to this one
+  // The episodes up to this one have been announced or are back issues, except for `owed_earlier`.
+  pub readonly announced: Size,
+  // The announcements that were still owed when a release passed over later episodes.
+  pub readonly owed_earlier: List<Int> = [],
   // The start of the latest day that began with no release owed. If the calendar has one before
   // this, an edit has put it there since.
   pub readonly clear_at: Moment? = none,
@@ -32,6 +35,7 @@ pub type Ledger {
   // A second sale is never booked until the storefront has shown the first.
   claim @episodes.size <= @booked.sold <= @episodes.size + 1
   claim @announced <= @booked.freed <= @episodes.size
+  claim every episode in @owed_earlier { 1 <= episode <= @announced }
   claim every method { keeps_history(old self, self) }
 
 pub Ledger is Json { is_saved = true }
@@ -40,6 +44,7 @@ pub Ledger is Json { is_saved = true }
 pub spec fn keeps_history(was: Ledger, now: Ledger) -> Bool {
   was.next_week <= now.next_week
     and was.announced <= now.announced
+    and (every episode in now.owed_earlier { not was.is_settled(episode) })
     and covers(now.episodes, was.episodes)
 }
 
@@ -52,10 +57,23 @@ pub spec fn covers(remembered: [Access], seen: [Access]) -> Bool {
   }
 }
 
+// This episode has been announced, or is a back issue.
+pub spec fn Ledger.is_settled(self, episode: Int) -> Bool {
+  episode <= @announced and not @owed_earlier.has(episode)
+}
+
+// This episode has been released, and is the first that isn't settled.
+pub spec fn Ledger.is_next_to_announce(self, episode: Int) -> Bool {
+  episode <= @booked.freed
+    and not @is_settled(episode)
+    and every earlier in 1..episode { @is_settled(earlier) }
+}
+
 // Every release that's booked is one that the storefront shows as made.
 pub spec fn Ledger.owes_nothing(self, shelf: Shelf) -> Bool {
   @booked.sold == shelf.episodes.size
     and @announced == @booked.freed
+    and @owed_earlier.is_empty()
     and every i in 0..@booked.freed { shelf.episodes[i] is :free }
 }
 
@@ -63,30 +81,47 @@ pub spec fn Ledger.owes_no_sale_past_end(self, series: Calendar) -> Bool {
   if series.last_episode is some(last) { @booked.sold <= max(last, @episodes.size) }
 }
 
+// Since `was`, this has booked the release of its latest week, as that goes at `now`.
+pub spec fn Ledger.books_one(self, was: Ledger, schedule: Schedule, now: Moment) -> Bool {
+  start = was.past_back_issues(was.booked, @next_week - 1, schedule, now)
+  @next_week > was.next_week and @booked == start.after_release(schedule.calendar)
+}
+
+// Since `was`, this has settled just the episodes that the release of its latest week passes over.
+pub spec fn Ledger.settles_back_issues(self, was: Ledger, schedule: Schedule, now: Moment) -> Bool {
+  start = was.past_back_issues(was.booked, @next_week - 1, schedule, now)
+  every episode: Int {
+    @is_settled(episode) == (was.is_settled(episode) or was.booked.freed < episode <= start.freed)
+  }
+}
+
 // Since `was`, this has booked no release, or else one that's due and whose week hasn't been used.
 // An episode that the storefront's staff sold by hand needs no release, and a sale is only called
 // off if it's past the last episode.
 pub spec fn Ledger.books_only_due(self, was: Ledger, shelf: Shelf, schedule: Schedule) -> Bool {
-  week = @next_week - 1
   books_none = @booked.freed == was.booked.freed
     and @booked.sold <= max(was.booked.sold, shelf.episodes.size)
     and (@booked.sold >= was.booked.sold or not was.owes_no_sale_past_end(schedule.calendar))
-  books_one = week >= was.next_week
-    and schedule.is_due(week, shelf.as_of)
-    and @booked == was.booked.after_release(schedule.calendar)
-  books_none or books_one
+  books_none
+    or @books_one(was, schedule, shelf.as_of) and schedule.is_due(@next_week - 1, shelf.as_of)
 }
 
-// If this has gone past the release that `was` waited for, it has booked that one and stopped
-// there. A series that has nothing left to sell or free has no release to wait for, and nor is one
-// owed that an edit has put in the past.
-pub spec fn Ledger.drops_no_release(self, was: Ledger, schedule: Schedule) -> Bool {
+// This hasn't gone past the release that `was` waited for. A series that has nothing left to sell
+// or free has no release to wait for, and nor is one owed that an edit has put in the past.
+pub spec fn Ledger.passes_no_release(self, was: Ledger, schedule: Schedule) -> Bool {
   if schedule.next_release(was.next_week) is some(owed) and owed.week < @next_week {
     @is_over(schedule.calendar)
       or (was.is_backdated(owed)
         and if schedule.next_release(owed.week + 1) is some(next) { @next_week <= next.week })
-      or @next_week == owed.week + 1 and @booked == was.booked.after_release(schedule.calendar)
   }
+}
+
+// If this has gone past the release that `was` waited for, it has booked that one and stopped
+// there.
+pub spec fn Ledger.drops_no_release(self, was: Ledger, schedule: Schedule, now: Moment) -> Bool {
+  @passes_no_release(was, schedule)
+    or schedule.next_release(was.next_week)?.week == @next_week - 1
+      and @books_one(was, schedule, now)
 }
 
 // A release that's waited for never comes to look backdated, unless the calendar changes.
@@ -105,7 +140,7 @@ pub spec fn Ledger.is_up_to_date(self, shelf: Shelf, schedule: Schedule) -> Bool
     })
     and (oldest_paid >= @booked.freed
       or @episodes[oldest_paid] is :paid(until) and until > shelf.as_of)
-    and @announced >= min(oldest_paid, @booked.freed)
+    and (every episode in 1..=min(oldest_paid, @booked.freed) { @is_settled(episode) })
     and if schedule.next_release(@next_week) is some(next) {
       next.at > shelf.as_of or @is_over(schedule.calendar)
     }
@@ -222,7 +257,7 @@ fn Ledger.is_backdated(self, release: Release) -> Bool {
 // ones if a break is later removed from the calendar, a finished series goes on, or its day
 // changes.
 pub fn Ledger.pass_idle_time(edit self, schedule: Schedule, now: Moment) {
-  claim @drops_no_release(old self, schedule) and @backdates_no_release(old self, schedule)
+  claim @passes_no_release(old self, schedule) and @backdates_no_release(old self, schedule)
 
   if schedule.next_release(@next_week) is some(release) and @is_backdated(release) {
     @next_week = release.week + 1
@@ -242,31 +277,86 @@ pub fn Ledger.postpone(edit self, schedule: Schedule, now: Moment) {
   @next_week = max(@next_week, schedule.first_week_after(now - grace))
 }
 
+// Returns where this week's release goes ahead from, if the earlier ones have got as far as `from`.
+// One that would sell nothing passes over a run of two or more episodes that are free already. It
+// doesn't if a later release is due, since the staff may have made both while the keeper was down.
+pub fn Ledger.past_back_issues(
+  self,
+  from: Progress,
+  week: Week,
+  schedule: Schedule,
+  now: Moment,
+) -> Progress {
+  claim result.sold == from.sold and result.freed >= from.freed
+  claim (result != from)
+    == (from.after_release(schedule.calendar).sold == from.sold
+      and @was_free(from.freed + 1)
+      and @was_free(from.freed + 2)
+      and if schedule.next_release(week + 1) is some(later) { later.at > now })
+
+  // It passes over the whole run, and never an episode that hasn't been free.
+  claim every episode in from.freed + 1..=result.freed { @was_free(episode) }
+  claim result == from or result.freed <= @episodes.size and not @was_free(result.freed + 1)
+
+  if from.after_release(schedule.calendar).sold > from.sold { return from }
+  if schedule.next_release(week + 1) is some(later) and later.at <= now { return from }
+
+  var freed = from.freed
+  while @episodes.get(freed) is some(:free) { freed += 1 }
+  if freed - from.freed >= 2 { Progress { ..from, freed } } else { from }
+}
+
+// Returns how far the series will have got, once the next release is made in this week.
+fn Ledger.next_progress(self, week: Week, schedule: Schedule, now: Moment) -> Progress {
+  @past_back_issues(@booked, week, schedule, now).after_release(schedule.calendar)
+}
+
 // Returns the episode that the next release would put on sale.
-pub fn Ledger.next_for_sale(self, series: Calendar) -> Int? {
-  sold = @booked.after_release(series).sold
+pub fn Ledger.next_for_sale(self, week: Week, schedule: Schedule, now: Moment) -> Int? {
+  sold = @next_progress(week, schedule, now).sold
   if sold > @booked.sold { sold } else { none }
 }
 
-// If the next release would sell nothing and free only what's free already, returns that episode.
-pub fn Ledger.next_freed_in_vain(self, series: Calendar) -> Int? {
-  next = @booked.after_release(series)
+// If the next release would sell nothing and free only what's free already, returns the episode
+// whose turn it is.
+pub fn Ledger.next_freed_in_vain(self, week: Week, schedule: Schedule, now: Moment) -> Int? {
+  next = @next_progress(week, schedule, now)
   only_frees = next.sold == @booked.sold and next.freed > @booked.freed
-  if only_frees and @episodes[next.freed - 1] is :free { next.freed } else { none }
+  if only_frees and @episodes[next.freed - 1] is :free { @booked.freed + 1 } else { none }
 }
 
-pub fn Ledger.book(edit self, week: Week, series: Calendar) {
+// The episodes that a release has passed over.
+pub data BackIssues { first: Int, last: Int }
+
+pub fn Ledger.book(edit self, week: Week, schedule: Schedule, now: Moment) -> BackIssues? {
   require week >= @next_week and @booked.sold == @episodes.size
-  claim @next_week == week + 1 and @booked == (old @booked).after_release(series)
+  claim @next_week == week + 1 and @books_one(old self, schedule, now)
+  claim @settles_back_issues(old self, schedule, now)
 
-  @booked = @booked.after_release(series)
+  freed = @booked.freed
+  start = @past_back_issues(@booked, week, schedule, now)
+  @booked = start.after_release(schedule.calendar)
   @next_week = week + 1
+  if start.freed == freed { return none }
+
+  owed = List.filled_by(freed - @announced, i => @announced + 1 + i)
+  prove every episode in @announced + 1..=freed { owed[episode - @announced - 1] == episode }
+  prove every episode: Int { owed.has(episode) == (@announced < episode <= freed) }
+  @owed_earlier += owed
+  @announced = start.freed
+  BackIssues { first: freed + 1, last: start.freed }
 }
 
-pub fn Ledger.note_announcement(edit self) {
-  require @announced < @booked.freed
+fn Ledger.first_unsettled(self) -> Int { @owed_earlier.min() else (@announced + 1) }
 
-  @announced += 1
+pub fn Ledger.note_announcement(edit self, episode: Int) {
+  require episode == @first_unsettled() and episode <= @booked.freed
+  claim every other: Int {
+    @is_settled(other) == ((old self).is_settled(other) or other == episode)
+  }
+
+  @owed_earlier.retain(owed => owed != episode)
+  @announced = max(@announced, episode)
 }
 
 pub spec fn Ledger.was_free(self, episode: Int) -> Bool {
@@ -323,7 +413,7 @@ fn Ledger.to_free(self, shelf: Shelf) -> Int? {
 }
 
 fn Ledger.to_announce(self, shelf: Shelf) -> Int? {
-  next = @announced + 1
+  next = @first_unsettled()
   if next <= @booked.freed and shelf.is_free(next) { next } else { none }
 }
 
@@ -350,8 +440,7 @@ pub fn Ledger.steps(self, shelf: Shelf, schedule: Schedule) -> List<Step> {
         and episode <= @booked.freed
         and @episodes.get(episode - 1) is some(:paid(until))
         and until <= shelf.as_of
-      :announce(episode) =>
-        shelf.is_free(episode) and episode == @announced + 1 and episode <= @booked.freed
+      :announce(episode) => shelf.is_free(episode) and @is_next_to_announce(episode)
       :book(week) => week >= @next_week
         and schedule.is_due(week, shelf.as_of)
         and schedule.next_release(@next_week)?.week == week

@@ -9,7 +9,7 @@ fn usual_ledger() -> Ledger { Ledger.adopt(usual_shelf(friday(0) - 48h), fridays
 
 fn booked_ledger() -> Ledger {
   var ledger = usual_ledger()
-  ledger.book(ledger.next_week, fridays().calendar)
+  _ = ledger.book(ledger.next_week, fridays(), friday(0))
   ledger
 }
 

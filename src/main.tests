@@ -227,7 +227,7 @@ test "a backup from before a series began repeats none of its releases" {
 
 test "a release that will sell and free nothing is warned of in the day before it" {
   with_owl("FPP", () => {
-    stock_owl("FFFFFPP")
+    stock_owl("FFPP")
     expect once_at(friday(0) - 25h) == CommandResult {}
     expect once_at(friday(0) - 23h) == CommandResult {
       exit_code: 1,
