@@ -79,7 +79,9 @@ These are proved of every visit to a series, and no other code can sell, free, a
   episode as free and given it to a caller with no token. One only counts as made once its request
   has succeeded. What the keeper has counted as a back issue is never announced.
 - **Back issues.** A release passes over episodes exactly when NOTES.md says, and then over the whole
-  run of free ones and nothing else. An announcement that was owed stays owed.
+  run of free ones and nothing else. An announcement that was owed stays owed. By that rule, a
+  running series never has two coming releases in a row with nothing to sell or free, though a
+  promise can still hold back the episode that one of them frees.
 - **The record.** A save never forgets a free episode, shortens a promise, or goes back a week or an
   announcement. Nor does it skip a release, unless that visit found an upload missing or faulty, the
   series has nothing left to sell or free, an edit has moved the release to a day that's gone by, or

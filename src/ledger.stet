@@ -306,6 +306,24 @@ pub fn Ledger.past_back_issues(
   if freed - from.freed >= 2 { Progress { ..from, freed } } else { from }
 }
 
+// Going from `was` to `next` sells an episode, or frees one that isn't free already.
+spec fn Ledger.sells_or_frees(self, was: Progress, next: Progress) -> Bool {
+  next.sold > was.sold or next.freed > was.freed and not @was_free(next.freed)
+}
+
+// Whatever the staff have loaded or freed, a running series never has two coming releases in a row
+// with nothing to sell or free.
+pub proof fn never_stalls(ledger: Ledger, weeks: (Week, Week), schedule: Schedule, now: Moment) {
+  require calendar.is_possible_week(weeks.0) and calendar.is_possible_week(weeks.1)
+  require if schedule.calendar.last_episode is some(last) { ledger.booked.sold < last }
+  require if schedule.next_release(weeks.0 + 1) is some(later) { later.at > now }
+  claim if ledger.next_progress(weeks.0, schedule, now) returns first
+      and ledger.past_back_issues(first, weeks.1, schedule, now) returns start
+      and start.after_release(schedule.calendar) returns second {
+    ledger.sells_or_frees(ledger.booked, first) or ledger.sells_or_frees(first, second)
+  }
+}
+
 // Returns how far the series will have got, once the next release is made in this week.
 fn Ledger.next_progress(self, week: Week, schedule: Schedule, now: Moment) -> Progress {
   @past_back_issues(@booked, week, schedule, now).after_release(schedule.calendar)

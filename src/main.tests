@@ -428,6 +428,84 @@ test "an announcement that's owed still goes out after later episodes are passed
   })
 }
 
+test "announcements that are owed stay in order, through two runs of back issues" {
+  with_long_preview(1, 3, () => {
+    set_peer("announcer", :down)
+    for week in 0..4 {
+      // Episodes 4 to 7 are passed over in the third week, and 8 to 12 in the fourth.
+      if week >= 2 {
+        for episode in 1..=Peers.letters().size { Peers.set_free(episode, true) }
+        for _ in 0..if week == 2 { 1 } else { 4 } { add_as_free() }
+      }
+
+      expect release(week).exit_code == 1
+    }
+
+    expect release(6).exit_code == 1 and Peers.letters() == "F".repeat(13) + "PPP"
+    set_peer("announcer", :ok)
+    expect once().exit_code == 0 and Peers.announced() == ["moth 2", "moth 3", "moth 13"]
+  })
+}
+
+test "a release that will pass over back issues is checked ahead, and waits for its upload" {
+  with_long_preview(5, 0, () => {
+    stock_moth(40, 3)
+    remove_file("comics/uploads/moth/44.json")
+    Peers.bad_panels["moth/41/a.png"] = FakeResponse { status: 404 }
+    expect once_at(friday(0) - 2h).stderr == """
+      moth: not ready for 2027-03-05T18:00:00: episode 44 hasn't been uploaded
+      moth: not ready for 2027-03-05T18:00:00: panel moth/41/a.png of episode 41 is missing
+
+      """
+
+    Peers.bad_panels.clear()
+    expect once_at(friday(0) + 25h).stderr
+      == "moth: later dates have moved, as episode 44 hasn't been uploaded\n"
+    upload(44)
+    expect release(1).stderr.contains("episodes 6 to 40") and Peers.announced() == ["moth 41"]
+  })
+}
+
+test "back issues are only logged once their release is saved, and are remembered as free" {
+  with_long_preview(5, 0, () => {
+    stock_moth(40, 3)
+    Peers.set_period(42, 28)
+    expect once_at(friday(0) - 2h) == CommandResult {}
+    set_disk_fault(:full)
+    expect not release(0).stderr.contains("passed over")
+    set_disk_fault(:ok)
+    expect once().stderr.count("passed over") == 1
+
+    Peers.set_free(20, false)
+    Peers.set_period(42, 21)
+    expect release(1).exit_code == 0 and Peers.letters() == "F".repeat(41) + "PPPP"
+    expect Peers.announced() == ["moth 41"]
+  })
+}
+
+test "a series that has ended passes over what's left of it, with a warning that nothing will change" {
+  with_long_preview(5, 0, () => {
+    stock_moth(40, 0)
+    set_long_preview(`, "last_episode": 40`)
+    expect once_at(friday(0) - 2h).stderr.contains("nothing will be sold or freed")
+    expect release(0) == CommandResult {
+      stderr: "moth: episodes 6 to 40 are free already, so they're passed over as back issues\n",
+    }
+
+    expect once_at(friday(1) - 2h) == CommandResult {} and release(1) == CommandResult {}
+  })
+}
+
+test "a series that's stalled in a state file without `owed_earlier` goes on at its next release" {
+  with_long_preview(5, 0, () => {
+    stock_moth(40, 3)
+    episodes = `"free",`.repeat(39) + `"free"`
+    counts = `"next_week":2983,"booked":{"sold":40,"freed":8},"announced":7`
+    write_file("comics/state/moth.json", "\{{counts},\"episodes\":[{episodes}]\}")
+    expect release(0).exit_code == 0 and Peers.announced() == ["moth 8", "moth 41"]
+  })
+}
+
 // ## Panels
 
 test "an upload with a bad panel is as late as one that hasn't come" {
@@ -981,6 +1059,23 @@ test "whatever fails in a catch-up, each missed release happens once" {
     // Episode 4 is due to be free, but its period has only just begun.
     expect once_at(friday(2) + 48h).exit_code == 0
     expect Peers.letters() == "FFFPPP" and Peers.announced() == ["moth 2", "moth 3"]
+  })
+}
+
+test "whatever fails, back issues are passed over once, and what was owed is announced once" {
+  set_time_limit(120s)
+  with_moth(4, () => {
+    set_peer("announcer", :down)
+    expect release(0).exit_code == 1
+    set_peer("announcer", :ok)
+    for episode in 3..=4 { Peers.set_free(episode, true) }
+    add_as_free()
+    upload(6)
+
+    wait_until(friday(1))
+    _ = simulate(() => once())
+    expect once_at(friday(1) + 48h).exit_code == 0
+    expect Peers.letters() == "FFFFFP" and Peers.announced() == ["moth 2"]
   })
 }
 
