@@ -318,6 +318,17 @@ test "a sale that hasn't gone through is called off if the series ends before th
   })
 }
 
+test "a last episode whose sale keeps failing is reported, even if nothing else is left to free" {
+  with_owl("FF", () => {
+    write_file("comics/series/owl.json", calendar_text(`, "last_episode": 3`))
+    upload(3, "owl")
+    Peers.ignores_writes = true
+    expect once_at(friday(0)).exit_code == 1
+    run = once_at(friday(1) - 2h)
+    expect run.exit_code == 1 and run.stderr.contains("can't put episode 3 on sale")
+  })
+}
+
 // ## Episodes that are free already
 
 // Gives "moth" this many free episodes, and then some that are promised until the next Fridays.
