@@ -110,6 +110,22 @@ test "whatever the staff have loaded, one of any two coming releases sells or fr
   }
 }
 
+test "a release is called vain only if the forecast has nothing for it, even with a sale still owed" {
+  var schedule = fridays(), shelf = Shelf { as_of: friday(0) - 48h, episodes: [] }
+  schedule.calendar.preview = each(1..=3)
+  schedule.calendar.paid_days = 7
+  schedule.calendar.last_episode = each(1..=6)
+  var ledger = Ledger.adopt(shelf, schedule)
+  stock(edit shelf, List.filled_by(each(0..=4), _ => each(false, true)))
+  ledger.observe(shelf)
+  _ = ledger.book(ledger.next_week, schedule, friday(0))
+
+  if ledger.next_freed_in_vain(ledger.next_week, schedule, friday(0)) is some(episode) {
+    expect shelf.is_free(episode)
+    expect coming_events(ledger, schedule, friday(0)).all(event => event.at != friday(1))
+  }
+}
+
 test "the forecast is what then happens, after any downtime" (
   preview: Few,
   paid_days: Days,
