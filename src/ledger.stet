@@ -340,7 +340,7 @@ pub fn Ledger.next_for_sale(self, week: Week, schedule: Schedule, now: Moment) -
 pub fn Ledger.next_freed_in_vain(self, week: Week, schedule: Schedule, now: Moment) -> Int? {
   next = @next_progress(week, schedule, now)
   only_frees = next.sold == @booked.sold and next.freed > @booked.freed
-  if only_frees and @episodes[next.freed - 1] is :free { @booked.freed + 1 } else { none }
+  if only_frees and @episodes.get(next.freed - 1) is some(:free) { @booked.freed + 1 } else { none }
 }
 
 // The episodes that a release has passed over.
