@@ -686,6 +686,19 @@ test "an episode isn't announced until a reader can open it" {
   })
 }
 
+test "an episode isn't announced while readers are only given its first panel" {
+  with_long_preview(1, 3, () => {
+    Peers.teaser = ["moth/2/a.png"]
+    run = release(0)
+    expect Peers.letters() == "FFPPP" and Peers.announced() == []
+    expect run.exit_code == 1 and run.stderr.contains("can't announce episode 2: a reader")
+
+    Peers.teaser = none
+    expect once_at(friday(0) + 1h) == CommandResult { stderr: "moth: episode 2 is announced\n" }
+    expect once() == CommandResult {} and Peers.announced() == ["moth 2"]
+  })
+}
+
 test "releases go on while the announcer is down, and are announced in order when it's back" {
   with_moth(6, () => {
     set_peer("announcer", :down)

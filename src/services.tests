@@ -17,8 +17,9 @@ pub shared type Services {
   pub panel_bytes: Size = 6,
   pub moves_panels: Bool = false,  // each is redirected to a folder named moved
   pub fetched: Set<Text> = Set(),
-  pub announcements: Map<Text, Text> = Map(),   // by idempotency key
-  pub keeps_paywall: Bool = false,              // readers are turned away even from a free episode
+  pub announcements: Map<Text, Text> = Map(),  // by idempotency key
+  pub keeps_paywall: Bool = false,  // readers are turned away even from a free episode
+  pub teaser: List<Text>? = none,  // the panels that readers are given in place of an episode's own
   pub closes_after_announcement: Bool = false,  // the storefront goes down once there's been one
   pub ignores_writes: Bool = false,
   pub clock_error: Duration = 0s,
@@ -39,7 +40,8 @@ pub Services is Peers {
       ["GET", "series", series, "episodes", episode] = request.route
         else return FakeResponse { status: 401 }
       if not @is_open(series, number(episode)) { return FakeResponse { status: 402 } }
-      return FakeResponse { body: @episode_json(series, number(episode)) }
+      panels = @teaser else @panels_of(series, number(episode))
+      return FakeResponse { body: json_of(number(episode), panels) }
     }
 
     if request.header("authorization") != "Bearer staff-token" {
@@ -67,8 +69,12 @@ pub fn Services.panels_of(self, series: Str, episode: Int) -> List<Text> {
   List.filled_by(@panel_count, i => "{series}/{episode}/{Char('a' + u8(i))}.png")
 }
 
+fn json_of(episode: Int, panels: List<Text>) -> Text {
+  json.object().put("title", "Part {episode}").put("panels", panels).finish()
+}
+
 pub fn Services.episode_json(self, series: Str, episode: Int) -> Text {
-  json.object().put("title", "Part {episode}").put("panels", @panels_of(series, episode)).finish()
+  json_of(episode, @panels_of(series, episode))
 }
 
 fn Services.panel(edit self, asked: Str) -> FakeResponse {
