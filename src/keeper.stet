@@ -389,6 +389,13 @@ fn Visit.perform(edit self, keeper: Keeper, step: Step, now: Moment) {
       and checked == seen
   }
 
+  // What that reader was given is the whole episode, as the staff have it.
+  claim before Announcer.announce(_, name, episode) {
+    last Storefront.episode_as_reader(_, name, episode) returned seen
+      and last Storefront.episode(_, name, episode) returned listed
+      and seen.panels == listed.panels
+  }
+
   match step {
     :book(week) => {
       if @ledger.next_for_sale(week, @schedule, now) is some(episode) {

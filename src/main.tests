@@ -699,6 +699,16 @@ test "an episode isn't announced while readers are only given its first panel" {
   })
 }
 
+test "whatever panels readers are given, only the episode's own in their order get it announced" {
+  with_moth(4, () => {
+    given = List.filled_by(each(0..=3), _ => "moth/2/{each("a", "b", "ad")}.png")
+    is_whole = given == Peers.panels_of("moth", 2)
+    Peers.teaser = given
+    expect release(0).stderr.contains("can't announce episode 2") == not is_whole
+    expect Peers.announced().is_empty() == not is_whole
+  })
+}
+
 test "releases go on while the announcer is down, and are announced in order when it's back" {
   with_moth(6, () => {
     set_peer("announcer", :down)

@@ -94,6 +94,12 @@ pub fn Storefront.shelf(self, series: Str) -> Shelf {
 }
 
 pub fn Storefront.episode(self, series: Str, episode: Int) -> Episode {
+  claim if succeeds {
+    last web.Client.get_json<Episode>(caller, _) returned given
+      and identical(caller, @staff)
+      and given == result
+  }
+
   @staff.get_json<Episode>("/series/{series}/episodes/{episode}") catch e {
     fail ReadFailure { reason: "can't get episode {episode} from the storefront: {e}" }
   }
