@@ -23,15 +23,14 @@ SPEC.md is a brief, so these were decided here. The owner may want them otherwis
 - **Should a panel with no stated length be refused over plain http?** Here it's accepted, although
   a download that broke off looks the same. A redirect to another host, such as a CDN, is never
   followed.
-- **Should what a reader is given be compared with what was sold?** Here it isn't, so a storefront
-  that answered with a teaser of its own in place of a refusal would get the episode announced.
 
 ## Rules that must always hold
 1. Episodes go on sale in number order, and become free in number order.
 2. An episode that has been free is never sold again.
 3. If I pay for early access, the episode stays paid for as long as I was promised, even when the
    keeper is catching up.
-4. I'm never told about an episode that I can't read yet, and I'm told about each one once.
+4. I'm never told about an episode until I can read all of it. I'm told about each one once, unless
+   it's a back issue.
 5. I'm never sold an episode that has a panel missing.
 6. A series moves one step for each release day outside its breaks, and a crash never repeats or
    loses a step.
@@ -72,6 +71,8 @@ SPEC.md is a brief, so these were decided here. The owner may want them otherwis
   counts as part of the preview until then.
 - The keeper warns in the day before a release that will sell and free nothing. That includes one
   that passes over all that's left of a series which has ended.
+- An episode is only announced if a reader is given the same panels, in the same order, as the
+  storefront gives its staff. Otherwise that's a problem, and the announcement is tried again.
 - Announcements go out in number order, so one that fails holds back the later ones of its series.
 - A series is held, and then catches up, while its calendar or its state file can't be read, its
   list at the storefront has a gap, or the storefront's clock is over five minutes from the

@@ -76,8 +76,9 @@ These are proved of every visit to a series, and no other code can sell, free, a
   served as a whole file, and downloaded to its end. Over plain http, a host that gives no length
   can cut one short unnoticed. Nothing checks what a panel shows.
 - **Announcements.** They're requested in number order, and only after the storefront has listed the
-  episode as free and given it to a caller with no token. One only counts as made once its request
-  has succeeded. What the keeper has counted as a back issue is never announced.
+  episode as free, and given a caller with no token the same panels as its staff, in the same order.
+  One only counts as made once its request has succeeded. What the keeper has counted as a back issue
+  is never announced.
 - **Back issues.** A release passes over episodes exactly when NOTES.md says, and then over the whole
   run of free ones and nothing else. An announcement that was owed stays owed. By that rule, a
   running series never has two coming releases in a row with nothing to sell or free, though a

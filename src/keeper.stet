@@ -1,4 +1,5 @@
 // Brings one series up to date, and checks that its next release is ready.
+import error
 import system
 import zone
 import ./announcer { Announcer }
@@ -48,9 +49,19 @@ fn Keeper.check_listed(self, series: Str, episode: Int) {
   @panels.check(episode, @storefront.episode(series, episode))
 }
 
+// Returns the episode as a reader is given it, and fails if that's a teaser.
+fn Keeper.open_as_reader(self, series: Str, episode: Int) -> Episode {
+  given = @storefront.episode_as_reader(series, episode)
+  if given.panels != @storefront.episode(series, episode).panels {
+    fail error.other("a reader isn't given the same panels as the staff")
+  }
+
+  given
+}
+
 // Reads the whole episode as a reader would.
 fn Keeper.check_readable(self, series: Str, episode: Int) {
-  @panels.check(episode, @storefront.episode_as_reader(series, episode))
+  @panels.check(episode, @open_as_reader(series, episode))
 }
 
 fn is_soon(at: Moment, now: Moment) -> Bool { now < at and at <= now + notice }
