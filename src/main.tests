@@ -11,7 +11,7 @@ import server/scenarios {
 import ./calendar { Weekday }
 import ./model { Issued, Model }
 import ./samples { calendar_text, friday }
-import ./services { Services, Stocked }
+import ./services { Midway, Services, Stocked }
 
 with scenarios
 with Peers = Services {}
@@ -750,6 +750,26 @@ test "an episode that the staff free early is announced on its own day" {
     expect once() == CommandResult {} and Peers.announced() == []
     expect once_at(friday(0)).exit_code == 0 and Peers.letters() == "FFPP"
     expect Peers.announced() == ["moth 2"]
+  })
+}
+
+// ## Changes while the panels are downloading
+
+test "an episode whose promise is extended during its downloads stays paid until the new end" {
+  with_long_preview(1, 3, () => {
+    Peers.midway = Midway { panel: "moth/2/b.png", change: :set_period(2, 28) }
+    expect release(0) == CommandResult { stderr: "moth: episode 5 is on sale\n" }
+    expect once_at(friday(1) - 1m) == CommandResult {} and Peers.letters() == "FPPPP"
+    expect release(1).exit_code == 0 and Peers.letters() == "FFFPPP"
+    expect Peers.announced() == ["moth 2", "moth 3"]
+  })
+}
+
+test "an episode that's charged for again during its downloads isn't announced until it's free" {
+  with_long_preview(1, 3, () => {
+    Peers.midway = Midway { panel: "moth/2/b.png", after: 1, change: :charge_again(2) }
+    expect release(0).stderr.contains("episode 2 had gone back to paid")
+    expect once().exit_code == 0 and Peers.letters() == "FFPPP" and Peers.announced() == ["moth 2"]
   })
 }
 

@@ -10,12 +10,18 @@ pub data Stocked {
   was_free: Bool = false,
 }
 
+pub type StaffChange = set_period(episode: Int, paid_days: Int) | charge_again(episode: Int)
+
+// A change to "moth" that's made as this panel is served, once it has been served `after` times.
+pub data Midway { panel: Text, after: Int = 0, change: StaffChange }
+
 pub shared type Services {
   pub shelves: Map<Text, List<Stocked>> = Map(),
   pub bad_panels: Map<Text, FakeResponse> = Map(),
   pub panel_count: Int = 2,  // in each episode, named a.png, b.png and so on
   pub panel_bytes: Size = 6,
   pub moves_panels: Bool = false,  // each is redirected to a folder named moved
+  pub midway: Midway? = none,
   pub fetched: Set<Text> = Set(),
   pub announcements: Map<Text, Text> = Map(),  // by idempotency key
   pub keeps_paywall: Bool = false,  // readers are turned away even from a free episode
@@ -85,7 +91,23 @@ fn Services.panel(edit self, asked: Str) -> FakeResponse {
 
   if @bad_panels.get(path) is some(response) { return response }
   @fetched.add(path)
+  @change_midway(path)
   FakeResponse { headers: [("content-type", "image/png")], body: "x".repeat(@panel_bytes) }
+}
+
+fn Services.change_midway(edit self, served: Str) {
+  midway = @midway else return
+  if midway.panel != served { return }
+  if midway.after > 0 {
+    @midway = Midway { ..midway, after: midway.after - 1 }
+    return
+  }
+
+  @midway = none
+  match midway.change {
+    :set_period(episode, paid_days) => @set_period(episode, paid_days)
+    :charge_again(episode) => @set_free(episode, false)
+  }
 }
 
 fn Services.has_served(self, series: Str, episode: Int) -> Bool {
