@@ -136,6 +136,10 @@ spec fn is_new_series() -> Bool {
   Folder.save_ledger never called and last Folder.ledger returned none
 }
 
+spec fn is_listed_since_panels() -> Bool {
+  after PanelHost.check(_, _, _) returned _ { Storefront.shelf returned _ }
+}
+
 spec fn settles_rightly(record: Ledger, was: Ledger, schedule: Schedule, now: Moment) -> Bool {
   if record.booked.freed > was.booked.freed {
     record.settles_back_issues(was, schedule, now)
@@ -200,6 +204,10 @@ pub fn Keeper.tend(self, series: Str) -> Outcome {
       and (has_been_free(episode)
         or is_ready_to_free(shelf, episode) and has_outlasted_promises(episode, shelf.as_of))
   }
+
+  // However long the panels took, the list that a freeing or an announcement goes by is newer.
+  claim before Storefront.make_free(_, _, _) { is_listed_since_panels() }
+  claim before Announcer.announce(_, _, _) { is_listed_since_panels() }
 
   // Nothing is sold or freed until its release has been booked and saved.
   claim before Storefront.sell(_, _, episode, _, _) {

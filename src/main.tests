@@ -11,7 +11,7 @@ import server/scenarios {
 import ./calendar { Weekday }
 import ./model { Issued, Model }
 import ./samples { calendar_text, friday }
-import ./services { Midway, Services, Stocked }
+import ./services { Midway, Services, StaffChange, Stocked }
 
 with scenarios
 with Peers = Services {}
@@ -770,6 +770,29 @@ test "an episode that's charged for again during its downloads isn't announced u
     Peers.midway = Midway { panel: "moth/2/b.png", after: 1, change: :charge_again(2) }
     expect release(0).stderr.contains("episode 2 had gone back to paid")
     expect once().exit_code == 0 and Peers.letters() == "FFPPP" and Peers.announced() == ["moth 2"]
+  })
+}
+
+// The fake services check the rules at each call, against the storefront as it is then.
+test "whatever the staff change during any download, no rule is broken, and the release is finished" {
+  with_moth(4, () => {
+    changes: List<StaffChange> = [
+      :set_period(2, 16),
+      :charge_again(1),
+      :charge_again(2),
+      :keep_paywall,
+      :show_teaser(["moth/2/a.png"]),
+      :add_panel,
+    ]
+    panel = each("moth/2/a.png", "moth/2/b.png")
+    Peers.midway = Midway { panel, after: each(0, 1), change: changes[each(0..changes.size)] }
+    _ = release(0)
+    expect Peers.midway is none
+
+    Peers.keeps_paywall = false
+    Peers.teaser = none
+    expect once_at(friday(0) + 48h).exit_code == 0
+    expect Peers.letters() == "FFPP" and Peers.announced() == ["moth 2"]
   })
 }
 

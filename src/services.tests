@@ -10,7 +10,12 @@ pub data Stocked {
   was_free: Bool = false,
 }
 
-pub type StaffChange = set_period(episode: Int, paid_days: Int) | charge_again(episode: Int)
+pub type StaffChange =
+  | set_period(episode: Int, paid_days: Int)
+  | charge_again(episode: Int)
+  | keep_paywall
+  | show_teaser(panels: List<Text>)
+  | add_panel
 
 // A change to "moth" that's made as this panel is served, once it has been served `after` times.
 pub data Midway { panel: Text, after: Int = 0, change: StaffChange }
@@ -107,6 +112,9 @@ fn Services.change_midway(edit self, served: Str) {
   match midway.change {
     :set_period(episode, paid_days) => @set_period(episode, paid_days)
     :charge_again(episode) => @set_free(episode, false)
+    :keep_paywall => @keeps_paywall = true
+    :show_teaser(panels) => @teaser = panels
+    :add_panel => @panel_count += 1
   }
 }
 
@@ -166,6 +174,7 @@ fn Services.announce(edit self, request: PeerRequest) -> FakeResponse {
   series = request.text_at("series")
   episode = request.int_at("episode")
   expect @is_open(series, episode) and @has_served(series, episode)
+  if @teaser is some(panels) { expect panels == @panels_of(series, episode) }
 
   key = request.header("idempotency-key") else return FakeResponse { status: 400 }
   message = "{series} {episode}"
