@@ -28,7 +28,8 @@ SPEC.md is a brief, so these were decided here. The owner may want them otherwis
 1. Episodes go on sale in number order, and become free in number order.
 2. An episode that has been free is never sold again.
 3. If I pay for early access, the episode stays paid for as long as I was promised, even when the
-   keeper is catching up.
+   keeper is catching up. If my promise is extended while the panels are downloading, the episode
+   stays paid until its new end.
 4. I'm never told about an episode until I can read all of it. I'm told about each one once, unless
    it's a back issue.
 5. I'm never sold an episode that has a panel missing.
@@ -73,6 +74,9 @@ SPEC.md is a brief, so these were decided here. The owner may want them otherwis
   that passes over all that's left of a series which has ended.
 - An episode is only announced if a reader is given the same panels, in the same order, as the
   storefront gives its staff. Otherwise that's a problem, and the announcement is tried again.
+- First freeing an episode, and announcing it, each go by a list that the storefront gave after the
+  last panel had arrived. What a reader is given is compared again then, too. A step that such a
+  change has stopped waits for a later visit.
 - Announcements go out in number order, so one that fails holds back the later ones of its series.
 - A series is held, and then catches up, while its calendar or its state file can't be read, its
   list at the storefront has a gap, or the storefront's clock is over five minutes from the

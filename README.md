@@ -59,6 +59,10 @@ ANNOUNCE_TOKEN as bearer tokens, so they have to be https or on the same machine
   to sell passes over two or more free episodes in a row, so releases that the staff made early can
   go unannounced. A single back issue is announced as new, and can use up a release. Back issues are
   also announced by a release that has an episode to sell, and by each missed one but the latest.
+- **A change at the last moment is missed.** The keeper lists a series again once an episode's panels
+  have arrived, and then asks to free or announce it. If a promise is extended or the paywall comes
+  back between that list and the request, the request still goes out. Nor does the list show a panel
+  that the staff swapped during the downloads, which only holds back the announcement.
 
 ## What's proved, and what's tested
 These are proved of every visit to a series, and no other code can sell, free, announce or save:
@@ -75,6 +79,8 @@ These are proved of every visit to a series, and no other code can sell, free, a
 - **Panels.** Before an episode is sold, first freed or announced, every one of its panels has been
   served as a whole file, and downloaded to its end. Over plain http, a host that gives no length
   can cut one short unnoticed. Nothing checks what a panel shows.
+- **Changes during the downloads.** A freeing or an announcement goes by a list that was read after
+  the panels had been checked. What a reader is given is also read after them.
 - **Announcements.** They're requested in number order, and only after the storefront has listed the
   episode as free, and given a caller with no token the same panels as its staff, in the same order.
   One only counts as made once its request has succeeded. What the keeper has counted as a back issue
@@ -92,8 +98,7 @@ These are proved of every visit to a series, and no other code can sell, free, a
   and nothing that was seen free is paid. A release counts as made if its episode was free already.
 
 The proofs are about the calendar and the storefront's lists as the keeper read them. They can't
-cover what changes between a read and the next call, or what the services do with a request. The
-panels are downloaded in between, so a promise that's extended during that time is missed.
+cover what changes between a read and the next call, or what the services do with a request.
 
 The rest is only tested, mostly by running the whole program against fake services that enforce the
 rules, with crashes, power cuts and lost replies, and by comparing it with a plain model over months

@@ -59,9 +59,14 @@ fn Keeper.open_as_reader(self, series: Str, episode: Int) -> Episode {
   given
 }
 
-// Reads the whole episode as a reader would.
+// Reads the whole episode as a reader would. It's opened again afterward, since the storefront's
+// list wouldn't show a teaser or a panel that came during the downloads.
 fn Keeper.check_readable(self, series: Str, episode: Int) {
-  @panels.check(episode, @open_as_reader(series, episode))
+  given = @open_as_reader(series, episode)
+  @panels.check(episode, given)
+  if @open_as_reader(series, episode).panels != given.panels {
+    fail error.other("its panels changed while they were downloading")
+  }
 }
 
 fn is_soon(at: Moment, now: Moment) -> Bool { now < at and at <= now + notice }
@@ -136,6 +141,19 @@ spec fn is_new_series() -> Bool {
   Folder.save_ledger never called and last Folder.ledger returned none
 }
 
+spec fn has_checked_panels(series: Str, episode: Int) -> Bool {
+  last Storefront.episode(_, series, episode) returned listed
+    and last PanelHost.check(_, _, checked) returned _
+    and checked.panels == listed.panels
+}
+
+spec fn has_shown_reader_all(series: Str, episode: Int) -> Bool {
+  last Storefront.episode_as_reader(_, series, episode) returned seen
+    and last Storefront.episode(_, series, episode) returned listed
+    and seen.panels == listed.panels
+    and after PanelHost.check(_, _, _) returned _ { Storefront.episode_as_reader returned _ }
+}
+
 spec fn is_listed_since_panels() -> Bool {
   after PanelHost.check(_, _, _) returned _ { Storefront.shelf returned _ }
 }
@@ -203,6 +221,16 @@ pub fn Keeper.tend(self, series: Str) -> Outcome {
       and last Storefront.shelf(_, series) returned shelf
       and (has_been_free(episode)
         or is_ready_to_free(shelf, episode) and has_outlasted_promises(episode, shelf.as_of))
+  }
+
+  // An episode's panels are checked again before it first becomes free.
+  claim before Storefront.make_free(_, _, episode) {
+    has_been_free(episode) or has_checked_panels(series, episode)
+  }
+
+  // An announcement waits until the panels are checked, and a reader has since been given them all.
+  claim before Announcer.announce(_, _, episode) {
+    has_checked_panels(series, episode) and has_shown_reader_all(series, episode)
   }
 
   // However long the panels took, the list that a freeing or an announcement goes by is newer.
@@ -313,6 +341,7 @@ pub fn Keeper.tend(self, series: Str) -> Outcome {
   saved = @folder.ledger(series)
   var shelf = @storefront.shelf(series)
   var visit = Visit { series, ledger: saved else Ledger.adopt(shelf, schedule), schedule, saved }
+  var checked: Step? = none  // the step whose panels arrived just before `shelf` was read
   loop {
     invariant visit.series == series
       and last Storefront.shelf(_, series) returned latest
@@ -337,6 +366,12 @@ pub fn Keeper.tend(self, series: Str) -> Outcome {
       if visit.ledger.was_free(episode) { has_been_free(episode) }
     }
 
+    invariant is_listed_since_panels()
+    invariant if checked is some(:free(episode)) { has_checked_panels(series, episode) }
+    invariant if checked is some(:announce(episode)) {
+      has_checked_panels(series, episode) and has_shown_reader_all(series, episode)
+    }
+
     visit.ledger.adopt_back_issues(shelf, visit.schedule)
     visit.ledger.observe(shelf)
     visit.ledger.cancel_sale_past_end(visit.schedule.calendar)
@@ -344,11 +379,21 @@ pub fn Keeper.tend(self, series: Str) -> Outcome {
     visit.save(@folder)
 
     steps = visit.ledger.steps(shelf, visit.schedule)
-    step = steps.first_where(each => not visit.attempts.has(each)) else return visit.outcome(shelf)
-    visit.attempt(self, step, shelf.as_of)
+    step = steps.first_where(each => each == checked)
+      else steps.first_where(each => not visit.attempts.has(each))
+      else return visit.outcome(shelf)
 
-    // What the step did to the ledger is saved now, in case the storefront can't be read again.
-    visit.save(@folder)
+    if step is :free(_) | :announce(_) and step != checked {
+      // Panels can take minutes, so the step is only taken if the next list still allows it.
+      checked = if visit.check_panels(self, step) { step } else { none }
+    } else {
+      checked = none
+      visit.attempt(self, step, shelf.as_of)
+
+      // What the step did to the ledger is saved now, in case the storefront can't be read again.
+      visit.save(@folder)
+    }
+
     shelf = @storefront.shelf(series)
     visit.log_if_shown(step, shelf)
   }
@@ -362,6 +407,20 @@ fn Visit.save(edit self, folder: Folder) {
     episodes: LogLine = "episodes {run.first} to {run.last}"
     log(@series, "{episodes} are free already, so they're passed over as back issues")
   }
+}
+
+// Returns true if the panels of the episode that's to be freed or announced have all arrived.
+fn Visit.check_panels(edit self, keeper: Keeper, step: Step) -> Bool {
+  @attempts[step] = "the storefront changed while its panels were downloading"
+  {
+    if step is :free(episode) { keeper.check_listed(@series, episode) }
+    if step is :announce(episode) { keeper.check_readable(@series, episode) }
+  } catch e {
+    @attempts[step] = "{e}"
+    return false
+  }
+
+  true
 }
 
 fn Visit.attempt(edit self, keeper: Keeper, step: Step, now: Moment) {
@@ -393,28 +452,6 @@ fn Visit.perform(edit self, keeper: Keeper, step: Step, now: Moment) {
     last Folder.upload(_, name, episode) returned uploaded and uploaded == sold
   }
 
-  // An episode's panels are checked again before it first becomes free.
-  claim before Storefront.make_free(_, name, episode) {
-    step == :restore(episode)
-      or last Storefront.episode(_, name, episode) returned listed
-        and last PanelHost.check(_, _, checked) returned _
-        and checked == listed
-  }
-
-  // An announcement waits until a reader has been given the episode, and its panels are checked.
-  claim before Announcer.announce(_, name, episode) {
-    last Storefront.episode_as_reader(_, name, episode) returned seen
-      and last PanelHost.check(_, _, checked) returned _
-      and checked == seen
-  }
-
-  // What that reader was given is the whole episode, as the staff have it.
-  claim before Announcer.announce(_, name, episode) {
-    last Storefront.episode_as_reader(_, name, episode) returned seen
-      and last Storefront.episode(_, name, episode) returned listed
-      and seen.panels == listed.panels
-  }
-
   match step {
     :book(week) => {
       if @ledger.next_for_sale(week, @schedule, now) is some(episode) {
@@ -427,13 +464,8 @@ fn Visit.perform(edit self, keeper: Keeper, step: Step, now: Moment) {
       upload = keeper.checked_upload(@series, episode)
       keeper.storefront.sell(@series, episode, upload, @schedule.calendar.paid_days)
     }
-    :free(episode) => {
-      keeper.check_listed(@series, episode)
-      keeper.storefront.make_free(@series, episode)
-    }
-    :restore(episode) => keeper.storefront.make_free(@series, episode)
+    :free(episode) | :restore(episode) => keeper.storefront.make_free(@series, episode)
     :announce(episode) => {
-      keeper.check_readable(@series, episode)
       keeper.announcer.announce(@series, episode)
       @ledger.note_announcement(episode)
       log(@series, "episode {episode} is announced")
