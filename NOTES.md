@@ -1,28 +1,7 @@
 # Notes
 
 ## Open questions
-SPEC.md is a brief, so these were decided here. The owner may want them otherwise.
-
-- **What do the storefront and the announcer look like?** The spec names no API, so the keeper
-  speaks a small one of its own. Real services may need an adapter.
-- **Does a late upload hold back that week's free episode too?** Here it does, so that buyers always
-  have the same number of episodes ahead. An upload that's under 24 hours late still goes out that
-  week. After that, the release and all later ones move by a week.
-- **Are releases that were missed during downtime made up?** Here they are, at once, as far as there
-  are uploads for them. Each promised period counts from when the sale really began.
-- **Which episodes are announced?** Only those that become free, and not those that go on sale.
-- **What if the storefront charges again for an episode that was free?** Two rules then pull apart.
-  Here the keeper frees it again at once, whatever period the storefront now shows for it.
-- **Should the keeper remember a break that's deleted while it's down?** Here it doesn't, so those
-  weeks look missed, and it sells an upload for each of them at once. Giving the break a `to` is
-  safe.
-- **Does the panel host answer 403 for a missing file, as a private bucket may?** Here that's an
-  outage, so no dates move, and the weeks are made up together once the panel arrives. The other way
-  round, a maintenance page with a 200 or an unmounted uploads/ is a late upload, and can cost
-  weeks.
-- **Should a panel with no stated length be refused over plain http?** Here it's accepted, although
-  a download that broke off looks the same. A redirect to another host, such as a CDN, is never
-  followed.
+None.
 
 ## Rules that must always hold
 1. Episodes go on sale in number order, and become free in number order.
@@ -48,6 +27,11 @@ SPEC.md is a brief, so these were decided here. The owner may want them otherwis
   once the last episode is on sale, a release frees one and sells none.
 - A release that has begun is finished, unless `last_episode` is then set before the episode that it
   hasn't yet managed to sell. That sale is called off.
+- A late upload holds back that week's free episode too, so that buyers always have the same number
+  of episodes ahead. One that's under 24 hours late still goes out that week. After that, the
+  release and all later ones move by a week.
+- Releases that were missed during downtime are made up at once, as far as there are uploads for
+  them. Each promised period counts from when the sale really began.
 - A break cancels the releases whose dates fall in it. What's owed from before it still goes out.
 - An episode whose promise outlasts its release day becomes free as soon as the promise ends, on any
   day. So a catch-up can free several episodes together.
@@ -61,6 +45,8 @@ SPEC.md is a brief, so these were decided here. The owner may want them otherwis
 - A paid episode with a bad panel stays paid, and holds back the free dates of those after it.
 - An episode counts as having been free once the keeper has seen it so in the storefront's list. One
   that's freed and charged for again between two reads keeps its promise as listed.
+- If the storefront charges again for an episode that was free, the keeper frees it again at once,
+  whatever period the storefront now shows for it.
 - If the storefront shortens an episode's period, the longest that the keeper has seen still
   applies.
 - If a release would sell nothing, and the episode whose turn it is to become free and the one after
@@ -72,6 +58,7 @@ SPEC.md is a brief, so these were decided here. The owner may want them otherwis
   counts as part of the preview until then.
 - The keeper warns in the day before a release that will sell and free nothing. That includes one
   that passes over all that's left of a series which has ended.
+- Episodes are announced when they become free, and not when they go on sale.
 - An episode is only announced if a reader is given the same panels, in the same order, as the
   storefront gives its staff. Otherwise that's a problem, and the announcement is tried again.
 - First freeing an episode, and announcing it, each go by a list that the storefront gave after the

@@ -10,7 +10,7 @@ announcement. It copes with late uploads, breaks and its own downtime, and publi
 panels of the next day's releases every hour, and updates the calendar every minute. Both commands
 log to standard error. `once` exits with 1 if it reported a problem, and either exits with 2 if it
 can't start. If you use `once` from cron, run it every few minutes, since a promise can end just
-after a release. NOTES.md has the finer rules, and the open questions.
+after a release. NOTES.md has the finer rules.
 
 ## Try it
 This releases an episode after 20 seconds, against stand-in services, and writes
@@ -32,8 +32,7 @@ tmp/comics/public/calendar.html.
 
 In a calendar, `preview` is how many episodes are sold ahead, and `paid_days` is the period that's
 promised to buyers. The last three fields are optional, and so are a break's `to` and `note`. Dates
-and times are in the keeper's time zone, which TZ sets. End a break by giving it a `to`, since one
-that's deleted while the keeper is down is made up like missed releases.
+and times are in the keeper's time zone, which TZ sets.
 
     {
       "title": "Moth", "day": "friday", "at": "18:00", "preview": 3, "paid_days": 21,
@@ -59,10 +58,23 @@ ANNOUNCE_TOKEN as bearer tokens, so they have to be https or on the same machine
   to sell passes over two or more free episodes in a row, so releases that the staff made early can
   go unannounced. A single back issue is announced as new, and can use up a release. Back issues are
   also announced by a release that has an episode to sell, and by each missed one but the latest.
-- **A change at the last moment is missed.** The keeper lists a series again once an episode's panels
-  have arrived, and then asks to free or announce it. If a promise is extended or the paywall comes
-  back between that list and the request, the request still goes out. Nor does the list show a panel
-  that the staff swapped during the downloads, which only holds back the announcement.
+- **Paid episodes that the staff load keep their promises.** While there are more than `preview`,
+  nothing is sold, and each is freed no sooner than its promise ends. That can leave weeks with no
+  change.
+- **A change at the last moment is missed.** The keeper lists a series again once an episode's
+  panels have arrived, and then asks to free or announce it. If a promise is extended or the paywall
+  comes back between that list and the request, the request still goes out. Nor does the list show a
+  panel that the staff swapped during the downloads, which only holds back the announcement.
+- **A break that's deleted while the keeper is down isn't remembered.** Its weeks look missed, so an
+  upload is sold for each of them at once. End a break by giving it a `to`.
+- **An outage and a late upload can look alike.** A 403 for a missing panel, as a private bucket may
+  give, is an outage. No dates move, and the weeks are made up together once the panel arrives. A
+  maintenance page with a 200, or an unmounted uploads/, is a late upload, and can cost weeks.
+- **Over plain http, a panel with no stated length is accepted,** although a download that broke off
+  looks the same.
+- **A panel's redirect to another host, such as a CDN, is never followed.**
+- **The services have to speak the API above,** which is the keeper's own. Real ones may need an
+  adapter.
 
 ## What's proved, and what's tested
 These are proved of every visit to a series, and no other code can sell, free, announce or save:
@@ -83,10 +95,10 @@ These are proved of every visit to a series, and no other code can sell, free, a
   the panels had been checked. What a reader is given is also read after them.
 - **Announcements.** They're requested in number order, and only after the storefront has listed the
   episode as free, and given a caller with no token the same panels as its staff, in the same order.
-  One only counts as made once its request has succeeded. What the keeper has counted as a back issue
-  is never announced.
-- **Back issues.** A release passes over episodes exactly when NOTES.md says, and then over the whole
-  run of free ones and nothing else. An announcement that was owed stays owed. By that rule, a
+  One only counts as made once its request has succeeded. What the keeper has counted as a back
+  issue is never announced.
+- **Back issues.** A release passes over episodes exactly when NOTES.md says, and then over the
+  whole run of free ones and nothing else. An announcement that was owed stays owed. By that rule, a
   running series never has two coming releases in a row with nothing to sell or free, though a
   promise can still hold back the episode that one of them frees.
 - **The record.** A save never forgets a free episode, shortens a promise, or goes back a week or an
@@ -111,6 +123,7 @@ of generated changes:
 - which failures make an upload late, its 24 hours of grace, and how far the later dates then move
 - a release time that a clock change skips
 - that a change of day never sets off a release for a day that's gone by
+- that the log names the episodes that were passed over, once
 - the checks and warnings ahead of a release, and the published calendar
 
 A script also runs the built program through a release of 200 series, of 1,000 episodes each.
