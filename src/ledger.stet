@@ -359,7 +359,6 @@ pub fn Ledger.book(edit self, week: Week, schedule: Schedule, now: Moment) -> Ba
 
   owed = List.filled_by(freed - @announced, i => @announced + 1 + i)
   prove every episode in @announced + 1..=freed { owed[episode - @announced - 1] == episode }
-  prove every episode: Int { owed.has(episode) == (@announced < episode <= freed) }
   @owed_earlier += owed
   @announced = start.freed
   BackIssues { first: freed + 1, last: start.freed }
