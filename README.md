@@ -126,7 +126,8 @@ of generated changes:
 - that the log names the episodes that were passed over, once
 - the checks and warnings ahead of a release, and the published calendar
 
-A script also runs the built program through a release of 200 series, of 1,000 episodes each.
+A script also runs the built program through a release of 220 series, of 1,000 episodes each.
+Twenty of them pass over their back issues.
 
 Some things are checked at run time, and a series is held if they fail. The record's consistency is
 checked whenever it's read from state/. Each list from the storefront is checked for gaps and

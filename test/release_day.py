@@ -11,7 +11,8 @@ from pathlib import Path
 sys.path.insert(0, str(Path(__file__).resolve().parent.parent / "demo"))
 from publisher import TOKEN, Publisher, now
 
-SERIES, EPISODES = 200, 1000
+SERIES, EPISODES = 220, 1000
+STILL_LOADING = 20  # The keeper meets this many of the series with only five back issues in.
 
 # In this zone it's about noon, so no day ends and no clock changes during the test.
 os.environ["TZ"] = f"NOON{now().hour - 12}"
@@ -36,6 +37,8 @@ for name in names:
         '{"title": "Soon", "day": "sunday", "at": "23:59:59.999", "preview": 2, "paid_days": 14,'
         f' "starts": "{now().year + 2}-01-01"}}'
     )
+for name in names[:STILL_LOADING]:
+    del publisher.shelves[name][5:]
 subprocess.run([os.environ["PROGRAM"], "once", "comics"], check=True)
 
 release = now() + timedelta(seconds=5)
@@ -62,6 +65,7 @@ for name in names:
     assert [each["number"] for each in shelf if each["access"] == "paid"] == [EPISODES, EPISODES + 1]
     assert publisher.announcements[f"{name}/{EPISODES - 1}"] == {"series": name, "episode": EPISODES - 1}
 assert len(publisher.announcements) == SERIES
+assert Path("log").read_text().count(f"episodes 6 to {EPISODES - 2} are free already") == STILL_LOADING
 
 calendar = json.loads(Path("comics/public/calendar.json").read_text())
 assert [series["coming"][0]["episode"] for series in calendar["series"]] == [EPISODES + 2] * SERIES
