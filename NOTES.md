@@ -1,7 +1,12 @@
 # Notes
 
 ## Open questions
-None.
+- **Did readers get a `moved` or a `break` whose reply was lost, and that stopped being true before
+  it could be tried again?** The keeper can't find out, and supposes that they did. So a long
+  absence never brings more dates than it should, and nobody is left with a wrong date for a break's
+  end. If it never arrived, they can get one date too few, or hear a break's earlier date again.
+- **Is a release made once it has begun, if its sale is still owed?** The keeper says no, as the
+  published calendar does. So it can be `late`, and a `break` waits for it.
 
 ## Rules that must always hold
 1. Episodes go on sale in number order, and become free in number order.
@@ -9,13 +14,17 @@ None.
 3. If I pay for early access, the episode stays paid for as long as I was promised, even when the
    keeper is catching up. If my promise is extended while the panels are downloading, the episode
    stays paid until its new end.
-4. I'm never told about an episode until I can read all of it. I'm told about each one once, unless
-   it's a back issue.
+4. I'm never told that an episode is free until I can read all of it. I'm told that of each one
+   once, unless it's a back issue.
 5. I'm never sold an episode that has a panel missing.
 6. A series moves one step for each release day outside its breaks, and a crash never repeats or
    loses a step.
 7. However many episodes the staff have loaded or freed, that never leaves a running series with two
    coming releases in a row that have nothing to sell or free.
+8. A notice is true, by what the keeper has just read. I'm never told of a sale unless I can buy and
+   read the whole episode, or of a delay to a release that has been made.
+9. I get each notice once at most, even through crashes and lost replies.
+10. A failing notice never keeps an episode from being sold, freed or announced.
 
 ## Other rules
 - The keeper takes a new series as the storefront has it, and begins at its next release time. It
@@ -58,7 +67,7 @@ None.
   counts as part of the preview until then.
 - The keeper warns in the day before a release that will sell and free nothing. That includes one
   that passes over all that's left of a series which has ended.
-- Episodes are announced when they become free, and not when they go on sale.
+- Episodes are announced when they become free. A sale can only get a notice.
 - An episode is only announced if a reader is given the same panels, in the same order, as the
   storefront gives its staff. Otherwise that's a problem, and the announcement is tried again.
 - First freeing an episode, and announcing it, each go by a list that the storefront gave after the
@@ -74,3 +83,29 @@ None.
   will be in time. It gives no episode titles, and no time for a change that's overdue.
 - Only one keeper can use a folder at a time. Its lock is on state/, so stop it before replacing
   that.
+- Notices go after everything else that a visit can do, in the order `on_sale`, `late`, `moved`,
+  `break`. Each is logged once it's accepted.
+- A notice that fails is a problem, and is tried again at later visits, with the same key. It holds
+  up no other notice, and a failed announcement doesn't hold it up. One that's no longer true is
+  dropped, and that isn't a problem.
+- A sale or a move that happened while notices were off is never sent. Turning them off drops any
+  that are owed, at the first visit that gets the storefront's list. A delay or a break that's still
+  going on when they're turned on is sent.
+- `on_sale` waits until all the episode's panels have been fetched, and a newer list shows it as
+  paid. A panel that fails is a problem. It's dropped once the episode has been free or a later one
+  is listed, so a catch-up sends only one.
+- Episodes that the staff add get no `on_sale`, unless the keeper's own request to sell that episode
+  may have gone through.
+- `late` is sent once a release is an hour overdue, if a late upload still holds it back and its
+  week hasn't been given up. An outage sends none. If the upload holds back two releases, only the
+  later gets one. A release that an editor puts off to a later time can be late again.
+- `moved` is sent when a late upload has cost a release its week. If several are given up together,
+  only the latest gets one. It's dropped once another release is due.
+- The second `moved` that readers get has a null `next`, and after it they get no `late` or `moved`.
+  That count starts again when a release is made, even with notices off, or a `break` is sent.
+- `break` is sent when a break cancels the series' next usual release time, and no release is due.
+  Its `note` is that of the first listed break that cancels that time.
+- `break` is sent once for each run of cancelled releases, however many breaks make it up, and again
+  whenever `next` differs from the last one's. A run ends when a release begins or is given up.
+- A series sends no `break` before its `starts` date or its first episode, or once it has nothing
+  left to sell or free.
