@@ -1,6 +1,7 @@
-// The service that tells readers about a newly free episode.
+// The service that tells readers about a newly free episode, and gives them notices.
 import json { Json }
 import web
+import ./ledger { Notice }
 
 pub type Announcer { api: web.Client }
 
@@ -20,4 +21,28 @@ pub fn Announcer.announce(self, series: Str, episode: Int) {
   body = json.encode(Announcement { series, episode })
   call = web.Request { method: "POST", headers: [("idempotency-key", key)], body: :json(body) }
   _ = @api.request("/announcements", call)
+}
+
+// The series' name is encoded, so it has no slash, and an announcement's key has only one.
+fn key_of(series: Str, notice: Notice) -> Text {
+  name = series.percent_encode()
+  match notice {
+    :on_sale(episode) => "{name}/on_sale/{episode}"
+  }
+}
+
+fn body_of(series: Str, notice: Notice) -> Text {
+  body = json.object().put("series", series)
+  match notice {
+    :on_sale(episode) => body.put("kind", "on_sale").put("episode", episode).finish()
+  }
+}
+
+pub fn Announcer.notify(self, series: Str, notice: Notice) {
+  claim if succeeds { web.Client.request returned _ }
+
+  key = key_of(series, notice)
+  body = body_of(series, notice)
+  call = web.Request { method: "POST", headers: [("idempotency-key", key)], body: :json(body) }
+  _ = @api.request("/notices", call)
 }

@@ -29,6 +29,7 @@ pub data Calendar {
   starts: time.Date? = none,
   last_episode: Positive? = none,
   breaks: List<Break> = [],
+  notices: Bool = false,  // whether readers are told of sales, delays and breaks
 }
 
 pub Calendar is Json

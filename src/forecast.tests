@@ -79,6 +79,7 @@ fn act(edit ledger: Ledger, edit shelf: Shelf, schedule: Schedule, edit events: 
       }
       :announce(episode) => ledger.note_announcement(episode)
       :restore(_) => panic("this storefront never goes back")
+      :notify(_) => panic("notices aren't among a ledger's steps")
     }
   }
 }

@@ -6,12 +6,14 @@ import ./announcer { Announcer }
 import ./calendar { Schedule }
 import ./folder { Episode, Folder, Incomplete }
 import ./forecast
-import ./ledger { Access, BackIssues, Ledger, Shelf, Step, covers, is_ready_to_free, keeps_history }
+import ./ledger {
+  Access, BackIssues, Ledger, Notice, Shelf, Step, covers, is_ready_to_free, keeps_history,
+}
 import ./panels { PanelHost }
 import ./storefront { Storefront }
 
 // How long before a release its panels are first checked.
-const notice = 24h
+const lead_time = 24h
 
 pub data Keeper {
   folder: Folder,
@@ -69,7 +71,16 @@ fn Keeper.check_readable(self, series: Str, episode: Int) {
   }
 }
 
-fn is_soon(at: Moment, now: Moment) -> Bool { now < at and at <= now + notice }
+// Fetches all that a buyer would be given. As above, the episode is read again afterward.
+fn Keeper.check_buyable(self, series: Str, episode: Int) {
+  listed = @storefront.episode(series, episode)
+  @panels.check(episode, listed)
+  if @storefront.episode(series, episode).panels != listed.panels {
+    fail error.other("its panels changed while they were downloading")
+  }
+}
+
+fn is_soon(at: Moment, now: Moment) -> Bool { now < at and at <= now + lead_time }
 
 // Checks the episodes that will soon be sold or freed, and returns a warning for each that isn't
 // ready, or for a release that has nothing to do. It changes nothing, so it can run during a visit.
@@ -376,14 +387,16 @@ pub fn Keeper.tend(self, series: Str) -> Outcome {
     visit.ledger.observe(shelf)
     visit.ledger.cancel_sale_past_end(visit.schedule.calendar)
     visit.ledger.pass_idle_time(visit.schedule, shelf.as_of)
+    visit.ledger.review_notices(visit.schedule)
     visit.save(@folder)
 
     steps = visit.ledger.steps(shelf, visit.schedule)
     step = steps.first_where(each => each == checked)
       else steps.first_where(each => not visit.attempts.has(each))
+      else visit.notice_steps(shelf).first_where(each => not visit.attempts.has(each))
       else return visit.outcome(shelf)
 
-    if step is :free(_) | :announce(_) and step != checked {
+    if step is :free(_) | :announce(_) | :notify(:on_sale(_)) and step != checked {
       // Panels can take minutes, so the step is only taken if the next list still allows it.
       checked = if visit.check_panels(self, step) { step } else { none }
     } else {
@@ -409,15 +422,24 @@ fn Visit.save(edit self, folder: Folder) {
   }
 }
 
-// Returns true if the panels of the episode that's to be freed or announced have all arrived.
+fn Visit.notice_steps(self, shelf: Shelf) -> List<Step> {
+  @ledger.owed_notices(shelf, @schedule).map(notice => Step.notify(notice))
+}
+
+// Returns true if the panels of the episode that this step is about have all arrived.
 fn Visit.check_panels(edit self, keeper: Keeper, step: Step) -> Bool {
-  @attempts[step] = "the storefront changed while its panels were downloading"
   {
     if step is :free(episode) { keeper.check_listed(@series, episode) }
     if step is :announce(episode) { keeper.check_readable(@series, episode) }
+    if step is :notify(:on_sale(episode)) { keeper.check_buyable(@series, episode) }
   } catch e {
     @attempts[step] = "{e}"
     return false
+  }
+
+  // A notice gives way to any step that the next list calls for, and is then checked again.
+  if step is not :notify(_) {
+    @attempts[step] = "the storefront changed while its panels were downloading"
   }
 
   true
@@ -435,9 +457,15 @@ fn Visit.attempt(edit self, keeper: Keeper, step: Step, now: Moment) {
       and @ledger.next_week == week + 1
       and @ledger.books_one(old @ledger, @schedule, now)
 
+  earlier = @ledger.notices
+  @ledger.note_request(step, @schedule)
+  @save(keeper.folder)
+
   @attempts[step] = "the storefront accepted the change, but doesn't show it"
   @perform(keeper, step, now) catch e {
     @attempts[step] = "{e}"
+    is_in_doubt = e is error.Error(failure) and not failure.had_no_effect()
+    if not is_in_doubt { @ledger.forget_request(earlier) }
     if e is Incomplete(_) and step is :sell(_) | :book(_) { @postpone(now, "{e}") }
   }
 }
@@ -470,6 +498,11 @@ fn Visit.perform(edit self, keeper: Keeper, step: Step, now: Moment) {
       @ledger.note_announcement(episode)
       log(@series, "episode {episode} is announced")
     }
+    :notify(notice) => {
+      keeper.announcer.notify(@series, notice)
+      @ledger.note_acceptance(notice)
+      log(@series, "readers are told {news_in(notice)}")
+    }
   }
 }
 
@@ -500,7 +533,7 @@ fn Visit.outcome(self, shelf: Shelf) -> Outcome {
     problems.push("the storefront has lost episode {shelf.episodes.size + 1}, so releases are held")
   }
 
-  for step in @ledger.steps(shelf, @schedule) {
+  for step in @ledger.steps(shelf, @schedule) + @notice_steps(shelf) {
     reason = @attempts.get(step) else panic("a visit only ends once every step has been tried")
     problems.push("can't {describe(step)}: {reason}")
   }
@@ -516,4 +549,11 @@ table describe(step: Step) -> LogLine {
   :free(episode)     => "make episode {episode} free"
   :announce(episode) => "announce episode {episode}"
   :book(_)           => "start the release that's due"
+  :notify(notice)    => "tell readers {news_in(notice)}"
+}
+
+fn news_in(notice: Notice) -> LogLine {
+  match notice {
+    :on_sale(episode) => "that episode {episode} is on sale"
+  }
 }

@@ -1,5 +1,7 @@
 // What the keeper remembers about a series, and the rules for what it may do next. A release is
 // booked here before the storefront is touched, so that a crash can't repeat it or lose it.
+part notices
+
 import json { Json }
 import ./calendar { Calendar, Release, Schedule, Week }
 
@@ -31,6 +33,7 @@ pub type Ledger {
   // The start of the latest day that began with no release owed. If the calendar has one before
   // this, an edit has put it there since.
   pub readonly clear_at: Moment? = none,
+  pub readonly notices: Notices = Notices {},
 }
   // A second sale is never booked until the storefront has shown the first.
   claim @episodes.size <= @booked.sold <= @episodes.size + 1
@@ -152,6 +155,7 @@ pub type Step =
   | free(episode: Int)
   | announce(episode: Int)
   | book(week: Week)
+  | notify(Notice)
 
 // A release usually sells one episode and frees one. It does just one of those while the preview is
 // too short or too long, and once the last episode is on sale.
@@ -205,7 +209,8 @@ pub fn Ledger.adopt_back_issues(edit self, shelf: Shelf, schedule: Schedule) {
 
   if not @lacks_back_issues(shelf) { return }
   adopted = Ledger.adopt(shelf, schedule)
-  self = Ledger { ..adopted, next_week: max(@next_week, adopted.next_week), clear_at: @clear_at }
+  next_week = max(@next_week, adopted.next_week)
+  self = Ledger { ..adopted, next_week, clear_at: @clear_at, notices: @notices }
 }
 
 fn merge(remembered: Access, seen: Access) -> Access {
@@ -445,8 +450,8 @@ fn Ledger.to_book(self, shelf: Shelf, schedule: Schedule) -> Release? {
   if release.at <= shelf.as_of { release } else { none }
 }
 
-// Returns all that may be done now, most urgent first. Each step is safe whether or not the others
-// succeed.
+// Returns all that may be done now apart from notices, most urgent first. Each step is safe whether
+// or not the others succeed.
 pub fn Ledger.steps(self, shelf: Shelf, schedule: Schedule) -> List<Step> {
   claim every step in result {
     match step {
@@ -461,6 +466,7 @@ pub fn Ledger.steps(self, shelf: Shelf, schedule: Schedule) -> List<Step> {
       :book(week) => week >= @next_week
         and schedule.is_due(week, shelf.as_of)
         and schedule.next_release(@next_week)?.week == week
+      :notify(_) => false
     }
   }
 

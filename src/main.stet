@@ -16,11 +16,12 @@ import ./panels { PanelHost }
 import ./rounds
 import ./storefront { Storefront }
 
-// The claims in keeper.stet cover every sale, freeing, announcement and saved ledger, since no
-// other code makes one.
+// The claims in keeper.stet cover every sale, freeing, announcement, notice and saved ledger, since
+// no other code makes one.
 claim never uses Storefront.sell except [keeper.Visit.perform]
 claim never uses Storefront.make_free except [keeper.Visit.perform]
 claim never uses Announcer.announce except [keeper.Visit.perform]
+claim never uses Announcer.notify except [keeper.Visit.perform]
 claim never uses keeper.Visit.perform except [Keeper.tend]
 claim never uses Folder.save_ledger except [Keeper.tend]
 claim never uses files except [files.read, Folder.save_ledger, Folder.publish, Folder.lock]
@@ -32,6 +33,7 @@ claim never uses network except [
   Storefront.sell,
   Storefront.make_free,
   Announcer.announce,
+  Announcer.notify,
   PanelHost.check,
 ]
 

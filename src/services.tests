@@ -16,9 +16,14 @@ pub type StaffChange =
   | keep_paywall
   | show_teaser(panels: List<Text>)
   | add_panel
+  | free_by_hand(episode: Int)
+  | add_episode
 
 // A change to "moth" that's made as this panel is served, once it has been served `after` times.
 pub data Midway { panel: Text, after: Int = 0, change: StaffChange }
+
+// How the announcer treats a notice.
+pub type Reception = accept | refuse(status: Int) | lose_request | lose_reply | delay_reply
 
 pub shared type Services {
   pub shelves: Map<Text, List<Stocked>> = Map(),
@@ -29,6 +34,10 @@ pub shared type Services {
   pub midway: Midway? = none,
   pub fetched: Set<Text> = Set(),
   pub announcements: Map<Text, Text> = Map(),  // by idempotency key
+  pub notices: Map<Text, Text> = Map(),        // each body that readers got, by idempotency key
+  pub notice_keys: List<Text> = [],            // of every try
+  pub reception: Reception = :accept,
+  pub refused_kind: Text? = none,  // of notice, whatever `reception` says
   pub keeps_paywall: Bool = false,  // readers are turned away even from a free episode
   pub teaser: List<Text>? = none,  // the panels that readers are given in place of an episode's own
   pub closes_after_announcement: Bool = false,  // the storefront goes down once there's been one
@@ -42,7 +51,14 @@ pub Services is Peers {
   fn respond(edit self, request: PeerRequest) -> FakeResponse {
     @latest = max(@latest, request.at)
     if request.peer == "panels" { return @panel(request.route[1..].join("/")) }
-    if request.peer == "announcer" { return @announce(request) }
+    if request.peer == "announcer" {
+      return if request.route == ["POST", "notices"] {
+        @notify(request)
+      } else {
+        @announce(request)
+      }
+    }
+
     if @closes_after_announcement and not @announcements.is_empty() {
       return FakeResponse { status: 503 }
     }
@@ -115,6 +131,8 @@ fn Services.change_midway(edit self, served: Str) {
     :keep_paywall => @keeps_paywall = true
     :show_teaser(panels) => @teaser = panels
     :add_panel => @panel_count += 1
+    :free_by_hand(episode) => @set_free(episode, true)
+    :add_episode => @stock(Stocked { paid_since: @latest, paid_days: 21 })
   }
 }
 
@@ -178,10 +196,44 @@ fn Services.announce(edit self, request: PeerRequest) -> FakeResponse {
 
   key = request.header("idempotency-key") else return FakeResponse { status: 400 }
   message = "{series} {episode}"
+  expect not @notice_keys.has(key)
   expect @announcements.all((other_key, other) => (other_key == key) == (other == message))
   @announcements[key] = message
   FakeResponse { status: 202 }
 }
+
+fn Services.notify(edit self, request: PeerRequest) -> FakeResponse {
+  expect request.header("authorization") == "Bearer announcer-token"
+  key = request.header("idempotency-key") else return FakeResponse { status: 400 }
+  expect not @announcements.has(key)
+  @notice_keys.push(key)
+
+  if @refused_kind == request.text_at("kind") { return FakeResponse { status: 503 } }
+  if @reception is :refuse(status) { return FakeResponse { status } }
+  if @reception is :lose_request { return FakeResponse { status: 0 } }
+
+  if not @notices.has(key) {
+    @expect_true(request)
+    @notices[key] = request.body
+  }
+
+  match @reception {
+    :lose_reply => FakeResponse { status: 0 }
+    :delay_reply => FakeResponse { status: 202, delay_ms: 5000 }
+    else => FakeResponse { status: 202 }
+  }
+}
+
+fn Services.expect_true(self, notice: PeerRequest) {
+  series = notice.text_at("series")
+  if notice.text_at("kind") == "on_sale" {
+    episode = notice.int_at("episode")
+    expect @letters(series).size == episode and @letters(series).ends_with("P")
+    expect @has_served(series, episode)
+  }
+}
+
+pub fn Services.told(self) -> List<Text> { @notices.values() }
 
 pub fn Services.announced(self) -> List<Text> { @announcements.values() }
 
