@@ -1,5 +1,6 @@
 // The service that tells readers about a newly free episode, and gives them notices.
 import json { Json }
+import time
 import web
 import ./ledger { Notice }
 
@@ -28,6 +29,7 @@ fn key_of(series: Str, notice: Notice) -> Text {
   name = series.percent_encode()
   match notice {
     :on_sale(episode) => "{name}/on_sale/{episode}"
+    :late(due, _) => "{name}/late/{due}"
   }
 }
 
@@ -35,6 +37,7 @@ fn body_of(series: Str, notice: Notice) -> Text {
   body = json.object().put("series", series)
   match notice {
     :on_sale(episode) => body.put("kind", "on_sale").put("episode", episode).finish()
+    :late(due, _) => body.put("kind", "late").put("due", time.Timestamp.of(due)).finish()
   }
 }
 

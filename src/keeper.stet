@@ -1,6 +1,7 @@
 // Brings one series up to date, and checks that its next release is ready.
 import error
 import system
+import time
 import zone
 import ./announcer { Announcer }
 import ./calendar { Schedule }
@@ -32,6 +33,7 @@ type Visit {
   // Each step that was tried, with what to report if it turns out not to have taken effect.
   attempts: Map<Step, LogLine> = Map(),
   passed_over: BackIssues? = none,  // logged once their release is saved
+  is_upload_late: Bool = false,     // a release was found to be waiting for one
 }
 
 // What a visit couldn't do, and how long it is until the series' next change.
@@ -44,6 +46,12 @@ fn Keeper.checked_upload(self, series: Str, episode: Int) -> Episode {
   upload = @folder.upload(series, episode)
   @panels.check(episode, upload)
   upload
+}
+
+// Returns false if the upload is whole, or an outage hides whether it is.
+fn Keeper.lacks_upload(self, series: Str, episode: Int) -> Bool {
+  _ = @checked_upload(series, episode) catch e { return e is Incomplete(_) }
+  false
 }
 
 // Fetches the panels of an episode that's already at the storefront.
@@ -396,9 +404,9 @@ pub fn Keeper.tend(self, series: Str) -> Outcome {
       else visit.notice_steps(shelf).first_where(each => not visit.attempts.has(each))
       else return visit.outcome(shelf)
 
-    if step is :free(_) | :announce(_) | :notify(:on_sale(_)) and step != checked {
+    if step is :free(_) | :announce(_) | :notify(:on_sale(_) | :late(_, _)) and step != checked {
       // Panels can take minutes, so the step is only taken if the next list still allows it.
-      checked = if visit.check_panels(self, step) { step } else { none }
+      checked = if visit.check(self, step) { step } else { none }
     } else {
       checked = none
       visit.attempt(self, step, shelf.as_of)
@@ -423,11 +431,17 @@ fn Visit.save(edit self, folder: Folder) {
 }
 
 fn Visit.notice_steps(self, shelf: Shelf) -> List<Step> {
-  @ledger.owed_notices(shelf, @schedule).map(notice => Step.notify(notice))
+  @ledger.owed_notices(shelf, @schedule, @is_upload_late).map(notice => Step.notify(notice))
 }
 
-// Returns true if the panels of the episode that this step is about have all arrived.
-fn Visit.check_panels(edit self, keeper: Keeper, step: Step) -> Bool {
+// Fetches the panels of the episode that this step is about, and returns true if it can go ahead.
+fn Visit.check(edit self, keeper: Keeper, step: Step) -> Bool {
+  // The upload may have come while the steps since its release was tried were being taken.
+  if step is :notify(:late(_, awaited)) {
+    @is_upload_late = keeper.lacks_upload(@series, awaited)
+    return @is_upload_late
+  }
+
   {
     if step is :free(episode) { keeper.check_listed(@series, episode) }
     if step is :announce(episode) { keeper.check_readable(@series, episode) }
@@ -507,6 +521,7 @@ fn Visit.perform(edit self, keeper: Keeper, step: Step, now: Moment) {
 }
 
 fn Visit.postpone(edit self, now: Moment, reason: LogLine) {
+  @is_upload_late = true
   week = @ledger.next_week
   @ledger.postpone(@schedule, now)
   if @ledger.next_week != week { log(@series, "later dates have moved, as {reason}") }
@@ -555,5 +570,6 @@ table describe(step: Step) -> LogLine {
 fn news_in(notice: Notice) -> LogLine {
   match notice {
     :on_sale(episode) => "that episode {episode} is on sale"
+    :late(due, _) => "that the release of {time.Timestamp.of(due)} is late"
   }
 }

@@ -360,6 +360,7 @@ pub fn Ledger.book(edit self, week: Week, schedule: Schedule, now: Moment) -> Ba
   start = @past_back_issues(@booked, week, schedule, now)
   @booked = start.after_release(schedule.calendar)
   @next_week = week + 1
+  @notices.note_booking(schedule.next_release(week)?.at)
   if start.freed == freed { return none }
 
   owed = List.filled_by(freed - @announced, i => @announced + 1 + i)

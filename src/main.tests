@@ -980,6 +980,92 @@ test "a sale's notice is still sent while the next sale is failing" {
   })
 }
 
+// ## Notices of delays
+
+fn quoted(moment: Moment?) -> Text { json.encode(moment.map(at => time.Timestamp.of(at))) }
+
+fn late(due: Moment) -> Text { `{"series":"moth","kind":"late","due":` + "{quoted(due)}\}" }
+
+test "readers are told once that a release is late, when it's an hour overdue" {
+  with_notices(4, () => {
+    expect once_at(friday(0) + 59m).exit_code == 1 and Peers.told() == []
+    expect once_at(friday(0) + 1h) == CommandResult {
+      exit_code: 1,
+      stderr: """
+        moth: readers are told that the release of 2027-03-05T18:00:00Z is late
+        moth: can't start the release that's due: episode 5 hasn't been uploaded
+
+        """,
+    }
+
+    expect Peers.told() == [`{"series":"moth","kind":"late","due":"2027-03-05T18:00:00Z"}`]
+    expect once_at(friday(0) + 19h).exit_code == 1 and Peers.notice_keys.size == 1
+
+    upload(5)
+    expect once_at(friday(0) + 20h).exit_code == 0
+    expect Peers.told() == [late(friday(0)), on_sale(5)]
+  })
+}
+
+test "an outage isn't a delay that readers are told of" {
+  with_notices(9, () => {
+    set_peer(each("panels", "store"), :status(503))
+    for hours in [-1, 0, 1, 23, 24, 41] { expect once_at(friday(0) + 1h * hours).exit_code == 1 }
+    for peer in ["panels", "store"] { set_peer(peer, :ok) }
+    expect once_at(friday(0) + 42h).exit_code == 0 and Peers.told() == [on_sale(5)]
+  })
+}
+
+test "a delay that couldn't be told is dropped once the upload comes, or the staff step in" {
+  with_notices(4, () => {
+    Peers.reception = :refuse(503)
+    expect once_at(friday(0) + 1h).stderr.contains("can't tell readers that the release of")
+    Peers.reception = :accept
+    is_uploaded = each(false, true)
+    if is_uploaded { upload(5) } else { sell_by_hand(friday(0) + 1h) }
+    expect once().exit_code == 0 and Peers.told() == if is_uploaded { [on_sale(5)] } else { [] }
+  })
+}
+
+test "a delay isn't told if it ends during the visit" {
+  with_notices(6, () => {
+    Peers.reception = :refuse(503)
+    expect release(0).exit_code == 1
+    Peers.reception = :accept
+
+    // The release is tried first, and then the panels for the sale's notice are fetched.
+    Peers.bad_panels["moth/6/a.png"] = FakeResponse { status: 404 }
+    change = each(StaffChange.mend_panels, :add_episode)
+    Peers.midway = Midway { panel: "moth/5/b.png", change }
+    expect not once_at(friday(1) + 2h).stderr.contains("is late")
+    expect Peers.told() == if change is :mend_panels { [on_sale(5)] } else { [] }
+  })
+}
+
+test "a release that has begun is late if its upload breaks, and so is the one behind it" {
+  with_notices(9, () => {
+    Peers.ignores_writes = true
+    expect once_at(friday(0) + 2h).exit_code == 1 and Peers.told() == []
+    Peers.ignores_writes = false
+    remove_file("comics/uploads/moth/5.json")
+    expect once().exit_code == 1 and Peers.told() == [late(friday(0))]
+    expect once_at(friday(1) + 1h).exit_code == 1
+    expect Peers.told() == [late(friday(0)), late(friday(1))]
+  })
+}
+
+test "a delay is told if notices are turned on during it, and only once if they're turned on again" {
+  with_notices(4, () => {
+    wait_until(friday(0) + 2h)
+    for turn in 0..2 {
+      set_long_preview()
+      expect once().exit_code == 1 and Peers.notice_keys.size == turn
+      set_notices()
+      expect once().exit_code == 1 and Peers.notice_keys.size == 1
+    }
+  })
+}
+
 // ## The published calendar
 
 fn published(extension: Str) -> Text {

@@ -18,6 +18,7 @@ pub type StaffChange =
   | add_panel
   | free_by_hand(episode: Int)
   | add_episode
+  | mend_panels
 
 // A change to "moth" that's made as this panel is served, once it has been served `after` times.
 pub data Midway { panel: Text, after: Int = 0, change: StaffChange }
@@ -131,6 +132,7 @@ fn Services.change_midway(edit self, served: Str) {
     :keep_paywall => @keeps_paywall = true
     :show_teaser(panels) => @teaser = panels
     :add_panel => @panel_count += 1
+    :mend_panels => @bad_panels.clear()
     :free_by_hand(episode) => @set_free(episode, true)
     :add_episode => @stock(Stocked { paid_since: @latest, paid_days: 21 })
   }
