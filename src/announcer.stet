@@ -1,4 +1,5 @@
 // The service that tells readers about a newly free episode, and gives them notices.
+import error
 import json { Json }
 import time
 import web
@@ -30,15 +31,28 @@ fn key_of(series: Str, notice: Notice) -> Text {
   match notice {
     :on_sale(episode) => "{name}/on_sale/{episode}"
     :late(due, _) => "{name}/late/{due}"
+    :moved(due, _) => "{name}/moved/{due}"
   }
 }
+
+// A Timestamp is written as in the published calendar, with no ".000".
+fn stamp(moment: Moment?) -> time.Timestamp? { moment.map(at => time.Timestamp.of(at)) }
 
 fn body_of(series: Str, notice: Notice) -> Text {
   body = json.object().put("series", series)
   match notice {
     :on_sale(episode) => body.put("kind", "on_sale").put("episode", episode).finish()
-    :late(due, _) => body.put("kind", "late").put("due", time.Timestamp.of(due)).finish()
+    :late(due, _) => body.put("kind", "late").put("due", stamp(due)).finish()
+    :moved(due, next) =>
+      body.put("kind", "moved").put("due", stamp(due)).put("next", stamp(next)).finish()
   }
+}
+
+// The announcer has said that it didn't take a notice.
+pub data Refused { reason: LogLine }
+
+Refused is Shown {
+  fn text(self) -> LogLine { @reason }
 }
 
 pub fn Announcer.notify(self, series: Str, notice: Notice) {
@@ -47,5 +61,9 @@ pub fn Announcer.notify(self, series: Str, notice: Notice) {
   key = key_of(series, notice)
   body = body_of(series, notice)
   call = web.Request { method: "POST", headers: [("idempotency-key", key)], body: :json(body) }
-  _ = @api.request("/notices", call)
+  _ = @api.request("/notices", call) catch error.Error(e) {
+    // These are the announcer's own answers. A gateway's 502 or 504 may be a reply that was lost.
+    if e.code is "500" | "503" { fail Refused { reason: "{e}" } }
+    fail e
+  }
 }

@@ -111,6 +111,17 @@ pub fn Schedule.next_release(self, from: Week) -> Release? {
   }
 }
 
+// Returns the last release that's in the week `from` or a later one, and before the week `until`.
+pub fn Schedule.last_release(self, from: Week, until: Week) -> Release? {
+  var last: Release? = none, week = from
+  while @next_release(week) is some(release) and release.week < until {
+    last = release
+    week = release.week + 1
+  }
+
+  last
+}
+
 // Returns the first week whose usual release time is after `moment`, even if it's in a break.
 pub fn Schedule.first_week_after(self, moment: Moment) -> Week {
   claim not @is_due(result, moment)

@@ -395,7 +395,7 @@ pub fn Keeper.tend(self, series: Str) -> Outcome {
     visit.ledger.observe(shelf)
     visit.ledger.cancel_sale_past_end(visit.schedule.calendar)
     visit.ledger.pass_idle_time(visit.schedule, shelf.as_of)
-    visit.ledger.review_notices(visit.schedule)
+    visit.ledger.review_notices(visit.schedule, shelf.as_of)
     visit.save(@folder)
 
     steps = visit.ledger.steps(shelf, visit.schedule)
@@ -571,5 +571,6 @@ fn news_in(notice: Notice) -> LogLine {
   match notice {
     :on_sale(episode) => "that episode {episode} is on sale"
     :late(due, _) => "that the release of {time.Timestamp.of(due)} is late"
+    :moved(due, _) => "that the release of {time.Timestamp.of(due)} has moved"
   }
 }

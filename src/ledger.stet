@@ -279,7 +279,12 @@ pub fn Ledger.pass_idle_time(edit self, schedule: Schedule, now: Moment) {
 
 // Gives up the weeks that an upload has missed by more than the grace period.
 pub fn Ledger.postpone(edit self, schedule: Schedule, now: Moment) {
-  @next_week = max(@next_week, schedule.first_week_after(now - grace))
+  resumed = max(@next_week, schedule.first_week_after(now - grace))
+  if schedule.last_release(@next_week, resumed) is some(lost) {
+    @notices.note_move(lost.at, schedule.calendar)
+  }
+
+  @next_week = resumed
 }
 
 // Returns where this week's release goes ahead from, if the earlier ones have got as far as `from`.

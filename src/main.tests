@@ -1066,6 +1066,136 @@ test "a delay is told if notices are turned on during it, and only once if they'
   })
 }
 
+// ## Notices of moves
+
+fn moved(due: Moment, next: Moment?) -> Text {
+  `{"series":"moth","kind":"moved","due":` + "{quoted(due)},\"next\":{quoted(next)}\}"
+}
+
+// Visits when this week's release is an hour overdue, and again when its week is given up.
+fn miss(week: Int) {
+  _ = once_at(friday(week) + 1h)
+  _ = once_at(friday(week) + 24h)
+}
+
+test "a long absence brings one new date, then none, and then silence until a release is made" {
+  with_notices(4, () => {
+    miss(0)
+    expect Peers.told()[1]
+      == `{"series":"moth","kind":"moved","due":"2027-03-05T18:00:00Z","next":"2027-03-12T18:00:00Z"}`
+    for week in 1..4 { miss(week) }
+    expect Peers.told()
+      == [late(friday(0)), moved(friday(0), friday(1)), late(friday(1)), moved(friday(1), none)]
+
+    upload(5)
+    expect once_at(friday(4) - 72h) == CommandResult {} and once_at(friday(4)).exit_code == 0
+    miss(5)
+    expect Peers.told()[4..] == [on_sale(5), late(friday(5)), moved(friday(5), friday(6))]
+  })
+}
+
+test "a catch-up tells of its last sale, and of the last week that it gives up" {
+  with_notices(6, () => {
+    run = once_at(friday(3) + 48h)
+    expect run.exit_code == 0 and Peers.announced() == ["moth 2", "moth 3"]
+    expect run.stderr.ends_with("""
+      moth: readers are told that episode 6 is on sale
+      moth: readers are told that the release of 2027-03-26T18:00:00Z has moved
+
+      """)
+    expect Peers.told() == [on_sale(6), moved(friday(3), friday(4))]
+  })
+}
+
+test "a move is of a release, and never of a week in a break" {
+  with_notices(4, () => {
+    set_notices(`, "breaks": [{"from": "2027-03-19", "to": "2027-03-19"}]`)
+    expect once_at(friday(2) + 48h).exit_code == 0 and Peers.told() == [moved(friday(1), friday(3))]
+  })
+}
+
+test "a move isn't told once another release is due" {
+  with_notices(4, () => {
+    if each(false, true) {
+      Peers.reception = :refuse(503)
+      miss(0)
+      Peers.reception = :accept
+    }
+
+    expect once_at(friday(1) + 2h).exit_code == 1 and Peers.told() == [late(friday(1))]
+  })
+}
+
+test "a move gives the next release as the calendar has it when it's sent, with the same key" {
+  with_notices(4, () => {
+    Peers.reception = :refuse(503)
+    expect once_at(friday(0) + 24h).stderr.contains("can't tell readers that the release of")
+    Peers.reception = :accept
+    write_file("comics/series/moth.json", calendar_text(`, "notices": true`).replace("18:", "09:"))
+    expect once().exit_code == 0 and Peers.told() == [moved(friday(0), friday(1) - 9h)]
+    expect Peers.notice_keys == [Peers.notice_keys[0], Peers.notice_keys[0]]
+  })
+}
+
+test "a move counts toward the two unless it was refused, and only once however often it's tried" {
+  with_notices(4, () => {
+    (reception, is_received) = each<(Reception, Bool)>(
+      (:refuse(400), false),
+      (:refuse(500), false),
+      (:refuse(503), false),
+      (:lose_reply, true),
+    )
+    Peers.reception = reception
+    for hours in 24..27 { expect once_at(friday(0) + 1h * hours).exit_code == 1 }
+    Peers.reception = :accept
+    for week in 1..4 { _ = once_at(friday(week) + 24h) }
+
+    first = if is_received { 0 } else { 1 }
+    expect Peers.told() == [moved(friday(first), friday(first + 1)), moved(friday(first + 1), none)]
+  })
+}
+
+test "a move is never told if notices were off when it happened, or have been since" {
+  with_notices(4, () => {
+    if each(false, true) {
+      Peers.reception = :refuse(503)
+      miss(0)
+      Peers.reception = :accept
+    }
+
+    set_long_preview()
+    expect once_at(friday(0) + 25h).exit_code == 0
+    set_notices()
+    expect once() == CommandResult {} and Peers.told() == []
+  })
+}
+
+test "an absence is ended by a release that's made, even with notices off, and by nothing less" {
+  with_notices(4, () => {
+    for week in 0..2 { miss(week) }
+    set_long_preview()
+    upload(5)
+    is_made = each(false, true)
+    Peers.ignores_writes = not is_made
+    _ = once_at(friday(2))
+
+    remove_file("comics/uploads/moth/5.json")
+    set_notices()
+    miss(3)
+    expect Peers.told()[4..]
+      == if is_made { [late(friday(3)), moved(friday(3), friday(4))] } else { [] }
+  })
+}
+
+test "a notice that fails holds up no other" {
+  with_notices(5, () => {
+    Peers.refused_kind = "on_sale"
+    expect once_at(friday(1) + 24h).exit_code == 1 and Peers.told() == [moved(friday(1), friday(2))]
+    Peers.refused_kind = none
+    expect once().exit_code == 0 and Peers.told()[1..] == [on_sale(5)]
+  })
+}
+
 // ## The published calendar
 
 fn published(extension: Str) -> Text {

@@ -5,9 +5,13 @@ part of ledger
 // How overdue a release has to be before readers hear that it's late.
 const late_after = 1h
 
+// How many moves readers hear of in one absence. The last of them has no new date.
+const most_moves = 2
+
 pub type Notice =
   | on_sale(episode: Int)
   | late(due: Moment, awaited: Int)  // the episode whose upload it's waiting for
+  | moved(due: Moment, next: Moment?)
 
 // What a ledger remembers for its notices.
 pub type Notices {
@@ -17,16 +21,35 @@ pub type Notices {
   pub readonly begun: Moment? = none,
   // No `late` is owed for a release that was due at this time or before.
   pub readonly late_through: Moment? = none,
+  // The time of the release that was given up, while its notice is owed.
+  pub readonly moved: Moment? = none,
+  // The same for each `moved` that readers have or may have been given in this absence.
+  pub readonly moves_told: List<Moment> = [],
 }
 
 pub Notices is Json
 
-fn Notices.note_booking(edit self, due: Moment?) { @begun = due }
+fn Notices.note_booking(edit self, due: Moment?) {
+  @begun = due
+  @moved = none
+}
+
+fn Notices.note_move(edit self, due: Moment, series: Calendar) {
+  @late_through = due
+  @moved = if series.notices { due } else { none }
+}
+
+// An earlier try of the same notice doesn't count.
+fn Notices.moves_before(self, due: Moment) -> Int { @moves_told.count(told => told != due) }
 
 // This has to be saved before the step is taken, since a crash or a lost reply would hide what it
 // did.
 pub fn Ledger.note_request(edit self, step: Step, schedule: Schedule) {
-  if step is :sell(episode) and schedule.calendar.notices { @notices.sales.push_unique(episode) }
+  match step {
+    :sell(episode) if schedule.calendar.notices => @notices.sales.push_unique(episode)
+    :notify(:moved(due, _)) => @notices.moves_told.push_unique(due)
+    else => {}
+  }
 }
 
 // Goes back to what was remembered before a request that had no effect.
@@ -36,14 +59,41 @@ pub fn Ledger.note_acceptance(edit self, notice: Notice) {
   match notice {
     :on_sale(episode) => @notices.sales.retain(owed => owed != episode)
     :late(due, _) => @notices.late_through = due
+    :moved(_, _) => @notices.moved = none
   }
 }
 
 fn Ledger.owes_sale(self) -> Bool { @booked.sold > @episodes.size }
 
+// The series has ended, and its coming releases would only find episodes that are free already.
+fn Ledger.has_nothing_left(self, series: Calendar) -> Bool {
+  series.last_episode is some(last)
+    and last <= @booked.sold
+    and not @owes_sale()
+    and @episodes[@booked.freed..].all(access => access is :free)
+}
+
+fn Ledger.next_release_time(self, schedule: Schedule) -> Moment? {
+  if @has_nothing_left(schedule.calendar) { none } else { schedule.next_release(@next_week)?.at }
+}
+
+fn Ledger.is_release_due(self, schedule: Schedule, now: Moment) -> Bool {
+  @next_release_time(schedule) is some(next) and next <= now
+}
+
 // Notes a release that has been made, and drops what's owed but can never be sent.
-pub fn Ledger.review_notices(edit self, schedule: Schedule) {
-  if @notices.begun is not none and not @owes_sale() { @notices.begun = none }
+pub fn Ledger.review_notices(edit self, schedule: Schedule, now: Moment) {
+  if @notices.begun is not none and not @owes_sale() {
+    @notices.begun = none
+    @notices.moves_told = []
+  }
+
+  if @notices.moved is some(due)
+      and (not schedule.calendar.notices
+        or @is_release_due(schedule, now)
+        or @notices.moves_before(due) >= most_moves) {
+    @notices.moved = none
+  }
 
   @notices.sales = @notices.sales.filter(episode => {
     schedule.calendar.notices
@@ -70,9 +120,16 @@ fn Ledger.waiting_release(self, schedule: Schedule, now: Moment) -> (Moment, Int
 }
 
 fn Ledger.late_notice(self, schedule: Schedule, now: Moment) -> Notice? {
+  if @notices.moves_told.size >= most_moves { return none }
   (due, awaited) = try @waiting_release(schedule, now)
   is_told = @notices.late_through is some(through) and due <= through
   if due + late_after <= now and not is_told { :late(due, awaited) } else { none }
+}
+
+fn Ledger.move_notice(self, schedule: Schedule) -> Notice? {
+  due = try @notices.moved
+  is_last = @notices.moves_before(due) == most_moves - 1
+  :moved(due, if is_last { none } else { @next_release_time(schedule) })
 }
 
 // Returns the notices that are still to be sent, in the order that they go.
@@ -86,5 +143,6 @@ pub fn Ledger.owed_notices(
   if not schedule.calendar.notices { return owed }
   if @sale_notice(shelf) is some(notice) { owed.push(notice) }
   if is_upload_late and @late_notice(schedule, shelf.as_of) is some(notice) { owed.push(notice) }
+  if @move_notice(schedule) is some(notice) { owed.push(notice) }
   owed
 }
