@@ -32,6 +32,11 @@ fn key_of(series: Str, notice: Notice) -> Text {
     :on_sale(episode) => "{name}/on_sale/{episode}"
     :late(due, _) => "{name}/late/{due}"
     :moved(due, _) => "{name}/moved/{due}"
+    :on_break(news, _) => {
+      after = if news.after is some(due) { "{due}" } else { "start" }
+      until = if news.next is some(next) { "{next}" } else { "open" }
+      "{name}/break/{after}/{news.number}/{until}"
+    }
   }
 }
 
@@ -45,6 +50,8 @@ fn body_of(series: Str, notice: Notice) -> Text {
     :late(due, _) => body.put("kind", "late").put("due", stamp(due)).finish()
     :moved(due, next) =>
       body.put("kind", "moved").put("due", stamp(due)).put("next", stamp(next)).finish()
+    :on_break(news, note) =>
+      body.put("kind", "break").put("next", news.next).put("note", note).finish()
   }
 }
 

@@ -53,6 +53,16 @@ fn Calendar.date_in(self, week: Week) -> time.Date? {
   time.Date.from_day_number(try time.DayNumber.of(week * 7 + first_monday + Int(@day)))
 }
 
+// Returns the first listed break that cancels the series' day in this week.
+pub fn Calendar.break_in(self, week: Week) -> Break? {
+  date = try @date_in(week)
+  copy try @breaks.first_where(pause => pause.covers(date))
+}
+
+pub fn Schedule.has_reached_start(self, now: Moment) -> Bool {
+  if @calendar.starts is some(start) { start <= @local.to_local(now).date } else { true }
+}
+
 // A time that a clock change repeats or skips is taken at its later reading, so it's never early.
 fn Schedule.time_on(self, date: time.Date) -> Moment {
   claim if 0 < date.year < 9999 {

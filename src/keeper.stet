@@ -572,5 +572,10 @@ fn news_in(notice: Notice) -> LogLine {
     :on_sale(episode) => "that episode {episode} is on sale"
     :late(due, _) => "that the release of {time.Timestamp.of(due)} is late"
     :moved(due, _) => "that the release of {time.Timestamp.of(due)} has moved"
+    :on_break(news, _) => if news.next is some(next) {
+      "of a break until {next}"
+    } else {
+      "of a break with no end"
+    }
   }
 }

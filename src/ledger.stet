@@ -3,6 +3,7 @@
 part notices
 
 import json { Json }
+import time
 import ./calendar { Calendar, Release, Schedule, Week }
 
 // How late an upload may be, and still go out in its own week.

@@ -114,3 +114,10 @@ test "a ledger that was saved without `clear_at` still owes its missed release" 
 test "a ledger reads back as it was saved" (ledger: Ledger) {
   expect json.decode<Ledger>(json.encode(ledger)) == ledger
 }
+
+// A Timestamp can't be generated, so the test above has no break with an end.
+test "a break's end reads back as it was saved" (after: Moment?, number: Size, next: Moment) {
+  var ledger = usual_ledger()
+  ledger.notices.break_told = BreakNews { after, number, next: time.Timestamp.of(next) }
+  expect json.decode<Ledger>(json.encode(ledger)) == ledger
+}

@@ -339,7 +339,7 @@ fn stock_moth(free: Int, paid: Int) {
 }
 
 fn set_long_preview(more_fields: Str = "") {
-  text = calendar_text(more_fields).replace(`"preview": 2`, `"preview": 3`).replace("14", "21")
+  text = calendar_text(more_fields).replace(`"preview": 2`, `"preview": 3`).replace(": 14", ": 21")
   write_file("comics/series/moth.json", text)
 }
 
@@ -1193,6 +1193,138 @@ test "a notice that fails holds up no other" {
     expect once_at(friday(1) + 24h).exit_code == 1 and Peers.told() == [moved(friday(1), friday(2))]
     Peers.refused_kind = none
     expect once().exit_code == 0 and Peers.told()[1..] == [on_sale(5)]
+  })
+}
+
+// ## Notices of breaks
+
+fn on_break(next: Moment?, note: Str = "") -> Text {
+  `{"series":"moth","kind":"break","next":` + "{quoted(next)},\"note\":{json.quote(note)}\}"
+}
+
+// Gives "moth" one break, from a day in March to another, or with no end.
+fn set_break(from: Int, to: Int?, more_fields: Str = "") {
+  last = to.map(day => "2027-03-{day.zero_pad(2)}")
+  pause = json.object().put("from", "2027-03-{from.zero_pad(2)}").put("to", last).finish()
+  set_notices(", \"breaks\": [{pause}]{more_fields}")
+}
+
+test "a run of breaks is told after the release before it, and again whenever its end changes" {
+  with_notices(9, () => {
+    first = `, "breaks": [{"from": "2027-03-10", "to": "2027-03-20", "note": "Resting"}, `
+    with_end = first + `{"from": "2027-03-21", "to": "2027-03-28"}]`
+    set_notices(with_end)
+    expect once_at(friday(0) - 1m) == CommandResult {}
+    expect release(0).stderr.ends_with("readers are told of a break until 2027-04-02T18:00:00Z\n")
+    expect Peers.told() == [
+      on_sale(5),
+      `{"series":"moth","kind":"break","next":"2027-04-02T18:00:00Z","note":"Resting"}`,
+    ]
+
+    expect release(1) == CommandResult {} and once_at(friday(1) + 72h) == CommandResult {}
+    set_notices(first + `{"from": "2027-03-21"}]`)
+    expect once().exit_code == 0 and once_at(friday(2) + 72h) == CommandResult {}
+    set_notices(with_end)
+    expect once().exit_code == 0 and release(3) == CommandResult {}
+    expect Peers.told()[2..] == [on_break(none, "Resting"), on_break(friday(4))]
+    expect Peers.notice_keys.size == 4
+  })
+}
+
+test "a break's note is that of the first listed one that cancels the next release" {
+  with_notices(9, () => {
+    later = `{"from": "2027-03-06", "to": "2027-03-12", "note": "Later"}`
+    short = `{"from": "2027-03-05", "to": "2027-03-05", "note": "\"Short\""}`
+    long = `{"from": "2027-03-01", "to": "2027-03-07", "note": "Long"}`
+    set_notices(", \"breaks\": [{later}, {short}, {long}]")
+    expect once().exit_code == 0 and Peers.told() == [on_break(friday(2), `"Short"`)]
+  })
+}
+
+test "a break that's put back is only told again if a release has come between" {
+  with_notices(each(4, 9), () => {
+    for _ in 0..2 {
+      set_break(3, none)
+      expect once().exit_code == 0 and Peers.told() == [on_break(none)]
+      set_notices()
+      expect once() == CommandResult {}
+    }
+
+    expect once_at(friday(0) + 24h).exit_code == 0
+    set_break(10, none)
+    expect once().exit_code == 0 and Peers.told()[2..] == [on_break(none)]
+  })
+}
+
+test "a break isn't told while a release is due, or its sale is owed" {
+  with_notices(4, () => {
+    set_break(10, 14)
+    expect once_at(friday(0)).exit_code == 1
+    upload(5)
+    Peers.ignores_writes = true
+    expect once().exit_code == 1 and Peers.told() == []
+    Peers.ignores_writes = false
+    expect once().exit_code == 0 and Peers.told() == [on_sale(5), on_break(friday(2))]
+  })
+}
+
+test "a break starts the count of moves again, but doesn't bring back one that went untold" {
+  with_notices(4, () => {
+    set_break(24, 28)
+    for week in 0..3 { miss(week) }
+    expect once() == CommandResult {}
+    miss(4)
+    expect Peers.told()[4..] == [on_break(friday(4)), late(friday(4)), moved(friday(4), friday(5))]
+  })
+}
+
+test "a series that hasn't started, or has nothing left to sell or free, tells of no break" {
+  with_services(() => {
+    (free, paid, more_fields) = each(
+      (1, 3, `, "starts": "2027-03-04"`),
+      (0, 0, ""),
+      (4, 0, `, "last_episode": 4`),
+      (1, 3, `, "last_episode": 4`),
+    )
+    stock_moth(free, paid)
+    set_notices()
+    expect once() == CommandResult {}
+    for episode in 1..=free + paid { Peers.set_free(episode, true) }
+    set_break(1, 14, more_fields)
+    expect once() == CommandResult {} and Peers.told() == []
+  })
+}
+
+test "a series that has ended tells of a break while it has episodes to free" {
+  with_notices(4, () => {
+    set_break(1, 14, `, "last_episode": 4`)
+    expect once().exit_code == 0 and Peers.told() == [on_break(friday(2))]
+  })
+}
+
+test "readers end up with a break's true end, whatever became of the notice of a change to it" {
+  with_notices(9, () => {
+    set_break(1, 7)
+    expect once().exit_code == 0
+    is_received = each(false, true)
+    Peers.reception = if is_received { :lose_reply } else { :refuse(503) }
+    set_break(1, 14)
+    expect once().exit_code == 1 and once().exit_code == 1
+    expect Peers.notice_keys[1] == Peers.notice_keys[2]
+
+    Peers.reception = :accept
+    set_break(1, 7)
+    expect once().exit_code == 0
+    changes = if is_received { [on_break(friday(2)), on_break(friday(1))] } else { List<Text>() }
+    expect Peers.told() == [on_break(friday(1))] + changes
+  })
+}
+
+test "a break that ends at the edge of the calendar leaves a state file that can be read" {
+  with_notices(9, () => {
+    set_notices(`, "breaks": [{"from": "2027-03-01", "to": "9999-12-30"}]`)
+    for _ in 0..2 { expect run_command("TZ=HST10 once comics").exit_code == 0 }
+    expect Peers.notice_keys.size == 1
   })
 }
 

@@ -12,6 +12,14 @@ pub type Notice =
   | on_sale(episode: Int)
   | late(due: Moment, awaited: Int)  // the episode whose upload it's waiting for
   | moved(due: Moment, next: Moment?)
+  | on_break(news: BreakNews, note: Text)
+
+// What sets one `break` notice apart from the others. Its note can change between tries.
+pub data BreakNews {
+  after: Moment?,  // the time of the release before this run of cancelled ones
+  number: Size,    // within the run, since `next` can change and then change back
+  next: time.Timestamp?,
+}
 
 // What a ledger remembers for its notices.
 pub type Notices {
@@ -25,16 +33,23 @@ pub type Notices {
   pub readonly moved: Moment? = none,
   // The same for each `moved` that readers have or may have been given in this absence.
   pub readonly moves_told: List<Moment> = [],
+  // The time of the latest release that was booked or given up.
+  pub readonly last_due: Moment? = none,
+  // The latest `break` that readers have or may have been given, and the latest that was accepted.
+  pub readonly break_told: BreakNews? = none,
+  pub readonly break_accepted: BreakNews? = none,
 }
 
 pub Notices is Json
 
 fn Notices.note_booking(edit self, due: Moment?) {
+  @last_due = due
   @begun = due
   @moved = none
 }
 
 fn Notices.note_move(edit self, due: Moment, series: Calendar) {
+  @last_due = due
   @late_through = due
   @moved = if series.notices { due } else { none }
 }
@@ -48,6 +63,10 @@ pub fn Ledger.note_request(edit self, step: Step, schedule: Schedule) {
   match step {
     :sell(episode) if schedule.calendar.notices => @notices.sales.push_unique(episode)
     :notify(:moved(due, _)) => @notices.moves_told.push_unique(due)
+    :notify(:on_break(news, _)) => {
+      @notices.break_told = news
+      @notices.moves_told = []
+    }
     else => {}
   }
 }
@@ -60,6 +79,7 @@ pub fn Ledger.note_acceptance(edit self, notice: Notice) {
     :on_sale(episode) => @notices.sales.retain(owed => owed != episode)
     :late(due, _) => @notices.late_through = due
     :moved(_, _) => @notices.moved = none
+    :on_break(news, _) => @notices.break_accepted = news
   }
 }
 
@@ -132,6 +152,26 @@ fn Ledger.move_notice(self, schedule: Schedule) -> Notice? {
   :moved(due, if is_last { none } else { @next_release_time(schedule) })
 }
 
+// This is the same as the last one that readers were told, unless the run or its end is new.
+fn Notices.break_news(self, next: time.Timestamp?) -> BreakNews {
+  if @break_told is some(told) and told.after == @last_due {
+    if told.next == next { told } else { BreakNews { ..told, number: told.number + 1, next } }
+  } else {
+    BreakNews { after: @last_due, number: 1, next }
+  }
+}
+
+fn Ledger.break_notice(self, schedule: Schedule, now: Moment) -> Notice? {
+  has_started = not @episodes.is_empty() and schedule.has_reached_start(now)
+  if not has_started or @has_nothing_left(schedule.calendar) { return none }
+  if @owes_sale() or @is_release_due(schedule, now) { return none }
+
+  // With no release due, the ledger has moved on to the week of the next usual release time.
+  pause = try schedule.calendar.break_in(@next_week)
+  news = @notices.break_news(@next_release_time(schedule).map(at => time.Timestamp.of(at)))
+  if news == @notices.break_accepted { none } else { :on_break(news, pause.note) }
+}
+
 // Returns the notices that are still to be sent, in the order that they go.
 pub fn Ledger.owed_notices(
   self,
@@ -144,5 +184,6 @@ pub fn Ledger.owed_notices(
   if @sale_notice(shelf) is some(notice) { owed.push(notice) }
   if is_upload_late and @late_notice(schedule, shelf.as_of) is some(notice) { owed.push(notice) }
   if @move_notice(schedule) is some(notice) { owed.push(notice) }
+  if @break_notice(schedule, shelf.as_of) is some(notice) { owed.push(notice) }
   owed
 }
