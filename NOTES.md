@@ -85,6 +85,7 @@
   that.
 - Notices go after everything else that a visit can do, in the order `on_sale`, `late`, `moved`,
   `break`. Each is logged once it's accepted.
+- A notice goes by the calendar as it is just before it's sent.
 - A notice that fails is a problem, and is tried again at later visits, with the same key. It holds
   up no other notice, and a failed announcement doesn't hold it up. One that's no longer true is
   dropped, and that isn't a problem.

@@ -401,8 +401,14 @@ pub fn Keeper.tend(self, series: Str) -> Outcome {
     steps = visit.ledger.steps(shelf, visit.schedule)
     step = steps.first_where(each => each == checked)
       else steps.first_where(each => not visit.attempts.has(each))
-      else visit.notice_steps(shelf).first_where(each => not visit.attempts.has(each))
+      else visit.notice_steps(shelf).first_where(each => not visit.attempts.has(each.gist()))
       else return visit.outcome(shelf)
+
+    // An editor may have changed the calendar, or turned notices off, during the steps before this.
+    if step is :notify(_) {
+      earlier = replace(edit visit.schedule.calendar, @folder.calendar(series))
+      if earlier != visit.schedule.calendar { continue }
+    }
 
     if step is :free(_) | :announce(_) | :notify(:on_sale(_) | :late(_, _)) and step != checked {
       // Panels can take minutes, so the step is only taken if the next list still allows it.
@@ -475,9 +481,9 @@ fn Visit.attempt(edit self, keeper: Keeper, step: Step, now: Moment) {
   @ledger.note_request(step, @schedule)
   @save(keeper.folder)
 
-  @attempts[step] = "the storefront accepted the change, but doesn't show it"
+  @attempts[step.gist()] = "the storefront accepted the change, but doesn't show it"
   @perform(keeper, step, now) catch e {
-    @attempts[step] = "{e}"
+    @attempts[step.gist()] = "{e}"
     is_in_doubt = e is error.Error(failure) and not failure.had_no_effect()
     if not is_in_doubt { @ledger.forget_request(earlier) }
     if e is Incomplete(_) and step is :sell(_) | :book(_) { @postpone(now, "{e}") }
@@ -549,7 +555,8 @@ fn Visit.outcome(self, shelf: Shelf) -> Outcome {
   }
 
   for step in @ledger.steps(shelf, @schedule) + @notice_steps(shelf) {
-    reason = @attempts.get(step) else panic("a visit only ends once every step has been tried")
+    reason =
+      @attempts.get(step.gist()) else panic("a visit only ends once every step has been tried")
     problems.push("can't {describe(step)}: {reason}")
   }
 

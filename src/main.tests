@@ -1328,6 +1328,45 @@ test "a break that ends at the edge of the calendar leaves a state file that can
   })
 }
 
+// ## Changes between a visit's notices
+
+test "notices go by the calendar as it is after the downloads" {
+  with_notices(9, () => {
+    set_break(10, 14)
+    set_peer("panels", :slow(5s))
+    wait_until(friday(0))
+    keeper = start_command("once comics")
+    expect becomes_true(1m, () => Peers.announced() == ["moth 2"])
+    wait(2s)
+
+    is_turned_off = each(false, true)
+    if is_turned_off { set_long_preview() } else { set_break(10, 21) }
+    expect keeper.wait_for_exit(1m) == 0
+    expect Peers.told() == if is_turned_off { [] } else { [on_sale(5), on_break(friday(3))] }
+  })
+}
+
+test "a move that fails waits for a later visit, even if a break then gives it a date" {
+  with_notices(4, () => {
+    miss(0)
+    set_break(17, 21)
+    Peers.refused_kind = "moved"
+    expect once_at(friday(1) + 24h).exit_code == 1 and Peers.notice_keys.size == 4
+    Peers.refused_kind = none
+    expect once().exit_code == 0
+    expect Peers.told()[2..] == [on_break(friday(3)), moved(friday(1), friday(3))]
+  })
+}
+
+test "a release that falls due while a notice hangs is made in that visit" {
+  with_notices(9, () => {
+    set_peer_behavior("announcer", Behavior { path: "/notices", response: :stall })
+    expect release(0).exit_code == 1
+    expect once_at(friday(1) - 5s).exit_code == 1
+    expect Peers.letters() == "FFFPPP" and Peers.announced() == ["moth 2", "moth 3"]
+  })
+}
+
 // ## The published calendar
 
 fn published(extension: Str) -> Text {

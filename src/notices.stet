@@ -21,6 +21,15 @@ pub data BreakNews {
   next: time.Timestamp?,
 }
 
+// Leaves out what can differ between two tries of the same notice.
+pub fn Step.gist(self) -> Step {
+  match self {
+    :notify(:moved(due, _)) => :notify(:moved(due, none))
+    :notify(:on_break(news, _)) => :notify(:on_break(news, ""))
+    else => self
+  }
+}
+
 // What a ledger remembers for its notices.
 pub type Notices {
   // The episodes that the keeper has asked to sell, and still owes a notice for.
