@@ -9,7 +9,7 @@ import server/scenarios {
   set_peer_behavior, start_command, wait, write_file,
 }
 import ./calendar { Weekday }
-import ./model { Issued, Model }
+import ./model { Issued, Model, News }
 import ./samples { calendar_text, friday }
 import ./services { Midway, Reception, Services, StaffChange, Stocked }
 
@@ -1577,6 +1577,10 @@ type Change =
   | add_as_free(count: Few)
   | charge_again
   | power_cut
+  | skip_one_more_release
+  | end_breaks
+  | switch_notices
+  | switch_refusal
 
 // Each change is followed by some days with no keeper, and then by one run.
 type Story = List<(Change, Gap)> where it.size <= 16
@@ -1596,6 +1600,7 @@ fn write_calendar_of(plain: Model) {
     .put("preview", plain.preview)
     .put("paid_days", plain.paid_days)
     .put("last_episode", plain.last_episode)
+    .put("notices", plain.has_notices)
     .raw_list("breaks", breaks)
   write_file("comics/series/moth.json", written.finish())
 }
@@ -1631,14 +1636,32 @@ fn make_change(change: Change, edit plain: Model) {
     }
     :charge_again => Peers.set_free(plain.announced, false)
     :power_cut => power_loss()
+    :skip_one_more_release => plain.days_off.push(plain.next_release_day())
+    :end_breaks => plain.days_off.retain(day => day <= plain.today)
+    :switch_notices => plain.has_notices = not plain.has_notices
+    :switch_refusal => {
+      plain.refuses_notices = not plain.refuses_notices
+      Peers.reception = if plain.refuses_notices { :refuse(503) } else { :accept }
+    }
   }
 
   write_calendar_of(plain)
 }
 
-fn compare_with_model(uploaded: Int, story: [(Change, Gap)]) {
+fn release_time(day: Int) -> Moment { evening(day) - 1h }
+
+fn body_of(news: News) -> Text {
+  match news {
+    :on_sale(episode) => on_sale(episode)
+    :late(day) => late(release_time(day))
+    :moved(day, next) => moved(release_time(day), next.map(release_time))
+    :on_break(next) => on_break(next.map(release_time))
+  }
+}
+
+fn compare_with_model(uploaded: Int, has_notices: Bool, story: [(Change, Gap)]) {
   with_moth(uploaded, () => {
-    var plain = Model { uploaded }
+    var plain = Model { uploaded, has_notices }
     for turn, (change, gap) in story {
       make_change(change, edit plain)
       for _ in 0..gap { plain.pass_day() }
@@ -1648,16 +1671,21 @@ fn compare_with_model(uploaded: Int, story: [(Change, Gap)]) {
       // ended.
       _ = once_at(evening(plain.today) + 1m * (turn + 1))
       expect Peers.letters() == plain.letters() and Peers.announced() == plain.announcements()
+      expect Peers.told() == plain.told.map(body_of)
     }
   })
 }
 
-test "the storefront and the announcements match a plain model" (is_ahead: Bool, story: Story) {
-  compare_with_model(if is_ahead { 12 } else { 3 }, story)
+test "the storefront, the announcements and the notices match a plain model" (
+  is_ahead: Bool,
+  has_notices: Bool,
+  story: Story,
+) {
+  compare_with_model(if is_ahead { 12 } else { 3 }, has_notices, story)
 }
 
 test "a story with every kind of change matches the model" {
-  compare_with_model(3, [
+  compare_with_model(3, each(false, true), [
     (:upload(2), 4),
     (:set_period(30), 7),
     (:skip_next_release, 14),
@@ -1682,6 +1710,12 @@ test "a story with every kind of change matches the model" {
     (:add_as_free(4), 14),
     (:upload(4), 7),
     (:upload(4), 14),
+    (:skip_one_more_release, 0),
+    (:skip_one_more_release, 3),
+    (:switch_refusal, 7),
+    (:end_breaks, 7),
+    (:switch_refusal, 1),
+    (:switch_notices, 22),
   ])
 }
 
@@ -1724,6 +1758,42 @@ test "whatever fails, back issues are passed over once, and what was owed is ann
     _ = simulate(() => once())
     expect once_at(friday(1) + 48h).exit_code == 0
     expect Peers.letters() == "FFFFFP" and Peers.announced() == ["moth 2"]
+  })
+}
+
+test "whatever fails, readers get each of a catch-up's notices once" {
+  set_time_limit(120s)
+  with_notices(5, () => {
+    set_break(17, 21)
+    wait_until(friday(1) + 25h)
+    _ = simulate(() => once())
+    expect once_at(friday(1) + 72h).exit_code == 0
+    expect Peers.letters() == "FFPPP" and Peers.announced() == ["moth 2"]
+    expect Peers.told().sorted() == [on_break(friday(3)), moved(friday(1), friday(3)), on_sale(5)]
+  })
+}
+
+test "whatever fails, readers hear once that a release is late" {
+  with_notices(4, () => {
+    wait_until(friday(0) + 2h)
+    _ = simulate(() => once())
+    expect once_at(friday(0) + 20h).exit_code == 1 and Peers.told() == [late(friday(0))]
+  })
+}
+
+test "series that send notices at the same time never share a key" {
+  with_notices(5, () => {
+    names = ["moth2", "moth%2Fon_sale", "café #2?"]
+    for series in names {
+      add_series(series)
+      write_file("comics/series/{series}.json", calendar_text(`, "notices": true`))
+      upload(4, series)
+    }
+
+    expect once().exit_code == 0
+    wait_until(friday(1) + 25h)
+    expect simulate(only: [], () => once()).exit_code == 0
+    expect Peers.announced().size == 4 and Peers.told().size == 8 and Peers.notice_keys.size == 8
   })
 }
 
@@ -1787,6 +1857,17 @@ test "a running keeper tries a problem again after ten seconds" {
     expect Peers.letters() == "FPP"
     wait(2s)
     expect Peers.letters() == "FFPP"
+  })
+}
+
+test "a running keeper tells of a delay within minutes, and of the sale when the upload comes" {
+  with_notices(4, () => {
+    _ = start_keeper(friday(0) + 50m)
+    wait(9m)
+    expect Peers.told() == []
+    expect becomes_true(7m, () => Peers.told() == [late(friday(0))])
+    upload(5)
+    expect becomes_true(6m, () => Peers.told() == [late(friday(0)), on_sale(5)])
   })
 }
 

@@ -3,6 +3,9 @@
 
 pub data Issued { promised_until: Int, is_free: Bool = false }
 
+// A notice, with days in place of times.
+pub type News = on_sale(Int) | late(Int) | moved(Int, Int?) | on_break(Int?)
+
 pub data Model {
   today: Int = 0,
   weekday: Int = 4,  // of its releases, where Monday is 0
@@ -21,11 +24,30 @@ pub data Model {
   due_to_be_free: Int = 1,  // how many episodes have had their release as free ones
   back_issues: List<Int> = [1],
   announced: Int = 1,  // each episode up to this one has been announced, or is a back issue
+  has_notices: Bool = false,
+  refuses_notices: Bool = false,
+  told: List<News> = [],
+  release_days: List<Int> = [],  // all that have come
+  sale_to_tell: Int? = none,
+  move_to_tell: Int? = none,
+  moves_heard: Int = 0,
+  break_heard: News? = none,  // in this run of cancelled releases
 }
 
 pub fn Model.next_usual_day(self) -> Int {
   var day = @today + 1
   while day % 7 != @weekday { day += 1 }
+  day
+}
+
+fn Model.next_turn(self) -> Int {
+  monday = @today - @today % 7
+  monday + @weekday + if @last_turn >= monday { 7 } else { 0 }
+}
+
+pub fn Model.next_release_day(self) -> Int {
+  var day = @next_turn()
+  while @days_off.has(day) { day += 7 }
   day
 }
 
@@ -36,7 +58,10 @@ fn Model.take_turn(edit self) {
   monday = @today - @today % 7
   if @last_turn >= monday or monday + @weekday > @today { return }
   @last_turn = monday + @weekday
-  if @is_release_day() { @releases_owed += 1 }
+  if @is_release_day() {
+    @releases_owed += 1
+    @release_days.push(@today)
+  }
 }
 
 pub fn Model.pass_day(edit self) {
@@ -49,6 +74,7 @@ pub fn Model.set_weekday(edit self, weekday: Int) {
   if @releases_owed > 0 {
     @releases_owed = 0
     @last_turn -= 7
+    _ = @release_days.pop()
   }
 
   @weekday = weekday
@@ -77,6 +103,9 @@ fn Model.to_pass_over(self) -> List<Int> {
 
 // Returns false if the release needs an upload that hasn't come.
 fn Model.release(edit self) -> Bool {
+  if @has_ended() and @due_to_be_free == @episodes.size { return true }
+  @move_to_tell = none
+
   passed = @to_pass_over()
   ahead = @episodes.size - @due_to_be_free - passed.size
   if @has_ended() {
@@ -86,11 +115,14 @@ fn Model.release(edit self) -> Bool {
   } else {
     if @uploaded <= @episodes.size { return false }
     @sell()
+    @sale_to_tell = @episodes.size
     if ahead == @preview { @due_to_be_free += 1 }
   }
 
   @due_to_be_free += passed.size
   @back_issues.extend(passed)
+  @moves_heard = 0
+  @break_heard = none
   true
 }
 
@@ -99,12 +131,44 @@ pub fn Model.visit(edit self) {
   while @releases_owed > 0 and @release() { @releases_owed -= 1 }
 
   // Of the releases that wait for an upload, only today's is under 24 hours late.
-  @releases_owed = min(@releases_owed, if @is_release_day() { 1 } else { 0 })
+  kept = min(@releases_owed, if @is_release_day() { 1 } else { 0 })
+  if kept < @releases_owed {
+    @break_heard = none
+    if kept == 0 { @move_to_tell = @release_days.last() }
+  }
+
+  @releases_owed = kept
 
   for i in 0..@due_to_be_free {
     if not @episodes[i].is_free and @episodes[i].promised_until > @today { break }
     @episodes[i].is_free = true
     @announced = max(@announced, i + 1)
+  }
+
+  @tell_readers()
+}
+
+fn Model.tell_readers(edit self) {
+  is_for_sale = @sale_to_tell == @episodes.size and not @episodes[@episodes.size - 1].is_free
+  if not @has_notices or not is_for_sale { @sale_to_tell = none }
+  if not @has_notices or @moves_heard == 2 { @move_to_tell = none }
+  if not @has_notices or @refuses_notices { return }
+
+  if @sale_to_tell.take() is some(episode) { @told.push(:on_sale(episode)) }
+  if @releases_owed > 0 and @moves_heard < 2 { @told.push_unique(:late(@today)) }
+
+  is_finished = @has_ended() and @episodes[@due_to_be_free..].all(issued => issued.is_free)
+  next: Int? = if is_finished { none } else { @next_release_day() }
+  if @move_to_tell.take() is some(day) {
+    @moves_heard += 1
+    @told.push(:moved(day, if @moves_heard == 2 { none } else { next }))
+  }
+
+  is_on_break = @days_off.has(@next_turn()) and @releases_owed == 0 and not is_finished
+  if is_on_break and @break_heard != News.on_break(next) {
+    @break_heard = News.on_break(next)
+    @told.push(:on_break(next))
+    @moves_heard = 0
   }
 }
 
