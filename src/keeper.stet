@@ -50,6 +50,10 @@ fn Keeper.checked_upload(self, series: Str, episode: Int) -> Episode {
 
 // Returns false if the upload is whole, or an outage hides whether it is.
 fn Keeper.lacks_upload(self, series: Str, episode: Int) -> Bool {
+  claim if result {
+    Keeper.checked_upload(_, series, episode) failed Incomplete { .. }
+  }
+
   _ = @checked_upload(series, episode) catch e { return e is Incomplete(_) }
   false
 }
@@ -175,6 +179,16 @@ spec fn has_shown_reader_all(series: Str, episode: Int) -> Bool {
 
 spec fn is_listed_since_panels() -> Bool {
   after PanelHost.check(_, _, _) returned _ { Storefront.shelf returned _ }
+}
+
+// What the notice says of panels or an upload was checked, and the series has been listed since.
+spec fn has_checked_for(series: Str, notice: Notice) -> Bool {
+  match notice {
+    :on_sale(episode) => has_checked_panels(series, episode) and is_listed_since_panels()
+    :late(_, awaited) => last Keeper.lacks_upload(_, series, awaited) returned true
+      and after Keeper.lacks_upload(_, _, _) returned _ { Storefront.shelf returned _ }
+    :moved(_, _) | :on_break(_, _) => true
+  }
 }
 
 spec fn settles_rightly(record: Ledger, was: Ledger, schedule: Schedule, now: Moment) -> Bool {
@@ -348,6 +362,22 @@ pub fn Keeper.tend(self, series: Str) -> Outcome {
         }
   }
 
+  // A notice is only sent while they're on, and is true by the latest calendar and list.
+  claim before Announcer.notify(_, name, notice) {
+    name == series
+      and last Storefront.shelf(_, series) returned shelf
+      and last Folder.calendar(_, series) returned written
+      and written.notices
+      and any record: Ledger {
+        is_saved(record)
+          and record.bears_out(notice, shelf, Schedule { calendar: written, local: @local })
+      }
+  }
+
+  // Nobody is told of a sale that they can't buy and read, or of an upload as late once it has
+  // come.
+  claim before Announcer.notify(_, _, notice) { has_checked_for(series, notice) }
+
   // A visit saves all that it has seen before it ends.
   claim if succeeds {
     any record: Ledger { is_saved(record) and remembers_all(record) }
@@ -390,6 +420,8 @@ pub fn Keeper.tend(self, series: Str) -> Outcome {
     invariant if checked is some(:announce(episode)) {
       has_checked_panels(series, episode) and has_shown_reader_all(series, episode)
     }
+
+    invariant if checked is some(:notify(notice)) { has_checked_for(series, notice) }
 
     visit.ledger.adopt_back_issues(shelf, visit.schedule)
     visit.ledger.observe(shelf)

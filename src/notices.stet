@@ -51,6 +51,27 @@ pub type Notices {
 
 pub Notices is Json
 
+// The notice is true, going by this ledger, the storefront's list and the calendar.
+pub spec fn Ledger.bears_out(self, notice: Notice, shelf: Shelf, schedule: Schedule) -> Bool {
+  coming = schedule.next_release(@next_week)?.at
+  is_none_due = if coming is some(at) { at > shelf.as_of }
+  match notice {
+    :on_sale(episode) => episode == shelf.episodes.size
+      and episode == @episodes.size
+      and shelf.episodes.get(episode - 1) is some(:paid(_))
+      and not @was_free(episode)
+    :late(due, awaited) => due + 1h <= shelf.as_of
+      and awaited > shelf.episodes.size
+      and (due == coming or due == @notices.begun and awaited == @booked.sold)
+      and @notices.moves_told.size < 2
+    :moved(_, next) => if next is some(at) { at == coming and is_none_due }
+    :on_break(news, _) => not schedule.calendar.has_release(@next_week)
+      and is_none_due
+      and @booked.sold == @episodes.size
+      and news.next == coming.map(at => time.Timestamp.of(at))
+  }
+}
+
 fn Notices.note_booking(edit self, due: Moment?) {
   @last_due = due
   @begun = due
@@ -156,8 +177,11 @@ fn Ledger.late_notice(self, schedule: Schedule, now: Moment) -> Notice? {
 }
 
 fn Ledger.move_notice(self, schedule: Schedule) -> Notice? {
+  // Once readers have been told of one other move, they're given no new date.
+  claim if result is some(:moved(due, next)) and @notices.moves_before(due) >= 1 { next is none }
+
   due = try @notices.moved
-  is_last = @notices.moves_before(due) == most_moves - 1
+  is_last = @notices.moves_before(due) >= most_moves - 1
   :moved(due, if is_last { none } else { @next_release_time(schedule) })
 }
 
