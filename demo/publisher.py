@@ -30,13 +30,14 @@ class Publisher(ThreadingHTTPServer):
         self.panel = b"x" * panel_bytes
         self.shelves = {}
         self.announcements = {}
+        self.notices = {}
         threading.Thread(target=self.serve_forever, daemon=True).start()
 
     def episode(self, series, number):
         panels = [f"{series}/{number}/{i}.png" for i in range(self.panel_count)]
         return {"title": f"Part {number}", "panels": panels}
 
-    def add_series(self, series, episodes, release):
+    def add_series(self, series, episodes, release, **more_fields):
         """Stocks a series whose last two episodes are paid, and uploads its next one."""
         self.shelves[series] = [
             {
@@ -54,6 +55,7 @@ class Publisher(ThreadingHTTPServer):
             "at": local.strftime("%H:%M:%S"),
             "preview": 2,
             "paid_days": 14,
+            **more_fields,
         }
         self.write(f"series/{series}.json", calendar)
         self.write(f"uploads/{series}/{episodes + 1}.json", self.episode(series, episodes + 1))
@@ -110,6 +112,9 @@ class Handler(BaseHTTPRequestHandler):
             case ["POST", "announcements"]:
                 publisher.announcements.setdefault(self.headers["idempotency-key"], body)
                 return 202, {}
+            case ["POST", "notices"]:
+                publisher.notices.setdefault(self.headers["idempotency-key"], body)
+                return 202, {}
         return 404, {}
 
     def log_message(self, *_):
@@ -117,5 +122,5 @@ class Handler(BaseHTTPRequestHandler):
 
 
 if __name__ == "__main__":
-    Publisher(8400, sys.argv[1]).add_series("moth", 3, now() + timedelta(seconds=20))
+    Publisher(8400, sys.argv[1]).add_series("moth", 3, now() + timedelta(seconds=20), notices=True)
     time.sleep(300)

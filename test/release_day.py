@@ -13,6 +13,7 @@ from publisher import TOKEN, Publisher, now
 
 SERIES, EPISODES = 220, 1000
 STILL_LOADING = 20  # The keeper meets this many of the series with only five back issues in.
+WITH_NOTICES = 200  # This many of them have notices on, and take next week off.
 
 # In this zone it's about noon, so no day ends and no clock changes during the test.
 os.environ["TZ"] = f"NOON{now().hour - 12}"
@@ -42,14 +43,18 @@ for name in names[:STILL_LOADING]:
 subprocess.run([os.environ["PROGRAM"], "once", "comics"], check=True)
 
 release = now() + timedelta(seconds=5)
-for name in names:
+day_off = (release + timedelta(weeks=1)).astimezone().date().isoformat()
+for name in names[:WITH_NOTICES]:
+    breaks = [{"from": day_off, "to": day_off, "note": "Resting"}]
+    publisher.add_series(name, EPISODES, release, notices=True, breaks=breaks)
+for name in names[WITH_NOTICES:]:
     publisher.add_series(name, EPISODES, release)
 
 with open("log", "w") as log:
     keeper = subprocess.Popen([os.environ["PROGRAM"], "run", "comics"], stderr=log)
 try:
     deadline = time.monotonic() + 180
-    while len(publisher.announcements) < SERIES:
+    while len(publisher.announcements) < SERIES or len(publisher.notices) < 2 * WITH_NOTICES:
         assert keeper.poll() is None and time.monotonic() < deadline, Path("log").read_text()
         time.sleep(0.1)
     print(f"{SERIES} series were announced within {(now() - release).total_seconds():.1f} s")
@@ -66,6 +71,14 @@ for name in names:
     assert publisher.announcements[f"{name}/{EPISODES - 1}"] == {"series": name, "episode": EPISODES - 1}
 assert len(publisher.announcements) == SERIES
 assert Path("log").read_text().count(f"episodes 6 to {EPISODES - 2} are free already") == STILL_LOADING
+
+back = (release + timedelta(weeks=2)).strftime("%Y-%m-%dT%H:%M:%SZ")
+assert len(publisher.notices) == 2 * WITH_NOTICES
+for name in names[:WITH_NOTICES]:
+    assert [notice for notice in publisher.notices.values() if notice["series"] == name] == [
+        {"series": name, "kind": "on_sale", "episode": EPISODES + 1},
+        {"series": name, "kind": "break", "next": back, "note": "Resting"},
+    ]
 
 calendar = json.loads(Path("comics/public/calendar.json").read_text())
 assert [series["coming"][0]["episode"] for series in calendar["series"]] == [EPISODES + 2] * SERIES
