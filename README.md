@@ -1,7 +1,8 @@
 # Serial Release Keeper
 Moves weekly comics from paid preview to free reading. At each release it puts the next episode on
 sale, frees the oldest paid one, reads that one as a reader would, and then asks for its
-announcement. It copes with late uploads, breaks and its own downtime, and publishes a calendar.
+announcement. It copes with late uploads, breaks and its own downtime, and publishes a calendar. It
+can also give readers notice of sales, delays and breaks.
 
     keeper run FOLDER     # keeps running, until SIGTERM or Ctrl-C
     keeper once FOLDER    # does what's due now, and exits
@@ -27,19 +28,32 @@ tmp/comics/public/calendar.html.
 |-|-|-|
 | series/NAME.json | an editor | the series' calendar |
 | uploads/NAME/7.json | an artist | episode 7, as `{"title": "Dusk", "panels": ["moth/7/1.png"]}` |
-| state/NAME.json | the keeper | what it has released and announced, so back it up |
+| state/NAME.json | the keeper | what it has released, announced and told, so back it up |
 | public/calendar.html and .json | the keeper | the published calendar, for your web server |
 
 In a calendar, `preview` is how many episodes are sold ahead, and `paid_days` is the period that's
-promised to buyers. The last three fields are optional, and so are a break's `to` and `note`. Dates
+promised to buyers. The last four fields are optional, and so are a break's `to` and `note`. Dates
 and times are in the keeper's time zone, which TZ sets.
 
     {
       "title": "Moth", "day": "friday", "at": "18:00", "preview": 3, "paid_days": 21,
       "starts": "2027-02-05",
       "last_episode": 40,
-      "breaks": [{"from": "2027-07-01", "to": "2027-07-31", "note": "Back in August"}]
+      "breaks": [{"from": "2027-07-01", "to": "2027-07-31", "note": "Back in August"}],
+      "notices": true
     }
+
+## Notices
+With `"notices": true`, readers are also sent these. Each body has `series`, `kind` and the fields
+below, and times are written as in calendar.json. `next` is the next release time, or null if
+there's none.
+
+| Kind | Fields | When |
+|-|-|-|
+| `on_sale` | `episode` | A release has put this episode on sale. |
+| `late` | `due` | The release that was due then is an hour overdue, for want of its upload. |
+| `moved` | `due`, `next` | A late upload has cost that release its week. The second in a row has a null `next`, and is the last word until a release or a `break`. |
+| `break` | `next`, `note` | A break cancels the next usual release, or the end of that break has changed. |
 
 ## The services
 Panels are fetched from below PANELS_URL. STORE_URL and ANNOUNCE_URL get STORE_TOKEN and
@@ -52,6 +66,7 @@ ANNOUNCE_TOKEN as bearer tokens, so they have to be https or on the same machine
 | Store: `PUT /series/NAME/episodes/7` | Put it on sale from now, given `title`, `panels` and `paid_days`. The call has `If-None-Match: *`, so change nothing if the episode exists. |
 | Store: `POST /series/NAME/episodes/7/free` | Make it free. |
 | Announcer: `POST /announcements` | Announce `{"series": NAME, "episode": 7}` once for each `Idempotency-Key`, and answer a repeat with a 2xx. |
+| Announcer: `POST /notices` | The same for a notice. A repeat may have a newer `next` or `note`. A 4xx, 500 or 503 has to mean that this request gave readers nothing. |
 
 ## Limits
 - **The keeper can't always tell a few back issues from early releases.** A release that has nothing
@@ -70,6 +85,10 @@ ANNOUNCE_TOKEN as bearer tokens, so they have to be https or on the same machine
 - **An outage and a late upload can look alike.** A 403 for a missing panel, as a private bucket may
   give, is an outage. No dates move, and the weeks are made up together once the panel arrives. A
   maintenance page with a 200, or an unmounted uploads/, is a late upload, and can cost weeks.
+- **No notice says that a break is off.** If it's deleted, or cut short so that the next usual
+  release goes ahead, readers next hear of that release's sale.
+- **An announcer that hangs on notices slows the keeper.** Each try holds one of its 16 visits for
+  10 seconds, so with more series than that, some releases wait for their turn.
 - **Over plain http, a panel with no stated length is accepted,** although a download that broke off
   looks the same.
 - **A panel's redirect to another host, such as a CDN, is never followed.**
@@ -77,7 +96,8 @@ ANNOUNCE_TOKEN as bearer tokens, so they have to be https or on the same machine
   adapter.
 
 ## What's proved, and what's tested
-These are proved of every visit to a series, and no other code can sell, free, announce or save:
+These are proved of every visit to a series, and no other code can sell, free, announce, send a
+notice or save:
 - **Sales.** The keeper only sells the episode after the storefront's newest, and never one that it
   has seen there before, whether free or paid, or one past `last_episode`. The request has that
   episode's upload, and promises the `paid_days` of the series' calendar.
@@ -97,6 +117,13 @@ These are proved of every visit to a series, and no other code can sell, free, a
   episode as free, and given a caller with no token the same panels as its staff, in the same order.
   One only counts as made once its request has succeeded. What the keeper has counted as a back
   issue is never announced.
+- **Notices.** One is only sent while the calendar has them on.
+  - `on_sale` is for the storefront's newest episode, which the keeper has never seen free. Its
+    panels have all been downloaded, and a list that was read after that shows it as paid.
+  - `late` is for a release time that's at least an hour past, and an episode that isn't listed. Its
+    upload has just been found missing or faulty, and the list is newer than that.
+  - A date in `moved` or `break` is the calendar's next release time, and is still to come. `break`
+    is only sent when the calendar has no release in the coming week, and none is due.
 - **Back issues.** A release passes over episodes exactly when NOTES.md says, and then over the
   whole run of free ones and nothing else. An announcement that was owed stays owed. By that rule, a
   running series never has two coming releases in a row with nothing to sell or free, though a
@@ -117,6 +144,9 @@ rules, with crashes, power cuts and lost replies, and by comparing it with a pla
 of generated changes:
 - that visits happen on time, get through, and don't overlap with another keeper's
 - that readers are told only once, which rests on the announcer honoring `Idempotency-Key`
+- that each notice which is owed is sent, in its order, and that one which fails holds up nothing
+- which sales are the keeper's own, which release `late` and `moved` name, the count of two moves,
+  when a break is told again, and its note
 - the addresses that are called, the names of the files, and reading their JSON, including that a
   saved record reads back the same
 - that a panel which is empty or served as text is refused
@@ -127,7 +157,7 @@ of generated changes:
 - the checks and warnings ahead of a release, and the published calendar
 
 A script also runs the built program through a release of 220 series, of 1,000 episodes each.
-Twenty of them pass over their back issues.
+Twenty of them pass over their back issues, and 200 give notice of the sale and of a break.
 
 Some things are checked at run time, and a series is held if they fail. The record's consistency is
 checked whenever it's read from state/. Each list from the storefront is checked for gaps and
