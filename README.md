@@ -123,7 +123,7 @@ notice or save:
   - `late` is for a release time that's at least an hour past, and an episode that isn't listed. Its
     upload has just been found missing or faulty, and the list is newer than that.
   - A date in `moved` or `break` is the calendar's next release time, and is still to come. `break`
-    is only sent when the calendar has no release in the coming week, and none is due.
+    is only sent when no release is due and no sale is owed.
 - **Back issues.** A release passes over episodes exactly when NOTES.md says, and then over the
   whole run of free ones and nothing else. An announcement that was owed stays owed. By that rule, a
   running series never has two coming releases in a row with nothing to sell or free, though a
@@ -146,7 +146,7 @@ of generated changes:
 - that readers are told only once, which rests on the announcer honoring `Idempotency-Key`
 - that each notice which is owed is sent, in its order, and that one which fails holds up nothing
 - which sales are the keeper's own, which release `late` and `moved` name, the count of two moves,
-  when a break is told again, and its note
+  which break is told, when it's told again, and its note
 - the addresses that are called, the names of the files, and reading their JSON, including that a
   saved record reads back the same
 - that a panel which is empty or served as text is refused
