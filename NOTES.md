@@ -1,12 +1,13 @@
 # Notes
 
 ## Open questions
-- **Did readers get a `moved` or a `break` whose reply was lost, and that stopped being true before
-  it could be tried again?** The keeper can't find out, and supposes that they did. So a long
-  absence never brings more dates than it should, and nobody is left with a wrong date for a break's
-  end. If it never arrived, they can get one date too few, or hear a break's earlier date again.
-- **Is a release made once it has begun, if its sale is still owed?** The keeper says no, as the
-  published calendar does. So it can be `late`, and a `break` waits for it.
+- **After `afresh`, is an episode that the staff freed before the stop a back issue?** A new series
+  would have it so, but the ticket only names those freed during the stop. So by rule 4 it keeps its
+  turn, and is announced then. If a later episode has become a back issue, that turn is gone, and
+  it's a back issue too.
+- **Should `afresh` drop an announcement or an `on_sale` that was owed before the stop?** The keeper
+  says no, since neither makes up a release, and rule 4 asks for the announcement. So readers can
+  get them weeks late, at the first visit.
 
 ## Rules that must always hold
 1. Episodes go on sale in number order, and become free in number order.
@@ -18,13 +19,15 @@
    once, unless it's a back issue.
 5. I'm never sold an episode that has a panel missing.
 6. A series moves one step for each release day outside its breaks, and a crash never repeats or
-   loses a step.
+   loses a step. The one exception is the releases that `afresh` gives up.
 7. However many episodes the staff have loaded or freed, that never leaves a running series with two
    coming releases in a row that have nothing to sell or free.
 8. A notice is true, by what the keeper has just read. I'm never told of a sale unless I can buy and
    read the whole episode, or of a delay to a release that has been made.
 9. I get each notice once at most, even through crashes and lost replies.
 10. A failing notice never keeps an episode from being sold, freed or announced.
+11. Once I've started a series afresh, none of its missed releases is made up.
+12. `afresh` changes no other series, and if it fails it changes nothing.
 
 ## Other rules
 - The keeper takes a new series as the storefront has it, and begins at its next release time. It
@@ -35,12 +38,24 @@
 - While the preview is too short, a release sells an episode and frees none. While it's too long, or
   once the last episode is on sale, a release frees one and sells none.
 - A release that has begun is finished, unless `last_episode` is then set before the episode that it
-  hasn't yet managed to sell. That sale is called off.
+  hasn't yet managed to sell, which calls that sale off, or the series is started afresh.
+- A release isn't made while its sale is owed. So it can be `late`, and a `break` waits for it.
 - A late upload holds back that week's free episode too, so that buyers always have the same number
   of episodes ahead. One that's under 24 hours late still goes out that week. After that, the
   release and all later ones move by a week.
 - Releases that were missed during downtime are made up at once, as far as there are uploads for
-  them. Each promised period counts from when the sale really began.
+  them, unless the series is started afresh. Each promised period counts from when the sale really
+  began.
+- `afresh` takes a series as the storefront has it, and begins at its next release time. The missed
+  releases are given up, however recent, and get no notice. A sale or a freeing that was still owed
+  waits for a coming release.
+- After `afresh`, episodes that the staff freed during the stop are back issues, if they come before
+  the oldest paid one. If the keeper's own freeing was next when it stopped, it can't tell who freed
+  that episode, and announces it.
+- `afresh` forgets no free episode, promise, used week or notice that was given, and doesn't start
+  the count of moves again. An episode that has been free doesn't count as the oldest paid one.
+- `afresh` fails if the series would be held, which includes a damaged state file and a storefront
+  that has lost episodes.
 - A break cancels the releases whose dates fall in it. What's owed from before it still goes out.
 - An episode whose promise outlasts its release day becomes free as soon as the promise ends, on any
   day. So a catch-up can free several episodes together.
@@ -89,6 +104,7 @@
 - A notice that fails is a problem, and is tried again at later visits, with the same key. It holds
   up no other notice, and a failed announcement doesn't hold it up. One that's no longer true is
   dropped, and that isn't a problem.
+- A `moved` or `break` whose reply was lost counts as given.
 - A sale or a move that happened while notices were off is never sent. Turning them off drops any
   that are owed, at the first visit that gets the storefront's list. A delay or a break that's still
   going on when they're turned on is sent.
