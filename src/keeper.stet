@@ -1,4 +1,4 @@
-// Brings one series up to date, and checks that its next release is ready.
+// Brings one series up to date or starts it afresh, and checks that its next release is ready.
 import error
 import system
 import time
@@ -456,6 +456,21 @@ pub fn Keeper.tend(self, series: Str) -> Outcome {
     shelf = @storefront.shelf(series)
     visit.log_if_shown(step, shelf)
   }
+}
+
+// Gives up the series' missed releases, and returns its next release time.
+pub fn Keeper.start_afresh(self, series: Str) -> Moment? {
+  schedule = Schedule { calendar: @folder.calendar(series), local: @local }
+  saved = @folder.ledger(series)
+  shelf = @storefront.shelf(series)
+  var record = saved else Ledger.adopt(shelf, schedule)
+  if shelf.episodes.size < record.episodes.size {
+    fail error.other("the storefront has lost episode {shelf.episodes.size + 1}")
+  }
+
+  record.start_afresh(shelf, schedule)
+  @folder.save_ledger(series, record)
+  record.next_release_time(schedule)
 }
 
 fn Visit.save(edit self, folder: Folder) {

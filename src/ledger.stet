@@ -29,7 +29,8 @@ pub type Ledger {
   pub readonly episodes: List<Access>,  // each one that the storefront has shown
   // The episodes up to this one have been announced or are back issues, except for `owed_earlier`.
   pub readonly announced: Size,
-  // The announcements that were still owed when a release passed over later episodes.
+  // The announcements that were still owed when a release passed over later episodes, or the series
+  // was started afresh.
   pub readonly owed_earlier: List<Int> = [],
   // The start of the latest day that began with no release owed. If the calendar has one before
   // this, an edit has put it there since.
@@ -286,6 +287,40 @@ pub fn Ledger.postpone(edit self, schedule: Schedule, now: Moment) {
   }
 
   @next_week = resumed
+}
+
+// Gives up the releases that haven't been made, and goes on from what the storefront shows. Unlike
+// `adopt`, it remembers the promises, the free episodes and what readers have been told.
+pub fn Ledger.start_afresh(edit self, shelf: Shelf, schedule: Schedule) {
+  known = @episodes
+  @observe(shelf)
+  @give_up_missed(schedule, shelf.as_of)
+  @resume_freeing(known)
+}
+
+fn Ledger.give_up_missed(edit self, schedule: Schedule, now: Moment) {
+  @booked.sold = @episodes.size
+  @next_week = max(@next_week, schedule.first_week_after(now))
+  @pass_idle_time(schedule, now)
+}
+
+// Calls off the freeings that are owed, and makes back issues of what the staff freed in the stop.
+// `known` is the episodes as the keeper saw them before it.
+fn Ledger.resume_freeing(edit self, known: [Access]) {
+  var freed = @announced
+  while @episodes.get(freed) is some(:free) { freed += 1 }
+
+  // An episode that was freed by hand before the stop keeps its turn.
+  while freed > @booked.freed and known.get(freed - 1) is some(:free) { freed -= 1 }
+
+  // The keeper may have freed the oldest paid one itself, just as it stopped.
+  oldest_paid = known.find_where(access => access is :paid(_))
+  for i in @announced..min(freed, @booked.freed) {
+    if known.get(i) is some(:free) or i == oldest_paid { @owed_earlier.push(i + 1) }
+  }
+
+  @booked.freed = freed
+  @announced = freed
 }
 
 // Returns where this week's release goes ahead from, if the earlier ones have got as far as `from`.

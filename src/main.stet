@@ -1,10 +1,12 @@
 // keeper run FOLDER
 // keeper once FOLDER
+// keeper afresh FOLDER NAME
 //
 // Moves weekly comics from paid preview to free reading. README.md describes the folder and the
 // services.
 import cli
 import client
+import error
 import io
 import sockets
 import system
@@ -23,7 +25,7 @@ claim never uses Storefront.make_free except [keeper.Visit.perform]
 claim never uses Announcer.announce except [keeper.Visit.perform]
 claim never uses Announcer.notify except [keeper.Visit.perform]
 claim never uses keeper.Visit.perform except [Keeper.tend]
-claim never uses Folder.save_ledger except [Keeper.tend]
+claim never uses Folder.save_ledger except [Keeper.tend, Keeper.start_afresh]
 claim never uses files except [files.read, Folder.save_ledger, Folder.publish, Folder.lock]
 
 claim never uses network except [
@@ -41,8 +43,9 @@ claim never uses network except [
 data Options { command: Command }
 
 type Command =
-  | run(folder: cli.File)   // keep running, until SIGTERM or Ctrl-C
-  | once(folder: cli.File)  // do what's due now, and exit
+  | run(folder: cli.File)                 // keep running, until SIGTERM or Ctrl-C
+  | once(folder: cli.File)                // do what's due now, and exit
+  | afresh(folder: cli.File, name: Text)  // give up a series' missed releases
 
 Options is cli.Cli { command as "COMMAND" }
 
@@ -60,13 +63,18 @@ fn configure(top: Path) -> Keeper {
 
 fn run(command: Command) -> u8 {
   top = match command {
-    :run(folder) | :once(folder) => folder.path()
+    :run(folder) | :once(folder) | :afresh(folder, _) => folder.path()
   }
 
   keeper = configure(top)
+  if command is :afresh(_, name) and not keeper.folder.series_names().has(name) {
+    fail error.other("the folder has no series named {name}")
+  }
+
   _lock = keeper.folder.lock()
   match command {
     :once(_) => if rounds.run_once(keeper) { 0 } else { 1 }
+    :afresh(_, name) => if rounds.start_afresh(keeper, name) { 0 } else { 1 }
     :run(_) => {
       _ = sockets.until_signal([:term, :int], shutdown_grace, () => rounds.run_forever(keeper))
       0

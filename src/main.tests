@@ -1367,6 +1367,159 @@ test "a release that falls due while a notice hangs is made in that visit" {
   })
 }
 
+// ## Starting afresh
+
+fn afresh(series: Str = "moth") -> CommandResult { run_command("afresh comics {series}") }
+
+fn afresh_at(moment: Moment) -> CommandResult {
+  wait_until(moment)
+  afresh()
+}
+
+// Noon on Sunday 28 March, when four releases have been missed.
+fn end_of_stop() -> Moment { friday(3) + 42h }
+
+fn resumes_at(next: Moment, series: Str = "moth") -> CommandResult {
+  stderr = "{series}: started afresh, and its next release is at {time.Timestamp.of(next)}\n"
+  CommandResult { stderr }
+}
+
+fn state_of(series: Str = "moth") -> Text? { read_file("comics/state/{series}.json") }
+
+// Adds "wasp", which is just as "moth" is at first.
+fn add_wasp() {
+  Peers.shelves["wasp"] = Peers.shelves.get("moth") else panic("moth is stocked")
+  calendar = read_file("comics/series/moth.json") else panic("moth has a calendar")
+  write_file("comics/series/wasp.json", calendar)
+  for episode in 5..=9 { upload(episode, "wasp") }
+}
+
+test "a series that's started afresh gives up its missed releases, and goes on from the next" {
+  with_notices(9, () => {
+    page = published("html")
+    wait_until(end_of_stop())
+    for _ in 0..each(1, 2) {
+      expect afresh() == CommandResult {
+        stderr: "moth: started afresh, and its next release is at 2027-04-02T18:00:00Z\n",
+      }
+    }
+
+    expect published("html") == page
+    power_loss()
+    expect once() == CommandResult {} and Peers.letters() == "FPPP"
+    expect Peers.announced() == [] and Peers.notice_keys == []
+    expect published("html").lines().filter(line => line.starts_with("<tr>"))[..2] == [
+      "<tr><td>Fri 2 Apr 2027, 18:00 UTC</td><td>Episode 5</td><td>Early access</td></tr>",
+      "<tr><td>Fri 2 Apr 2027, 18:00 UTC</td><td>Episode 2</td><td>Free to read</td></tr>",
+    ]
+
+    expect once_at(friday(4) - 1m) == CommandResult {}
+    expect once_at(friday(4)).exit_code == 0 and Peers.letters() == "FFPPP"
+    expect Peers.announced() == ["moth 2"] and Peers.told() == [on_sale(5)]
+    expect once_at(friday(5)).exit_code == 0 and Peers.letters() == "FFFPPP"
+    expect Peers.announced() == ["moth 2", "moth 3"] and Peers.told() == [on_sale(5), on_sale(6)]
+  })
+}
+
+test "an episode that the staff freed during the stop is a back issue" {
+  with_notices(9, () => {
+    sell_by_hand(friday(0))
+    Peers.set_free(2, true)
+    wait_until(end_of_stop())
+    for _ in 0..each(1, 2) { expect afresh() == resumes_at(friday(4)) }
+    expect once() == CommandResult {}
+    expect release(4).exit_code == 0 and Peers.letters() == "FFFPPP"
+    expect Peers.announced() == ["moth 3"] and Peers.told() == [on_sale(6)]
+  })
+}
+
+test "starting afresh gives up a release that's only just due, and keeps one that's nearly due" {
+  with_notices(9, () => {
+    (offset, week, letters) = each((30m, 4, "FPPP"), (0m, 4, "FPPP"), (-30m, 3, "FFPPP"))
+    expect afresh_at(friday(3) + offset) == resumes_at(friday(week))
+    expect once() == CommandResult {}
+    for moment in [friday(3) + 31m, friday(4) - 1m] {
+      expect once_at(moment).exit_code == 0 and Peers.letters() == letters
+    }
+
+    expect Peers.announced() == if week == 3 { ["moth 2"] } else { [] }
+  })
+}
+
+test "starting one series afresh leaves another to catch up" {
+  with_notices(9, () => {
+    add_wasp()
+    expect once() == CommandResult {}
+    before = state_of("wasp")
+    expect afresh_at(end_of_stop()).exit_code == 0 and state_of("wasp") == before
+    expect once().exit_code == 0 and Peers.letters("wasp") == "FFFFPPPP"
+    expect Peers.letters() == "FPPP" and Peers.announced() == ["wasp 2", "wasp 3", "wasp 4"]
+  })
+}
+
+test "a series that would be held isn't started afresh, and catches up once it's mended" {
+  with_notices(9, () => {
+    wait_until(end_of_stop())
+    state = state_of() else panic("the keeper has met moth")
+    gapped = `{"now": "2027-03-28T12:00:00Z", "episodes": [{"number": 2, "access": "free"}]}`
+    complaint = each("can't get", "where 1 should be", "mistake", "clock", "lost", "damaged")
+    match complaint {
+      "can't get" => set_peer("store", :status(503))
+      "where 1 should be" => set_peer_behavior("store", Behavior { body: gapped })
+      "mistake" => set_notices(`, "brakes": []`)
+      "clock" => Peers.clock_error = 6m
+      "lost" => stock_moth(1, 2)
+      else => write_file("comics/state/moth.json", "\{")
+    }
+
+    before = state_of()
+    run = afresh()
+    expect run.exit_code == 1 and state_of() == before
+    expect run.stderr.starts_with("moth: can't start afresh: ") and run.stderr.contains(complaint)
+
+    set_peer("store", :ok)
+    set_notices()
+    Peers.clock_error = 0s
+    stock_moth(1, 3)
+    if complaint == "damaged" { write_file("comics/state/moth.json", state) }
+    expect once().exit_code == 0 and Peers.letters() == "FFFFPPPP"
+  })
+}
+
+test "afresh can't start without the name of one of the folder's series" {
+  with_notices(9, () => {
+    write_file("comics/series/.moth.json", calendar_text())
+    before = state_of()
+    wait_until(end_of_stop())
+    name = each("", "nobody", "moth.json", ".moth", "../series/moth")
+    expect afresh(name).exit_code == 2 and state_of() == before and state_of("nobody") is none
+  })
+}
+
+test "afresh can't start while a keeper is running" {
+  with_notices(9, () => {
+    set_peer("store", :down)
+    before = state_of()
+    _ = start_keeper(end_of_stop())
+    wait(1s)
+    set_peer("store", :ok)
+    run = afresh()
+    expect run.exit_code == 2 and run.stderr.contains("another keeper") and state_of() == before
+  })
+}
+
+test "a series that the keeper has never listed goes as a new one, if it's started afresh" {
+  with_notices(9, () => {
+    add_wasp()
+    remove_file("comics/series/moth.json")
+    wait_until(end_of_stop())
+    if each(true, false) { expect afresh("wasp") == resumes_at(friday(4), "wasp") }
+    expect once() == CommandResult {}
+    expect release(4).exit_code == 0 and Peers.letters("wasp") == "FFPPP"
+    expect Peers.announced() == ["wasp 2"] and Peers.told().size == 1
+  })
+}
+
 // ## The published calendar
 
 fn published(extension: Str) -> Text {

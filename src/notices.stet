@@ -123,7 +123,7 @@ fn Ledger.has_nothing_left(self, series: Calendar) -> Bool {
     and @episodes[@booked.freed..].all(access => access is :free)
 }
 
-fn Ledger.next_release_time(self, schedule: Schedule) -> Moment? {
+pub fn Ledger.next_release_time(self, schedule: Schedule) -> Moment? {
   if @has_nothing_left(schedule.calendar) { none } else { schedule.next_release(@next_week)?.at }
 }
 

@@ -1,5 +1,6 @@
 // Runs the keeper's three jobs over all the series: releasing, publishing and checking ahead.
 import tasks
+import time
 import ./keeper { Keeper, Outcome, log }
 import ./publish
 import ./roster { Roster, poll_interval }
@@ -51,6 +52,22 @@ pub fn run_once(keeper: Keeper) -> Bool {
   is_published = write_calendar(keeper)
   is_ready = check_ahead(keeper, names)
   visits.all(outcome => outcome.problems.is_empty()) and is_published and is_ready
+}
+
+// Returns true if the series has been started afresh.
+pub fn start_afresh(keeper: Keeper, series: Str) -> Bool {
+  next = tasks.isolated(() => keeper.start_afresh(series)) catch e {
+    log(series, "can't start afresh: {e}")
+    return false
+  }
+
+  if next is some(at) {
+    log(series, "started afresh, and its next release is at {time.Timestamp.of(at)}")
+  } else {
+    log(series, "started afresh, and has no next release")
+  }
+
+  true
 }
 
 shared port Turns = Roster { enroll, first_due, start_visit, end_visit }
