@@ -1520,6 +1520,111 @@ test "a series that the keeper has never listed goes as a new one, if it's start
   })
 }
 
+// ## What was under way before the stop
+
+test "starting afresh forgets no promise and no free episode" {
+  with_long_preview(1, 3, () => {
+    Peers.set_period(2, 51)
+    expect once() == CommandResult {}
+    Peers.set_period(2, 21)
+    Peers.set_free(1, false)
+
+    expect afresh_at(end_of_stop()).exit_code == 0 and Peers.letters() == "PPPP"
+    expect once().exit_code == 0 and Peers.letters() == "FPPP"
+    expect once_at(friday(4) + 48h - 1m).exit_code == 0 and Peers.letters() == "FPPPP"
+    expect once_at(friday(4) + 48h).exit_code == 0 and Peers.announced() == ["moth 2"]
+  })
+}
+
+test "an announcement that was owed before the stop still goes out" {
+  with_long_preview(1, 3, () => {
+    set_peer("announcer", :down)
+    expect release(0).exit_code == 1 and Peers.letters() == "FFPPP"
+    set_peer("announcer", :ok)
+    sell_by_hand(friday(1))
+    Peers.set_free(3, true)
+
+    wait_until(end_of_stop())
+    for _ in 0..each(1, 2) { expect afresh().exit_code == 0 and Peers.announced() == [] }
+    expect once() == CommandResult { stderr: "moth: episode 2 is announced\n" }
+    expect release(4).exit_code == 0 and Peers.announced() == ["moth 2", "moth 4"]
+  })
+}
+
+test "a release that had begun, but whose sale is owed, is given up too" {
+  with_notices(9, () => {
+    Peers.ignores_writes = true
+    expect release(0).exit_code == 1
+    Peers.ignores_writes = false
+    expect afresh_at(each(friday(3) - 1h, end_of_stop())).exit_code == 0
+    expect once() == CommandResult {} and Peers.letters() == "FPPP"
+  })
+}
+
+test "the freeings that a catch-up still owed are spread over the coming releases" {
+  with_long_preview(1, 3, () => {
+    expect once_at(friday(5)).exit_code == 0 and Peers.letters() == "FFFFPPPPPP"
+    expect afresh_at(friday(9) + 1h) == resumes_at(friday(10))
+    expect once() == CommandResult {}
+    expect once_at(friday(10)).exit_code == 0 and Peers.letters() == "FFFFFPPPPP"
+    expect Peers.announced()[3..] == ["moth 5"]
+  })
+}
+
+test "of the owed freeings that were made in the stop, only one can have been the keeper's" {
+  with_long_preview(1, 3, () => {
+    expect once_at(friday(5)).exit_code == 0 and Peers.letters() == "FFFFPPPPPP"
+    for episode in 5..=6 { Peers.set_free(episode, true) }
+    expect afresh_at(friday(9) + 1h).exit_code == 0
+    expect once_at(friday(10)).exit_code == 0 and Peers.announced()[3..] == ["moth 5", "moth 7"]
+  })
+}
+
+test "an episode that was freed by hand before the stop, or out of order, keeps its turn" {
+  with_long_preview(1, 3, () => {
+    (before, during, announced) = each<(Int?, Int?, List<Text>)>(
+      (2, none, ["moth 2", "moth 3"]),
+      (none, 3, ["moth 2", "moth 3"]),
+      (3, 2, ["moth 3"]),
+      (2, 3, []),
+    )
+    if before is some(episode) { Peers.set_free(episode, true) }
+    expect once() == CommandResult {}
+    if during is some(episode) { Peers.set_free(episode, true) }
+
+    expect afresh_at(end_of_stop()).exit_code == 0 and once() == CommandResult {}
+    expect release(4).exit_code == 0 and release(5).exit_code == 0
+    expect Peers.announced() == announced
+  })
+}
+
+test "back issues that were being loaded at the stop are never announced" {
+  with_long_preview(each(0, 5), 0, () => {
+    stock_moth(each(30, 40), 0)
+    expect once() == CommandResult {}
+    stock_moth(40, 3)
+    expect afresh_at(end_of_stop()).exit_code == 0 and once() == CommandResult {}
+    expect release(4).exit_code == 0 and Peers.announced() == ["moth 41"]
+  })
+}
+
+test "starting afresh doesn't give a week a second release" {
+  with_moth(6, () => {
+    expect release(0).exit_code == 0
+    write_file("comics/series/moth.json", calendar_text().replace("friday", "sunday"))
+    expect afresh() == resumes_at(friday(1) + 48h)
+  })
+}
+
+test "an edit after starting afresh brings back no day that had gone by" {
+  with_moth(9, () => {
+    set_calendar(each("", `, "breaks": [{"from": "2027-03-10"}]`))
+    expect afresh_at(friday(3) - 24h).exit_code == 0
+    write_file("comics/series/moth.json", calendar_text().replace("friday", "monday"))
+    expect once() == CommandResult {} and Peers.letters() == "FPP"
+  })
+}
+
 // ## The published calendar
 
 fn published(extension: Str) -> Text {
