@@ -54,6 +54,7 @@
   that episode, and announces it.
 - `afresh` forgets no free episode, promise, used week or notice that was given, and doesn't start
   the count of moves again. An episode that has been free doesn't count as the oldest paid one.
+- A release that `afresh` gives up ends a run of breaks, and drops a `moved` that was still owed.
 - `afresh` fails if the series would be held, which includes a damaged state file and a storefront
   that has lost episodes.
 - A break cancels the releases whose dates fall in it. What's owed from before it still goes out.

@@ -299,8 +299,16 @@ pub fn Ledger.start_afresh(edit self, shelf: Shelf, schedule: Schedule) {
 }
 
 fn Ledger.give_up_missed(edit self, schedule: Schedule, now: Moment) {
+  if @owes_sale() { @notices.note_call_off(@booked.sold) }
   @booked.sold = @episodes.size
-  @next_week = max(@next_week, schedule.first_week_after(now))
+
+  // A day that an edit has put in the past was never a release, so it isn't one that's given up.
+  @pass_idle_time(schedule, now)
+  while schedule.next_release(@next_week) is some(missed) and missed.at <= now {
+    @notices.note_giving_up(missed.at)
+    @next_week = missed.week + 1
+  }
+
   @pass_idle_time(schedule, now)
 }
 

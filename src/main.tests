@@ -1625,6 +1625,87 @@ test "an edit after starting afresh brings back no day that had gone by" {
   })
 }
 
+// ## Notices after starting afresh
+
+test "a break that was added during the stop is told, and the missed releases aren't" {
+  with_notices(each(4, 9), () => {
+    has_end = each(true, false)
+    to = if has_end { `"2027-04-10"` } else { "null" }
+    set_notices(`, "breaks": [{"from": "2027-04-01", "to": ` + "{to}\}]")
+    no_release = CommandResult { stderr: "moth: started afresh, and has no next release\n" }
+    expect afresh_at(end_of_stop()) == if has_end { resumes_at(friday(6)) } else { no_release }
+    expect Peers.notice_keys == [] and once().exit_code == 0
+    expect Peers.told() == [on_break(if has_end { friday(6) } else { none })]
+  })
+}
+
+test "a series that the staff finished during the stop has no next release" {
+  with_notices(4, () => {
+    set_notices(`, "last_episode": 4`)
+    for episode in 2..=4 { Peers.set_free(episode, true) }
+    expect afresh_at(end_of_stop()).stderr == "moth: started afresh, and has no next release\n"
+    expect once() == CommandResult {} and release(4) == CommandResult {}
+  })
+}
+
+test "a break that was told before the stop is only told again if a release has been given up" {
+  with_notices(9, () => {
+    expect release(0).exit_code == 0
+    set_break(10, none)
+    Peers.reception = each(Reception.accept, :lose_reply)
+    _ = once()
+    Peers.reception = :accept
+
+    is_new_run = each(false, true)
+    if is_new_run { set_break(24, none) }
+    wait_until(end_of_stop())
+    for _ in 0..2 { expect afresh().exit_code == 0 and once().exit_code == 0 }
+    expect Peers.told()[1..] == List.filled(if is_new_run { 2 } else { 1 }, on_break(none))
+  })
+}
+
+test "a move that was owed before the stop isn't told once a later release has been given up" {
+  with_notices(4, () => {
+    Peers.reception = :refuse(503)
+    miss(0)
+    Peers.reception = :accept
+    is_missed = each(true, false)
+    expect afresh_at(friday(1) + if is_missed { 2h } else { -48h }).exit_code == 0
+    expect once().exit_code == 0
+    expect Peers.told() == if is_missed { [] } else { [moved(friday(0), friday(1))] }
+  })
+}
+
+test "starting afresh makes no release, so the count of moves goes on" {
+  with_notices(4, () => {
+    miss(0)
+    if each(false, true) {
+      upload(5)
+      Peers.ignores_writes = true
+      expect release(1).exit_code == 1
+      remove_file("comics/uploads/moth/5.json")
+    }
+
+    expect afresh_at(end_of_stop()).exit_code == 0 and once() == CommandResult {}
+    miss(4)
+    expect Peers.told()[2..] == [late(friday(4)), moved(friday(4), none)]
+  })
+}
+
+test "a sale that was made before the stop keeps its notice, and one that's given up gets none" {
+  with_notices(9, () => {
+    is_made = each(true, false)
+    Peers.ignores_writes = not is_made
+    Peers.reception = :refuse(503)
+    expect release(0).exit_code == 1
+    Peers.reception = :accept
+
+    expect afresh_at(end_of_stop()).exit_code == 0
+    if not is_made { sell_by_hand(end_of_stop()) }
+    expect once().exit_code == 0 and Peers.told() == if is_made { [on_sale(5)] } else { [] }
+  })
+}
+
 // ## The published calendar
 
 fn published(extension: Str) -> Text {

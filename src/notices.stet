@@ -84,6 +84,18 @@ fn Notices.note_move(edit self, due: Moment, series: Calendar) {
   @moved = if series.notices { due } else { none }
 }
 
+// The release that had begun will never be made, so it doesn't start the count of moves again.
+fn Notices.note_call_off(edit self, episode: Int) {
+  @begun = none
+  @sales.retain(owed => owed != episode)
+}
+
+// Starting afresh has given up this release. That gets no notice, but ends a run of breaks.
+fn Notices.note_giving_up(edit self, due: Moment) {
+  @last_due = due
+  @moved = none
+}
+
 // An earlier try of the same notice doesn't count.
 fn Notices.moves_before(self, due: Moment) -> Int { @moves_told.count(told => told != due) }
 
