@@ -80,6 +80,16 @@ pub fn Folder.save_ledger(self, series: Str, record: Ledger) {
   io.save("{@top}/state/{series}.json", json.encode(record))
 }
 
+// Undoes a save that failed, which it can do after it has replaced the file.
+pub fn Folder.put_back_ledger(self, series: Str, earlier: Ledger?) {
+  if @ledger(series) == earlier { return }
+  if earlier is some(record) {
+    @save_ledger(series, record)
+  } else {
+    io.remove("{@top}/state/{series}.json")
+  }
+}
+
 // A file that hasn't changed is left alone, so that a web server can go on caching it.
 pub fn Folder.publish(self, name: Str, contents: Str) {
   path: Path = "{@top}/public/{name}"

@@ -463,13 +463,20 @@ pub fn Keeper.start_afresh(self, series: Str) -> Moment? {
   schedule = Schedule { calendar: @folder.calendar(series), local: @local }
   saved = @folder.ledger(series)
   shelf = @storefront.shelf(series)
-  var record = saved else Ledger.adopt(shelf, schedule)
+  var record = copy saved else Ledger.adopt(shelf, schedule)
   if shelf.episodes.size < record.episodes.size {
     fail error.other("the storefront has lost episode {shelf.episodes.size + 1}")
   }
 
   record.start_afresh(shelf, schedule)
-  @folder.save_ledger(series, record)
+  @folder.save_ledger(series, record) catch e {
+    @folder.put_back_ledger(series, saved) catch _ {
+      fail error.other("its file in state/ may have changed, so run this again: {e}")
+    }
+
+    fail e
+  }
+
   record.next_release_time(schedule)
 }
 

@@ -26,7 +26,15 @@ claim never uses Announcer.announce except [keeper.Visit.perform]
 claim never uses Announcer.notify except [keeper.Visit.perform]
 claim never uses keeper.Visit.perform except [Keeper.tend]
 claim never uses Folder.save_ledger except [Keeper.tend, Keeper.start_afresh]
-claim never uses files except [files.read, Folder.save_ledger, Folder.publish, Folder.lock]
+claim never uses Folder.put_back_ledger except [Keeper.start_afresh]
+
+claim never uses files except [
+  files.read,
+  Folder.save_ledger,
+  Folder.put_back_ledger,
+  Folder.publish,
+  Folder.lock,
+]
 
 claim never uses network except [
   Storefront.shelf,

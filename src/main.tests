@@ -2120,6 +2120,57 @@ test "whatever fails, readers hear once that a release is late" {
   })
 }
 
+test "whatever fails, a series is started afresh or left as it was, as the exit code says" {
+  with_notices(9, () => {
+    wait_until(end_of_stop())
+    before = state_of()
+    run = simulate(() => afresh())
+    if run.exit_code is 1 | 2 { expect state_of() == before }
+    if run.exit_code == 0 { power_loss() }
+
+    is_as_before = state_of() == before
+    if run.exit_code == 0 { expect not is_as_before }
+    expect once_at(end_of_stop() + 48h).exit_code == 0
+    expect Peers.letters() == if is_as_before { "FFFFPPPP" } else { "FPPP" }
+  })
+}
+
+test "afresh undoes a save whose last sync fails" {
+  with_notices(9, () => {
+    add_wasp()
+    wait_until(end_of_stop())
+    series = each("moth", "wasp")
+    before = state_of(series)
+    run = simulate(replay: "error(Disk.sync_yielding, 3, failed(other))", () => afresh(series))
+    expect run.exit_code == 1 and state_of(series) == before
+  })
+}
+
+test "afresh says so if the disk fails too badly for its save to be undone" {
+  with_notices(9, () => {
+    wait_until(end_of_stop())
+    before = state_of()
+    set_disk_fault(:error_after(each(0..=2)))
+    run = afresh()
+    expect run.exit_code != 0
+    expect run.stderr.contains("may have changed") == (state_of() != before)
+
+    set_disk_fault(:ok)
+    expect afresh() == resumes_at(friday(4)) and once() == CommandResult {}
+  })
+}
+
+test "if afresh and a keeper start together, the missed releases are all made or all given up" {
+  with_notices(9, () => {
+    wait_until(end_of_stop())
+    runs = simulate(only: [], () => tasks.map_index(2, i => if i == 0 { afresh() } else { once() }))
+    expect runs.all(run => run.exit_code == 0 or run.stderr.contains("another keeper"))
+    is_made_up = runs[1].stderr.contains("on sale")
+    expect once().exit_code == 0
+    expect Peers.letters() == if is_made_up or runs[0].exit_code != 0 { "FFFFPPPP" } else { "FPPP" }
+  })
+}
+
 test "series that send notices at the same time never share a key" {
   with_notices(5, () => {
     names = ["moth2", "moth%2Fon_sale", "café #2?"]

@@ -56,7 +56,7 @@ pub fn run_once(keeper: Keeper) -> Bool {
 
 // Returns true if the series has been started afresh.
 pub fn start_afresh(keeper: Keeper, series: Str) -> Bool {
-  next = tasks.isolated(() => keeper.start_afresh(series)) catch e {
+  next = keeper.start_afresh(series) catch e {
     log(series, "can't start afresh: {e}")
     return false
   }
