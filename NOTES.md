@@ -48,7 +48,8 @@
   began.
 - `afresh` takes a series as the storefront has it, and begins at its next release time. The missed
   releases are given up, however recent, and get no notice. A sale or a freeing that was still owed
-  waits for a coming release.
+  waits for a coming release. The exception is a freeing that's owed from before a run of episodes
+  that has been passed over, which stays owed.
 - After `afresh`, episodes that the staff freed during the stop are back issues, if they come before
   the oldest paid one. If the keeper's own freeing was next when it stopped, it can't tell who freed
   that episode, and announces it.

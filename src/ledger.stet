@@ -315,17 +315,21 @@ fn Ledger.give_up_missed(edit self, schedule: Schedule, now: Moment) {
 // Calls off the freeings that are owed, and makes back issues of what the staff freed in the stop.
 // `known` is the episodes as the keeper saw them before it.
 fn Ledger.resume_freeing(edit self, known: [Access]) {
-  var freed = @announced
-  while @episodes.get(freed) is some(:free) { freed += 1 }
+  free_run = @episodes.find_where(access => access is :paid(_)) else @episodes.size
 
   // An episode that was freed by hand before the stop keeps its turn.
+  var freed = free_run
   while freed > @booked.freed and known.get(freed - 1) is some(:free) { freed -= 1 }
+
+  // Episodes that a release has passed over can't be given their turns again.
+  freed = max(freed, @announced)
+  for episode in @announced + 1..=min(freed, @booked.freed) { @owed_earlier.push(episode) }
 
   // The keeper may have freed the oldest paid one itself, just as it stopped.
   oldest_paid = known.find_where(access => access is :paid(_))
-  for i in @announced..min(freed, @booked.freed) {
-    if known.get(i) is some(:free) or i == oldest_paid { @owed_earlier.push(i + 1) }
-  }
+  @owed_earlier.retain(episode => {
+    episode > free_run or known.get(episode - 1) is some(:free) or episode - 1 == oldest_paid
+  })
 
   @booked.freed = freed
   @announced = freed

@@ -1899,6 +1899,7 @@ test "a folder with no series/ in it is refused" {
 // ## Months of changes, against a plain model
 
 type Few = Int where 1 <= it <= 4
+type NoneOrFew = Int where 0 <= it <= 3
 type Period = Int where 1 <= it <= 30
 type Gap = Int where 0 <= it <= 22
 
@@ -1920,6 +1921,7 @@ type Change =
   | end_breaks
   | switch_notices
   | switch_refusal
+  | start_afresh(sold: NoneOrFew, freed: NoneOrFew)  // by hand, in the stop that afresh then ends
 
 // Each change is followed by some days with no keeper, and then by one run.
 type Story = List<(Change, Gap)> where it.size <= 16
@@ -1982,6 +1984,10 @@ fn make_change(change: Change, edit plain: Model) {
       plain.refuses_notices = not plain.refuses_notices
       Peers.reception = if plain.refuses_notices { :refuse(503) } else { :accept }
     }
+    :start_afresh(sold, freed) => {
+      for _ in 0..sold { make_change(:sell_by_hand, edit plain) }
+      for _ in 0..freed { make_change(:free_oldest_by_hand(1), edit plain) }
+    }
   }
 
   write_calendar_of(plain)
@@ -2002,13 +2008,21 @@ fn compare_with_model(uploaded: Int, has_notices: Bool, story: [(Change, Gap)]) 
   with_moth(uploaded, () => {
     var plain = Model { uploaded, has_notices }
     for turn, (change, gap) in story {
+      paid = plain.paid_episodes()
       make_change(change, edit plain)
       for _ in 0..gap { plain.pass_day() }
-      plain.visit()
 
       // Each run is a minute later in its day than the last, so a promise that ends today has
       // ended.
-      _ = once_at(evening(plain.today) + 1m * (turn + 1))
+      wait_until(evening(plain.today) + 1m * (turn + 1))
+      if change is :start_afresh(sold, freed) {
+        added = List.filled_by(sold, i => plain.episodes.size - sold + i + 1)
+        plain.start_afresh((paid + added).first_items(freed))
+        expect afresh().exit_code == 0
+      }
+
+      plain.visit()
+      _ = once()
       expect Peers.letters() == plain.letters() and Peers.announced() == plain.announcements()
       expect Peers.told() == plain.told.map(body_of)
     }
@@ -2055,6 +2069,31 @@ test "a story with every kind of change matches the model" {
     (:end_breaks, 7),
     (:switch_refusal, 1),
     (:switch_notices, 22),
+  ])
+}
+
+test "a story with several fresh starts matches the model" {
+  compare_with_model(20, each(false, true), [
+    (:start_afresh(0, 0), 22),
+    (:set_period(30), 22),
+    (:start_afresh(each(0, 2), each(0, 1, 3)), 20),
+    (:free_oldest_by_hand(1), 0),
+    (:start_afresh(0, each(0, 1)), 9),
+    (:skip_next_release, 3),
+    (:start_afresh(1, 1), 14),
+    (:power_cut, 22),
+  ])
+}
+
+test "a fresh start matches the model if paid episodes are waiting behind back issues" {
+  compare_with_model(12, false, [
+    (:set_period(30), 13),
+    (:end_after(1), 14),
+    (:add_as_free(2), 7),
+    (:sell_by_hand, 0),
+    (:start_afresh(0, each(0..=3)), 10),
+    (:go_on, 22),
+    (:power_cut, 22),
   ])
 }
 

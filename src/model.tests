@@ -126,6 +126,31 @@ fn Model.release(edit self) -> Bool {
   true
 }
 
+// The staff have freed these episodes since the last visit, each as the oldest that was paid.
+pub fn Model.start_afresh(edit self, freed_in_stop: [Int]) {
+  is_over = @has_ended() and @due_to_be_free == @episodes.size
+  if @releases_owed > 0 and not is_over {
+    @move_to_tell = none
+    @break_heard = none
+  }
+
+  @releases_owed = 0
+  for i, episode in freed_in_stop {
+    could_be_the_keepers = i == 0 and episode <= @due_to_be_free
+    if not could_be_the_keepers { @back_issues.push(episode) }
+    while @due_to_be_free < episode {
+      @due_to_be_free += 1
+      @back_issues.push(@due_to_be_free)
+    }
+  }
+
+  if @episodes.find_where(issued => not issued.is_free) is some(oldest_paid) {
+    while @due_to_be_free > oldest_paid and not @back_issues.has(@due_to_be_free) {
+      @due_to_be_free -= 1
+    }
+  }
+}
+
 // The keeper runs this evening, a little after the release time.
 pub fn Model.visit(edit self) {
   while @releases_owed > 0 and @release() { @releases_owed -= 1 }
@@ -170,6 +195,10 @@ fn Model.tell_readers(edit self) {
     @told.push(:on_break(next))
     @moves_heard = 0
   }
+}
+
+pub fn Model.paid_episodes(self) -> List<Int> {
+  List.filled_by(@episodes.size, i => i + 1).filter(episode => not @episodes[episode - 1].is_free)
 }
 
 pub fn Model.letters(self) -> Text {
