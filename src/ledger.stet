@@ -151,6 +151,22 @@ pub spec fn Ledger.is_up_to_date(self, shelf: Shelf, schedule: Schedule) -> Bool
     }
 }
 
+// No release is due, and no sale is owed. Nor is a freeing, unless it's from before back issues.
+pub spec fn Ledger.has_none_to_make_up(self, was: Ledger, schedule: Schedule, now: Moment) -> Bool {
+  @booked.sold == @episodes.size
+    and (every episode in was.announced + 1..=@booked.freed { @was_free(episode) })
+    and if schedule.next_release(@next_week) is some(next) { next.at > now }
+}
+
+// Readers are still to hear of each episode that `was` had seen free and had released, and no
+// episode that has always been paid has become a back issue.
+pub spec fn Ledger.loses_no_announcement(self, was: Ledger) -> Bool {
+  every episode in 1..=@episodes.size {
+    is_owed = was.was_free(episode) and episode <= was.booked.freed
+    if (is_owed or not @was_free(episode)) and @is_settled(episode) { was.is_settled(episode) }
+  }
+}
+
 pub type Step =
   | restore(episode: Int)  // free it again, since the storefront has gone back to charging for it
   | sell(episode: Int)
@@ -292,6 +308,9 @@ pub fn Ledger.postpone(edit self, schedule: Schedule, now: Moment) {
 // Gives up the releases that haven't been made, and goes on from what the storefront shows. Unlike
 // `adopt`, it remembers the promises, the free episodes and what readers have been told.
 pub fn Ledger.start_afresh(edit self, shelf: Shelf, schedule: Schedule) {
+  claim @has_none_to_make_up(old self, schedule, shelf.as_of)
+  claim @loses_no_announcement(old self) and covers(@episodes, shelf.episodes)
+
   known = @episodes
   @observe(shelf)
   @give_up_missed(schedule, shelf.as_of)
@@ -299,22 +318,39 @@ pub fn Ledger.start_afresh(edit self, shelf: Shelf, schedule: Schedule) {
 }
 
 fn Ledger.give_up_missed(edit self, schedule: Schedule, now: Moment) {
+  claim if schedule.next_release(@next_week) is some(next) { next.at > now }
+  claim @booked == Progress { sold: @episodes.size, freed: old @booked.freed }
+  claim @episodes == old @episodes
+    and @announced == old @announced
+    and @owed_earlier == old @owed_earlier
+
   if @owes_sale() { @notices.note_call_off(@booked.sold) }
   @booked.sold = @episodes.size
 
-  // A day that an edit has put in the past was never a release, so it isn't one that's given up.
-  @pass_idle_time(schedule, now)
-  while schedule.next_release(@next_week) is some(missed) and missed.at <= now {
-    @notices.note_giving_up(missed.at)
-    @next_week = missed.week + 1
+  loop {
+    // A day that an edit has put in the past was never a release, so it isn't one that's given up.
+    @pass_idle_time(schedule, now)
+    release = schedule.next_release(@next_week) else return
+    if release.at > now { return }
+    @notices.note_giving_up(release.at)
+    @next_week = release.week + 1
   }
-
-  @pass_idle_time(schedule, now)
 }
 
 // Calls off the freeings that are owed, and makes back issues of what the staff freed in the stop.
 // `known` is the episodes as the keeper saw them before it.
 fn Ledger.resume_freeing(edit self, known: [Access]) {
+  claim every episode in old @announced + 1..=@booked.freed { @was_free(episode) }
+  claim every episode in 1..=@episodes.size {
+    is_owed = known.get(episode - 1) is some(:free) and episode <= old @booked.freed
+    if (is_owed or not @was_free(episode)) and @is_settled(episode) {
+      (old self).is_settled(episode)
+    }
+  }
+
+  claim @episodes == old @episodes and @booked.sold == old @booked.sold
+  claim @next_week == old @next_week
+
   free_run = @episodes.find_where(access => access is :paid(_)) else @episodes.size
 
   // An episode that was freed by hand before the stop keeps its turn.
