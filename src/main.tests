@@ -1325,6 +1325,7 @@ test "a break that ends at the edge of the calendar leaves a state file that can
     set_notices(`, "breaks": [{"from": "2027-03-01", "to": "9999-12-30"}]`)
     for _ in 0..2 { expect run_command("TZ=HST10 once comics").exit_code == 0 }
     expect Peers.notice_keys.size == 1
+    expect run_command("TZ=HST10 afresh comics moth").exit_code == 0
   })
 }
 

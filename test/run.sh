@@ -23,5 +23,10 @@ export STORE_URL="$URL" STORE_TOKEN=token PANELS_URL="$URL" ANNOUNCE_URL="$URL" 
 expect_exit 2 "$PROGRAM" once missing
 expect_text err 'no such file or folder'
 
+mkdir -p comics/series
+expect_exit 2 "$PROGRAM" afresh comics nobody
+expect_text err 'no series named nobody'
+[ ! -e comics/state ] || { echo "afresh made state/ for a series that isn't there"; exit 1; }
+
 expect_exit 0 "$PROGRAM" --help
 expect_text out usage
