@@ -4,12 +4,13 @@ sale, frees the oldest paid one, reads that one as a reader would, and then asks
 announcement. It copes with late uploads, breaks and its own downtime, and publishes a calendar. It
 can also give readers notice of sales, delays and breaks.
 
-    keeper run FOLDER     # keeps running, until SIGTERM or Ctrl-C
-    keeper once FOLDER    # does what's due now, and exits
+    keeper run FOLDER            # keeps running, until SIGTERM or Ctrl-C
+    keeper once FOLDER           # does what's due now, and exits
+    keeper afresh FOLDER NAME    # gives up a series' missed releases
 
 `run` does three things at once: it visits each series every minute and at each release, checks the
-panels of the next day's releases every hour, and updates the calendar every minute. Both commands
-log to standard error. `once` exits with 1 if it reported a problem, and either exits with 2 if it
+panels of the next day's releases every hour, and updates the calendar every minute. All commands
+log to standard error. `once` exits with 1 if it reported a problem, and each exits with 2 if it
 can't start. If you use `once` from cron, run it every few minutes, since a promise can end just
 after a release. NOTES.md has the finer rules.
 
@@ -42,6 +43,19 @@ and times are in the keeper's time zone, which TZ sets.
       "breaks": [{"from": "2027-07-01", "to": "2027-07-31", "note": "Back in August"}],
       "notices": true
     }
+
+## After a long stop
+The keeper makes up missed releases as soon as it starts. To give up one series' lost weeks instead,
+run `afresh` for it first, with the same variables. That takes the series as the storefront has it
+now, and logs its next release time, or that it has none.
+
+    $ keeper afresh comics moth
+    moth: started afresh, and its next release is at 2027-04-02T18:00:00Z
+
+It sells, frees and sends nothing, and the published calendar follows when the keeper starts.
+Promises are kept, and an episode that the keeper had freed is still announced. It exits with 1 if
+the series would be held or its record can't be saved, and with 2 if NAME isn't one of the folder's
+series or a keeper is running.
 
 ## Notices
 With `"notices": true`, readers are also sent these. Each body has `series`, `kind` and the fields
@@ -82,6 +96,9 @@ ANNOUNCE_TOKEN as bearer tokens, so they have to be https or on the same machine
   panel that the staff swapped during the downloads, which only holds back the announcement.
 - **A break that's deleted while the keeper is down isn't remembered.** Its weeks look missed, so an
   upload is sold for each of them at once. End a break by giving it a `to`.
+- **A disk that fails during `afresh` can leave it done.** A save that fails is undone. If that
+  fails too, the log says that the state file may have changed, and to run the command again. And in
+  a folder that has no state/, even an `afresh` that exits with 1 makes an empty one, for its lock.
 - **An outage and a late upload can look alike.** A 403 for a missing panel, as a private bucket may
   give, is an outage. No dates move, and the weeks are made up together once the panel arrives. A
   maintenance page with a 200, or an unmounted uploads/, is a late upload, and can cost weeks.
@@ -96,8 +113,8 @@ ANNOUNCE_TOKEN as bearer tokens, so they have to be https or on the same machine
   adapter.
 
 ## What's proved, and what's tested
-These are proved of every visit to a series, and no other code can sell, free, announce, send a
-notice or save:
+These are proved of every visit to a series. No other code can sell, free, announce or send a
+notice, and only `afresh` can also save:
 - **Sales.** The keeper only sells the episode after the storefront's newest, and never one that it
   has seen there before, whether free or paid, or one past `last_episode`. The request has that
   episode's upload, and promises the `paid_days` of the series' calendar.
@@ -136,6 +153,15 @@ notice or save:
   yet, or the series is over. Those before it have been made and announced as far as promises allow,
   and nothing that was seen free is paid. A release counts as made if its episode was free already.
 
+These are proved of `afresh`:
+- It calls no service but for the storefront's list, and saves no record but the named series'. It
+  saves nothing until it has read the calendar and a list that has lost no episode.
+- Once it succeeds, the saved record has no release due and no sale owed. It owes no freeing either,
+  unless a later episode had already been announced or counted as a back issue.
+- It never forgets a free episode, shortens a promise, or goes back a week or an announcement. An
+  announcement stays owed if its release had begun and the keeper had seen the episode free. No
+  episode becomes a back issue unless it has been free.
+
 The proofs are about the calendar and the storefront's lists as the keeper read them. They can't
 cover what changes between a read and the next call, or what the services do with a request.
 
@@ -154,10 +180,13 @@ of generated changes:
 - a release time that a clock change skips
 - that a change of day never sets off a release for a day that's gone by
 - that the log names the episodes that were passed over, once
+- that `afresh` gives up no release that's still to come, the time that it logs, which episodes it
+  makes back issues, what it does to notices, and that a failed save is undone
 - the checks and warnings ahead of a release, and the published calendar
 
 A script also runs the built program through a release of 220 series, of 1,000 episodes each.
-Twenty of them pass over their back issues, and 200 give notice of the sale and of a break.
+Twenty of them pass over their back issues, and 200 give notice of the sale and of a break. One is
+then started afresh, with ten years of missed releases.
 
 Some things are checked at run time, and a series is held if they fail. The record's consistency is
 checked whenever it's read from state/. Each list from the storefront is checked for gaps and
