@@ -113,8 +113,9 @@ ANNOUNCE_TOKEN as bearer tokens, so they have to be https or on the same machine
   adapter.
 
 ## What's proved, and what's tested
-These are proved of every visit to a series. No other code can sell, free, announce or send a
-notice, and only `afresh` can also save:
+In a visit, the keeper reads a series' calendar, its record in state/ and its list of episodes at
+the storefront, and does what's due. Only a visit can sell, free, announce or send a notice, and
+only a visit or `afresh` can save a record. These are proved of every visit:
 - **Sales.** The keeper only sells the episode after the storefront's newest, and never one that it
   has seen there before, whether free or paid, or one past `last_episode`. The request has that
   episode's upload, and promises the `paid_days` of the series' calendar.
@@ -139,37 +140,44 @@ notice, and only `afresh` can also save:
     panels have all been downloaded, and a list that was read after that shows it as paid.
   - `late` is for a release time that's at least an hour past, and an episode that isn't listed. Its
     upload has just been found missing or faulty, and the list is newer than that.
-  - A date in `moved` or `break` is the calendar's next release time, and is still to come. `break`
-    is only sent when no release is due and no sale is owed.
+  - If `moved` or `break` gives a `next`, that's the calendar's next release time, and is still to
+    come. `break` is only sent when no release is due and no sale is owed.
 - **Back issues.** A release passes over episodes exactly when NOTES.md says, and then over the
   whole run of free ones and nothing else. An announcement that was owed stays owed. By that rule, a
   running series never has two coming releases in a row with nothing to sell or free, though a
   promise can still hold back the episode that one of them frees.
-- **The record.** A save never forgets a free episode, shortens a promise, or goes back a week or an
-  announcement. Nor does it skip a release, unless that visit found an upload missing or faulty, the
+- **The record.** A save never forgets a free episode, a week that's been used or an announcement
+  that's been made, and never shortens a promise.
+- **Skipped releases.** A visit only skips a release if it found an upload missing or faulty, the
   series has nothing left to sell or free, an edit has moved the release to a day that's gone by, or
-  an empty series has just been given its back issues.
-- **Nothing is left in silence.** After a visit that reports no problem, the next release isn't due
-  yet, or the series is over. Those before it have been made and announced as far as promises allow,
-  and nothing that was seen free is paid. A release counts as made if its episode was free already.
+  an empty series has just been given its back issues. But a week is used up once the series' day
+  has passed, even with no release, so changing to a later day of that week gives it none.
+- **Nothing is left half done.** After a visit that reports no problem, no release is due, and
+  nothing that was seen free is paid. Each release that has begun has been made and announced, as
+  far as promises allow. Such a visit may still have given up weeks for a late upload, which is
+  logged but isn't a problem, so `once` can exit with 0.
 
 These are proved of `afresh`:
-- It calls no service but for the storefront's list, and saves no record but the named series'. It
-  saves nothing until it has read the calendar and a list that has lost no episode.
+- Its only call is for the storefront's list, and it only saves the named series' record. It saves
+  nothing until it has read the calendar and a list that has lost no episode.
 - Once it succeeds, the saved record has no release due and no sale owed. It owes no freeing either,
   unless a later episode had already been announced or counted as a back issue.
-- It never forgets a free episode, shortens a promise, or goes back a week or an announcement. An
-  announcement stays owed if its release had begun and the keeper had seen the episode free. No
-  episode becomes a back issue unless it has been free.
+- Like a visit, it forgets nothing that's listed under "The record".
+- It never makes a back issue of an episode that hasn't been free, or of one that the keeper had
+  released and seen free but not yet announced. That doesn't prove that the announcement goes out.
+  If an earlier episode is still paid, it waits for a new turn, and a release can then pass over it.
 
-The proofs are about the calendar and the storefront's lists as the keeper read them. They can't
-cover what changes between a read and the next call, or what the services do with a request.
+The proofs are about the calendar, the record and the storefront's lists as the keeper read them.
+They can't cover what changes between a read and the next call, or what the services do with a
+request. And the keeper only knows what it has seen from its record, so one that's lost or replaced
+by a backup takes that knowledge with it.
 
 The rest is only tested, mostly by running the whole program against fake services that enforce the
 rules, with crashes, power cuts and lost replies, and by comparing it with a plain model over months
 of generated changes:
 - that visits happen on time, get through, and don't overlap with another keeper's
 - that readers are told only once, which rests on the announcer honoring `Idempotency-Key`
+- that the request for an announcement or a notice carries the right series, episode and times
 - that each notice which is owed is sent, in its order, and that one which fails holds up nothing
 - which sales are the keeper's own, which release `late` and `moved` name, the count of two moves,
   which break is told, when it's told again, and its note
