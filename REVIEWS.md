@@ -63,3 +63,66 @@ Each of these was seen, and could hurt someone, though it may be meant.
   a state file links outside its own folder, the series waits with "access is denied". So does
   publishing, if calendar.html does. The four top folders can be links.
 - **An announcer that hangs on notices** delayed the last of 40 series' sales by 20 seconds.
+
+## 7 January 2027, a second look, at ceb0eb3
+This looked where the review above didn't: edits during a visit, a slow link, launches, the checks
+ahead, and 15 statuses in reply to a notice. I used the built program and the tests' simulated
+clock, and found five more bugs. I found nothing wrong with 40 weeks of releases against their
+published times in seven time zones, odd calendars and settings, markup in titles and notes, https,
+or `run` with 3,000 series. Nothing panicked. Moth is as above, with notices on.
+
+### Bugs
+1. **A catch-up goes on selling past a `last_episode` or a break that's added during it.**
+   - Input: start `run` on 28 March, with four releases missed and a slow panel host. Once 5 is on
+     sale, and before the next release begins, set `last_episode` to 5.
+   - Right answer: nothing more is sold. NOTES.md says that setting `last_episode` calls off even
+     the sale of a release that has begun.
+   - What it did: it sold 6, 7 and 8, which can't be undone.
+   - Likewise with `once`, and 30 panels an episode at a second each. A break over all the missed
+     weeks was added at the first download. It began three more releases, made its last sale 50
+     seconds after the edit, told readers of the break, and exited with 0. A new `paid_days` was
+     ignored too, as was a `last_episode` that was set 10 seconds before an ordinary week's sale.
+2. **On a slow link, series that share a release time keep each other from ever going out.**
+   - Input: `run`, with 16 series due together, and six panels of 3 MB in each episode. The panel
+     host is healthy, and all downloads share 2 MB a second evenly.
+   - Right answer: all are released in about ten minutes. One such series alone took 36 seconds, and
+     12 took seven minutes. README.md gives no limit on a panel's size or time.
+   - What it did: in 20 minutes it downloaded 1.4 GB and sold nothing. Each series failed six times
+     with "a limit on the whole call ran out". With 20 series it sold two, and announced none.
+3. **A launch that the staff make by hand is made again, or readers are told that it's late.**
+   - Input: a new, empty series with `preview` 3 starts on 5 March. Its first upload is missing at
+     18:00, so the staff put episode 1 on sale by hand at 18:10.
+   - Right answer: that's the week's one step, by rule 6, and by rule 8 nobody is told of a delay.
+     That's how it goes for moth, whose preview is full, if the staff sell 5 by hand.
+   - What it did: with episode 2 uploaded, it sold that at 18:15, a week early. Without it, it sent
+     `late` for the launch at 19:00, and the next day `moved`, to 12 March, while 1 was on sale.
+   - It also sold 2 at once if the staff had launched the series while the keeper was down.
+4. **A `moved` that's refused with a 408 counts as given.**
+   - Input: moth's episode 5 never comes. The announcer answers notices with 408 until 18:00 on 12
+     March, and accepts them after that.
+   - Right answer: as with a 429, the first `moved` that readers get has `next` 19 March, and they
+     get `late` and `moved` for that week too. README.md says that a 4xx gave readers nothing.
+   - What it did: their first `moved` had a null `next`, and they heard nothing more.
+5. **An episode that the staff freed early isn't checked ahead of its release.**
+   - Input: the staff free moth's episode 2 on 2 March, and one of its panels gets a 404. Run `once`
+     at 16:00 on 5 March.
+   - Right answer: the warning that it gives if 2 is still paid. That release announces 2, and
+     SPEC.md has every panel checked ahead of each release.
+   - What it did: it logged nothing, and exited with 0. The panel then held back the announcement at
+     18:00.
+
+### For the owner to decide
+- **A series whose calendar is taken out and put back makes up every week between,** though the
+  keeper was never down. After six weeks it sold six episodes at once.
+- **A mistyped period at the storefront can't be corrected.** Episode 2 showed 210 days for one
+  visit, and then 21. Five releases went on selling and freed nothing, with no warning.
+- **Deleting an episode that the staff added by mistake stops freeing too,** where NOTES.md only
+  says that nothing is sold. Episodes 2 to 4 stayed paid past their promises, and `afresh` refused.
+- **A sale isn't compared with its upload.** The storefront served three of an upload's nine panels,
+  and the keeper reported no problem, and sent `on_sale`.
+- **Readers can be left with a break's old end.** They were told 19 March. On 13 March, still in the
+  break, the day was changed to Sunday. The release was on 21 March, with no new notice.
+- **More bad panels pass:** a redirect to a placeholder picture, and a body with `Content-Encoding:
+  gzip` that unpacks to nothing or is cut short.
+- **Some working panel hosts hold a release at every try:** one that takes 12 seconds to begin its
+  reply, and one that answers 503 to more than four downloads at once.
