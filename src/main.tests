@@ -1368,6 +1368,75 @@ test "a release that falls due while a notice hangs is made in that visit" {
   })
 }
 
+// ## Edits during a visit
+
+// Runs `once`, and makes an edit while this episode's panels are downloading for the nth time.
+fn once_with_edit(moment: Moment, episode: Int, nth: Int, make_edit: fn()) -> CommandResult {
+  wait_until(moment)
+  Peers.panel_delay = 2s
+  Peers.downloads.clear()
+  keeper = start_command("once comics")
+  panel = "moth/{episode}/a.png"
+  expect becomes_true(1m, () => Peers.downloads.count(served => served == panel) == nth)
+  make_edit()
+  exit_code = keeper.wait_for_exit(1m) else panic("the visit hasn't ended")
+  CommandResult { exit_code, stderr: keeper.stderr() }
+}
+
+fn set_notices_with(old_text: Str, new_text: Str) {
+  set_notices()
+  calendar = read_file("comics/series/moth.json") else panic("moth has a calendar")
+  write_file("comics/series/moth.json", calendar.replace(old_text, new_text))
+}
+
+test "a catch-up stops selling at a last episode that's set during it" {
+  with_notices(9, () => {
+    run = once_with_edit(end_of_stop(), 6, each(1, 2), () => set_notices(`, "last_episode": 5`))
+    expect run.exit_code == 0 and Peers.letters() == "FFFFP"
+    expect Peers.announced() == ["moth 2", "moth 3", "moth 4"] and Peers.told() == [on_sale(5)]
+  })
+}
+
+test "a break that's added during a catch-up cancels the releases that haven't begun" {
+  with_notices(9, () => {
+    has_begun = each(false, true)
+    run = once_with_edit(end_of_stop(), 5, if has_begun { 2 } else { 1 }, () => {
+      set_notices(`, "breaks": [{"from": "2027-03-03", "to": "2027-04-03"}]`)
+    })
+
+    expect run.exit_code == 0 and Peers.letters() == if has_begun { "FFPPP" } else { "FPPP" }
+    expect Peers.told()
+      == if has_begun { [on_sale(5), on_break(friday(5))] } else { [on_break(friday(5))] }
+  })
+}
+
+test "a period that's changed during a catch-up is promised for all its sales" {
+  with_notices(9, () => {
+    run = once_with_edit(end_of_stop(), 5, each(1, 2), () => set_notices_with(": 21", ": 28"))
+    expect run.exit_code == 0 and Peers.letters() == "FFFFPPPP"
+    for episode in 5..=8 { expect Peers.stocked(episode).paid_days == 28 }
+  })
+}
+
+test "a sale that's called off during its downloads isn't made, and the rest of its release is" {
+  with_notices(9, () => {
+    run = once_with_edit(friday(0), 5, each(1, 2), () => set_notices(`, "last_episode": 4`))
+    expect run.exit_code == 0 and Peers.letters() == "FFPP"
+    expect Peers.announced() == ["moth 2"] and Peers.told() == []
+  })
+}
+
+test "a calendar that's given a mistake during the downloads holds the release until it's mended" {
+  with_notices(9, () => {
+    run = once_with_edit(friday(0), 5, each(1, 2), () => set_notices(`, "brakes": []`))
+    expect run.exit_code == 1 and run.stderr.contains("its calendar has a mistake")
+    expect Peers.letters() == "FPPP"
+
+    set_notices()
+    expect once().exit_code == 0 and Peers.letters() == "FFPPP" and Peers.told() == [on_sale(5)]
+  })
+}
+
 // ## Starting afresh
 
 fn afresh(series: Str = "moth") -> CommandResult { run_command("afresh comics {series}") }

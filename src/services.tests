@@ -33,7 +33,9 @@ pub shared type Services {
   pub panel_bytes: Size = 6,
   pub moves_panels: Bool = false,  // each is redirected to a folder named moved
   pub midway: Midway? = none,
+  pub panel_delay: Duration = 0s,
   pub fetched: Set<Text> = Set(),
+  pub downloads: List<Text> = [],              // each panel, every time that it's served
   pub announcements: Map<Text, Text> = Map(),  // by idempotency key
   pub notices: Map<Text, Text> = Map(),        // each body that readers got, by idempotency key
   pub notice_keys: List<Text> = [],            // of every try
@@ -113,8 +115,13 @@ fn Services.panel(edit self, asked: Str) -> FakeResponse {
 
   if @bad_panels.get(path) is some(response) { return response }
   @fetched.add(path)
+  @downloads.push(path)
   @change_midway(path)
-  FakeResponse { headers: [("content-type", "image/png")], body: "x".repeat(@panel_bytes) }
+  FakeResponse {
+    headers: [("content-type", "image/png")],
+    body: "x".repeat(@panel_bytes),
+    delay_ms: @panel_delay.ms(),
+  }
 }
 
 fn Services.change_midway(edit self, served: Str) {
