@@ -181,6 +181,12 @@ spec fn is_listed_since_panels() -> Bool {
   after PanelHost.check(_, _, _) returned _ { Storefront.shelf returned _ }
 }
 
+// This episode's panels were the last to be downloaded, and the calendar has been read since.
+spec fn has_calendar_for_sale(series: Str, episode: Int) -> Bool {
+  last Keeper.checked_upload(_, series, episode) returned _
+    and after PanelHost.check(_, _, _) returned _ { Folder.calendar returned _ }
+}
+
 // What the notice says of panels or an upload was checked, and the series has been listed since.
 spec fn has_checked_for(series: Str, notice: Notice) -> Bool {
   match notice {
@@ -241,7 +247,20 @@ pub fn Keeper.tend(self, series: Str) -> Outcome {
       and episode <= (written.last_episode else episode)
   }
 
-  // Nor does a visit leave the series waiting for such a sale.
+  // However long an episode's panels took, its sale goes by a calendar that's newer, and so does
+  // the save that begins its release.
+  claim before Storefront.sell(_, _, episode, _, _) { has_calendar_for_sale(series, episode) }
+  claim before Folder.save_ledger(_, _, record) {
+    is_new_series()
+      or last Storefront.shelf(_, series) returned shelf and any was: Ledger {
+        is_saved(was)
+          and if record.booked.sold > max(was.booked.sold, shelf.episodes.size) {
+            has_calendar_for_sale(series, record.booked.sold)
+          }
+      }
+  }
+
+  // A visit never leaves the series waiting for a sale that's past its last episode.
   claim if succeeds {
     last Folder.calendar(_, series) returned written
       and any record: Ledger { is_saved(record) and record.owes_no_sale_past_end(written) }
