@@ -28,6 +28,7 @@
 10. A failing notice never keeps an episode from being sold, freed or announced.
 11. Once I've started a series afresh, none of its missed releases is made up.
 12. `afresh` changes no other series, and if it fails it changes nothing.
+13. A sale that I call off while its panels are downloading isn't made.
 
 ## Other rules
 - The keeper takes a new series as the storefront has it, and begins at its next release time. It
@@ -37,6 +38,8 @@
   If it's changed to a day that the keeper has already seen go by, that week has no release.
 - While the preview is too short, a release sells an episode and frees none. While it's too long, or
   once the last episode is on sale, a release frees one and sells none.
+- Beginning a release, and each sale, go by the calendar as it is after that episode's panels have
+  arrived. If it can't be read then, or before any other step, the series is held.
 - A release that has begun is finished, unless `last_episode` is then set before the episode that it
   hasn't yet managed to sell, which calls that sale off, or the series is started afresh.
 - A release isn't made while its sale is owed. So it can be `late`, and a `break` waits for it.

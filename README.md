@@ -94,6 +94,11 @@ ANNOUNCE_TOKEN as bearer tokens, so they have to be https or on the same machine
   panels have arrived, and then asks to free or announce it. If a promise is extended or the paywall
   comes back between that list and the request, the request still goes out. Nor does the list show a
   panel that the staff swapped during the downloads, which only holds back the announcement.
+- **An edit at the last moment is missed too.** A sale's panels are downloaded twice, to begin its
+  release and then to sell it, and the calendar is read after each. A break, or a new day, time,
+  `starts` or `preview`, is too late for that release after the first of those reads. `last_episode`
+  and `paid_days` are too late after the second. The keeper then only saves its record before it
+  asks for the sale, and can't call that request back, however long the storefront takes over it.
 - **A break that's deleted while the keeper is down isn't remembered.** Its weeks look missed, so an
   upload is sold for each of them at once. End a break by giving it a `to`.
 - **A disk that fails during `afresh` can leave it done.** A save that fails is undone. If that
@@ -129,8 +134,9 @@ only a visit or `afresh` can save a record. These are proved of every visit:
 - **Panels.** Before an episode is sold, first freed or announced, every one of its panels has been
   served as a whole file, and downloaded to its end. Over plain http, a host that gives no length
   can cut one short unnoticed. Nothing checks what a panel shows.
-- **Changes during the downloads.** A freeing or an announcement goes by a list that was read after
-  the panels had been checked. What a reader is given is also read after them.
+- **Changes during the downloads.** A sale, and the beginning of its release, each go by a calendar
+  that was read after that episode's panels had been checked. A freeing or an announcement goes by a
+  list that was read after its panels had been. What a reader is given is also read after them.
 - **Announcements.** They're requested in number order, and only after the storefront has listed the
   episode as free, and given a caller with no token the same panels as its staff, in the same order.
   One only counts as made once its request has succeeded. What the keeper has counted as a back

@@ -68,7 +68,7 @@ fn act(edit ledger: Ledger, edit shelf: Shelf, schedule: Schedule, edit events: 
     steps = ledger.steps(shelf, schedule)
     step = steps.first() else return
     match step {
-      :book(week) => _ = ledger.book(week, schedule, shelf.as_of)
+      :book(week, _) => _ = ledger.book(week, schedule, shelf.as_of)
       :sell(episode) => {
         shelf.episodes.push(:paid(shelf.as_of + 24h * schedule.calendar.paid_days))
         events.push(Event { at: shelf.as_of, episode, change: :on_sale })

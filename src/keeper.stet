@@ -32,6 +32,7 @@ type Visit {
   saved: Ledger?,
   // Each step that was tried, with what to report if it turns out not to have taken effect.
   attempts: Map<Step, LogLine> = Map(),
+  upload: Episode? = none,          // the latest whose panels arrived for a sale
   passed_over: BackIssues? = none,  // logged once their release is saved
   is_upload_late: Bool = false,     // a release was found to be waiting for one
 }
@@ -181,6 +182,13 @@ spec fn is_listed_since_panels() -> Bool {
   after PanelHost.check(_, _, _) returned _ { Storefront.shelf returned _ }
 }
 
+spec fn is_checked_upload(series: Str, episode: Int, upload: Episode) -> Bool {
+  last Folder.upload(_, series, episode) returned uploaded
+    and uploaded == upload
+    and last PanelHost.check(_, episode, checked) returned _
+    and checked == upload
+}
+
 // This episode's panels were the last to be downloaded, and the calendar has been read since.
 spec fn has_calendar_for_sale(series: Str, episode: Int) -> Bool {
   last Keeper.checked_upload(_, series, episode) returned _
@@ -233,6 +241,9 @@ pub fn Keeper.tend(self, series: Str) -> Outcome {
   claim before Storefront.sell(_, _, episode, _, _) {
     every Storefront.shelf returned seen { episode > seen.episodes.size }
   }
+
+  // What's sold is that episode's own upload, whose panels were just checked.
+  claim before Storefront.sell(_, _, episode, sold, _) { is_checked_upload(series, episode, sold) }
 
   // Buyers are promised the period that's in this series' own calendar.
   claim before Storefront.sell(_, name, _, _, paid_days) {
@@ -414,8 +425,7 @@ pub fn Keeper.tend(self, series: Str) -> Outcome {
     invariant visit.series == series
       and last Storefront.shelf(_, series) returned latest
       and latest == shelf
-    invariant last Folder.calendar(_, series) returned written
-      and identical(visit.schedule, Schedule { calendar: written, local: @local })
+    invariant identical(visit.schedule.local, @local)
     invariant if visit.saved is some(record) {
       record == visit.ledger and is_saved(record)
     } else {
@@ -435,6 +445,12 @@ pub fn Keeper.tend(self, series: Str) -> Outcome {
     }
 
     invariant is_listed_since_panels()
+    invariant if checked is some(:sell(episode) | :book(_, some(episode))) {
+      last Keeper.checked_upload(_, series, episode) returned _
+        and visit.upload is some(upload)
+        and is_checked_upload(series, episode, upload)
+    }
+
     invariant if checked is some(:free(episode)) { has_checked_panels(series, episode) }
     invariant if checked is some(:announce(episode)) {
       has_checked_panels(series, episode) and has_shown_reader_all(series, episode)
@@ -442,6 +458,8 @@ pub fn Keeper.tend(self, series: Str) -> Outcome {
 
     invariant if checked is some(:notify(notice)) { has_checked_for(series, notice) }
 
+    // An editor may have changed the calendar during the last step, or its downloads.
+    visit.schedule.calendar = @folder.calendar(series)
     visit.ledger.adopt_back_issues(shelf, visit.schedule)
     visit.ledger.observe(shelf)
     visit.ledger.cancel_sale_past_end(visit.schedule.calendar)
@@ -455,23 +473,16 @@ pub fn Keeper.tend(self, series: Str) -> Outcome {
       else visit.notice_steps(shelf).first_where(each => not visit.attempts.has(each.gist()))
       else return visit.outcome(shelf)
 
-    // An editor may have changed the calendar, or turned notices off, during the steps before this.
-    if step is :notify(_) {
-      earlier = replace(edit visit.schedule.calendar, @folder.calendar(series))
-      if earlier != visit.schedule.calendar { continue }
-    }
-
-    if step is :free(_) | :announce(_) | :notify(:on_sale(_) | :late(_, _)) and step != checked {
-      // Panels can take minutes, so the step is only taken if the next list still allows it.
-      checked = if visit.check(self, step) { step } else { none }
+    if needs_panels(step) and step != checked {
+      // Panels can take minutes, so the step is only taken if the next list and calendar allow it.
+      checked = if visit.check(self, step, shelf.as_of) { step } else { none }
     } else {
       checked = none
       visit.attempt(self, step, shelf.as_of)
-
-      // What the step did to the ledger is saved now, in case the storefront can't be read again.
-      visit.save(@folder)
     }
 
+    // What the step did to the ledger is saved now, in case the storefront can't be read again.
+    visit.save(@folder)
     shelf = @storefront.shelf(series)
     visit.log_if_shown(step, shelf)
   }
@@ -544,8 +555,18 @@ fn Visit.notice_steps(self, shelf: Shelf) -> List<Step> {
   @ledger.owed_notices(shelf, @schedule, @is_upload_late).map(notice => Step.notify(notice))
 }
 
+fn needs_panels(step: Step) -> Bool {
+  step is :book(_, some(_))
+    | :sell(_)
+    | :free(_)
+    | :announce(_)
+    | :notify(:on_sale(_) | :late(_, _))
+}
+
 // Fetches the panels of the episode that this step is about, and returns true if it can go ahead.
-fn Visit.check(edit self, keeper: Keeper, step: Step) -> Bool {
+fn Visit.check(edit self, keeper: Keeper, step: Step, now: Moment) -> Bool {
+  claim keeps_history(old @ledger, @ledger) and @ledger.episodes == old @ledger.episodes
+
   // The upload may have come while the steps since its release was tried were being taken.
   if step is :notify(:late(_, awaited)) {
     @is_upload_late = keeper.lacks_upload(@series, awaited)
@@ -553,17 +574,22 @@ fn Visit.check(edit self, keeper: Keeper, step: Step) -> Bool {
   }
 
   {
+    if step is :book(_, some(episode)) | :sell(episode) {
+      @upload = keeper.checked_upload(@series, episode)
+    }
+
     if step is :free(episode) { keeper.check_listed(@series, episode) }
     if step is :announce(episode) { keeper.check_readable(@series, episode) }
     if step is :notify(:on_sale(episode)) { keeper.check_buyable(@series, episode) }
   } catch e {
     @attempts[step] = "{e}"
+    if e is Incomplete(_) and step is :book(_, _) | :sell(_) { @postpone(now, "{e}") }
     return false
   }
 
   // A notice gives way to any step that the next list calls for, and is then checked again.
   if step is not :notify(_) {
-    @attempts[step] = "the storefront changed while its panels were downloading"
+    @attempts[step] = "the series changed while its panels were downloading"
   }
 
   true
@@ -571,13 +597,8 @@ fn Visit.check(edit self, keeper: Keeper, step: Step) -> Bool {
 
 fn Visit.attempt(edit self, keeper: Keeper, step: Step, now: Moment) {
   claim keeps_history(old @ledger, @ledger) and @ledger.episodes == old @ledger.episodes
-  claim @ledger.booked == old @ledger.booked
-    or step is :book(week)
-      and @ledger.next_week == week + 1
-      and @ledger.books_one(old @ledger, @schedule, now)
-  claim @ledger.next_week == old @ledger.next_week
-    or Keeper.checked_upload failed Incomplete { .. }
-    or step is :book(week)
+  claim @ledger.booked == old @ledger.booked and @ledger.next_week == old @ledger.next_week
+    or step is :book(week, _)
       and @ledger.next_week == week + 1
       and @ledger.books_one(old @ledger, @schedule, now)
 
@@ -590,30 +611,14 @@ fn Visit.attempt(edit self, keeper: Keeper, step: Step, now: Moment) {
     @attempts[step.gist()] = "{e}"
     is_in_doubt = e is error.Error(failure) and not failure.had_no_effect()
     if not is_in_doubt { @ledger.forget_request(earlier) }
-    if e is Incomplete(_) and step is :sell(_) | :book(_) { @postpone(now, "{e}") }
   }
 }
 
 fn Visit.perform(edit self, keeper: Keeper, step: Step, now: Moment) {
-  // What's sold is that episode's own upload, whose panels were just checked.
-  claim before Storefront.sell(_, _, episode, sold, _) {
-    last PanelHost.check(_, episode, checked) returned _ and checked == sold
-  }
-
-  claim before Storefront.sell(_, name, episode, sold, _) {
-    last Folder.upload(_, name, episode) returned uploaded and uploaded == sold
-  }
-
   match step {
-    :book(week) => {
-      if @ledger.next_for_sale(week, @schedule, now) is some(episode) {
-        _ = keeper.checked_upload(@series, episode)
-      }
-
-      @passed_over = @ledger.book(week, @schedule, now)
-    }
+    :book(week, _) => @passed_over = @ledger.book(week, @schedule, now)
     :sell(episode) => {
-      upload = keeper.checked_upload(@series, episode)
+      upload = @upload else panic("a sale is only made once its upload has been checked")
       keeper.storefront.sell(@series, episode, upload, @schedule.calendar.paid_days)
     }
     :free(episode) | :restore(episode) => keeper.storefront.make_free(@series, episode)
@@ -674,7 +679,7 @@ table describe(step: Step) -> LogLine {
   :sell(episode)     => "put episode {episode} on sale"
   :free(episode)     => "make episode {episode} free"
   :announce(episode) => "announce episode {episode}"
-  :book(_)           => "start the release that's due"
+  :book(_, _)        => "start the release that's due"
   :notify(notice)    => "tell readers {news_in(notice)}"
 }
 

@@ -172,7 +172,7 @@ pub type Step =
   | sell(episode: Int)
   | free(episode: Int)
   | announce(episode: Int)
-  | book(week: Week)
+  | book(week: Week, for_sale: Int?)
   | notify(Notice)
 
 // A release usually sells one episode and frees one. It does just one of those while the preview is
@@ -553,7 +553,8 @@ pub fn Ledger.steps(self, shelf: Shelf, schedule: Schedule) -> List<Step> {
         and @episodes.get(episode - 1) is some(:paid(until))
         and until <= shelf.as_of
       :announce(episode) => shelf.is_free(episode) and @is_next_to_announce(episode)
-      :book(week) => week >= @next_week
+      :book(week, for_sale) => week >= @next_week
+        and for_sale == @next_for_sale(week, schedule, shelf.as_of)
         and schedule.is_due(week, shelf.as_of)
         and schedule.next_release(@next_week)?.week == week
       :notify(_) => false
@@ -570,6 +571,9 @@ pub fn Ledger.steps(self, shelf: Shelf, schedule: Schedule) -> List<Step> {
   if @to_sell(shelf) is some(episode) { steps.push(:sell(episode)) }
   if @to_free(shelf) is some(episode) { steps.push(:free(episode)) }
   if @to_announce(shelf) is some(episode) { steps.push(:announce(episode)) }
-  if @to_book(shelf, schedule) is some(release) { steps.push(:book(release.week)) }
+  if @to_book(shelf, schedule) is some(release) {
+    steps.push(:book(release.week, @next_for_sale(release.week, schedule, shelf.as_of)))
+  }
+
   steps
 }

@@ -47,7 +47,7 @@ test "a release isn't booked while the storefront has lost an episode" {
 test "a release is booked at its time, and then sells one episode and frees one" {
   ledger = usual_ledger()
   expect ledger.steps(usual_shelf(friday(0) - 1ms), fridays()) == []
-  expect ledger.steps(usual_shelf(friday(0)), fridays()) == [:book(ledger.next_week)]
+  expect ledger.steps(usual_shelf(friday(0)), fridays()) == [:book(ledger.next_week, 4)]
   expect booked_ledger().steps(usual_shelf(friday(0)), fridays()) == [:sell(4), :free(2)]
 }
 
