@@ -4,11 +4,12 @@ import json
 import tasks
 import time
 import server/scenarios {
-  Behavior, CommandResult, FakeResponse, HostProcess, Peers, becomes_true, checkpoint, main_host,
-  peer_address, power_loss, read_file, remove_file, run_command, set_disk_fault, set_peer,
-  set_peer_behavior, start_command, wait, write_file,
+  Behavior, CommandResult, FakeResponse, HostProcess, PeerRequest, Peers, becomes_true, checkpoint,
+  main_host, peer_address, power_loss, read_file, remove_file, run_command, set_disk_fault,
+  set_peer, set_peer_behavior, start_command, wait, write_file,
 }
 import ./calendar { Weekday }
+import ./link
 import ./model { Issued, Model, News }
 import ./samples { calendar_text, friday }
 import ./services { Midway, Reception, Services, StaffChange, Stocked }
@@ -43,7 +44,7 @@ fn once_at(moment: Moment) -> CommandResult {
   once()
 }
 
-fn with_services(story: fn()) {
+fn with_services(beside: concurrent fn() = scenarios.no_service, story: fn()) {
   variables: [Str] = [
     "STORE_URL={peer_address("store")}",
     "STORE_TOKEN=staff-token",
@@ -51,7 +52,7 @@ fn with_services(story: fn()) {
     "ANNOUNCE_URL={peer_address("announcer")}",
     "ANNOUNCE_TOKEN=announcer-token",
   ]
-  scenarios.run(main, autostart: false, settings: variables, story)
+  scenarios.run(main, autostart: false, settings: variables, beside: beside, story)
 }
 
 // Runs a story in which the keeper has met "moth", and its episodes have been uploaded this far.
@@ -1456,12 +1457,12 @@ fn resumes_at(next: Moment, series: Str = "moth") -> CommandResult {
 
 fn state_of(series: Str = "moth") -> Text? { read_file("comics/state/{series}.json") }
 
-// Adds "wasp", which is just as "moth" is at first.
-fn add_wasp() {
-  Peers.shelves["wasp"] = Peers.shelves.get("moth") else panic("moth is stocked")
+// Adds a series that's just as "moth" is at first.
+fn add_like_moth(series: Str) {
+  Peers.shelves[series] = Peers.shelves.get("moth") else panic("moth is stocked")
   calendar = read_file("comics/series/moth.json") else panic("moth has a calendar")
-  write_file("comics/series/wasp.json", calendar)
-  for episode in 5..=9 { upload(episode, "wasp") }
+  write_file("comics/series/{series}.json", calendar)
+  for episode in 5..=9 { upload(episode, series) }
 }
 
 test "a series that's started afresh gives up its missed releases, and goes on from the next" {
@@ -1518,7 +1519,7 @@ test "starting afresh gives up a release that's only just due, and keeps one tha
 
 test "starting one series afresh leaves another to catch up" {
   with_notices(9, () => {
-    add_wasp()
+    add_like_moth("wasp")
     expect once() == CommandResult {}
     before = state_of("wasp")
     expect afresh_at(end_of_stop()).exit_code == 0 and state_of("wasp") == before
@@ -1580,7 +1581,7 @@ test "afresh can't start while a keeper is running" {
 
 test "a series that the keeper has never listed goes as a new one, if it's started afresh" {
   with_notices(9, () => {
-    add_wasp()
+    add_like_moth("wasp")
     remove_file("comics/series/moth.json")
     wait_until(end_of_stop())
     if each(true, false) { expect afresh("wasp") == resumes_at(friday(4), "wasp") }
@@ -2246,7 +2247,7 @@ test "whatever fails, a series is started afresh or left as it was, as the exit 
 
 test "afresh undoes a save whose last sync fails" {
   with_notices(9, () => {
-    add_wasp()
+    add_like_moth("wasp")
     wait_until(end_of_stop())
     series = each("moth", "wasp")
     before = state_of(series)
@@ -2420,6 +2421,60 @@ test "a series whose panel hangs holds up no other, and one that's removed is le
     expect Peers.letters("moth") == "FPP" and Peers.letters("wren") == "FPP"
     expect Peers.announced() == ["owl 2"]
   })
+}
+
+// Here a panel of 3 MB is 15 pieces, and the link sends 2 MB a second.
+fn serve_slowly(bad_path: Str, bad_panel: link.Panel) {
+  link.serve(100ms, path => {
+    if path == bad_path { return bad_panel }
+    route: List<Text> = ["GET", path]
+    request = PeerRequest {
+      peer: "panels",
+      route,
+      query: Map(),
+      header_text: "",
+      body: "",
+      at: friday(0),
+    }
+
+    _ = Peers.respond(request)
+    :whole(15)
+  })
+}
+
+test "sixteen series that share a slow link are out in 15 minutes, except for one whose panel fails" {
+  set_time_limit(120s)
+  (bad_path, bad_panel) = each<(Str, link.Panel)>(
+    ("", :endless),
+    ("moth/5/c.png", :stalls(15)),
+    ("moth/5/c.png", :endless),
+  )
+  with_services(
+    () => serve_slowly(bad_path, bad_panel),
+    () => {
+      Peers.panel_count = 6
+      stock_moth(1, 3)
+      set_notices()
+      upload(5)
+      others = List.filled_by(15, i => "moth{i}")
+      for series in others { add_like_moth(series) }
+      expect once_at(friday(0) - 72h) == CommandResult {}
+
+      wait_until(friday(0) - 1m)
+      keeper = start_command("PANELS_URL={link.url} run comics")
+      for _ in 0..2 { wait(8m) }
+      released = if bad_path == "" { others + ["moth"] } else { others }
+      for series in released {
+        expect Peers.letters(series) == "FFPPP" and Peers.announced().has("{series} 2")
+        expect Peers.told().has(on_sale(5).replace("moth", series))
+      }
+
+      expect Peers.told().size == released.size
+      problems = keeper.stderr().lines().filter(line => line.contains("can't"))
+      expect problems.is_empty() == (bad_path == "")
+      expect problems.all(line => line.starts_with("moth: ") and line.contains("can't be fetched"))
+    },
+  )
 }
 
 test "several series keep to their dates for weeks, through flaky services and power cuts" {
