@@ -1,3 +1,6 @@
+import server/scenarios
+import ./link
+
 // Fetches a panel from a host that gives this reply.
 fn fetch_given(status: u16, content_type: Str?) {
   var headers = List<(Str, Str)>()
@@ -36,4 +39,62 @@ test "a picture is a panel, even if it's XML or its host doesn't know its type" 
     200,
     each("image/webp", "image/svg+xml; charset=utf-8", "video/mp4", "binary/octet-stream"),
   )
+}
+
+// ## A link that's shared
+
+// Runs a story on a slow link, where a panel is named for its number of pieces, or for its fault.
+fn with_link(piece_time: Duration, story: fn(PanelHost)) {
+  host = PanelHost { host: web.Client { site: web.site(link.url) } }
+  scenarios.run(
+    () => 0,
+    false,
+    beside: () => link.serve(piece_time, panel_named),
+    () => story(host),
+  )
+}
+
+fn panel_named(name: Str) -> link.Panel {
+  match name {
+    "stalls" => :stalls(4)
+    "endless" => :endless
+    else => :whole(name.to_int() else panic("there's no such panel"))
+  }
+}
+
+// Returns false if there's an outage. Nothing that a link does makes an upload late.
+fn PanelHost.can_fetch(self, panels: List<Text>) -> Bool {
+  @check(1, Episode { title: "", panels }) catch e {
+    expect e is Unreachable(_)
+    return false
+  }
+
+  true
+}
+
+type PieceTime = Int where 200 <= it <= 9000  // in milliseconds
+type Pieces = Int where 1 <= it <= 30
+type Panels = List<Pieces> where 1 <= it.size <= 8
+type Delay = Int where 0 <= it <= 60  // in seconds
+type Episodes = List<(Panels, Delay)> where it.size <= 8
+
+test "episodes that can each be fetched alone can be fetched together, whenever they start" (
+  piece_time: PieceTime,
+  episodes: Episodes,
+) with scenarios {
+  with_link(1ms * piece_time, host => {
+    named = episodes.map(((panels, delay)) => (panels.map(pieces => "{pieces}"), delay))
+    fine_alone = named.filter(((panels, _)) => {
+      _ = tasks.sleep(1m)  // The link first sends what's left of the last one.
+      host.can_fetch(panels)
+    })
+
+    _ = tasks.sleep(1m)
+    together = tasks.map(fine_alone, ((panels, delay)) => {
+      _ = tasks.sleep(1s * delay)
+      host.can_fetch(panels)
+    })
+
+    expect not together.has(false)
+  })
 }
