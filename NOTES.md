@@ -69,6 +69,8 @@
 - An upload counts as late if its file is missing or malformed, or if a panel has a bad path, gets a
   404 or 410, is empty or is served as text, which includes JSON and XML. Any other failure, such as
   a 202 or a 206, is an outage, which delays the release but moves no later dates.
+- Series that could each be released alone are also released on a link that they share. A download
+  that stalls or never ends is an outage, by the limits in README.md.
 - An upload that arrived while the keeper was down, or couldn't reach the storefront, counts as
   having been in time.
 - A paid episode with a bad panel stays paid, and holds back the free dates of those after it.

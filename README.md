@@ -111,6 +111,14 @@ ANNOUNCE_TOKEN as bearer tokens, so they have to be https or on the same machine
   release goes ahead, readers next hear of that release's sale.
 - **An announcer that hangs on notices slows the keeper.** Each try holds one of its 16 visits for
   10 seconds, so with more series than that, some releases wait for their turn.
+- **A panel has a time limit,** and running out of it is an outage. Six of an episode's panels are
+  downloaded at once. The host has 10 seconds to begin each reply, with three tries. While no other
+  episode is downloading, a panel has two minutes in all, and may pause for 10 seconds. Otherwise it
+  may pause for 10 seconds for each episode, and its two minutes only count its own episode's share
+  of the time. That goes by the number of downloads, with the others' counted twice. So 16 episodes
+  of six panels have 62 minutes and a pause of 160 seconds, and a panel that never ends can go
+  unreported until a few minutes after the rest are done. Other programs' use of the link isn't
+  allowed for, and calls to the storefront and the announcer always have 10 seconds.
 - **Over plain http, a panel with no stated length is accepted,** although a download that broke off
   looks the same.
 - **A panel's redirect to another host, such as a CDN, is never followed.**
@@ -190,6 +198,7 @@ of generated changes:
 - the addresses that are called, the names of the files, and reading their JSON, including that a
   saved record reads back the same
 - that a panel which is empty or served as text is refused
+- a panel's time limits, and that series which share a slow link go out
 - which failures make an upload late, its 24 hours of grace, and how far the later dates then move
 - a release time that a clock change skips
 - that a change of day never sets off a release for a day that's gone by

@@ -2470,6 +2470,9 @@ test "sixteen series that share a slow link are out in 15 minutes, except for on
       }
 
       expect Peers.told().size == released.size
+
+      // The check ahead is fetching the endless panel too, so the two still share the link.
+      if bad_path != "" and bad_panel is :endless { wait(6m) }
       problems = keeper.stderr().lines().filter(line => line.contains("can't"))
       expect problems.is_empty() == (bad_path == "")
       expect problems.all(line => line.starts_with("moth: ") and line.contains("can't be fetched"))

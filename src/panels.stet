@@ -5,9 +5,13 @@ import system
 import tasks
 import web
 import ./folder { Episode, Incomplete }
+import ./traffic
 
 const panels_at_once = 6
+
+// These are the limits for an episode that has the link to itself.
 const time_for_a_panel = 2m
+const time_for_a_piece = 10s
 
 pub type PanelHost { host: web.Client }
 
@@ -29,7 +33,8 @@ pub fn PanelHost.check(self, number: Int, episode: Episode) {
     every panel in episode.panels { PanelHost.fetch(_, _, panel) returned _ }
   }
 
-  _ = tasks.map(episode.panels, max_tasks: panels_at_once, panel => @fetch(number, panel))
+  batch = traffic.new_batch()
+  _ = tasks.map(episode.panels, max_tasks: panels_at_once, panel => @fetch(number, panel, batch))
 }
 
 // Returns none for a panel that would be outside the host's folder.
@@ -42,7 +47,7 @@ fn is_text(content_type: Str) -> Bool {
     or kind.starts_with("application/") and (kind.ends_with("json") or kind.ends_with("xml"))
 }
 
-fn PanelHost.fetch(self, episode: Int, panel: Str) {
+fn PanelHost.fetch(self, episode: Int, panel: Str, batch: Int) {
   claim if succeeds {
     last PanelHost.download(_, asked) returned (reply, bytes)
       and path_of(panel) == asked
@@ -52,9 +57,15 @@ fn PanelHost.fetch(self, episode: Int, panel: Str) {
 
   name: LogLine = "panel {panel} of episode {episode}"
   path = path_of(panel) else fail Incomplete { reason: "{name} isn't a valid path" }
-  (response, size) = @download(path) catch failure {
+  (response, size) = @download(path, batch) catch failure {
     if failure.status() is some(404 | 410) { fail Incomplete { reason: "{name} is missing" } }
-    fail Unreachable { reason: "{name} can't be fetched: {failure}" }
+    reason: LogLine = if failure is :canceled(_) {
+      "it stalled or took too long"
+    } else {
+      "{failure}"
+    }
+
+    fail Unreachable { reason: "{name} can't be fetched: {reason}" }
   }
 
   // Another 2xx is only a part of the file, or a note that it isn't ready. A 204 is an empty one.
@@ -70,15 +81,25 @@ fn PanelHost.fetch(self, episode: Int, panel: Str) {
   }
 }
 
-fn PanelHost.download(self, path: Url) -> (web.Response, Int) {
+fn PanelHost.download(self, path: Url, batch: Int) -> (web.Response, Int) {
   // A download that breaks off doesn't count.
   claim if succeeds {
     web.Client.open(_, path) returned _ and last web.Call.next returned false
   }
 
-  request = web.Request { max_body: system.no_limit, max_redirects: 5 }
-  var call = @host.open(path, request, time_limit: time_for_a_panel)
+  download = traffic.start_download(batch)
+  tasks.cancel_when(() => @read_whole(path), () => download.wait_out_share(time_for_a_panel))
+}
+
+fn PanelHost.read_whole(self, path: Url) -> (web.Response, Int) {
+  var call = @host.open(path, web.Request { max_body: system.no_limit, max_redirects: 5 })
   var piece = List<u8>(), size = 0
-  while call.next(edit piece) { size += piece.size }
+  while tasks.cancel_when(
+    () => call.next(edit piece, idle_timeout: forever),
+    () => traffic.wait_out_turns(time_for_a_piece),
+  ) {
+    size += piece.size
+  }
+
   (call.response, size)
 }

@@ -7,7 +7,7 @@ fn fetch_given(status: u16, content_type: Str?) {
   if content_type is some(given) { headers.push(("content-type", given)) }
   var http = web.FakeHttp { replies: [web.reply(status, "pix", headers)] }
   host = PanelHost { host: web.Client { site: web.site("https://panels.example") } }
-  with Http = edit http { host.fetch(4, "moth/4/a.png") }
+  with Http = edit http { host.fetch(4, "moth/4/a.png", traffic.new_batch()) }
 }
 
 test "of all the statuses for success, only those that give the whole file count as a panel" {
@@ -96,5 +96,44 @@ test "episodes that can each be fetched alone can be fetched together, whenever 
     })
 
     expect not together.has(false)
+  })
+}
+
+// Returns how long it takes to give up on this panel, while other episodes are being fetched.
+fn PanelHost.time_to_fail(self, panel: Str, others: [List<Text>]) -> Duration {
+  start = Clock.monotonic()
+  (taken, _) = tasks.all(
+    () => {
+      expect not @can_fetch([panel])
+      Clock.monotonic() - start
+    },
+    () => tasks.map(others, panels => @can_fetch(panels)),
+  )
+
+  taken
+}
+
+test "a panel that stalls or never ends is an outage, and soon once it's alone" with scenarios {
+  with_link(100ms, host => {
+    expect host.time_to_fail("stalls", []).seconds() == 10
+    expect host.time_to_fail("endless", []).seconds() == 120
+
+    // These three have the link for 54 seconds in all.
+    others = List.filled(3, List<Text>.filled(6, "30"))
+    expect host.time_to_fail("stalls", others) < 45s
+    expect host.time_to_fail("endless", others) < 3m
+  })
+}
+
+test "panels that never end don't keep each other going for ever" with scenarios {
+  with_link(100ms, host => {
+    expect host.time_to_fail("endless", [["endless"]]) <= 6m + 1s
+  })
+}
+
+test "a slow panel beside many quick ones is given its own share of the link" with scenarios {
+  with_link(1s, host => {
+    quick = List.filled(3, List<Text>.filled(60, "5"))
+    expect not tasks.map(quick + [["115"]], panels => host.can_fetch(panels)).has(false)
   })
 }
