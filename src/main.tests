@@ -1438,6 +1438,63 @@ test "a calendar that's given a mistake during the downloads holds the release u
   })
 }
 
+// ## Releases that the staff make
+
+fn set_launch(day: Str = "friday") {
+  set_notices_with(`"friday"`, "\"{day}\", \"starts\": \"2027-03-05\"")
+}
+
+// Runs a story in which "moth" starts on 5 March, and has no episodes and no uploads. The keeper
+// has met it on Tuesday 2 March.
+fn with_launch(day: Str = "friday", story: fn()) {
+  with_services(() => {
+    stock_moth(0, 0)
+    set_launch(day)
+    expect once_at(friday(0) - 72h) == CommandResult {}
+    story()
+  })
+}
+
+test "a launch that the staff make by hand is that week's release, and isn't called late" {
+  with_launch(() => {
+    expect once_at(friday(0) + 5m).exit_code == 1
+    if each(true, false) { upload(2) }
+    sell_by_hand(friday(0) + 10m)
+    for since in [15m, 1h, 25h] { expect once_at(friday(0) + since) == CommandResult {} }
+    expect Peers.letters() == "P" and Peers.notice_keys == []
+
+    for episode in 2..=4 { upload(episode) }
+    expect release(1).exit_code == 0 and Peers.letters() == "PP"
+    expect release(2).exit_code == 0 and Peers.letters() == "PPP"
+    expect Peers.told() == [on_sale(2), on_sale(3)]
+  })
+}
+
+test "a launch of a whole preview by hand is one release" {
+  with_launch(() => {
+    expect once_at(friday(0) + 5m).exit_code == 1
+    upload(4)
+    for _ in 0..3 { sell_by_hand(friday(0) + 10m) }
+    for moment in [friday(0) + 15m, friday(1) - 1m] { expect once_at(moment) == CommandResult {} }
+    expect release(1).exit_code == 0 and Peers.letters() == "PPPP" and Peers.told() == [on_sale(4)]
+  })
+}
+
+test "an episode that the staff sell while the keeper is down is a release, unless it's early" {
+  with_launch(() => {
+    (sold_at, back, letters) = each(
+      (friday(0) + 10m, friday(0) + 2h, "P"),
+      (friday(0) + 10m, friday(1) + 18h, "PP"),
+      (friday(0), friday(0) + 2h, "P"),
+      (friday(0) - 1ms, friday(0) + 2h, "PP"),
+      (friday(0) - 24h, friday(0) + 2h, "PP"),
+    )
+    for episode in 2..=4 { upload(episode) }
+    sell_by_hand(sold_at)
+    expect once_at(back).exit_code == 0 and Peers.letters() == letters
+  })
+}
+
 // ## Starting afresh
 
 fn afresh(series: Str = "moth") -> CommandResult { run_command("afresh comics {series}") }
