@@ -2040,6 +2040,7 @@ type Change =
   | go_on
   | skip_next_release
   | sell_by_hand
+  | sell_in_stop(after: Gap, count: Few)  // by hand, after that many days with no keeper
   | free_newest_by_hand
   | free_oldest_by_hand(count: Few)
   | add_as_free(count: Few)
@@ -2074,6 +2075,11 @@ fn write_calendar_of(plain: Model) {
   write_file("comics/series/moth.json", written.finish())
 }
 
+fn add_as_paid(edit plain: Model) {
+  plain.sell()
+  Peers.stock(Stocked { paid_since: evening(plain.today), paid_days: plain.paid_days })
+}
+
 fn make_change(change: Change, edit plain: Model) {
   match change {
     :upload(count) => for _ in 0..count {
@@ -2087,8 +2093,12 @@ fn make_change(change: Change, edit plain: Model) {
     :go_on => plain.last_episode = none
     :skip_next_release => plain.days_off.push(plain.next_usual_day())
     :sell_by_hand => {
-      plain.sell()
-      Peers.stock(Stocked { paid_since: evening(plain.today), paid_days: plain.paid_days })
+      plain.count_staff_sale()
+      add_as_paid(edit plain)
+    }
+    :sell_in_stop(after, count) => {
+      for _ in 0..after { plain.pass_day() }
+      for _ in 0..count { make_change(:sell_by_hand, edit plain) }
     }
     :free_newest_by_hand => {
       plain.episodes[plain.episodes.size - 1].is_free = true
@@ -2113,7 +2123,7 @@ fn make_change(change: Change, edit plain: Model) {
       Peers.reception = if plain.refuses_notices { :refuse(503) } else { :accept }
     }
     :start_afresh(sold, freed) => {
-      for _ in 0..sold { make_change(:sell_by_hand, edit plain) }
+      for _ in 0..sold { add_as_paid(edit plain) }
       for _ in 0..freed { make_change(:free_oldest_by_hand(1), edit plain) }
     }
   }
@@ -2198,6 +2208,18 @@ test "a story with every kind of change matches the model" {
     (:switch_refusal, 1),
     (:switch_notices, 22),
   ])
+}
+
+test "whenever the staff sell into a preview of any length, the series matches the model" (
+  preview: Few,
+  is_ahead: Bool,
+  ends_after: Few?,
+  sales: [(Gap, Few, Gap); 3],
+) {
+  var story: List<(Change, Gap)> = [(:set_preview(preview), 0)]
+  if ends_after is some(episodes) { story.push((:end_after(episodes), 0)) }
+  for (after, count, gap) in sales { story.push((:sell_in_stop(after, count), gap)) }
+  compare_with_model(if is_ahead { 20 } else { 3 }, true, story)
 }
 
 test "a story with several fresh starts matches the model" {

@@ -87,6 +87,15 @@ pub fn Model.sell(edit self) {
 
 fn Model.has_ended(self) -> Bool { @last_episode is some(last) and @episodes.size >= last }
 
+// The staff are about to sell an episode. In a preview that's too short, that makes a release.
+pub fn Model.count_staff_sale(edit self) {
+  if @releases_owed == 0 or @has_ended() or @episodes.size - @due_to_be_free >= @preview { return }
+  @releases_owed -= 1
+  @move_to_tell = none
+  @moves_heard = 0
+  @break_heard = none
+}
+
 // Returns the episodes that the next release passes over.
 fn Model.to_pass_over(self) -> List<Int> {
   would_sell = not @has_ended() and @episodes.size - @due_to_be_free <= @preview
