@@ -18,8 +18,9 @@
 4. I'm never told that an episode is free until I can read all of it. I'm told that of each one
    once, unless it's a back issue.
 5. I'm never sold an episode that has a panel missing.
-6. A series moves one step for each release day outside its breaks, and a crash never repeats or
-   loses a step. The one exception is the releases that `afresh` gives up.
+6. A series moves one step for each release day outside its breaks, whether the keeper or the staff
+   make it, and a crash never repeats or loses a step. The one exception is the releases that
+   `afresh` gives up.
 7. However many episodes the staff have loaded or freed, that never leaves a running series with two
    coming releases in a row that have nothing to sell or free.
 8. A notice is true, by what the keeper has just read. I'm never told of a sale unless I can buy and
@@ -38,6 +39,10 @@
   If it's changed to a day that the keeper has already seen go by, that week has no release.
 - While the preview is too short, a release sells an episode and frees none. While it's too long, or
   once the last episode is on sale, a release frees one and sells none.
+- A paid episode that the staff add to a preview that's too short makes the oldest due release that
+  hasn't begun, if its `paid_since` isn't before that release's time. The keeper sells, frees and
+  sends nothing more for that release. Several are taken in number order, and each makes at most
+  one. An episode past `last_episode` makes none. Any other only counts as part of the preview.
 - Beginning a release, and each sale, go by the calendar as it is after that episode's panels have
   arrived. If it can't be read then, or before any other step, the series is held.
 - A release that has begun is finished, unless `last_episode` is then set before the episode that it

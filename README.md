@@ -163,9 +163,11 @@ only a visit or `afresh` can save a record. These are proved of every visit:
 - **The record.** A save never forgets a free episode, a week that's been used or an announcement
   that's been made, and never shortens a promise.
 - **Skipped releases.** A visit only skips a release if it found an upload missing or faulty, the
-  series has nothing left to sell or free, an edit has moved the release to a day that's gone by, or
-  an empty series has just been given its back issues. But a week is used up once the series' day
-  has passed, even with no release, so changing to a later day of that week gives it none.
+  series has nothing left to sell or free, an edit has moved the release to a day that's gone by, an
+  empty series has just been given its back issues, or the staff have just added an episode to a
+  short preview that's been paid since that release's time or later. But a week is used up once the
+  series' day has passed, even with no release, so changing to a later day of that week gives it
+  none.
 - **Nothing is left half done.** After a visit that reports no problem, no release is due, and
   nothing that was seen free is paid. Each release that has begun has been made and announced, as
   far as promises allow. Such a visit may still have given up weeks for a late upload, which is
@@ -201,6 +203,7 @@ of generated changes:
 - a panel's time limits, and that series which share a slow link go out
 - which failures make an upload late, its 24 hours of grace, and how far the later dates then move
 - a release time that a clock change skips
+- that an episode which the staff add does make its release, and no more than one
 - that a change of day never sets off a release for a day that's gone by
 - that the log names the episodes that were passed over, once
 - that `afresh` gives up no release that's still to come, the time that it logs, which episodes it

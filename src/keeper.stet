@@ -205,6 +205,12 @@ spec fn has_checked_for(series: Str, notice: Notice) -> Bool {
   }
 }
 
+spec fn drops_only_staffs(record: Ledger, was: Ledger, shelf: Shelf, schedule: Schedule) -> Bool {
+  record.drops_no_release(was, schedule, shelf.as_of) or any between: Ledger {
+    between.passes_only_staffs(was, shelf, schedule) and record.passes_no_release(between, schedule)
+  }
+}
+
 spec fn settles_rightly(record: Ledger, was: Ledger, schedule: Schedule, now: Moment) -> Bool {
   if record.booked.freed > was.booked.freed {
     record.settles_back_issues(was, schedule, now)
@@ -329,8 +335,8 @@ pub fn Keeper.tend(self, series: Str) -> Outcome {
       }
   }
 
-  // A release is never dropped, unless an upload is missing or faulty, an edit has backdated it, or
-  // the series is being adopted.
+  // A release is never dropped, unless an upload is missing or faulty, an edit has backdated it,
+  // the staff have made it, or the series is being adopted.
   claim before Folder.save_ledger(_, _, record) {
     is_new_series()
       or Keeper.checked_upload failed Incomplete { .. }
@@ -338,12 +344,10 @@ pub fn Keeper.tend(self, series: Str) -> Outcome {
         and last Folder.calendar(_, series) returned written
         and any was: Ledger {
           is_saved(was)
-            and (was.lacks_back_issues(shelf)
-              or record.drops_no_release(
-                was,
-                Schedule { calendar: written, local: @local },
-                shelf.as_of,
-              ))
+            and (was.lacks_back_issues(shelf) or drops_only_staffs(record, was, shelf, Schedule {
+              calendar: written,
+              local: @local,
+            }))
         }
   }
 
@@ -461,6 +465,7 @@ pub fn Keeper.tend(self, series: Str) -> Outcome {
     // An editor may have changed the calendar during the last step, or its downloads.
     visit.schedule.calendar = @folder.calendar(series)
     visit.ledger.adopt_back_issues(shelf, visit.schedule)
+    visit.ledger.note_staff_releases(shelf, visit.schedule)
     visit.ledger.observe(shelf)
     visit.ledger.cancel_sale_past_end(visit.schedule.calendar)
     visit.ledger.pass_idle_time(visit.schedule, shelf.as_of)

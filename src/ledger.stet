@@ -12,7 +12,11 @@ const grace = 24h
 pub type Access = paid(until: Moment) | free
 
 // A series as the storefront showed it at `as_of`, by its own clock. Episode 1 comes first.
-pub data Shelf { as_of: Moment, episodes: List<Access> }
+pub data Shelf {
+  as_of: Moment,
+  episodes: List<Access>,
+  paid_since: List<Moment?> = [],  // for each episode, or none if it's free
+}
 
 pub fn Shelf.is_free(self, episode: Int) -> Bool {
   claim result == (1 <= episode <= @episodes.size and @episodes[episode - 1] is :free)
@@ -129,6 +133,26 @@ pub spec fn Ledger.drops_no_release(self, was: Ledger, schedule: Schedule, now: 
       and @books_one(was, schedule, now)
 }
 
+// The staff have added a paid episode to a preview that's too short, at this week's release time or
+// after it.
+spec fn Ledger.is_made_by_staff(self, week: Week, shelf: Shelf, schedule: Schedule) -> Bool {
+  any episode in @booked.sold + 1..=shelf.episodes.size {
+    episode - @booked.freed <= schedule.calendar.preview
+      and episode <= (schedule.calendar.last_episode else episode)
+      and shelf.paid_since.get(episode - 1) is some(some(since))
+      and schedule.is_due(week, min(since, shelf.as_of))
+  }
+}
+
+// Each release that this has gone past since `was` has been made by the staff, or was backdated.
+pub spec fn Ledger.passes_only_staffs(self, was: Ledger, shelf: Shelf, schedule: Schedule) -> Bool {
+  @clear_at == was.clear_at and every week in was.next_week..@next_week {
+    not schedule.calendar.has_release(week)
+      or was.clear_at is some(clear_at) and schedule.is_due(week, clear_at - 1us)
+      or was.is_made_by_staff(week, shelf, schedule)
+  }
+}
+
 // A release that's waited for never comes to look backdated, unless the calendar changes.
 pub spec fn Ledger.backdates_no_release(self, was: Ledger, schedule: Schedule) -> Bool {
   @clear_at == was.clear_at
@@ -231,6 +255,25 @@ pub fn Ledger.adopt_back_issues(edit self, shelf: Shelf, schedule: Schedule) {
   self = Ledger { ..adopted, next_week, clear_at: @clear_at, notices: @notices }
 }
 
+// Counts each paid episode that the staff have added to a short preview as the oldest due release,
+// unless it was on sale before that. This has to come before `observe`, which makes them known.
+pub fn Ledger.note_staff_releases(edit self, shelf: Shelf, schedule: Schedule) {
+  claim @passes_only_staffs(old self, shelf, schedule)
+
+  for episode in @booked.sold + 1..=shelf.episodes.size {
+    invariant @passes_only_staffs(old self, shelf, schedule)
+
+    before = Progress { ..@booked, sold: episode - 1 }
+    if before.after_release(schedule.calendar) != (Progress { ..@booked, sold: episode }) { return }
+    some(some(since)) = shelf.paid_since.get(episode - 1) else continue
+    release = @awaited_release(schedule) else return
+    if release.at <= min(since, shelf.as_of) {
+      @next_week = release.week + 1
+      @notices.note_booking(release.at)
+    }
+  }
+}
+
 fn merge(remembered: Access, seen: Access) -> Access {
   if remembered is :paid(a) and seen is :paid(b) { :paid(max(a, b)) } else { :free }
 }
@@ -274,6 +317,12 @@ fn Ledger.is_over(self, series: Calendar) -> Bool {
 
 fn Ledger.is_backdated(self, release: Release) -> Bool {
   @clear_at is some(clear_at) and release.at < clear_at
+}
+
+// Returns the next release, leaving out one that an edit has put in the past.
+fn Ledger.awaited_release(self, schedule: Schedule) -> Release? {
+  release = try schedule.next_release(@next_week)
+  if @is_backdated(release) { schedule.next_release(release.week + 1) } else { release }
 }
 
 // Moves past the weeks and days with no release as they go by, so that they can't look like missed

@@ -1480,6 +1480,33 @@ test "a launch of a whole preview by hand is one release" {
   })
 }
 
+test "a day that an edit has put in the past isn't a release for the staff to make" {
+  with_moth(9, () => {
+    expect once_at(friday(0) - 48h) == CommandResult {}
+    calendar = calendar_text().replace("friday", "monday").replace(`"preview": 2`, `"preview": 4`)
+    write_file("comics/series/moth.json", calendar)
+    (sold_at, letters) = each((friday(0) - 47h, "FPPPP"), (friday(0) + 73h, "FPPP"))
+    sell_by_hand(sold_at)
+    expect once_at(friday(0) + 74h).exit_code == 0 and Peers.letters() == letters
+  })
+}
+
+test "an episode that the staff add past the last one doesn't cost that week's freeing" {
+  with_moth(3, () => {
+    set_long_preview(`, "last_episode": 3`)
+    sell_by_hand(friday(0) + 10m)
+    expect once_at(friday(0) + 15m).exit_code == 0 and Peers.letters() == "FFPP"
+  })
+}
+
+test "the staff's launch is the release, even if it comes during the keeper's own downloads" {
+  with_launch(() => {
+    for episode in 1..=2 { upload(episode) }
+    Peers.midway = Midway { panel: "moth/1/b.png", after: each(0, 1), change: :add_episode }
+    expect once_at(friday(0) + 1m).exit_code == 0 and Peers.letters() == "P" and Peers.told() == []
+  })
+}
+
 test "an episode that the staff sell while the keeper is down is a release, unless it's early" {
   with_launch(() => {
     (sold_at, back, letters) = each(

@@ -46,6 +46,10 @@ fn Listed.access(self) -> Access {
   }
 }
 
+fn Listed.paid_since(self) -> Moment? {
+  if self is :paid(paid) { paid.paid_since } else { none }
+}
+
 fn Listing.shelf(self, now: Moment) -> Shelf {
   // Each episode is read under its own number, and a promise runs its full length from the sale.
   claim if succeeds {
@@ -55,6 +59,12 @@ fn Listing.shelf(self, now: Moment) -> Shelf {
         :paid(paid) => result.episodes.get(paid.number - 1) is some(:paid(until))
           and until == paid.paid_since + 24h * paid.paid_days
       }
+    }
+  }
+
+  claim if succeeds {
+    every listed in @episodes {
+      result.paid_since.get(listed.number() - 1) is some(since) and since == listed.paid_since()
     }
   }
 
@@ -76,7 +86,11 @@ fn Listing.shelf(self, now: Moment) -> Shelf {
     }
   }
 
-  Shelf { as_of: @now, episodes: in_order.map(listed => listed.access()) }
+  Shelf {
+    as_of: @now,
+    episodes: in_order.map(listed => listed.access()),
+    paid_since: in_order.map(listed => listed.paid_since()),
+  }
 }
 
 pub fn Storefront.shelf(self, series: Str) -> Shelf {
