@@ -1384,8 +1384,8 @@ fn once_with_edit(moment: Moment, episode: Int, nth: Int, make_edit: fn()) -> Co
   CommandResult { exit_code, stderr: keeper.stderr() }
 }
 
-fn set_notices_with(old_text: Str, new_text: Str) {
-  set_notices()
+fn set_notices_with(old_text: Str, new_text: Str, more_fields: Str = "") {
+  set_notices(more_fields)
   calendar = read_file("comics/series/moth.json") else panic("moth has a calendar")
   write_file("comics/series/moth.json", calendar.replace(old_text, new_text))
 }
@@ -1440,9 +1440,7 @@ test "a calendar that's given a mistake during the downloads holds the release u
 
 // ## Releases that the staff make
 
-fn set_launch(day: Str = "friday") {
-  set_notices_with(`"friday"`, "\"{day}\", \"starts\": \"2027-03-05\"")
-}
+fn set_launch(day: Str) { set_day(day, `, "starts": "2027-03-05"`) }
 
 // Runs a story in which "moth" starts on 5 March, and has no episodes and no uploads. The keeper
 // has met it on Tuesday 2 March.
@@ -1519,6 +1517,53 @@ test "an episode that the staff sell while the keeper is down is a release, unle
     for episode in 2..=4 { upload(episode) }
     sell_by_hand(sold_at)
     expect once_at(back).exit_code == 0 and Peers.letters() == letters
+  })
+}
+
+// ## Changes of day
+
+fn set_day(day: Str, more_fields: Str = "") { set_notices_with("friday", day, more_fields) }
+
+fn sunday(week: Int) -> Moment { friday(week) + 48h }
+
+const first_friday_off = `, "breaks": [{"from": "2027-03-05", "to": "2027-03-05"}]`
+
+test "a series whose day is corrected before its launch is launched that week" {
+  with_launch("monday", () => {
+    upload(1)
+    expect once_at(friday(0) - 48h) == CommandResult {}
+    set_launch("friday")
+    expect once_at(friday(0) - 1m) == CommandResult {}
+    expect once_at(friday(0)).exit_code == 0 and Peers.letters() == "P"
+  })
+}
+
+test "a week whose release a break cancelled has one on a later day" {
+  with_notices(9, () => {
+    set_notices(first_friday_off)
+    expect once_at(friday(0) + 1h).exit_code == 0
+    set_day("sunday", first_friday_off)
+    expect once_at(sunday(0) - 1m).exit_code == 0 and Peers.letters() == "FPPP"
+    expect once_at(sunday(0)).exit_code == 0 and Peers.letters() == "FFPPP"
+    expect Peers.announced() == ["moth 2"]
+  })
+}
+
+test "a week whose release was made or given up has none on a later day" {
+  with_notices(4, () => {
+    fate = each("made", "late", "afresh")
+    if fate == "made" { upload(5) }
+    wait_until(friday(0) + 25h)
+    expect (if fate == "afresh" { afresh() } else { once() }).exit_code == 0
+    letters = Peers.letters()
+
+    for episode in 5..=6 { upload(episode) }
+    set_day("sunday")
+    for moment in [sunday(0) - 1m, sunday(0), sunday(1) - 1m] {
+      expect once_at(moment).exit_code == 0 and Peers.letters() == letters
+    }
+
+    expect once_at(sunday(1)).exit_code == 0 and Peers.letters().size == letters.size + 1
   })
 }
 
