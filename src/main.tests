@@ -2294,6 +2294,20 @@ test "whenever the staff sell into a preview of any length, the series matches t
   compare_with_model(if is_ahead { 20 } else { 3 }, true, story)
 }
 
+// Here the days are close together, so that several changes fall in one week.
+test "however its day is changed, and whatever became of that week, the series matches the model" (
+  is_ahead: Bool,
+  turns: [(Weekday, NoneOrFew, NoneOrFew); 6],
+) {
+  var story = List<(Change, Gap)>()
+  for (day, other, gap) in turns {
+    others: List<Change> = [:power_cut, :skip_next_release, :start_afresh(0, 0), :upload(1)]
+    story.extend([(others[other], gap), (:set_day(day), gap)])
+  }
+
+  compare_with_model(if is_ahead { 12 } else { 3 }, true, story)
+}
+
 test "a story with several fresh starts matches the model" {
   compare_with_model(20, each(false, true), [
     (:start_afresh(0, 0), 22),

@@ -21,6 +21,7 @@ pub data Model {
   ],
   releases_owed: Int = 0,
   last_turn: Int = -3,      // the latest release day that has come, even if it was a day off
+  last_used: Int = -3,      // the latest whose release was made or given up
   due_to_be_free: Int = 1,  // how many episodes have had their release as free ones
   back_issues: List<Int> = [1],
   announced: Int = 1,  // each episode up to this one has been announced, or is a back issue
@@ -53,7 +54,7 @@ pub fn Model.next_release_day(self) -> Int {
 
 fn Model.is_release_day(self) -> Bool { @last_turn == @today and not @days_off.has(@today) }
 
-// A week has one turn, which is used up once the series' day has come.
+// A week has one turn, which is taken once the series' day has come.
 fn Model.take_turn(edit self) {
   monday = @today - @today % 7
   if @last_turn >= monday or monday + @weekday > @today { return }
@@ -77,6 +78,10 @@ pub fn Model.set_weekday(edit self, weekday: Int) {
     _ = @release_days.pop()
   }
 
+  // A week that has had no release gets its turn back, if the new day is still to come.
+  monday = @today - @today % 7
+  if @last_turn >= monday and @last_used < monday and monday + weekday > @today { @last_turn -= 7 }
+
   @weekday = weekday
   @take_turn()
 }
@@ -87,9 +92,12 @@ pub fn Model.sell(edit self) {
 
 fn Model.has_ended(self) -> Bool { @last_episode is some(last) and @episodes.size >= last }
 
+fn Model.oldest_owed(self) -> Int { @release_days[@release_days.size - @releases_owed] }
+
 // The staff are about to sell an episode. In a preview that's too short, that makes a release.
 pub fn Model.count_staff_sale(edit self) {
   if @releases_owed == 0 or @has_ended() or @episodes.size - @due_to_be_free >= @preview { return }
+  @last_used = @oldest_owed()
   @releases_owed -= 1
   @move_to_tell = none
   @moves_heard = 0
@@ -130,6 +138,7 @@ fn Model.release(edit self) -> Bool {
 
   @due_to_be_free += passed.size
   @back_issues.extend(passed)
+  @last_used = @oldest_owed()
   @moves_heard = 0
   @break_heard = none
   true
@@ -139,6 +148,7 @@ fn Model.release(edit self) -> Bool {
 pub fn Model.start_afresh(edit self, freed_in_stop: [Int]) {
   is_over = @has_ended() and @due_to_be_free == @episodes.size
   if @releases_owed > 0 and not is_over {
+    @last_used = @release_days[@release_days.size - 1]
     @move_to_tell = none
     @break_heard = none
   }
@@ -167,6 +177,7 @@ pub fn Model.visit(edit self) {
   // Of the releases that wait for an upload, only today's is under 24 hours late.
   kept = min(@releases_owed, if @is_release_day() { 1 } else { 0 })
   if kept < @releases_owed {
+    @last_used = @release_days[@release_days.size - 1 - kept]
     @break_heard = none
     if kept == 0 { @move_to_tell = @release_days.last() }
   }
