@@ -37,6 +37,12 @@
   empty, if episode 1 is free when it's first listed.
 - A series has at most one release in each week from Monday to Sunday, even if its day is changed.
   If it's changed to a day that the keeper has already seen go by, that week has no release.
+- After a change of day or time, the current week has a release if the new time is still to come, is
+  outside the breaks and not before `starts`, and that week's release hasn't been made, begun or
+  given up. A release that a break cancelled doesn't count as given up.
+- If the new time has come and gone since the last visit, the change counts as made before it.
+- In the week when the keeper takes a new series, its release counts as made if an episode has been
+  paid since that release's time or later.
 - While the preview is too short, a release sells an episode and frees none. While it's too long, or
   once the last episode is on sale, a release frees one and sells none.
 - A paid episode that the staff add to a preview that's too short makes the oldest due release that

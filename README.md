@@ -99,6 +99,10 @@ ANNOUNCE_TOKEN as bearer tokens, so they have to be https or on the same machine
   `starts` or `preview`, is too late for that release after the first of those reads. `last_episode`
   and `paid_days` are too late after the second. The keeper then only saves its record before it
   asks for the sale, and can't call that request back, however long the storefront takes over it.
+- **A change of day can be seen too late.** If a week with no release is given a new time, and the
+  keeper only sees that afterward, the release is made if the visit before was in an earlier quarter
+  of an hour, and the series wasn't over. To know that, it saves such a series' record every quarter
+  of an hour for the rest of the week.
 - **A break that's deleted while the keeper is down isn't remembered.** Its weeks look missed, so an
   upload is sold for each of them at once. End a break by giving it a `to`.
 - **A disk that fails during `afresh` can leave it done.** A save that fails is undone. If that
@@ -165,9 +169,8 @@ only a visit or `afresh` can save a record. These are proved of every visit:
 - **Skipped releases.** A visit only skips a release if it found an upload missing or faulty, the
   series has nothing left to sell or free, an edit has moved the release to a day that's gone by, an
   empty series has just been given its back issues, or the staff have just added an episode to a
-  short preview that's been paid since that release's time or later. But a week is used up once the
-  series' day has passed, even with no release, so changing to a later day of that week gives it
-  none.
+  short preview that's been paid since that release's time or later. A week that has been skipped
+  only comes back for a time that's still to come, or after the last visit that the record has.
 - **Nothing is left half done.** After a visit that reports no problem, no release is due, and
   nothing that was seen free is paid. Each release that has begun has been made and announced, as
   far as promises allow. Such a visit may still have given up weeks for a late upload, which is
@@ -204,7 +207,9 @@ of generated changes:
 - which failures make an upload late, its 24 hours of grace, and how far the later dates then move
 - a release time that a clock change skips
 - that an episode which the staff add does make its release, and no more than one
-- that a change of day never sets off a release for a day that's gone by
+- that a change of day never sets off a release for a day that's gone by, that it gives one to a
+  week that has had none, and that it gives none to a week that the staff released or that was given
+  up
 - that the log names the episodes that were passed over, once
 - that `afresh` gives up no release that's still to come, the time that it logs, which episodes it
   makes back issues, what it does to notices, and that a failed save is undone

@@ -53,6 +53,8 @@ fn Calendar.date_in(self, week: Week) -> time.Date? {
   time.Date.from_day_number(try time.DayNumber.of(week * 7 + first_monday + Int(@day)))
 }
 
+pub fn Schedule.week_at(self, moment: Moment) -> Week { week_of(@local.to_local(moment).date) }
+
 // Returns the first listed break that cancels the series' day in this week.
 pub fn Calendar.break_in(self, week: Week) -> Break? {
   date = try @date_in(week)
@@ -78,6 +80,9 @@ fn Schedule.time_on(self, date: time.Date) -> Moment {
     :ambiguous(first, second) | :skipped(first, second) => max(first, second)
   }
 }
+
+// Returns the series' time in this week, even if that's in a break.
+pub fn Schedule.usual_time(self, week: Week) -> Moment? { @time_on(try @calendar.date_in(week)) }
 
 // The series has started by its day in this week, and that day isn't in any break.
 pub spec fn Calendar.has_release(self, week: Week) -> Bool {
@@ -123,6 +128,8 @@ pub fn Schedule.next_release(self, from: Week) -> Release? {
 
 // Returns the last release that's in the week `from` or a later one, and before the week `until`.
 pub fn Schedule.last_release(self, from: Week, until: Week) -> Release? {
+  claim if result is some(release) { from <= release.week < until }
+
   var last: Release? = none, week = from
   while @next_release(week) is some(release) and release.week < until {
     last = release
@@ -137,7 +144,7 @@ pub fn Schedule.first_week_after(self, moment: Moment) -> Week {
   claim not @is_due(result, moment)
 
   // A clock change can push Sunday's release into Monday, so this begins a week early.
-  var week = week_of(@local.to_local(moment).date) - 1
+  var week = @week_at(moment) - 1
   while @calendar.date_in(week) is some(date) and @time_on(date) <= moment { week += 1 }
   week
 }

@@ -360,6 +360,21 @@ pub fn Keeper.tend(self, series: Str) -> Outcome {
       }
   }
 
+  // A week that has been passed over only comes back for a time that no visit has seen go by.
+  claim before Folder.save_ledger(_, _, record) {
+    is_new_series()
+      or last Storefront.shelf(_, series) returned shelf
+        and last Folder.calendar(_, series) returned written
+        and any was: Ledger {
+          is_saved(was)
+            and record.reopens_only_unseen(
+              was,
+              Schedule { calendar: written, local: @local },
+              shelf.as_of,
+            )
+        }
+  }
+
   // If a visit reports no problem, it has left nothing undone.
   claim if succeeds and result.problems.is_empty() {
     last Storefront.shelf(_, series) returned shelf
@@ -465,6 +480,7 @@ pub fn Keeper.tend(self, series: Str) -> Outcome {
     // An editor may have changed the calendar during the last step, or its downloads.
     visit.schedule.calendar = @folder.calendar(series)
     visit.ledger.adopt_back_issues(shelf, visit.schedule)
+    visit.ledger.reopen_week(visit.schedule, shelf.as_of)
     visit.ledger.note_staff_releases(shelf, visit.schedule)
     visit.ledger.observe(shelf)
     visit.ledger.cancel_sale_past_end(visit.schedule.calendar)

@@ -9,6 +9,9 @@ import ./calendar { Calendar, Release, Schedule, Week }
 // How late an upload may be, and still go out in its own week.
 const grace = 24h
 
+// The time of a visit is only kept to within this, so that most visits have nothing to save.
+const visit_rounding = 15m
+
 pub type Access = paid(until: Moment) | free
 
 // A series as the storefront showed it at `as_of`, by its own clock. Episode 1 comes first.
@@ -40,6 +43,9 @@ pub type Ledger {
   // this, an edit has put it there since.
   pub readonly clear_at: Moment? = none,
   pub readonly notices: Notices = Notices {},
+  pub readonly used_week: Week? = none,  // the latest whose release was made, begun or given up
+  // If this week has been passed over with no release, every visit so far was before this time.
+  pub readonly unseen_from: Moment? = none,
 }
   // A second sale is never booked until the storefront has shown the first.
   claim @episodes.size <= @booked.sold <= @episodes.size + 1
@@ -49,12 +55,27 @@ pub type Ledger {
 
 pub Ledger is Json { is_saved = true }
 
-// No week or announcement comes again, no free episode is forgotten, and no promise gets shorter.
+// No used week or announcement comes again, no free episode is forgotten, and no promise gets
+// shorter.
 pub spec fn keeps_history(was: Ledger, now: Ledger) -> Bool {
-  was.next_week <= now.next_week
+  (if was.used_week is some(week) { now.has_used(min(week, was.next_week - 1)) })
     and was.announced <= now.announced
     and (every episode in now.owed_earlier { not was.is_settled(episode) })
     and covers(now.episodes, was.episodes)
+}
+
+// This week or a later one has had its release, so it can't be given another.
+spec fn Ledger.has_used(self, week: Week) -> Bool {
+  week < @next_week and @used_week is some(used) and week <= used
+}
+
+// This has gone back on no week that `was` had passed, except the latest, and then only for a time
+// that no visit has seen go by.
+pub spec fn Ledger.reopens_only_unseen(self, was: Ledger, schedule: Schedule, now: Moment) -> Bool {
+  @next_week >= was.next_week
+    or @next_week == was.next_week - 1
+      and schedule.usual_time(@next_week) is some(at)
+      and (at > now or was.unseen_from is some(unseen_from) and at >= unseen_from)
 }
 
 pub spec fn covers(remembered: [Access], seen: [Access]) -> Bool {
@@ -93,7 +114,9 @@ pub spec fn Ledger.owes_no_sale_past_end(self, series: Calendar) -> Bool {
 // Since `was`, this has booked the release of its latest week, as that goes at `now`.
 pub spec fn Ledger.books_one(self, was: Ledger, schedule: Schedule, now: Moment) -> Bool {
   start = was.past_back_issues(was.booked, @next_week - 1, schedule, now)
-  @next_week > was.next_week and @booked == start.after_release(schedule.calendar)
+  @next_week > was.next_week
+    and @has_used(@next_week - 1)
+    and @booked == start.after_release(schedule.calendar)
 }
 
 // Since `was`, this has settled just the episodes that the release of its latest week passes over.
@@ -230,11 +253,18 @@ pub fn Progress.after_release(self, series: Calendar) -> Progress {
 pub fn Ledger.adopt(shelf: Shelf, schedule: Schedule) -> Ledger {
   sold = shelf.episodes.size
   freed = shelf.episodes.find_where(access => access is :paid(_)) else sold
+  next_week = schedule.first_week_after(shelf.as_of)
+
+  // A sale since the last release time shows that someone else has made that week's release.
+  made = schedule.last_release(next_week - 1, next_week)
+  is_made =
+    made is some(release) and shelf.paid_since.any(since => since is some(at) and at >= release.at)
   Ledger {
-    next_week: schedule.first_week_after(shelf.as_of),
+    next_week,
     booked: Progress { sold, freed },
     episodes: shelf.episodes,
     announced: freed,
+    used_week: if is_made { next_week - 1 } else { none },
   }
 }
 
@@ -252,7 +282,26 @@ pub fn Ledger.adopt_back_issues(edit self, shelf: Shelf, schedule: Schedule) {
   if not @lacks_back_issues(shelf) { return }
   adopted = Ledger.adopt(shelf, schedule)
   next_week = max(@next_week, adopted.next_week)
-  self = Ledger { ..adopted, next_week, clear_at: @clear_at, notices: @notices }
+  is_used = adopted.used_week == next_week - 1
+  used_week = if is_used { adopted.used_week } else { @used_week }
+  self = Ledger { ..adopted, next_week, clear_at: @clear_at, notices: @notices, used_week }
+}
+
+// Goes back to a week that was passed over with no release, if an edit has since given it a later
+// time. One that has come and gone between two visits is taken to have been edited beforehand.
+pub fn Ledger.reopen_week(edit self, schedule: Schedule, now: Moment) {
+  claim @reopens_only_unseen(old self, schedule, now) and @next_week <= old @next_week
+
+  week = @next_week - 1
+  at = schedule.usual_time(week) else return
+  is_unseen = at > now or @unseen_from is some(unseen_from) and at >= unseen_from
+  if is_unseen and @is_unused(week, schedule) { @next_week = week }
+}
+
+fn Ledger.is_unused(self, week: Week, schedule: Schedule) -> Bool {
+  // A ledger that was saved without `used_week` still has that release's time.
+  used = @used_week else @notices.last_due.map(due => schedule.week_at(due))
+  if used is some(latest) { latest < week } else { true }
 }
 
 // Counts each paid episode that the staff have added to a short preview as the oldest due release,
@@ -269,6 +318,7 @@ pub fn Ledger.note_staff_releases(edit self, shelf: Shelf, schedule: Schedule) {
     release = @awaited_release(schedule) else return
     if release.at <= min(since, shelf.as_of) {
       @next_week = release.week + 1
+      @used_week = release.week
       @notices.note_booking(release.at)
     }
   }
@@ -342,12 +392,17 @@ pub fn Ledger.pass_idle_time(edit self, schedule: Schedule, now: Moment) {
   today = schedule.local.start_of_day(schedule.local.to_local(now).date)
   is_behind = schedule.next_release(@next_week) is some(next) and next.at < today
   if not is_behind { @clear_at = today }
+
+  week = schedule.week_at(now)
+  is_idle = week < @next_week and @is_unused(week, schedule) and not @is_over(schedule.calendar)
+  @unseen_from = if is_idle { now.round_down(visit_rounding) + visit_rounding } else { none }
 }
 
 // Gives up the weeks that an upload has missed by more than the grace period.
 pub fn Ledger.postpone(edit self, schedule: Schedule, now: Moment) {
   resumed = max(@next_week, schedule.first_week_after(now - grace))
   if schedule.last_release(@next_week, resumed) is some(lost) {
+    @used_week = lost.week
     @notices.note_move(lost.at, schedule.calendar)
   }
 
@@ -361,6 +416,7 @@ pub fn Ledger.start_afresh(edit self, shelf: Shelf, schedule: Schedule) {
   claim @loses_no_announcement(old self) and covers(@episodes, shelf.episodes)
 
   known = @episodes
+  @reopen_week(schedule, shelf.as_of)
   @observe(shelf)
   @give_up_missed(schedule, shelf.as_of)
   @resume_freeing(known)
@@ -383,6 +439,7 @@ fn Ledger.give_up_missed(edit self, schedule: Schedule, now: Moment) {
     if release.at > now { return }
     @notices.note_giving_up(release.at)
     @next_week = release.week + 1
+    @used_week = release.week
   }
 }
 
@@ -498,6 +555,7 @@ pub fn Ledger.book(edit self, week: Week, schedule: Schedule, now: Moment) -> Ba
   start = @past_back_issues(@booked, week, schedule, now)
   @booked = start.after_release(schedule.calendar)
   @next_week = week + 1
+  @used_week = week
   @notices.note_booking(schedule.next_release(week)?.at)
   if start.freed == freed { return none }
 

@@ -1549,6 +1549,71 @@ test "a week whose release a break cancelled has one on a later day" {
   })
 }
 
+test "a new day has a release unless a visit had seen its time go by before the change" {
+  with_launch("monday", () => {
+    upload(1)
+    (last_visit, back, letters) = each((-48h, 50h, "P"), (-1m, 1m, "P"), (0m, 1m, ""), (3h, 3h, ""))
+    expect once_at(friday(0) + last_visit) == CommandResult {}
+    set_launch("friday")
+    expect once_at(friday(0) + back + 1s).exit_code == 0 and Peers.letters() == letters
+  })
+}
+
+test "a new day that's in a break, or before the start, has no release" {
+  with_launch("monday", () => {
+    upload(1)
+    (day, more_fields) = each(("thursday", ""), ("friday", first_friday_off))
+    set_day(day, `, "starts": "2027-03-05"` + more_fields)
+    for since in [-48h, 0h, 48h] { expect once_at(friday(0) + since) == CommandResult {} }
+    expect once_at(friday(1)).exit_code == 0 and Peers.letters() == "P"
+  })
+}
+
+test "a cancelled release isn't made if its break is deleted later that day" {
+  with_notices(9, () => {
+    set_notices(first_friday_off)
+    expect once_at(friday(0)).exit_code == 0
+    set_notices()
+    expect once_at(friday(0) + 1m) == CommandResult {} and Peers.letters() == "FPPP"
+  })
+}
+
+test "a week that the staff released before the keeper met the series has none on a later day" {
+  with_services(() => {
+    is_made = each(true, false)
+    stock_moth(1, 2)
+    sell_by_hand(friday(if is_made { 0 } else { -1 }))
+    set_notices()
+    upload(5)
+    expect once_at(friday(0) + 1h) == CommandResult {}
+    set_day("sunday")
+    expect once_at(sunday(0)).exit_code == 0
+    expect Peers.letters() == if is_made { "FPPP" } else { "FFPPP" }
+  })
+}
+
+test "a state file without `used_week` still says whether this week has had its release" {
+  with_notices(9, () => {
+    is_made = each(true, false)
+    if not is_made { set_notices(first_friday_off) }
+    expect once_at(friday(0) + 1h).exit_code == 0
+    saved = state_of() else panic("the keeper has met moth")
+    write_file("comics/state/moth.json", saved.cut_text(`,"used_week"`).0 + "\}")
+    expect state_of() != saved
+
+    set_day("sunday")
+    for moment in [sunday(0) - 1h, sunday(0)] { expect once_at(moment).exit_code == 0 }
+    expect Peers.letters() == "FFPPP"
+  })
+}
+
+test "a week with no release doesn't have its record saved at every visit" {
+  with_launch("monday", () => {
+    before = state_of()
+    expect once_at(friday(0) - 72h + 14m) == CommandResult {} and state_of() == before
+  })
+}
+
 test "a week whose release was made or given up has none on a later day" {
   with_notices(4, () => {
     fate = each("made", "late", "afresh")
