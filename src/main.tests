@@ -1845,6 +1845,44 @@ test "of the owed freeings that were made in the stop, only one can have been th
   })
 }
 
+// Runs a story in which a catch-up has released episodes 5 to 7, which wait for their promises. A
+// visit has seen the staff free these, and the series has been started afresh on 9 May.
+fn with_owed_afresh(freed: [Int], story: fn()) {
+  with_notices(20, () => {
+    expect once_at(friday(5)).exit_code == 0 and Peers.letters() == "FFFFPPPPPP"
+    for episode in freed { Peers.set_free(episode, true) }
+    expect once_at(friday(5) + 1h) == CommandResult {}
+    expect afresh_at(friday(9) + 42h) == resumes_at(friday(10))
+    story()
+  })
+}
+
+test "announcements that wait behind a paid episode are still owed after starting afresh" {
+  with_owed_afresh([6, 7], () => {
+    if each(false, true) { expect afresh() == resumes_at(friday(10)) }
+    expect once() == CommandResult {}
+    expect release(10) == CommandResult {
+      stderr: """
+        moth: episode 5 is free
+        moth: episode 5 is announced
+        moth: episode 6 is announced
+        moth: episode 7 is announced
+
+        """,
+    }
+
+    expect release(11) == CommandResult {
+      stderr: """
+        moth: episode 11 is on sale
+        moth: episode 8 is free
+        moth: episode 8 is announced
+        moth: readers are told that episode 11 is on sale
+
+        """,
+    }
+  })
+}
+
 test "an episode that was freed by hand before the stop, or out of order, keeps its turn" {
   with_long_preview(1, 3, () => {
     (before, during, announced) = each<(Int?, Int?, List<Text>)>(
