@@ -411,6 +411,17 @@ pub fn Keeper.tend(self, series: Str) -> Outcome {
         }
   }
 
+  // An announcement that's owed stays owed until the announcer has accepted it.
+  claim before Folder.save_ledger(_, _, record) {
+    is_new_series() or any was: Ledger {
+      is_saved(was) and every episode: Int {
+        if was.owes_announcement(episode) and not record.owes_announcement(episode) {
+          last Announcer.announce(_, _, accepted) returned _ and accepted == episode
+        }
+      }
+    }
+  }
+
   // A notice is only sent while they're on, and is true by the latest calendar and list.
   claim before Announcer.notify(_, name, notice) {
     name == series

@@ -92,6 +92,11 @@ pub spec fn Ledger.is_settled(self, episode: Int) -> Bool {
   episode <= @announced and not @owed_earlier.has(episode)
 }
 
+// This episode has been released and seen free, and readers haven't been told of it.
+pub spec fn Ledger.owes_announcement(self, episode: Int) -> Bool {
+  @was_free(episode) and (@announced < episode <= @booked.freed or @owed_earlier.has(episode))
+}
+
 // This episode has been released, and is the first that isn't settled.
 pub spec fn Ledger.is_next_to_announce(self, episode: Int) -> Bool {
   episode <= @booked.freed
@@ -205,12 +210,12 @@ pub spec fn Ledger.has_none_to_make_up(self, was: Ledger, schedule: Schedule, no
     and if schedule.next_release(@next_week) is some(next) { next.at > now }
 }
 
-// Readers are still to hear of each episode that `was` had seen free and had released, and no
-// episode that has always been paid has become a back issue.
+// Each announcement that `was` owed is still owed, and no episode that has always been paid has
+// become a back issue.
 pub spec fn Ledger.loses_no_announcement(self, was: Ledger) -> Bool {
   every episode in 1..=@episodes.size {
-    is_owed = was.was_free(episode) and episode <= was.booked.freed
-    if (is_owed or not @was_free(episode)) and @is_settled(episode) { was.is_settled(episode) }
+    (if was.owes_announcement(episode) { @owes_announcement(episode) })
+      and if not @was_free(episode) and @is_settled(episode) { was.is_settled(episode) }
   }
 }
 
