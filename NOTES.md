@@ -1,13 +1,7 @@
 # Notes
 
 ## Open questions
-- **After `afresh`, is an episode that the staff freed before the stop a back issue?** A new series
-  would have it so, but the ticket only names those freed during the stop. So by rule 4 it keeps its
-  turn, and is announced then. If a later episode has become a back issue, that turn is gone, and
-  it's a back issue too.
-- **Should `afresh` drop an announcement or an `on_sale` that was owed before the stop?** The keeper
-  says no, since neither makes up a release, and rule 4 asks for the announcement. So readers can
-  get them weeks late, at the first visit.
+None.
 
 ## Rules that must always hold
 1. Episodes go on sale in number order, and become free in number order.
@@ -30,6 +24,7 @@
 11. Once I've started a series afresh, none of its missed releases is made up.
 12. `afresh` changes no other series, and if it fails it changes nothing.
 13. A sale that I call off while its panels are downloading isn't made.
+14. Starting afresh never loses an announcement that was owed.
 
 ## Other rules
 - The keeper takes a new series as the storefront has it, and begins at its next release time. It
@@ -67,6 +62,11 @@
 - After `afresh`, episodes that the staff freed during the stop are back issues, if they come before
   the oldest paid one. If the keeper's own freeing was next when it stopped, it can't tell who freed
   that episode, and announces it.
+- After `afresh`, an episode that the staff freed before the stop keeps its turn, and is announced
+  then. If a later episode has become a back issue, that turn is gone, and it's a back issue too.
+- An announcement or `on_sale` that was owed before the stop still goes out, even weeks late. An
+  episode that was released and seen free needs no new turn, and is never a back issue. It's
+  announced straight after those before it, and counts as part of the preview until they're released.
 - `afresh` forgets no free episode, promise, used week or notice that was given, and doesn't start
   the count of moves again. An episode that has been free doesn't count as the oldest paid one.
 - A release that `afresh` gives up ends a run of breaks, and drops a `moved` that was still owed.

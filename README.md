@@ -53,7 +53,7 @@ now, and logs its next release time, or that it has none.
     moth: started afresh, and its next release is at 2027-04-02T18:00:00Z
 
 It sells, frees and sends nothing, and the published calendar follows when the keeper starts.
-Promises are kept, and an episode that the keeper had freed is still announced. It exits with 1 if
+Promises are kept, and an episode that was released and seen free is still announced. It exits with 1 if
 the series would be held or its record can't be saved, and with 2 if NAME isn't one of the folder's
 series or a keeper is running.
 
@@ -182,9 +182,9 @@ These are proved of `afresh`:
 - Once it succeeds, the saved record has no release due and no sale owed. It owes no freeing either,
   unless a later episode had already been announced or counted as a back issue.
 - Like a visit, it forgets nothing that's listed under "The record".
-- It never makes a back issue of an episode that hasn't been free, or of one that the keeper had
-  released and seen free but not yet announced. That doesn't prove that the announcement goes out.
-  If an earlier episode is still paid, it waits for a new turn, and a release can then pass over it.
+- It never makes a back issue of an episode that hasn't been free. An episode that had been released
+  and seen free stays owed its announcement, and no visit drops that until the announcer has
+  accepted it. If an earlier episode is still paid, it waits for that one's new turn.
 
 The proofs are about the calendar, the record and the storefront's lists as the keeper read them.
 They can't cover what changes between a read and the next call, or what the services do with a

@@ -32,7 +32,7 @@ pub fn coming_events(ledger: Ledger, schedule: Schedule, now: Moment) -> List<Ev
     forecast.add_sales(next.sold, at, schedule)
     if next.freed > start.freed { forecast.add_free(next.freed, at, ledger) }
 
-    progress = next
+    progress = ledger.past_owed(next)
     week = release.week + 1
     if release.at > now { releases += 1 }
   }

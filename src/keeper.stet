@@ -579,7 +579,8 @@ fn Visit.save(edit self, folder: Folder) {
   @saved = @ledger
   if @passed_over.take() is some(run) {
     episodes: LogLine = "episodes {run.first} to {run.last}"
-    log(@series, "{episodes} are free already, so they're passed over as back issues")
+    except: LogLine = if run.owed.is_empty() { "" } else { ", except for {run.owed}" }
+    log(@series, "{episodes} are free already, so they're passed over as back issues{except}")
   }
 }
 

@@ -37,7 +37,8 @@ pub type Ledger {
   // The episodes up to this one have been announced or are back issues, except for `owed_earlier`.
   pub readonly announced: Size,
   // The announcements that were still owed when a release passed over later episodes, or the series
-  // was started afresh.
+  // was started afresh. One that's past `booked.freed` waits for those before it, but needs no
+  // turn.
   pub readonly owed_earlier: List<Int> = [],
   // The start of the latest day that began with no release owed. If the calendar has one before
   // this, an edit has put it there since.
@@ -50,7 +51,10 @@ pub type Ledger {
   // A second sale is never booked until the storefront has shown the first.
   claim @episodes.size <= @booked.sold <= @episodes.size + 1
   claim @announced <= @booked.freed <= @episodes.size
-  claim every episode in @owed_earlier { 1 <= episode <= @announced }
+  claim every episode in @owed_earlier {
+    1 <= episode and (episode <= @announced or @episodes.get(episode - 1) is some(:free))
+  }
+
   claim every method { keeps_history(old self, self) }
 
 pub Ledger is Json { is_saved = true }
@@ -121,14 +125,15 @@ pub spec fn Ledger.books_one(self, was: Ledger, schedule: Schedule, now: Moment)
   start = was.past_back_issues(was.booked, @next_week - 1, schedule, now)
   @next_week > was.next_week
     and @has_used(@next_week - 1)
-    and @booked == start.after_release(schedule.calendar)
+    and @booked == was.past_owed(start.after_release(schedule.calendar))
 }
 
 // Since `was`, this has settled just the episodes that the release of its latest week passes over.
 pub spec fn Ledger.settles_back_issues(self, was: Ledger, schedule: Schedule, now: Moment) -> Bool {
   start = was.past_back_issues(was.booked, @next_week - 1, schedule, now)
   every episode: Int {
-    @is_settled(episode) == (was.is_settled(episode) or was.booked.freed < episode <= start.freed)
+    is_passed_over = was.booked.freed < episode <= start.freed and not was.owed_earlier.has(episode)
+    @is_settled(episode) == (was.is_settled(episode) or is_passed_over)
   }
 }
 
@@ -453,10 +458,9 @@ fn Ledger.give_up_missed(edit self, schedule: Schedule, now: Moment) {
 fn Ledger.resume_freeing(edit self, known: [Access]) {
   claim every episode in old @announced + 1..=@booked.freed { @was_free(episode) }
   claim every episode in 1..=@episodes.size {
-    is_owed = known.get(episode - 1) is some(:free) and episode <= old @booked.freed
-    if (is_owed or not @was_free(episode)) and @is_settled(episode) {
-      (old self).is_settled(episode)
-    }
+    is_owed = known.get(episode - 1) is some(:free) and (old self).owes_announcement(episode)
+    (if is_owed { @owed_earlier.has(episode) })
+      and if not @was_free(episode) and @is_settled(episode) { (old self).is_settled(episode) }
   }
 
   claim @episodes == old @episodes and @booked.sold == old @booked.sold
@@ -470,7 +474,11 @@ fn Ledger.resume_freeing(edit self, known: [Access]) {
 
   // Episodes that a release has passed over can't be given their turns again.
   freed = max(freed, @announced)
-  for episode in @announced + 1..=min(freed, @booked.freed) { @owed_earlier.push(episode) }
+  for episode in @announced + 1..=@booked.freed {
+    if episode <= freed or known.get(episode - 1) is some(:free) {
+      @owed_earlier.push_unique(episode)
+    }
+  }
 
   // The keeper may have freed the oldest paid one itself, just as it stopped.
   oldest_paid = known.find_where(access => access is :paid(_))
@@ -480,6 +488,19 @@ fn Ledger.resume_freeing(edit self, known: [Access]) {
 
   @booked.freed = freed
   @announced = freed
+  @booked = @past_owed(@booked)
+}
+
+// Goes on past the episodes that were released, and seen free, before the series was started
+// afresh.
+pub fn Ledger.past_owed(self, from: Progress) -> Progress {
+  claim result.sold == from.sold and result.freed >= from.freed
+  claim every episode in from.freed + 1..=result.freed { @owed_earlier.has(episode) }
+  claim not @owed_earlier.has(result.freed + 1)
+
+  var freed = from.freed
+  while @owed_earlier.has(freed + 1) { freed += 1 }
+  Progress { ..from, freed }
 }
 
 // Returns where this week's release goes ahead from, if the earlier ones have got as far as `from`.
@@ -523,13 +544,14 @@ pub proof fn never_stalls(ledger: Ledger, weeks: (Week, Week), schedule: Schedul
   require if schedule.calendar.last_episode is some(last) { ledger.booked.sold < last }
   require if schedule.next_release(weeks.0 + 1) is some(later) { later.at > now }
   claim if ledger.next_progress(weeks.0, schedule, now) returns first
-      and ledger.past_back_issues(first, weeks.1, schedule, now) returns start
+      and ledger.past_owed(first) returns between
+      and ledger.past_back_issues(between, weeks.1, schedule, now) returns start
       and start.after_release(schedule.calendar) returns second {
-    ledger.sells_or_frees(ledger.booked, first) or ledger.sells_or_frees(first, second)
+    ledger.sells_or_frees(ledger.booked, first) or ledger.sells_or_frees(between, second)
   }
 }
 
-// Returns how far the series will have got, once the next release is made in this week.
+// Returns how far the next release sells and frees, if it's made in this week.
 fn Ledger.next_progress(self, week: Week, schedule: Schedule, now: Moment) -> Progress {
   @past_back_issues(@booked, week, schedule, now).after_release(schedule.calendar)
 }
@@ -548,8 +570,8 @@ pub fn Ledger.next_freed_in_vain(self, week: Week, schedule: Schedule, now: Mome
   if only_frees and @episodes.get(next.freed - 1) is some(:free) { @booked.freed + 1 } else { none }
 }
 
-// The episodes that a release has passed over.
-pub data BackIssues { first: Int, last: Int }
+// The episodes that a release has passed over, and those among them that are still to be announced.
+pub data BackIssues { first: Int, last: Int, owed: List<Int> }
 
 pub fn Ledger.book(edit self, week: Week, schedule: Schedule, now: Moment) -> BackIssues? {
   require week >= @next_week and @booked.sold == @episodes.size
@@ -558,7 +580,7 @@ pub fn Ledger.book(edit self, week: Week, schedule: Schedule, now: Moment) -> Ba
 
   freed = @booked.freed
   start = @past_back_issues(@booked, week, schedule, now)
-  @booked = start.after_release(schedule.calendar)
+  @booked = @past_owed(start.after_release(schedule.calendar))
   @next_week = week + 1
   @used_week = week
   @notices.note_booking(schedule.next_release(week)?.at)
@@ -568,10 +590,14 @@ pub fn Ledger.book(edit self, week: Week, schedule: Schedule, now: Moment) -> Ba
   prove every episode in @announced + 1..=freed { owed[episode - @announced - 1] == episode }
   @owed_earlier += owed
   @announced = start.freed
-  BackIssues { first: freed + 1, last: start.freed }
+  still_owed = @owed_earlier.filter(episode => freed < episode <= start.freed)
+  BackIssues { first: freed + 1, last: start.freed, owed: still_owed }
 }
 
-fn Ledger.first_unsettled(self) -> Int { @owed_earlier.min() else (@announced + 1) }
+fn Ledger.first_unsettled(self) -> Int {
+  next = @announced + 1
+  min(@owed_earlier.min() else next, next)
+}
 
 pub fn Ledger.note_announcement(edit self, episode: Int) {
   require episode == @first_unsettled() and episode <= @booked.freed

@@ -1883,6 +1883,30 @@ test "announcements that wait behind a paid episode are still owed after startin
   })
 }
 
+test "an announcement that's owed takes no turn after starting afresh, as the calendar shows" {
+  with_owed_afresh([6], () => {
+    expect once() == CommandResult {}
+    expect published("html").contains("21 May 2027, 18:00 UTC</td><td>Episode 7</td><td>Free")
+    expect release(10).exit_code == 0 and Peers.announced()[3..] == ["moth 5", "moth 6"]
+    expect release(11).exit_code == 0 and Peers.announced()[5..] == ["moth 7"]
+  })
+}
+
+test "announcements that were owed before the stop go out even if those around them are back issues" {
+  with_owed_afresh([6, 7], () => {
+    for episode in [5, 8] { Peers.set_free(episode, true) }
+    if each(false, true) {
+      expect afresh().exit_code == 0 and release(10).exit_code == 0
+    } else {
+      expect release(10).stderr.starts_with(
+        "moth: episodes 5 to 8 are free already, so they're passed over as back issues, except for [6, 7]"
+      )
+    }
+
+    expect Peers.announced()[3..] == ["moth 6", "moth 7"]
+  })
+}
+
 test "an episode that was freed by hand before the stop, or out of order, keeps its turn" {
   with_long_preview(1, 3, () => {
     (before, during, announced) = each<(Int?, Int?, List<Text>)>(
@@ -2218,6 +2242,7 @@ type Change =
   | sell_in_stop(after: Gap, count: Few)  // by hand, after that many days with no keeper
   | free_newest_by_hand
   | free_oldest_by_hand(count: Few)
+  | free_later_by_hand(past_oldest: Few)
   | add_as_free(count: Few)
   | charge_again
   | power_cut
@@ -2283,6 +2308,10 @@ fn make_change(change: Change, edit plain: Model) {
       oldest = plain.episodes.find_where(issued => not issued.is_free) else break
       plain.episodes[oldest].is_free = true
       Peers.set_free(oldest + 1, true)
+    }
+    :free_later_by_hand(past_oldest) => if plain.paid_episodes().get(past_oldest) is some(episode) {
+      plain.episodes[episode - 1].is_free = true
+      Peers.set_free(episode, true)
     }
     :add_as_free(count) => for _ in 0..count {
       plain.episodes.push(Issued { promised_until: plain.today, is_free: true })
@@ -2422,6 +2451,17 @@ test "a story with several fresh starts matches the model" {
     (:start_afresh(1, 1), 14),
     (:power_cut, 22),
   ])
+}
+
+test "a fresh start matches the model, whatever the staff have freed out of order" (
+  before: [Few; 2],
+  during: NoneOrFew,
+  after: Story,
+) {
+  var story: List<(Change, Gap)> = [(:set_period(30), 22), (:power_cut, 22)]
+  for past_oldest in before { story.push((:free_later_by_hand(past_oldest), 0)) }
+  story.push((:start_afresh(0, during), 22))
+  compare_with_model(20, false, story + after.first_items(4) + [(:power_cut, 22)])
 }
 
 test "a fresh start matches the model if paid episodes are waiting behind back issues" {

@@ -24,6 +24,7 @@ pub data Model {
   last_used: Int = -3,      // the latest whose release was made or given up
   due_to_be_free: Int = 1,  // how many episodes have had their release as free ones
   back_issues: List<Int> = [1],
+  out_of_turn: List<Int> = [],  // released and seen free before a fresh start
   announced: Int = 1,  // each episode up to this one has been announced, or is a back issue
   has_notices: Bool = false,
   refuses_notices: Bool = false,
@@ -137,7 +138,8 @@ fn Model.release(edit self) -> Bool {
   }
 
   @due_to_be_free += passed.size
-  @back_issues.extend(passed)
+  @back_issues.extend(passed.filter(episode => not @out_of_turn.has(episode)))
+  @skip_turns_had()
   @last_used = @oldest_owed()
   @moves_heard = 0
   @break_heard = none
@@ -159,15 +161,26 @@ pub fn Model.start_afresh(edit self, freed_in_stop: [Int]) {
     if not could_be_the_keepers { @back_issues.push(episode) }
     while @due_to_be_free < episode {
       @due_to_be_free += 1
-      @back_issues.push(@due_to_be_free)
+      if not @out_of_turn.has(@due_to_be_free) { @back_issues.push(@due_to_be_free) }
     }
   }
 
   if @episodes.find_where(issued => not issued.is_free) is some(oldest_paid) {
     while @due_to_be_free > oldest_paid and not @back_issues.has(@due_to_be_free) {
+      episode = @due_to_be_free
+      if @episodes[episode - 1].is_free and not freed_in_stop.has(episode) {
+        @out_of_turn.push(episode)
+      }
+
       @due_to_be_free -= 1
     }
   }
+
+  @skip_turns_had()
+}
+
+fn Model.skip_turns_had(edit self) {
+  while @out_of_turn.has(@due_to_be_free + 1) { @due_to_be_free += 1 }
 }
 
 // The keeper runs this evening, a little after the release time.
