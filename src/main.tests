@@ -2641,6 +2641,25 @@ test "a running keeper warns ahead, releases on the second, publishes, and stops
   })
 }
 
+fn has_published_dates(series: Str) -> Bool {
+  entries = json.parse(published("json"))
+  has_dates = entries.at("series").items().any(entry => {
+    entry.at("name").opt_text() == series
+      and entry.at("coming").item(0).at("at").opt_text() is not none
+  })
+
+  has_dates and not published("html").contains("to be confirmed")
+}
+
+test "a keeper that starts with no state publishes a series' dates within 15 seconds" {
+  with_services(() => {
+    add_series("moth")
+    _ = start_keeper(friday(0) - 72h)
+    wait(15s)
+    expect has_published_dates("moth")
+  })
+}
+
 test "a running keeper notices a late upload, a new series, a new break and a change at the storefront" {
   with_moth(3, () => {
     _ = start_keeper(friday(0) + 1h)
