@@ -2642,13 +2642,13 @@ test "a running keeper warns ahead, releases on the second, publishes, and stops
 }
 
 fn has_published_dates(series: Str) -> Bool {
-  entries = json.parse(published("json"))
-  has_dates = entries.at("series").items().any(entry => {
+  calendar = json.parse(published("json"))
+  is_in_json = calendar.at("series").items().any(entry => {
     entry.at("name").opt_text() == series
       and entry.at("coming").item(0).at("at").opt_text() is not none
   })
 
-  has_dates and not published("html").contains("to be confirmed")
+  is_in_json and published("html").contains("id=\"{series}\">Moth</h2>\n<table>")
 }
 
 test "a keeper that starts with no state publishes a series' dates within 15 seconds" {
@@ -2657,6 +2657,37 @@ test "a keeper that starts with no state publishes a series' dates within 15 sec
     _ = start_keeper(friday(0) - 72h)
     wait(15s)
     expect has_published_dates("moth")
+  })
+}
+
+type Second = Int where 0 <= it <= 70
+
+// Each series has a time when its calendar is added, and one when the storefront first has it.
+test "whenever a series is first visited, its dates are published within ten seconds" (
+  arrivals: [(Second, Second); 3],
+  store_delay: NoneOrFew,
+) {
+  with_services(() => {
+    add_series("moth")
+    set_peer("store", :slow(1s * store_delay))
+    _ = start_keeper(friday(0) - 72h)
+    var first_visits = Map<Text, Int>()
+    for second in 0..150 {
+      for i, (added, stocked) in arrivals {
+        series = "owl{i}"
+        if second == added { write_file("comics/series/{series}.json", calendar_text()) }
+        if second == stocked { Peers.shelves[series] = [] }
+        if state_of(series) is not none and not first_visits.has(series) {
+          first_visits[series] = second
+        }
+
+        if first_visits.get(series) == second - 9 { expect has_published_dates(series) }
+      }
+
+      wait(1s)
+    }
+
+    expect first_visits.size == 3
   })
 }
 
