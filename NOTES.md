@@ -114,6 +114,7 @@ None.
 - `run` tries a series with a problem again after 10 seconds, slowing to every five minutes.
 - The published calendar has the next 12 releases as they will really go, and supposes that uploads
   will be in time. It gives no episode titles, and no time for a change that's overdue.
+- `run` publishes a series' dates within ten seconds of the end of its first visit.
 - Only one keeper can use a folder at a time. Its lock is on state/, so stop it before replacing
   that.
 - Notices go after everything else that a visit can do, in the order `on_sale`, `late`, `moved`,

@@ -9,10 +9,10 @@ can also give readers notice of sales, delays and breaks.
     keeper afresh FOLDER NAME    # gives up a series' missed releases
 
 `run` does three things at once: it visits each series every minute and at each release, checks the
-panels of the next day's releases every hour, and updates the calendar every minute. All commands
-log to standard error. `once` exits with 1 if it reported a problem, and each exits with 2 if it
-can't start. If you use `once` from cron, run it every few minutes, since a promise can end just
-after a release. NOTES.md has the finer rules.
+panels of the next day's releases every hour, and updates the calendar every minute and just after a
+series' first visit. All commands log to standard error. `once` exits with 1 if it reported a
+problem, and each exits with 2 if it can't start. If you use `once` from cron, run it every few
+minutes, since a promise can end just after a release. NOTES.md has the finer rules.
 
 ## Try it
 This releases an episode after 20 seconds, against stand-in services, and writes

@@ -31,3 +31,12 @@ test "a series with a problem is still visited when its next change is due" {
   roster.end_visit("moth", 0s, false, 3s)
   expect roster.first_due() == ("moth", 3s)
 }
+
+test "a series' visits are news until one of them has gone well" {
+  var roster = Roster.new()
+  roster.enroll(["moth"], 0s)
+  for (is_ok, is_news) in [(false, true), (true, true), (true, false), (false, false)] {
+    roster.end_visit("moth", 0s, is_ok, none)
+    expect roster.take_news() == is_news and not roster.take_news()
+  }
+}

@@ -11,6 +11,9 @@ const checks_at_once = 4
 
 const check_interval = 1h
 
+// The calendar is written no more often than this, however many new series are being visited.
+const publishing_pause = 5s
+
 // A shutdown makes every call fail, which isn't worth reporting.
 fn report(subject: Str, problems: [LogLine]) {
   if tasks.is_canceled() { return }
@@ -70,7 +73,7 @@ pub fn start_afresh(keeper: Keeper, series: Str) -> Bool {
   true
 }
 
-shared port Turns = Roster { enroll, first_due, start_visit, end_visit }
+shared port Turns = Roster { enroll, first_due, start_visit, end_visit, take_news }
 
 const roster_changed = tasks.Notify.new()
 
@@ -81,7 +84,7 @@ pub fn run_forever(keeper: Keeper) {
     _ = tasks.all(
       () => repeat_every(poll_interval, () => enroll_series(keeper, start)),
       () => visit_in_turn(keeper, start),
-      () => repeat_every(poll_interval, () => { _ = write_calendar(keeper) }),
+      () => keep_published(keeper),
       () => repeat_every(check_interval, () => {
         _ = check_ahead(keeper, keeper.folder.series_names())
       }),
@@ -93,6 +96,15 @@ fn repeat_every<E: Shown>(interval: Duration, job: fn() fails E) {
   loop {
     job() catch e { report("keeper", ["{e}"]) }
     if tasks.sleep(interval) is not :woke { return }
+  }
+}
+
+// Writes the calendar every minute, and sooner once a new series has dates.
+fn keep_published(keeper: Keeper) {
+  while not tasks.is_canceled() {
+    _ = write_calendar(keeper)
+    if tasks.sleep(publishing_pause) is not :woke { return }
+    _ = roster_changed.wait_until(poll_interval - publishing_pause, () => Turns.take_news())
   }
 }
 
