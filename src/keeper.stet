@@ -205,9 +205,11 @@ spec fn has_checked_for(series: Str, notice: Notice) -> Bool {
   }
 }
 
-spec fn drops_only_staffs(record: Ledger, was: Ledger, shelf: Shelf, schedule: Schedule) -> Bool {
-  record.drops_no_release(was, schedule, shelf.as_of) or any between: Ledger {
-    between.passes_only_staffs(was, shelf, schedule) and record.passes_no_release(between, schedule)
+spec fn keeps_owed(record: Ledger, was: Ledger) -> Bool {
+  every episode: Int {
+    if was.owes_announcement(episode) and not record.owes_announcement(episode) {
+      last Announcer.announce(_, _, accepted) returned _ and accepted == episode
+    }
   }
 }
 
@@ -344,7 +346,7 @@ pub fn Keeper.tend(self, series: Str) -> Outcome {
         and last Folder.calendar(_, series) returned written
         and any was: Ledger {
           is_saved(was)
-            and (was.lacks_back_issues(shelf) or drops_only_staffs(record, was, shelf, Schedule {
+            and (was.lacks_back_issues(shelf) or record.drops_only_staffs(was, shelf, Schedule {
               calendar: written,
               local: @local,
             }))
@@ -413,13 +415,7 @@ pub fn Keeper.tend(self, series: Str) -> Outcome {
 
   // An announcement that's owed stays owed until the announcer has accepted it.
   claim before Folder.save_ledger(_, _, record) {
-    is_new_series() or any was: Ledger {
-      is_saved(was) and every episode: Int {
-        if was.owes_announcement(episode) and not record.owes_announcement(episode) {
-          last Announcer.announce(_, _, accepted) returned _ and accepted == episode
-        }
-      }
-    }
+    is_new_series() or any was: Ledger { is_saved(was) and keeps_owed(record, was) }
   }
 
   // A notice is only sent while they're on, and is true by the latest calendar and list.
@@ -490,13 +486,7 @@ pub fn Keeper.tend(self, series: Str) -> Outcome {
 
     // An editor may have changed the calendar during the last step, or its downloads.
     visit.schedule.calendar = @folder.calendar(series)
-    visit.ledger.adopt_back_issues(shelf, visit.schedule)
-    visit.ledger.reopen_week(visit.schedule, shelf.as_of)
-    visit.ledger.note_staff_releases(shelf, visit.schedule)
-    visit.ledger.observe(shelf)
-    visit.ledger.cancel_sale_past_end(visit.schedule.calendar)
-    visit.ledger.pass_idle_time(visit.schedule, shelf.as_of)
-    visit.ledger.review_notices(visit.schedule, shelf.as_of)
+    visit.ledger.take_in(shelf, visit.schedule)
     visit.save(@folder)
 
     steps = visit.ledger.steps(shelf, visit.schedule)
@@ -505,12 +495,21 @@ pub fn Keeper.tend(self, series: Str) -> Outcome {
       else visit.notice_steps(shelf).first_where(each => not visit.attempts.has(each.gist()))
       else return visit.outcome(shelf)
 
+    spec was = visit.ledger
+    prove is_saved(was) and not was.lacks_back_issues(shelf)
     if needs_panels(step) and step != checked {
       // Panels can take minutes, so the step is only taken if the next list and calendar allow it.
       checked = if visit.check(self, step, shelf.as_of) { step } else { none }
     } else {
       checked = none
       visit.attempt(self, step, shelf.as_of)
+    }
+
+    prove visit.ledger.books_only_due(was, shelf, visit.schedule)
+    prove settles_rightly(visit.ledger, was, visit.schedule, shelf.as_of)
+    prove keeps_owed(visit.ledger, was)
+    prove if visit.ledger.booked.sold > was.booked.sold {
+      has_calendar_for_sale(series, visit.ledger.booked.sold)
     }
 
     // What the step did to the ledger is saved now, in case the storefront can't be read again.
@@ -599,6 +598,9 @@ fn needs_panels(step: Step) -> Bool {
 // Fetches the panels of the episode that this step is about, and returns true if it can go ahead.
 fn Visit.check(edit self, keeper: Keeper, step: Step, now: Moment) -> Bool {
   claim keeps_history(old @ledger, @ledger) and @ledger.episodes == old @ledger.episodes
+  claim @ledger.booked == old @ledger.booked and @ledger.next_week >= old @ledger.next_week
+  claim @ledger.announced == old @ledger.announced
+    and @ledger.owed_earlier == old @ledger.owed_earlier
 
   // The upload may have come while the steps since its release was tried were being taken.
   if step is :notify(:late(_, awaited)) {
@@ -634,6 +636,10 @@ fn Visit.attempt(edit self, keeper: Keeper, step: Step, now: Moment) {
     or step is :book(week, _)
       and @ledger.next_week == week + 1
       and @ledger.books_one(old @ledger, @schedule, now)
+      and @ledger.booked.sold
+        == ((old @ledger).next_for_sale(week, @schedule, now) else old @ledger.booked.sold)
+  claim settles_rightly(@ledger, old @ledger, @schedule, now)
+  claim keeps_owed(@ledger, old @ledger)
 
   earlier = @ledger.notices
   @ledger.note_request(step, @schedule)

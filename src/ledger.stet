@@ -137,14 +137,17 @@ pub spec fn Ledger.settles_back_issues(self, was: Ledger, schedule: Schedule, no
   }
 }
 
-// Since `was`, this has booked no release, or else one that's due and whose week hasn't been used.
 // An episode that the storefront's staff sold by hand needs no release, and a sale is only called
 // off if it's past the last episode.
-pub spec fn Ledger.books_only_due(self, was: Ledger, shelf: Shelf, schedule: Schedule) -> Bool {
-  books_none = @booked.freed == was.booked.freed
+spec fn Ledger.books_none(self, was: Ledger, shelf: Shelf, schedule: Schedule) -> Bool {
+  @booked.freed == was.booked.freed
     and @booked.sold <= max(was.booked.sold, shelf.episodes.size)
     and (@booked.sold >= was.booked.sold or not was.owes_no_sale_past_end(schedule.calendar))
-  books_none
+}
+
+// Since `was`, this has booked no release, or else one that's due and whose week hasn't been used.
+pub spec fn Ledger.books_only_due(self, was: Ledger, shelf: Shelf, schedule: Schedule) -> Bool {
+  @books_none(was, shelf, schedule)
     or @books_one(was, schedule, shelf.as_of) and schedule.is_due(@next_week - 1, shelf.as_of)
 }
 
@@ -160,7 +163,7 @@ pub spec fn Ledger.passes_no_release(self, was: Ledger, schedule: Schedule) -> B
 
 // If this has gone past the release that `was` waited for, it has booked that one and stopped
 // there.
-pub spec fn Ledger.drops_no_release(self, was: Ledger, schedule: Schedule, now: Moment) -> Bool {
+spec fn Ledger.drops_no_release(self, was: Ledger, schedule: Schedule, now: Moment) -> Bool {
   @passes_no_release(was, schedule)
     or schedule.next_release(was.next_week)?.week == @next_week - 1
       and @books_one(was, schedule, now)
@@ -178,11 +181,20 @@ spec fn Ledger.is_made_by_staff(self, week: Week, shelf: Shelf, schedule: Schedu
 }
 
 // Each release that this has gone past since `was` has been made by the staff, or was backdated.
-pub spec fn Ledger.passes_only_staffs(self, was: Ledger, shelf: Shelf, schedule: Schedule) -> Bool {
+spec fn Ledger.passes_only_staffs(self, was: Ledger, shelf: Shelf, schedule: Schedule) -> Bool {
   @clear_at == was.clear_at and every week in was.next_week..@next_week {
     not schedule.calendar.has_release(week)
       or was.clear_at is some(clear_at) and schedule.is_due(week, clear_at - 1us)
       or was.is_made_by_staff(week, shelf, schedule)
+  }
+}
+
+// The only releases that this has dropped since `was` are those that the staff have made.
+pub spec fn Ledger.drops_only_staffs(self, was: Ledger, shelf: Shelf, schedule: Schedule) -> Bool {
+  @drops_no_release(was, schedule, shelf.as_of) or any between: Ledger {
+    between.next_week >= was.next_week - 1
+      and between.passes_only_staffs(was, shelf, schedule)
+      and @passes_no_release(between, schedule)
   }
 }
 
@@ -258,6 +270,37 @@ pub fn Progress.after_release(self, series: Calendar) -> Progress {
   }
 }
 
+// Brings this up to date with a new list and calendar, before any step is chosen.
+pub fn Ledger.take_in(edit self, shelf: Shelf, schedule: Schedule) {
+  claim covers(@episodes, shelf.episodes) and @owes_no_sale_past_end(schedule.calendar)
+  claim @backdates_no_release(old self, schedule)
+  claim @reopens_only_unseen(old self, schedule, shelf.as_of)
+  claim every episode: Int {
+    if (old self).owes_announcement(episode) { @owes_announcement(episode) }
+  }
+
+  claim if (old self).lacks_back_issues(shelf) {
+    @owes_nothing(shelf)
+  } else {
+    @books_none(old self, shelf, schedule)
+      and @announced == old @announced
+      and @owed_earlier == old @owed_earlier
+      and @drops_only_staffs(old self, shelf, schedule)
+  }
+
+  spec was = self
+  @adopt_back_issues(shelf, schedule)
+  @reopen_week(schedule, shelf.as_of)
+  @note_staff_releases(shelf, schedule)
+  @observe(shelf)
+  @cancel_sale_past_end(schedule.calendar)
+  spec between = self
+  prove was.lacks_back_issues(shelf) or between.passes_only_staffs(was, shelf, schedule)
+  @pass_idle_time(schedule, shelf.as_of)
+  @review_notices(schedule, shelf.as_of)
+  prove @passes_no_release(between, schedule)
+}
+
 // Takes over a series as the storefront has it. No earlier release or announcement counts as
 // missed.
 pub fn Ledger.adopt(shelf: Shelf, schedule: Schedule) -> Ledger {
@@ -299,7 +342,7 @@ pub fn Ledger.adopt_back_issues(edit self, shelf: Shelf, schedule: Schedule) {
 
 // Goes back to a week that was passed over with no release, if an edit has since given it a later
 // time. One that has come and gone between two visits is taken to have been edited beforehand.
-pub fn Ledger.reopen_week(edit self, schedule: Schedule, now: Moment) {
+fn Ledger.reopen_week(edit self, schedule: Schedule, now: Moment) {
   claim @reopens_only_unseen(old self, schedule, now) and @next_week <= old @next_week
 
   week = @next_week - 1
@@ -316,7 +359,7 @@ fn Ledger.is_unused(self, week: Week, schedule: Schedule) -> Bool {
 
 // Counts each paid episode that the staff have added to a short preview as the oldest due release,
 // unless it was on sale before that. This has to come before `observe`, which makes them known.
-pub fn Ledger.note_staff_releases(edit self, shelf: Shelf, schedule: Schedule) {
+fn Ledger.note_staff_releases(edit self, shelf: Shelf, schedule: Schedule) {
   claim @passes_only_staffs(old self, shelf, schedule)
 
   for episode in @booked.sold + 1..=shelf.episodes.size {
@@ -456,6 +499,7 @@ fn Ledger.give_up_missed(edit self, schedule: Schedule, now: Moment) {
 // Calls off the freeings that are owed, and makes back issues of what the staff freed in the stop.
 // `known` is the episodes as the keeper saw them before it.
 fn Ledger.resume_freeing(edit self, known: [Access]) {
+  proved require covers(@episodes, known)
   claim every episode in old @announced + 1..=@booked.freed { @was_free(episode) }
   claim every episode in 1..=@episodes.size {
     is_owed = known.get(episode - 1) is some(:free) and (old self).owes_announcement(episode)
