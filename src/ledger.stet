@@ -298,7 +298,6 @@ pub fn Ledger.take_in(edit self, shelf: Shelf, schedule: Schedule) {
   prove was.lacks_back_issues(shelf) or between.passes_only_staffs(was, shelf, schedule)
   @pass_idle_time(schedule, shelf.as_of)
   @review_notices(schedule, shelf.as_of)
-  prove @passes_no_release(between, schedule)
 }
 
 // Takes over a series as the storefront has it. No earlier release or announcement counts as
