@@ -2530,6 +2530,18 @@ test "whatever fails, readers get each of a catch-up's notices once" {
   })
 }
 
+test "whatever fails, the staff's launch counts once, and the release after it is made once" {
+  set_time_limit(120s)
+  with_launch(() => {
+    for episode in 2..=4 { upload(episode) }
+    sell_by_hand(friday(0) + 10m)
+    wait_until(friday(1) + 18h)
+    _ = simulate(() => once())
+    expect once_at(friday(1) + 72h).exit_code == 0
+    expect Peers.letters() == "PP" and Peers.told() == [on_sale(2)]
+  })
+}
+
 test "whatever fails, readers hear once that a release is late" {
   with_notices(4, () => {
     wait_until(friday(0) + 2h)
