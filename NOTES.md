@@ -1,7 +1,10 @@
 # Notes
 
 ## Open questions
-None.
+- **What if a new day's time comes and goes before the keeper sees the change?** It can't tell when
+  the edit was made. It takes it as made just after the last visit, so that week has its release.
+- **Does an episode that the staff add past `last_episode` make a release?** The keeper says no,
+  even if fewer than `preview` are paid, since that week's release is a freeing.
 
 ## Rules that must always hold
 1. Episodes go on sale in number order, and become free in number order.
@@ -35,7 +38,6 @@ None.
 - After a change of day or time, the current week has a release if the new time is still to come, is
   outside the breaks and not before `starts`, and that week's release hasn't been made, begun or
   given up. A release that a break cancelled doesn't count as given up.
-- If the new time has come and gone since the last visit, the change counts as made before it.
 - In the week when the keeper takes a new series, its release counts as made if an episode has been
   paid since that release's time or later.
 - While the preview is too short, a release sells an episode and frees none. While it's too long, or
@@ -43,7 +45,7 @@ None.
 - A paid episode that the staff add to a preview that's too short makes the oldest due release that
   hasn't begun, if its `paid_since` isn't before that release's time. The keeper sells, frees and
   sends nothing more for that release. Several are taken in number order, and each makes at most
-  one. An episode past `last_episode` makes none. Any other only counts as part of the preview.
+  one. Any other that they add only counts as part of the preview.
 - Beginning a release, and each sale, go by the calendar as it is after that episode's panels have
   arrived. If it can't be read then, or before any other step, the series is held.
 - A release that has begun is finished, unless `last_episode` is then set before the episode that it
@@ -66,7 +68,8 @@ None.
   then. If a later episode has become a back issue, that turn is gone, and it's a back issue too.
 - An announcement or `on_sale` that was owed before the stop still goes out, even weeks late. An
   episode that was released and seen free needs no new turn, and is never a back issue. It's
-  announced straight after those before it, and counts as part of the preview until they're released.
+  announced straight after those before it, and counts as part of the preview until they're
+  released.
 - `afresh` forgets no free episode, promise, used week or notice that was given, and doesn't start
   the count of moves again. An episode that has been free doesn't count as the oldest paid one.
 - A release that `afresh` gives up ends a run of breaks, and drops a `moved` that was still owed.
@@ -95,7 +98,8 @@ None.
   it are both free already, it passes over them and all the free episodes that directly follow. Then
   it goes ahead as usual from there. A missed release passes over nothing if a later one is due.
 - Episodes that are passed over count as back issues, so they're never announced. The log names them
-  once, and that isn't a problem. An announcement that was already owed still goes out.
+  once, and that isn't a problem. An announcement that was already owed still goes out, even for one
+  of them.
 - Any other episode that's freed by hand stays free, and is announced on the day that it was due. It
   counts as part of the preview until then.
 - The keeper warns in the day before a release that will sell and free nothing. That includes one

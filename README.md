@@ -170,7 +170,7 @@ only a visit or `afresh` can save a record. These are proved of every visit:
   series has nothing left to sell or free, an edit has moved the release to a day that's gone by, an
   empty series has just been given its back issues, or the staff have just added an episode to a
   short preview that's been paid since that release's time or later. A week that has been skipped
-  only comes back for a time that's still to come, or after the last visit that the record has.
+  only comes back for a time that's still to come, or is after the last visit that the record has.
 - **Nothing is left half done.** After a visit that reports no problem, no release is due, and
   nothing that was seen free is paid. Each release that has begun has been made and announced, as
   far as promises allow. Such a visit may still have given up weeks for a late upload, which is
@@ -208,8 +208,8 @@ of generated changes:
 - a release time that a clock change skips
 - that an episode which the staff add does make its release, and no more than one
 - that a change of day never sets off a release for a day that's gone by, that it gives one to a
-  week that has had none, and that it gives none to a week that the staff released or that was given
-  up
+  week that has had none, and that it gives none to a week that the staff released, that was given
+  up, or whose release is in a record with no `used_week`, as earlier keepers saved it
 - that the log names the episodes that were passed over, once
 - that `afresh` gives up no release that's still to come, the time that it logs, which episodes it
   makes back issues, what it does to notices, and that a failed save is undone
@@ -217,7 +217,8 @@ of generated changes:
 
 A script also runs the built program through a release of 220 series, of 1,000 episodes each.
 Twenty of them pass over their back issues, and 200 give notice of the sale and of a break. One is
-then started afresh, with ten years of missed releases.
+then started afresh, with ten years of missed releases. slow/shared_link.py, which takes 12 minutes
+and is run by hand, releases 16 series over a link of 2 MB a second.
 
 Some things are checked at run time, and a series is held if they fail. The record's consistency is
 checked whenever it's read from state/. Each list from the storefront is checked for gaps and
