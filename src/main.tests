@@ -44,7 +44,7 @@ fn once_at(moment: Moment) -> CommandResult {
   once()
 }
 
-fn with_services(beside: concurrent fn() = scenarios.no_service, story: fn()) {
+pub fn with_services(beside: concurrent fn() = scenarios.no_service, story: fn()) {
   variables: [Str] = [
     "STORE_URL={peer_address("store")}",
     "STORE_TOKEN=staff-token",
@@ -67,87 +67,6 @@ fn with_moth(uploaded: Int, story: fn()) {
 
 // ## Releases
 
-test "a release sells one episode and frees one, at its time and only once" {
-  with_moth(6, () => {
-    expect once_at(friday(0) - 1m) == CommandResult {} and Peers.letters() == "FPP"
-    expect once_at(friday(0)) == CommandResult {
-      stderr: """
-        moth: episode 4 is on sale
-        moth: episode 2 is free
-        moth: episode 2 is announced
-
-        """,
-    }
-
-    expect once_at(friday(1) - 1m) == CommandResult {} and Peers.letters() == "FFPP"
-  })
-}
-
-test "missed releases are made up, but what's sold then stays paid for its whole period" {
-  with_moth(8, () => {
-    back = friday(3) + 48h
-    expect once_at(back).exit_code == 0 and Peers.letters() == "FFFPPPP"
-    expect once_at(friday(4)).exit_code == 0 and Peers.letters() == "FFFPPPPP"
-    expect once_at(back + 24h * 14 - 1m).exit_code == 0 and Peers.letters() == "FFFPPPPP"
-    expect once_at(back + 24h * 14 + 1m).exit_code == 0 and Peers.letters() == "FFFFFFPP"
-  })
-}
-
-test "a shorter period in the calendar doesn't apply to what's already on sale" {
-  with_moth(5, () => {
-    write_file(
-      "comics/series/moth.json",
-      calendar_text().replace("14", "1").replace("friday", "tuesday"),
-    )
-    expect once_at(friday(0) - 1h).exit_code == 0 and Peers.letters() == "FPPP"
-    expect once_at(friday(0)).exit_code == 0 and Peers.letters() == "FFPP"
-  })
-}
-
-test "a sale promises the calendar's period, and is freed no sooner and no later" {
-  with_moth(9, () => {
-    days = each(15, 20, 30)
-    write_file("comics/series/moth.json", calendar_text().replace("14", "{days}"))
-    expect once_at(friday(0)).exit_code == 0 and Peers.stocked(4).paid_days == days
-
-    // The next sale has a period of its own, which changes nothing for this one.
-    write_file("comics/series/moth.json", calendar_text().replace("14", "3"))
-    expect once_at(friday(1)).exit_code == 0 and Peers.stocked(5).paid_days == 3
-
-    end = Peers.stocked(4).paid_since + 24h * days
-    expect once_at(end - 2s).exit_code == 0 and Peers.letters().starts_with("FFFP")
-    expect once_at(end).exit_code == 0 and Peers.letters().starts_with("FFFF")
-  })
-}
-
-test "an upload that's a few hours late still goes out that week" {
-  with_moth(3, () => {
-    message = "moth: can't start the release that's due: episode 4 hasn't been uploaded\n"
-    expect once_at(friday(0)) == CommandResult { exit_code: 1, stderr: message }
-    expect Peers.letters() == "FPP"
-    upload(4)
-    expect once_at(friday(0) + 5h).exit_code == 0 and Peers.letters() == "FFPP"
-  })
-}
-
-test "an upload that's over a day late moves every later release by a week" {
-  with_moth(3, () => {
-    expect once_at(friday(0) + 25h).stderr.contains("later dates have moved")
-    for episode in 4..=6 { upload(episode) }
-    expect once_at(friday(1) - 1m) == CommandResult {} and Peers.letters() == "FPP"
-    expect once_at(friday(1)).exit_code == 0 and Peers.letters() == "FFPP"
-  })
-}
-
-test "a break isn't made up afterward, even if it's taken out of the calendar" {
-  with_moth(8, () => {
-    set_calendar(`, "breaks": [{"from": "2027-03-01", "to": "2027-03-14"}]`)
-    expect once_at(friday(1) + 1h) == CommandResult {} and Peers.letters() == "FPP"
-    set_calendar("")
-    expect once_at(friday(2)).exit_code == 0 and Peers.letters() == "FFPP"
-  })
-}
-
 test "a change to a day that has gone by this week releases nothing until that day comes again" {
   with_moth(6, () => {
     (breaks, next_monday) =
@@ -169,21 +88,6 @@ test "a change to an earlier time on the release day still releases that day" {
 
     // Episode 2 is promised until 18:00.
     expect once().exit_code == 0 and Peers.letters() == "FPPP"
-  })
-}
-
-test "a new series waits for its start, and fills its preview before anything is free" {
-  with_moth(3, () => {
-    set_calendar(`, "breaks": [{"from": "2027-03-01"}]`)
-    Peers.shelves["owl"] = []
-    write_file("comics/series/owl.json", calendar_text(`, "starts": "2027-03-12"`))
-    for episode in 1..=3 { upload(episode, "owl") }
-    for week, letters in ["", "P", "PP", "FPP"] {
-      expect once_at(friday(week) + 1m * week).exit_code == 0 and Peers.letters("owl") == letters
-    }
-
-    expect Peers.announced() == ["owl 1"]
-    expect published("html").contains("until further notice") and Peers.letters("moth") == "FPP"
   })
 }
 
@@ -284,49 +188,6 @@ test "a series goes the same way whether its back issues or its calendar came fi
     expect Peers.letters("owl") == Peers.letters("wren")
     expect Peers.announced().filter_map(each => copy try each.strip_prefix("owl"))
       == Peers.announced().filter_map(each => copy try each.strip_prefix("wren"))
-  })
-}
-
-test "after the last episode the rest become free, and a sequel has no releases to make up" {
-  with_moth(3, () => {
-    set_calendar(`, "last_episode": 3`)
-    for week, letters in ["FFP", "FFF", "FFF"] {
-      expect once_at(friday(week)).exit_code == 0 and Peers.letters() == letters
-    }
-
-    for episode in 4..=6 { upload(episode) }
-    set_calendar("")
-    expect once_at(friday(3)).exit_code == 0 and Peers.letters() == "FFFP"
-  })
-}
-
-test "a sale that hasn't gone through is called off if the series ends before that episode" {
-  with_moth(4, () => {
-    Peers.ignores_writes = true
-    expect once_at(friday(0)).exit_code == 1
-    Peers.ignores_writes = false
-
-    set_calendar(`, "last_episode": 3`)
-    if each(false, true) { remove_file("comics/uploads/moth/4.json") }
-    expect once().exit_code == 0 and Peers.letters() == "FFP"
-    expect once_at(friday(1)).exit_code == 0 and Peers.letters() == "FFF"
-
-    // If the series goes on after all, that episode has a release of its own.
-    upload(4)
-    set_calendar("")
-    expect once_at(friday(2) - 1m).exit_code == 0 and Peers.letters() == "FFF"
-    expect once_at(friday(2)).exit_code == 0 and Peers.letters() == "FFFP"
-  })
-}
-
-test "a last episode whose sale keeps failing is reported, even if nothing else is left to free" {
-  with_owl("FF", () => {
-    write_file("comics/series/owl.json", calendar_text(`, "last_episode": 3`))
-    upload(3, "owl")
-    Peers.ignores_writes = true
-    expect once_at(friday(0)).exit_code == 1
-    run = once_at(friday(1) - 2h)
-    expect run.exit_code == 1 and run.stderr.contains("can't put episode 3 on sale")
   })
 }
 

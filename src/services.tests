@@ -20,7 +20,7 @@ pub type StaffChange =
   | add_episode
   | mend_panels
 
-// A change to "moth" that's made as this panel is served, once it has been served `after` times.
+// A change to a panel's series that's made as it's served, once it has been served `after` times.
 pub data Midway { panel: Text, after: Int = 0, change: StaffChange }
 
 // How the announcer treats a notice.
@@ -133,15 +133,16 @@ fn Services.change_midway(edit self, served: Str) {
   }
 
   @midway = none
+  series = served.cut('/').0
   match midway.change {
-    :set_period(episode, paid_days) => @set_period(episode, paid_days)
-    :charge_again(episode) => @set_free(episode, false)
+    :set_period(episode, paid_days) => @set_period(episode, paid_days, series)
+    :charge_again(episode) => @set_free(episode, false, series)
     :keep_paywall => @keeps_paywall = true
     :show_teaser(panels) => @teaser = panels
     :add_panel => @panel_count += 1
     :mend_panels => @bad_panels.clear()
-    :free_by_hand(episode) => @set_free(episode, true)
-    :add_episode => @stock(Stocked { paid_since: @latest, paid_days: 21 })
+    :free_by_hand(episode) => @set_free(episode, true, series)
+    :add_episode => @stock(Stocked { paid_since: @latest, paid_days: 21 }, series)
   }
 }
 
@@ -252,24 +253,24 @@ pub fn Services.letters(self, series: Str = "moth") -> Text {
   shelf.map(stocked => if stocked.is_free { "F" } else { "P" }).join("")
 }
 
-pub fn Services.stocked(self, episode: Int) -> Stocked {
-  shelf = @shelves.get("moth") else panic("there's no such series")
+pub fn Services.stocked(self, episode: Int, series: Str = "moth") -> Stocked {
+  shelf = @shelves.get(series) else panic("there's no such series")
   shelf[episode - 1]
 }
 
 // Changes an episode as the storefront's staff might.
-pub fn Services.set_free(edit self, episode: Int, is_free: Bool) {
-  edit shelf = @shelves.get("moth") else panic("there's no such series")
+pub fn Services.set_free(edit self, episode: Int, is_free: Bool, series: Str = "moth") {
+  edit shelf = @shelves.get(series) else panic("there's no such series")
   shelf[episode - 1].is_free = is_free
   if is_free { shelf[episode - 1].was_free = true }
 }
 
-pub fn Services.set_period(edit self, episode: Int, paid_days: Int) {
-  edit shelf = @shelves.get("moth") else panic("there's no such series")
+pub fn Services.set_period(edit self, episode: Int, paid_days: Int, series: Str = "moth") {
+  edit shelf = @shelves.get(series) else panic("there's no such series")
   shelf[episode - 1].paid_days = paid_days
 }
 
-pub fn Services.stock(edit self, episode: Stocked) {
-  edit shelf = @shelves.get("moth") else panic("there's no such series")
+pub fn Services.stock(edit self, episode: Stocked, series: Str = "moth") {
+  edit shelf = @shelves.get(series) else panic("there's no such series")
   shelf.push(episode)
 }
