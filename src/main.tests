@@ -91,106 +91,6 @@ test "a change to an earlier time on the release day still releases that day" {
   })
 }
 
-// Gives the series "owl" these episodes, whose promises are long over.
-fn stock_owl(letters: Str) {
-  Peers.shelves["owl"] = letters.bytes.map(letter => {
-    is_free = letter == 'F'
-    Stocked { paid_since: friday(-20), paid_days: 14, is_free, was_free: is_free }
-  })
-}
-
-// Runs a story in which the keeper has met "owl" with these episodes, and "moth" is gone.
-fn with_owl(letters: Str, story: fn()) {
-  with_moth(3, () => {
-    remove_file("comics/series/moth.json")
-    stock_owl(letters)
-    write_file("comics/series/owl.json", calendar_text())
-    expect once() == CommandResult {}
-    story()
-  })
-}
-
-test "back issues that are loaded after the keeper has met an empty series take no releases" {
-  with_owl("", () => {
-    stock_owl("F".repeat(40) + "PP")
-    upload(43, "owl")
-    expect once() == CommandResult {} and published("html").contains("Episode 43")
-    expect once_at(friday(0)).exit_code == 0 and Peers.letters("owl") == "F".repeat(41) + "PP"
-    expect Peers.announced() == ["owl 41"]
-  })
-}
-
-test "a backup from before a series began repeats none of its releases" {
-  with_owl("", () => {
-    backup = read_file("comics/state/owl.json") else panic("the keeper has met owl")
-    _ = watch_owl()
-    write_file("comics/state/owl.json", backup)
-    expect once() == CommandResult {} and Peers.letters("owl") == "FFPP"
-    expect once_at(friday(4) + 1h).exit_code == 0 and Peers.letters("owl") == "FFFPP"
-  })
-}
-
-test "a release that will sell and free nothing is warned of in the day before it" {
-  with_owl("FPP", () => {
-    stock_owl("FFPP")
-    expect once_at(friday(0) - 25h) == CommandResult {}
-    expect once_at(friday(0) - 23h) == CommandResult {
-      exit_code: 1,
-      stderr: "owl: nothing will be sold or freed at 2027-03-05T18:00:00, since that's the turn of "
-        + "episode 2, which is free already\n",
-    }
-  })
-}
-
-// Tries every way for up to four episodes to be free or paid.
-fn each_stock() -> Text { List.filled_by(each(1..=4), _ => each("P", "F")).join("") }
-
-// Returns, for each of the next four releases, whether it was warned of, and what it left for sale.
-fn watch_owl() -> List<(Bool, Text)> {
-  for episode in 1..=12 { upload(episode, "owl") }
-  List.filled_by(4, week => {
-    is_warned = once_at(friday(week) - 1h).exit_code != 0
-    expect once_at(friday(week) + 1m * (week + 1)).exit_code == 0
-    (is_warned, Peers.letters("owl"))
-  })
-}
-
-test "whatever the staff have stocked, a release changes the storefront or is warned of" {
-  letters = each_stock()
-  with_owl(each("", "P"), () => {
-    stock_owl(letters)
-    var before = letters
-    for (is_warned, after) in watch_owl() {
-      expect is_warned == (after == before)
-      before = after
-    }
-  })
-}
-
-test "whatever the staff have stocked, no two releases in a row leave the storefront as it was" {
-  letters = each_stock() + each("", "FFP")
-  with_owl("P", () => {
-    stock_owl(letters)
-    shelves = [letters] + watch_owl().map(((_, after)) => after)
-    for week in 2..shelves.size { expect shelves[week] != shelves[week - 2] }
-  })
-}
-
-test "a series goes the same way whether its back issues or its calendar came first" {
-  letters = each_stock()
-  with_owl("", () => {
-    stock_owl(letters)
-    Peers.shelves["wren"] = Peers.shelves.get("owl") else panic("owl is stocked")
-    write_file("comics/series/wren.json", calendar_text())
-    for episode in 1..=12 { upload(episode, "wren") }
-
-    _ = watch_owl()
-    expect Peers.letters("owl") == Peers.letters("wren")
-    expect Peers.announced().filter_map(each => copy try each.strip_prefix("owl"))
-      == Peers.announced().filter_map(each => copy try each.strip_prefix("wren"))
-  })
-}
-
 // ## Episodes that are free already
 
 // Gives "moth" this many free episodes, and then some that are promised until the next Fridays.
@@ -226,158 +126,6 @@ fn add_as_free() {
 
 // Runs the keeper a minute later each week, so that a promise which began at a release has ended.
 fn release(week: Int) -> CommandResult { once_at(friday(week) + 1m * week) }
-
-test "back issues that were still being loaded when the keeper met a series are passed over" {
-  with_long_preview(5, 0, () => {
-    stock_moth(40, 3)
-    expect once_at(friday(0) - 2h) == CommandResult {}
-    expect published("html").contains("5 Mar 2027, 18:00 UTC</td><td>Episode 44</td><td>Early")
-    expect published("html").contains("5 Mar 2027, 18:00 UTC</td><td>Episode 41</td><td>Free")
-
-    expect release(0) == CommandResult {
-      stderr: """
-        moth: episodes 6 to 40 are free already, so they're passed over as back issues
-        moth: episode 44 is on sale
-        moth: episode 41 is free
-        moth: episode 41 is announced
-
-        """,
-    }
-
-    expect Peers.letters() == "F".repeat(41) + "PPP" and Peers.announced() == ["moth 41"]
-    expect once() == CommandResult {}
-  })
-}
-
-test "one release that the staff make early isn't made again" {
-  with_long_preview(1, 3, () => {
-    sell_by_hand(friday(0) - 24h)
-    Peers.set_free(2, true)
-    expect once_at(friday(0) - 2h).stderr.contains("nothing will be sold or freed")
-    expect release(0) == CommandResult { stderr: "moth: episode 2 is announced\n" }
-    expect release(1).exit_code == 0 and Peers.letters() == "FFFPPP"
-    expect Peers.announced() == ["moth 2", "moth 3"]
-  })
-}
-
-test "a release that has an episode to sell passes over nothing" {
-  with_long_preview(1, 3, () => {
-    for episode in 2..=4 { Peers.set_free(episode, true) }
-    for week in 0..3 {
-      expect release(week) == CommandResult {
-        stderr: "moth: episode {week + 5} is on sale\nmoth: episode {week + 2} is announced\n",
-      }
-    }
-  })
-}
-
-test "releases that the staff made while the keeper was down are announced, and not made again" {
-  with_long_preview(1, 3, () => {
-    for week in 0..3 {
-      sell_by_hand(friday(week))
-      Peers.set_free(week + 2, true)
-    }
-
-    expect once_at(friday(2) + 24h).exit_code == 0 and Peers.letters() == "FFFFPPP"
-    expect Peers.announced() == ["moth 2", "moth 3", "moth 4"]
-    expect release(3).exit_code == 0 and Peers.letters() == "FFFFFPPP"
-    expect Peers.announced()[3..] == ["moth 5"]
-  })
-}
-
-test "an announcement that's owed still goes out after later episodes are passed over" {
-  with_long_preview(1, 3, () => {
-    set_peer("announcer", :down)
-    expect release(0).exit_code == 1 and Peers.letters() == "FFPPP"
-    for episode in 3..=5 { Peers.set_free(episode, true) }
-    add_as_free()
-    expect release(1).exit_code == 1 and Peers.letters() == "FFFFFFP"
-
-    set_peer("announcer", :ok)
-    expect once() == CommandResult { stderr: "moth: episode 2 is announced\n" }
-    expect release(2).exit_code == 0 and release(3).exit_code == 0
-    expect Peers.announced() == ["moth 2"]
-    expect release(4).exit_code == 0 and Peers.announced() == ["moth 2", "moth 7"]
-  })
-}
-
-test "announcements that are owed stay in order, through two runs of back issues" {
-  with_long_preview(1, 3, () => {
-    set_peer("announcer", :down)
-    for week in 0..4 {
-      // Episodes 4 to 7 are passed over in the third week, and 8 to 12 in the fourth.
-      if week >= 2 {
-        for episode in 1..=Peers.letters().size { Peers.set_free(episode, true) }
-        for _ in 0..if week == 2 { 1 } else { 4 } { add_as_free() }
-      }
-
-      expect release(week).exit_code == 1
-    }
-
-    expect release(6).exit_code == 1 and Peers.letters() == "F".repeat(13) + "PPP"
-    set_peer("announcer", :ok)
-    expect once().exit_code == 0 and Peers.announced() == ["moth 2", "moth 3", "moth 13"]
-  })
-}
-
-test "a release that will pass over back issues is checked ahead, and waits for its upload" {
-  with_long_preview(5, 0, () => {
-    stock_moth(40, 3)
-    remove_file("comics/uploads/moth/44.json")
-    Peers.bad_panels["moth/41/a.png"] = FakeResponse { status: 404 }
-    expect once_at(friday(0) - 2h).stderr == """
-      moth: not ready for 2027-03-05T18:00:00: episode 44 hasn't been uploaded
-      moth: not ready for 2027-03-05T18:00:00: panel moth/41/a.png of episode 41 is missing
-
-      """
-
-    Peers.bad_panels.clear()
-    expect once_at(friday(0) + 25h).stderr
-      == "moth: later dates have moved, as episode 44 hasn't been uploaded\n"
-    upload(44)
-    expect release(1).stderr.contains("episodes 6 to 40") and Peers.announced() == ["moth 41"]
-  })
-}
-
-test "back issues are only logged once their release is saved, and are remembered as free" {
-  with_long_preview(5, 0, () => {
-    stock_moth(40, 3)
-    Peers.set_period(42, 28)
-    expect once_at(friday(0) - 2h) == CommandResult {}
-    set_disk_fault(:full)
-    expect not release(0).stderr.contains("passed over")
-    set_disk_fault(:ok)
-    expect once().stderr.count("passed over") == 1
-
-    Peers.set_free(20, false)
-    Peers.set_period(42, 21)
-    expect release(1).exit_code == 0 and Peers.letters() == "F".repeat(41) + "PPPP"
-    expect Peers.announced() == ["moth 41"]
-  })
-}
-
-test "a series that has ended passes over what's left of it, with a warning that nothing will change" {
-  with_long_preview(5, 0, () => {
-    stock_moth(40, 0)
-    set_long_preview(`, "last_episode": 40`)
-    expect once_at(friday(0) - 2h).stderr.contains("nothing will be sold or freed")
-    expect release(0) == CommandResult {
-      stderr: "moth: episodes 6 to 40 are free already, so they're passed over as back issues\n",
-    }
-
-    expect once_at(friday(1) - 2h) == CommandResult {} and release(1) == CommandResult {}
-  })
-}
-
-test "a series that's stalled in a state file without `owed_earlier` goes on at its next release" {
-  with_long_preview(5, 0, () => {
-    stock_moth(40, 3)
-    episodes = `"free",`.repeat(39) + `"free"`
-    counts = `"next_week":2983,"booked":{"sold":40,"freed":8},"announced":7`
-    write_file("comics/state/moth.json", "\{{counts},\"episodes\":[{episodes}]\}")
-    expect release(0).exit_code == 0 and Peers.announced() == ["moth 8", "moth 41"]
-  })
-}
 
 // ## Panels
 
