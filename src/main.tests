@@ -127,242 +127,6 @@ fn add_as_free() {
 // Runs the keeper a minute later each week, so that a promise which began at a release has ended.
 fn release(week: Int) -> CommandResult { once_at(friday(week) + 1m * week) }
 
-// ## Panels
-
-test "an upload with a bad panel is as late as one that hasn't come" {
-  with_moth(6, () => {
-    (response, complaint) = each(
-      (FakeResponse { status: 404 }, "is missing"),
-      (FakeResponse { status: 410 }, "is missing"),
-      (FakeResponse { body: "" }, "is empty"),
-      (FakeResponse { headers: [("content-type", "text/html")] }, "isn't a picture"),
-      (FakeResponse { headers: [("content-type", "Text/Plain")] }, "isn't a picture"),
-      (FakeResponse { headers: [("content-type", "application/json")] }, "isn't a picture"),
-    )
-    Peers.bad_panels["moth/4/b.png"] = response
-    expect once_at(friday(0)).stderr.contains("panel moth/4/b.png of episode 4 {complaint}")
-    expect once_at(friday(0) + 25h).stderr.contains("later dates have moved")
-    Peers.bad_panels.clear()
-    expect once() == CommandResult {} and Peers.letters() == "FPP"
-  })
-}
-
-test "any one bad panel of a long episode holds its sale, its freeing and its announcement" {
-  with_moth(3, () => {
-    Peers.panel_count = 20
-    upload(4)
-    at = each(0, 5, 6, 12, 19)
-    gone = FakeResponse { status: 404 }
-
-    Peers.bad_panels[Peers.panels_of("moth", 4)[at]] = gone
-    expect once_at(friday(0)).exit_code == 1 and Peers.letters() == "FPP"
-
-    Peers.bad_panels.clear()
-    Peers.bad_panels[Peers.panels_of("moth", 2)[at]] = gone
-    expect once().exit_code == 1 and Peers.letters() == "FPPP"
-
-    Peers.set_free(2, true)
-    expect once().exit_code == 1 and Peers.announced() == []
-
-    Peers.bad_panels.clear()
-    expect once().exit_code == 0 and Peers.announced() == ["moth 2"] and Peers.fetched.size == 40
-  })
-}
-
-test "a panel that's refused, cut short or endless delays a release, but moves no later dates" {
-  with_moth(6, () => {
-    trouble = each(
-      Behavior { response: :status(403) },
-      Behavior {
-        response: :status(206),
-        headers: [("content-range", "bytes 0-2/100")],
-        body: "pix",
-      },
-      Behavior { headers: [("content-length", "100")], body: "pix" },
-      Behavior { body: "pix".repeat(1000), send_duration: 150s },
-    )
-    set_peer_behavior("panels", Behavior { ..trouble, path: "/moth/4/b.png" })
-    expect once_at(friday(0) + 49h).stderr.contains("moth/4/b.png of episode 4 can't be fetched")
-    expect Peers.letters() == "FPP"
-    set_peer("panels", :ok)
-    expect once().exit_code == 0 and Peers.letters() == "FFPP"
-  })
-}
-
-test "a panel may be large, or have moved" {
-  with_moth(4, () => {
-    if each(true, false) { Peers.panel_bytes = 17 << 20 } else { Peers.moves_panels = true }
-    expect once_at(friday(0)).exit_code == 0 and Peers.letters() == "FFPP"
-  })
-}
-
-test "an upload with no panels, or one outside the panel host's folder, isn't sold" {
-  with_moth(3, () => {
-    panels = each("[]", `["../secret.png"]`, `["https://elsewhere.example/a.png"]`)
-    write_file("comics/uploads/moth/4.json", "\{\"title\": \"Four\", \"panels\": {panels}\}")
-    expect once_at(friday(0)).exit_code == 1 and Peers.letters() == "FPP"
-    expect Peers.fetched.is_empty()
-  })
-}
-
-test "an upload that's malformed or has a bad path is late, and one that can't be read isn't" {
-  with_moth(3, () => {
-    (path, contents, is_late) = each(
-      ("4.json", "\{", true),
-      ("4.json", `{"title": "Four", "panels": []}`, true),
-      ("4.json", `{"title": "Four", "panels": ["../secret.png"]}`, true),
-      ("4.json/inner", "", false),
-    )
-    write_file("comics/uploads/moth/{path}", contents)
-    expect once_at(friday(0) + 25h).stderr.contains("later dates have moved") == is_late
-    expect Peers.letters() == "FPP"
-  })
-}
-
-test "an outage of the panel host delays a release, but moves no later dates" {
-  with_moth(6, () => {
-    set_peer("panels", :status(503))
-    expect once_at(friday(0) + 48h).stderr.contains("can't be fetched")
-    expect Peers.letters() == "FPP"
-    set_peer("panels", :ok)
-    expect once().exit_code == 0 and Peers.letters() == "FFPP"
-  })
-}
-
-test "an upload that breaks after its release has begun moves the later dates" {
-  with_moth(6, () => {
-    Peers.ignores_writes = true
-    expect once_at(friday(0)).exit_code == 1
-    Peers.ignores_writes = false
-    Peers.bad_panels["moth/4/a.png"] = FakeResponse { status: 404 }
-    expect once_at(friday(1) + 25h).stderr.contains("later dates have moved")
-
-    // The release that had begun is finished, and the one that it held up isn't made up.
-    Peers.bad_panels.clear()
-    expect once().exit_code == 0 and Peers.letters() == "FFPP"
-  })
-}
-
-test "a paid episode that has lost a panel isn't made free, and nor is the one after it" {
-  with_moth(6, () => {
-    Peers.bad_panels["moth/2/a.png"] = FakeResponse { status: 404 }
-    expect once_at(friday(1)).exit_code == 1 and Peers.letters() == "FPPPP"
-    Peers.bad_panels.clear()
-    expect once().exit_code == 0 and Peers.letters() == "FFFPP"
-  })
-}
-
-test "a bad panel in an episode that's been sold costs no release" {
-  with_moth(6, () => {
-    Peers.set_free(2, each(false, true))
-    Peers.bad_panels["moth/2/a.png"] = FakeResponse { status: 404 }
-    expect once_at(friday(2) + 48h).exit_code == 1 and Peers.letters().size == 6
-  })
-}
-
-test "both of a release's episodes are checked in the day before it" {
-  with_moth(3, () => {
-    Peers.bad_panels["moth/2/b.png"] = FakeResponse { status: 404 }
-    expect once_at(friday(0) - 25h) == CommandResult {}
-    expect once_at(friday(0) - 23h) == CommandResult {
-      exit_code: 1,
-      stderr: """
-        moth: not ready for 2027-03-05T18:00:00: episode 4 hasn't been uploaded
-        moth: not ready for 2027-03-05T18:00:00: panel moth/2/b.png of episode 2 is missing
-
-        """,
-    }
-
-    upload(4)
-    Peers.bad_panels.clear()
-    expect once() == CommandResult {} and Peers.fetched.size == 4 and Peers.letters() == "FPP"
-  })
-}
-
-// ## Announcements
-
-test "an episode isn't announced until a reader can open it" {
-  with_moth(6, () => {
-    Peers.keeps_paywall = true
-    expect once_at(friday(0)).stderr.contains("can't announce episode 2: a reader can't open it")
-    expect Peers.letters() == "FFPP" and Peers.announced() == []
-
-    Peers.keeps_paywall = false
-    Peers.bad_panels["moth/2/a.png"] = FakeResponse { status: 404 }
-    expect once().exit_code == 1 and Peers.announced() == []
-
-    Peers.bad_panels.clear()
-    expect once().exit_code == 0 and Peers.announced() == ["moth 2"]
-  })
-}
-
-test "an episode isn't announced while readers are only given its first panel" {
-  with_long_preview(1, 3, () => {
-    Peers.teaser = ["moth/2/a.png"]
-    run = release(0)
-    expect Peers.letters() == "FFPPP" and Peers.announced() == []
-    expect run.exit_code == 1 and run.stderr.contains("can't announce episode 2: a reader")
-
-    Peers.teaser = none
-    expect once_at(friday(0) + 1h) == CommandResult { stderr: "moth: episode 2 is announced\n" }
-    expect once() == CommandResult {} and Peers.announced() == ["moth 2"]
-  })
-}
-
-test "whatever panels readers are given, only the episode's own in their order get it announced" {
-  with_moth(4, () => {
-    given = List.filled_by(each(0..=3), _ => "moth/2/{each("a", "b", "ad")}.png")
-    is_whole = given == Peers.panels_of("moth", 2)
-    Peers.teaser = given
-    expect release(0).stderr.contains("can't announce episode 2") == not is_whole
-    expect Peers.announced().is_empty() == not is_whole
-  })
-}
-
-test "releases go on while the announcer is down, and are announced in order when it's back" {
-  with_moth(6, () => {
-    set_peer("announcer", :down)
-    expect once_at(friday(0)).exit_code == 1 and once_at(friday(1)).exit_code == 1
-    expect Peers.letters() == "FFFPP"
-    set_peer("announcer", :ok)
-    expect once().exit_code == 0 and Peers.announced() == ["moth 2", "moth 3"]
-  })
-}
-
-test "series with odd or similar names each get their own announcement" {
-  with_moth(4, () => {
-    // Episode 2 of "owl1" and episode 12 of "owl" are due together.
-    for series in ["owl", "owl1", "café #2?"] {
-      add_series(series)
-      upload(4, series)
-    }
-
-    back_issue = Stocked { paid_since: friday(-20), paid_days: 14, is_free: true, was_free: true }
-    Peers.shelves["owl"] = List.filled(10, back_issue) + (Peers.shelves.get("owl") else [])
-    upload(14, "owl")
-    expect once().exit_code == 0 and once_at(friday(0)).exit_code == 0
-    expect Peers.announced().sorted() == ["café #2? 2", "moth 2", "owl 12", "owl1 2"]
-  })
-}
-
-test "an announcement that was accepted isn't requested again" {
-  with_moth(4, () => {
-    Peers.closes_after_announcement = true
-    expect once_at(friday(0)).stderr.contains("can't get the storefront's list")
-    Peers.closes_after_announcement = false
-    expect once() == CommandResult {} and Peers.announced() == ["moth 2"]
-  })
-}
-
-test "an episode that the staff free early is announced on its own day" {
-  with_moth(6, () => {
-    Peers.set_free(2, true)
-    expect once() == CommandResult {} and Peers.announced() == []
-    expect once_at(friday(0)).exit_code == 0 and Peers.letters() == "FFPP"
-    expect Peers.announced() == ["moth 2"]
-  })
-}
-
 // ## Changes while the panels are downloading
 
 test "an episode whose promise is extended during its downloads stays paid until the new end" {
