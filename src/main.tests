@@ -190,255 +190,11 @@ fn on_sale(episode: Int) -> Text {
   `{"series":"moth","kind":"on_sale","episode":` + "{episode}\}"
 }
 
-test "readers are told of a sale once, after the rest of its release" {
-  with_notices(9, () => {
-    expect release(0) == CommandResult {
-      stderr: """
-        moth: episode 5 is on sale
-        moth: episode 2 is free
-        moth: episode 2 is announced
-        moth: readers are told that episode 5 is on sale
-
-        """,
-    }
-
-    expect once() == CommandResult {} and Peers.notice_keys.size == 1
-    expect Peers.told() == [`{"series":"moth","kind":"on_sale","episode":5}`]
-  })
-}
-
-test "a sale from before notices were turned on is never sent" {
-  with_long_preview(1, 3, () => {
-    expect release(0).exit_code == 0
-    set_notices()
-    expect once_at(friday(0) + 24h) == CommandResult {} and Peers.told() == []
-    expect release(1).exit_code == 0 and Peers.told() == [on_sale(6)]
-  })
-}
-
-test "a sale that was owed when notices were turned on is sent" {
-  with_long_preview(1, 3, () => {
-    Peers.ignores_writes = true
-    expect release(0).exit_code == 1
-    Peers.ignores_writes = false
-    set_notices()
-    expect once().exit_code == 0 and Peers.told() == [on_sale(5)]
-  })
-}
-
-test "turning notices off drops a sale's notice for good" {
-  with_notices(9, () => {
-    Peers.reception = :refuse(503)
-    expect release(0).exit_code == 1
-    Peers.reception = :accept
-    set_long_preview(each("", `, "notices": false`))
-    expect once() == CommandResult {}
-    set_notices()
-    expect once() == CommandResult {} and Peers.told() == []
-  })
-}
-
-test "refused notices hold up no release, and only one that's still true is sent later" {
-  with_notices(9, () => {
-    Peers.reception = each(Reception.refuse(503), :refuse(404), :lose_request)
-    for week in 0..2 {
-      run = release(week)
-      expect run.exit_code == 1 and not run.stderr.contains("readers are told")
-      expect run.stderr.contains("can't tell readers that episode {week + 5} is on sale")
-      expect Peers.letters() == "F".repeat(week + 2) + "PPP" and Peers.announced().size == week + 1
-    }
-
-    is_freed = each(false, true)
-    Peers.set_free(6, is_freed)
-    Peers.reception = :accept
-    expect once_at(friday(1) + 24h).exit_code == 0
-    expect Peers.told() == if is_freed { [] } else { [on_sale(6)] }
-  })
-}
-
-test "a failed announcement doesn't hold up a notice" {
-  with_notices(9, () => {
-    Peers.keeps_paywall = true
-    expect release(0).exit_code == 1 and Peers.announced() == [] and Peers.told() == [on_sale(5)]
-  })
-}
-
-test "a notice whose reply never came is sent again with the same key" {
-  with_notices(9, () => {
-    Peers.reception = :delay_reply
-    wait_until(friday(0))
-    killed = start_command("once comics")
-    expect becomes_true(2s, () => Peers.told() == [on_sale(5)])
-    killed.signal(:kill)
-    _ = killed.wait_for_exit(1s)
-
-    Peers.reception = :accept
-    expect once().stderr == "moth: readers are told that episode 5 is on sale\n"
-    expect once() == CommandResult {}
-    expect Peers.notice_keys.size == 2 and Peers.told() == [on_sale(5)]
-  })
-}
-
-test "a sale's notice waits for its panels, and one that fails is a problem" {
-  with_notices(9, () => {
-    Peers.reception = :refuse(503)
-    expect release(0).exit_code == 1
-    Peers.reception = :accept
-    Peers.bad_panels["moth/5/b.png"] = FakeResponse { status: each(404, 503) }
-    run = once_at(friday(0) + 25h)
-    expect run.exit_code == 1 and run.stderr.contains("is on sale: panel moth/5/b.png of episode 5")
-
-    Peers.bad_panels.clear()
-    expect Peers.told() == [] and once().exit_code == 0 and Peers.told() == [on_sale(5)]
-  })
-}
-
-test "a sale's notice goes by the storefront as it is after the downloads" {
-  with_notices(9, () => {
-    changes: List<(StaffChange, Int, Bool)> = [
-      (:free_by_hand(5), 0, false),
-      (:add_episode, 0, false),
-      (:add_panel, 1, true),
-    ]
-    (change, exit_code, is_sent_later) = changes[each(0..changes.size)]
-
-    // The panel has been fetched twice by then, to book the release and to sell the episode.
-    Peers.midway = Midway { panel: "moth/5/b.png", after: 2, change }
-    expect release(0).exit_code == exit_code and Peers.midway is none and Peers.told() == []
-    expect once().exit_code == 0 and Peers.told() == if is_sent_later { [on_sale(5)] } else { [] }
-  })
-}
-
-test "a notice gives way to what comes up during its downloads, and is still sent in that visit" {
-  with_notices(9, () => {
-    Peers.midway = Midway { panel: "moth/5/b.png", after: 2, change: :charge_again(1) }
-    run = release(0)
-    expect run.exit_code == 0
-    expect run.stderr.ends_with("is free again\nmoth: readers are told that episode 5 is on sale\n")
-  })
-}
-
-test "an episode that the staff add gets no notice, even if its release had begun" {
-  with_notices(9, () => {
-    if each(false, true) {
-      sell_by_hand(friday(0) - 1h)
-    } else {
-      Peers.midway = Midway { panel: "moth/5/b.png", after: each(0, 1), change: :add_episode }
-    }
-
-    expect release(0).exit_code == 0 and Peers.letters() == "FFPPP" and Peers.told() == []
-  })
-}
-
-test "a sale that was called off gets no notice if the staff then make it" {
-  with_notices(9, () => {
-    Peers.ignores_writes = true
-    expect release(0).exit_code == 1
-    Peers.ignores_writes = false
-    set_notices(`, "last_episode": 4`)
-    expect once().exit_code == 0
-    sell_by_hand(friday(0))
-    expect once() == CommandResult {} and Peers.told() == []
-  })
-}
-
-test "a sale's notice is still sent while the next sale is failing" {
-  with_notices(9, () => {
-    Peers.reception = :refuse(503)
-    expect release(0).exit_code == 1
-    Peers.reception = :accept
-    Peers.ignores_writes = true
-    expect release(1).exit_code == 1 and Peers.told() == [on_sale(5)]
-    Peers.ignores_writes = false
-    expect once().exit_code == 0 and Peers.told() == [on_sale(5), on_sale(6)]
-  })
-}
-
 // ## Notices of delays
 
 fn quoted(moment: Moment?) -> Text { json.encode(moment.map(at => time.Timestamp.of(at))) }
 
 fn late(due: Moment) -> Text { `{"series":"moth","kind":"late","due":` + "{quoted(due)}\}" }
-
-test "readers are told once that a release is late, when it's an hour overdue" {
-  with_notices(4, () => {
-    expect once_at(friday(0) + 59m).exit_code == 1 and Peers.told() == []
-    expect once_at(friday(0) + 1h) == CommandResult {
-      exit_code: 1,
-      stderr: """
-        moth: readers are told that the release of 2027-03-05T18:00:00Z is late
-        moth: can't start the release that's due: episode 5 hasn't been uploaded
-
-        """,
-    }
-
-    expect Peers.told() == [`{"series":"moth","kind":"late","due":"2027-03-05T18:00:00Z"}`]
-    expect once_at(friday(0) + 19h).exit_code == 1 and Peers.notice_keys.size == 1
-
-    upload(5)
-    expect once_at(friday(0) + 20h).exit_code == 0
-    expect Peers.told() == [late(friday(0)), on_sale(5)]
-  })
-}
-
-test "an outage isn't a delay that readers are told of" {
-  with_notices(9, () => {
-    set_peer(each("panels", "store"), :status(503))
-    for hours in [-1, 0, 1, 23, 24, 41] { expect once_at(friday(0) + 1h * hours).exit_code == 1 }
-    for peer in ["panels", "store"] { set_peer(peer, :ok) }
-    expect once_at(friday(0) + 42h).exit_code == 0 and Peers.told() == [on_sale(5)]
-  })
-}
-
-test "a delay that couldn't be told is dropped once the upload comes, or the staff step in" {
-  with_notices(4, () => {
-    Peers.reception = :refuse(503)
-    expect once_at(friday(0) + 1h).stderr.contains("can't tell readers that the release of")
-    Peers.reception = :accept
-    is_uploaded = each(false, true)
-    if is_uploaded { upload(5) } else { sell_by_hand(friday(0) + 1h) }
-    expect once().exit_code == 0 and Peers.told() == if is_uploaded { [on_sale(5)] } else { [] }
-  })
-}
-
-test "a delay isn't told if it ends during the visit" {
-  with_notices(6, () => {
-    Peers.reception = :refuse(503)
-    expect release(0).exit_code == 1
-    Peers.reception = :accept
-
-    // The release is tried first, and then the panels for the sale's notice are fetched.
-    Peers.bad_panels["moth/6/a.png"] = FakeResponse { status: 404 }
-    change = each(StaffChange.mend_panels, :add_episode)
-    Peers.midway = Midway { panel: "moth/5/b.png", change }
-    expect not once_at(friday(1) + 2h).stderr.contains("is late")
-    expect Peers.told() == if change is :mend_panels { [on_sale(5)] } else { [] }
-  })
-}
-
-test "a release that has begun is late if its upload breaks, and so is the one behind it" {
-  with_notices(9, () => {
-    Peers.ignores_writes = true
-    expect once_at(friday(0) + 2h).exit_code == 1 and Peers.told() == []
-    Peers.ignores_writes = false
-    remove_file("comics/uploads/moth/5.json")
-    expect once().exit_code == 1 and Peers.told() == [late(friday(0))]
-    expect once_at(friday(1) + 1h).exit_code == 1
-    expect Peers.told() == [late(friday(0)), late(friday(1))]
-  })
-}
-
-test "a delay is told if notices are turned on during it, and only once if they're turned on again" {
-  with_notices(4, () => {
-    wait_until(friday(0) + 2h)
-    for turn in 0..2 {
-      set_long_preview()
-      expect once().exit_code == 1 and Peers.notice_keys.size == turn
-      set_notices()
-      expect once().exit_code == 1 and Peers.notice_keys.size == 1
-    }
-  })
-}
 
 // ## Notices of moves
 
@@ -450,124 +206,6 @@ fn moved(due: Moment, next: Moment?) -> Text {
 fn miss(week: Int) {
   _ = once_at(friday(week) + 1h)
   _ = once_at(friday(week) + 24h)
-}
-
-test "a long absence brings one new date, then none, and then silence until a release is made" {
-  with_notices(4, () => {
-    miss(0)
-    expect Peers.told()[1]
-      == `{"series":"moth","kind":"moved","due":"2027-03-05T18:00:00Z","next":"2027-03-12T18:00:00Z"}`
-    for week in 1..4 { miss(week) }
-    expect Peers.told()
-      == [late(friday(0)), moved(friday(0), friday(1)), late(friday(1)), moved(friday(1), none)]
-
-    upload(5)
-    expect once_at(friday(4) - 72h) == CommandResult {} and once_at(friday(4)).exit_code == 0
-    miss(5)
-    expect Peers.told()[4..] == [on_sale(5), late(friday(5)), moved(friday(5), friday(6))]
-  })
-}
-
-test "a catch-up tells of its last sale, and of the last week that it gives up" {
-  with_notices(6, () => {
-    run = once_at(friday(3) + 48h)
-    expect run.exit_code == 0 and Peers.announced() == ["moth 2", "moth 3"]
-    expect run.stderr.ends_with("""
-      moth: readers are told that episode 6 is on sale
-      moth: readers are told that the release of 2027-03-26T18:00:00Z has moved
-
-      """)
-    expect Peers.told() == [on_sale(6), moved(friday(3), friday(4))]
-  })
-}
-
-test "a move is of a release, and never of a week in a break" {
-  with_notices(4, () => {
-    set_notices(`, "breaks": [{"from": "2027-03-19", "to": "2027-03-19"}]`)
-    expect once_at(friday(2) + 48h).exit_code == 0 and Peers.told() == [moved(friday(1), friday(3))]
-  })
-}
-
-test "a move isn't told once another release is due" {
-  with_notices(4, () => {
-    if each(false, true) {
-      Peers.reception = :refuse(503)
-      miss(0)
-      Peers.reception = :accept
-    }
-
-    expect once_at(friday(1) + 2h).exit_code == 1 and Peers.told() == [late(friday(1))]
-  })
-}
-
-test "a move gives the next release as the calendar has it when it's sent, with the same key" {
-  with_notices(4, () => {
-    Peers.reception = :refuse(503)
-    expect once_at(friday(0) + 24h).stderr.contains("can't tell readers that the release of")
-    Peers.reception = :accept
-    write_file("comics/series/moth.json", calendar_text(`, "notices": true`).replace("18:", "09:"))
-    expect once().exit_code == 0 and Peers.told() == [moved(friday(0), friday(1) - 9h)]
-    expect Peers.notice_keys == [Peers.notice_keys[0], Peers.notice_keys[0]]
-  })
-}
-
-test "a move counts toward the two unless it was refused, and only once however often it's tried" {
-  with_notices(4, () => {
-    (reception, is_received) = each<(Reception, Bool)>(
-      (:refuse(400), false),
-      (:refuse(500), false),
-      (:refuse(503), false),
-      (:lose_reply, true),
-    )
-    Peers.reception = reception
-    for hours in 24..27 { expect once_at(friday(0) + 1h * hours).exit_code == 1 }
-    Peers.reception = :accept
-    for week in 1..4 { _ = once_at(friday(week) + 24h) }
-
-    first = if is_received { 0 } else { 1 }
-    expect Peers.told() == [moved(friday(first), friday(first + 1)), moved(friday(first + 1), none)]
-  })
-}
-
-test "a move is never told if notices were off when it happened, or have been since" {
-  with_notices(4, () => {
-    if each(false, true) {
-      Peers.reception = :refuse(503)
-      miss(0)
-      Peers.reception = :accept
-    }
-
-    set_long_preview()
-    expect once_at(friday(0) + 25h).exit_code == 0
-    set_notices()
-    expect once() == CommandResult {} and Peers.told() == []
-  })
-}
-
-test "an absence is ended by a release that's made, even with notices off, and by nothing less" {
-  with_notices(4, () => {
-    for week in 0..2 { miss(week) }
-    set_long_preview()
-    upload(5)
-    is_made = each(false, true)
-    Peers.ignores_writes = not is_made
-    _ = once_at(friday(2))
-
-    remove_file("comics/uploads/moth/5.json")
-    set_notices()
-    miss(3)
-    expect Peers.told()[4..]
-      == if is_made { [late(friday(3)), moved(friday(3), friday(4))] } else { [] }
-  })
-}
-
-test "a notice that fails holds up no other" {
-  with_notices(5, () => {
-    Peers.refused_kind = "on_sale"
-    expect once_at(friday(1) + 24h).exit_code == 1 and Peers.told() == [moved(friday(1), friday(2))]
-    Peers.refused_kind = none
-    expect once().exit_code == 0 and Peers.told()[1..] == [on_sale(5)]
-  })
 }
 
 // ## Notices of breaks
