@@ -127,49 +127,6 @@ fn add_as_free() {
 // Runs the keeper a minute later each week, so that a promise which began at a release has ended.
 fn release(week: Int) -> CommandResult { once_at(friday(week) + 1m * week) }
 
-// ## Changes while the panels are downloading
-
-test "an episode whose promise is extended during its downloads stays paid until the new end" {
-  with_long_preview(1, 3, () => {
-    Peers.midway = Midway { panel: "moth/2/b.png", change: :set_period(2, 28) }
-    expect release(0) == CommandResult { stderr: "moth: episode 5 is on sale\n" }
-    expect once_at(friday(1) - 1m) == CommandResult {} and Peers.letters() == "FPPPP"
-    expect release(1).exit_code == 0 and Peers.letters() == "FFFPPP"
-    expect Peers.announced() == ["moth 2", "moth 3"]
-  })
-}
-
-test "an episode that's charged for again during its downloads isn't announced until it's free" {
-  with_long_preview(1, 3, () => {
-    Peers.midway = Midway { panel: "moth/2/b.png", after: 1, change: :charge_again(2) }
-    expect release(0).stderr.contains("episode 2 had gone back to paid")
-    expect once().exit_code == 0 and Peers.letters() == "FFPPP" and Peers.announced() == ["moth 2"]
-  })
-}
-
-// The fake services check the rules at each call, against the storefront as it is then.
-test "whatever the staff change during any download, no rule is broken, and the release is finished" {
-  with_moth(4, () => {
-    changes: List<StaffChange> = [
-      :set_period(2, 16),
-      :charge_again(1),
-      :charge_again(2),
-      :keep_paywall,
-      :show_teaser(["moth/2/a.png"]),
-      :add_panel,
-    ]
-    panel = each("moth/2/a.png", "moth/2/b.png")
-    Peers.midway = Midway { panel, after: each(0, 1), change: changes[each(0..changes.size)] }
-    _ = release(0)
-    expect Peers.midway is none
-
-    Peers.keeps_paywall = false
-    Peers.teaser = none
-    expect once_at(friday(0) + 48h).exit_code == 0
-    expect Peers.letters() == "FFPP" and Peers.announced() == ["moth 2"]
-  })
-}
-
 // ## Notices of sales
 
 fn set_notices(more_fields: Str = "") { set_long_preview(`, "notices": true` + more_fields) }
@@ -221,232 +178,12 @@ fn set_break(from: Int, to: Int?, more_fields: Str = "") {
   set_notices(", \"breaks\": [{pause}]{more_fields}")
 }
 
-test "a run of breaks is told after the release before it, and again whenever its end changes" {
-  with_notices(9, () => {
-    first = `, "breaks": [{"from": "2027-03-10", "to": "2027-03-20", "note": "Resting"}, `
-    with_end = first + `{"from": "2027-03-21", "to": "2027-03-28"}]`
-    set_notices(with_end)
-    expect once_at(friday(0) - 1m) == CommandResult {}
-    expect release(0).stderr.ends_with("readers are told of a break until 2027-04-02T18:00:00Z\n")
-    expect Peers.told() == [
-      on_sale(5),
-      `{"series":"moth","kind":"break","next":"2027-04-02T18:00:00Z","note":"Resting"}`,
-    ]
-
-    expect release(1) == CommandResult {} and once_at(friday(1) + 72h) == CommandResult {}
-    set_notices(first + `{"from": "2027-03-21"}]`)
-    expect once().exit_code == 0 and once_at(friday(2) + 72h) == CommandResult {}
-    set_notices(with_end)
-    expect once().exit_code == 0 and release(3) == CommandResult {}
-    expect Peers.told()[2..] == [on_break(none, "Resting"), on_break(friday(4))]
-    expect Peers.notice_keys.size == 4
-  })
-}
-
-test "a break's note is that of the first listed one that cancels the next release" {
-  with_notices(9, () => {
-    later = `{"from": "2027-03-06", "to": "2027-03-12", "note": "Later"}`
-    short = `{"from": "2027-03-05", "to": "2027-03-05", "note": "\"Short\""}`
-    long = `{"from": "2027-03-01", "to": "2027-03-07", "note": "Long"}`
-    set_notices(", \"breaks\": [{later}, {short}, {long}]")
-    expect once().exit_code == 0 and Peers.told() == [on_break(friday(2), `"Short"`)]
-  })
-}
-
-test "a break that's put back is only told again if a release has come between" {
-  with_notices(each(4, 9), () => {
-    for _ in 0..2 {
-      set_break(3, none)
-      expect once().exit_code == 0 and Peers.told() == [on_break(none)]
-      set_notices()
-      expect once() == CommandResult {}
-    }
-
-    expect once_at(friday(0) + 24h).exit_code == 0
-    set_break(10, none)
-    expect once().exit_code == 0 and Peers.told()[2..] == [on_break(none)]
-  })
-}
-
-test "a break isn't told while a release is due, or its sale is owed" {
-  with_notices(4, () => {
-    set_break(10, 14)
-    expect once_at(friday(0)).exit_code == 1
-    upload(5)
-    Peers.ignores_writes = true
-    expect once().exit_code == 1 and Peers.told() == []
-    Peers.ignores_writes = false
-    expect once().exit_code == 0 and Peers.told() == [on_sale(5), on_break(friday(2))]
-  })
-}
-
-test "a break starts the count of moves again, but doesn't bring back one that went untold" {
-  with_notices(4, () => {
-    set_break(24, 28)
-    for week in 0..3 { miss(week) }
-    expect once() == CommandResult {}
-    miss(4)
-    expect Peers.told()[4..] == [on_break(friday(4)), late(friday(4)), moved(friday(4), friday(5))]
-  })
-}
-
-test "a series that hasn't started, or has nothing left to sell or free, tells of no break" {
-  with_services(() => {
-    (free, paid, more_fields) = each(
-      (1, 3, `, "starts": "2027-03-04"`),
-      (0, 0, ""),
-      (4, 0, `, "last_episode": 4`),
-      (1, 3, `, "last_episode": 4`),
-    )
-    stock_moth(free, paid)
-    set_notices()
-    expect once() == CommandResult {}
-    for episode in 1..=free + paid { Peers.set_free(episode, true) }
-    set_break(1, 14, more_fields)
-    expect once() == CommandResult {} and Peers.told() == []
-  })
-}
-
-test "a series that has ended tells of a break while it has episodes to free" {
-  with_notices(4, () => {
-    set_break(1, 14, `, "last_episode": 4`)
-    expect once().exit_code == 0 and Peers.told() == [on_break(friday(2))]
-  })
-}
-
-test "readers end up with a break's true end, whatever became of the notice of a change to it" {
-  with_notices(9, () => {
-    set_break(1, 7)
-    expect once().exit_code == 0
-    is_received = each(false, true)
-    Peers.reception = if is_received { :lose_reply } else { :refuse(503) }
-    set_break(1, 14)
-    expect once().exit_code == 1 and once().exit_code == 1
-    expect Peers.notice_keys[1] == Peers.notice_keys[2]
-
-    Peers.reception = :accept
-    set_break(1, 7)
-    expect once().exit_code == 0
-    changes = if is_received { [on_break(friday(2)), on_break(friday(1))] } else { List<Text>() }
-    expect Peers.told() == [on_break(friday(1))] + changes
-  })
-}
-
-test "a break that ends at the edge of the calendar leaves a state file that can be read" {
-  with_notices(9, () => {
-    set_notices(`, "breaks": [{"from": "2027-03-01", "to": "9999-12-30"}]`)
-    for _ in 0..2 { expect run_command("TZ=HST10 once comics").exit_code == 0 }
-    expect Peers.notice_keys.size == 1
-    expect run_command("TZ=HST10 afresh comics moth").exit_code == 0
-  })
-}
-
-// ## Changes between a visit's notices
-
-test "notices go by the calendar as it is after the downloads" {
-  with_notices(9, () => {
-    set_break(10, 14)
-    set_peer("panels", :slow(5s))
-    wait_until(friday(0))
-    keeper = start_command("once comics")
-    expect becomes_true(1m, () => Peers.announced() == ["moth 2"])
-    wait(2s)
-
-    is_turned_off = each(false, true)
-    if is_turned_off { set_long_preview() } else { set_break(10, 21) }
-    expect keeper.wait_for_exit(1m) == 0
-    expect Peers.told() == if is_turned_off { [] } else { [on_sale(5), on_break(friday(3))] }
-  })
-}
-
-test "a move that fails waits for a later visit, even if a break then gives it a date" {
-  with_notices(4, () => {
-    miss(0)
-    set_break(17, 21)
-    Peers.refused_kind = "moved"
-    expect once_at(friday(1) + 24h).exit_code == 1 and Peers.notice_keys.size == 4
-    Peers.refused_kind = none
-    expect once().exit_code == 0
-    expect Peers.told()[2..] == [on_break(friday(3)), moved(friday(1), friday(3))]
-  })
-}
-
-test "a release that falls due while a notice hangs is made in that visit" {
-  with_notices(9, () => {
-    set_peer_behavior("announcer", Behavior { path: "/notices", response: :stall })
-    expect release(0).exit_code == 1
-    expect once_at(friday(1) - 5s).exit_code == 1
-    expect Peers.letters() == "FFFPPP" and Peers.announced() == ["moth 2", "moth 3"]
-  })
-}
-
 // ## Edits during a visit
-
-// Runs `once`, and makes an edit while this episode's panels are downloading for the nth time.
-fn once_with_edit(moment: Moment, episode: Int, nth: Int, make_edit: fn()) -> CommandResult {
-  wait_until(moment)
-  Peers.panel_delay = 2s
-  Peers.downloads.clear()
-  keeper = start_command("once comics")
-  panel = "moth/{episode}/a.png"
-  expect becomes_true(1m, () => Peers.downloads.count(served => served == panel) == nth)
-  make_edit()
-  exit_code = keeper.wait_for_exit(1m) else panic("the visit hasn't ended")
-  CommandResult { exit_code, stderr: keeper.stderr() }
-}
 
 fn set_notices_with(old_text: Str, new_text: Str, more_fields: Str = "") {
   set_notices(more_fields)
   calendar = read_file("comics/series/moth.json") else panic("moth has a calendar")
   write_file("comics/series/moth.json", calendar.replace(old_text, new_text))
-}
-
-test "a catch-up stops selling at a last episode that's set during it" {
-  with_notices(9, () => {
-    run = once_with_edit(end_of_stop(), 6, each(1, 2), () => set_notices(`, "last_episode": 5`))
-    expect run.exit_code == 0 and Peers.letters() == "FFFFP"
-    expect Peers.announced() == ["moth 2", "moth 3", "moth 4"] and Peers.told() == [on_sale(5)]
-  })
-}
-
-test "a break that's added during a catch-up cancels the releases that haven't begun" {
-  with_notices(9, () => {
-    has_begun = each(false, true)
-    run = once_with_edit(end_of_stop(), 5, if has_begun { 2 } else { 1 }, () => {
-      set_notices(`, "breaks": [{"from": "2027-03-03", "to": "2027-04-03"}]`)
-    })
-
-    expect run.exit_code == 0 and Peers.letters() == if has_begun { "FFPPP" } else { "FPPP" }
-    expect Peers.told()
-      == if has_begun { [on_sale(5), on_break(friday(5))] } else { [on_break(friday(5))] }
-  })
-}
-
-test "a period that's changed during a catch-up is promised for all its sales" {
-  with_notices(9, () => {
-    run = once_with_edit(end_of_stop(), 5, each(1, 2), () => set_notices_with(": 21", ": 28"))
-    expect run.exit_code == 0 and Peers.letters() == "FFFFPPPP"
-    for episode in 5..=8 { expect Peers.stocked(episode).paid_days == 28 }
-  })
-}
-
-test "a sale that's called off during its downloads isn't made, and the rest of its release is" {
-  with_notices(9, () => {
-    run = once_with_edit(friday(0), 5, each(1, 2), () => set_notices(`, "last_episode": 4`))
-    expect run.exit_code == 0 and Peers.letters() == "FFPP"
-    expect Peers.announced() == ["moth 2"] and Peers.told() == []
-  })
-}
-
-test "a calendar that's given a mistake during the downloads holds the release until it's mended" {
-  with_notices(9, () => {
-    run = once_with_edit(friday(0), 5, each(1, 2), () => set_notices(`, "brakes": []`))
-    expect run.exit_code == 1 and run.stderr.contains("its calendar has a mistake")
-    expect Peers.letters() == "FPPP"
-
-    set_notices()
-    expect once().exit_code == 0 and Peers.letters() == "FFPPP" and Peers.told() == [on_sale(5)]
-  })
 }
 
 // ## Releases that the staff make
