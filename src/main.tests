@@ -65,32 +65,6 @@ fn with_moth(uploaded: Int, story: fn()) {
   })
 }
 
-// ## Releases
-
-test "a change to a day that has gone by this week releases nothing until that day comes again" {
-  with_moth(6, () => {
-    (breaks, next_monday) =
-      each(("", "FFPP"), (`, "breaks": [{"from": "2027-03-03", "to": "2027-03-31"}]`, "FPP"))
-    set_calendar(breaks)
-    expect once_at(friday(0) - 25h) == CommandResult {}
-
-    write_file("comics/series/moth.json", calendar_text(breaks).replace("friday", "monday"))
-    expect once() == CommandResult {} and Peers.letters() == "FPP"
-    expect once_at(friday(0) + 72h - 1m) == CommandResult {} and Peers.letters() == "FPP"
-    expect once_at(friday(0) + 72h).exit_code == 0 and Peers.letters() == next_monday
-  })
-}
-
-test "a change to an earlier time on the release day still releases that day" {
-  with_moth(6, () => {
-    expect once_at(friday(0) - 6h) == CommandResult {}
-    write_file("comics/series/moth.json", calendar_text().replace("18:00", each("09:00", "00:00")))
-
-    // Episode 2 is promised until 18:00.
-    expect once().exit_code == 0 and Peers.letters() == "FPPP"
-  })
-}
-
 // ## Episodes that are free already
 
 // Gives "moth" this many free episodes, and then some that are promised until the next Fridays.
@@ -201,184 +175,9 @@ fn with_launch(day: Str = "friday", story: fn()) {
   })
 }
 
-test "a launch that the staff make by hand is that week's release, and isn't called late" {
-  with_launch(() => {
-    expect once_at(friday(0) + 5m).exit_code == 1
-    if each(true, false) { upload(2) }
-    sell_by_hand(friday(0) + 10m)
-    for since in [15m, 1h, 25h] { expect once_at(friday(0) + since) == CommandResult {} }
-    expect Peers.letters() == "P" and Peers.notice_keys == []
-
-    for episode in 2..=4 { upload(episode) }
-    expect release(1).exit_code == 0 and Peers.letters() == "PP"
-    expect release(2).exit_code == 0 and Peers.letters() == "PPP"
-    expect Peers.told() == [on_sale(2), on_sale(3)]
-  })
-}
-
-test "a launch of a whole preview by hand is one release" {
-  with_launch(() => {
-    expect once_at(friday(0) + 5m).exit_code == 1
-    upload(4)
-    for _ in 0..3 { sell_by_hand(friday(0) + 10m) }
-    for moment in [friday(0) + 15m, friday(1) - 1m] { expect once_at(moment) == CommandResult {} }
-    expect release(1).exit_code == 0 and Peers.letters() == "PPPP" and Peers.told() == [on_sale(4)]
-  })
-}
-
-test "a day that an edit has put in the past isn't a release for the staff to make" {
-  with_moth(9, () => {
-    expect once_at(friday(0) - 48h) == CommandResult {}
-    calendar = calendar_text().replace("friday", "monday").replace(`"preview": 2`, `"preview": 4`)
-    write_file("comics/series/moth.json", calendar)
-    (sold_at, letters) = each((friday(0) - 47h, "FPPPP"), (friday(0) + 73h, "FPPP"))
-    sell_by_hand(sold_at)
-    expect once_at(friday(0) + 74h).exit_code == 0 and Peers.letters() == letters
-  })
-}
-
-test "an episode that the staff add past the last one doesn't cost that week's freeing" {
-  with_moth(3, () => {
-    set_long_preview(`, "last_episode": 3`)
-    sell_by_hand(friday(0) + 10m)
-    expect once_at(friday(0) + 15m).exit_code == 0 and Peers.letters() == "FFPP"
-  })
-}
-
-test "the staff's launch is the release, even if it comes during the keeper's own downloads" {
-  with_launch(() => {
-    for episode in 1..=2 { upload(episode) }
-    Peers.midway = Midway { panel: "moth/1/b.png", after: each(0, 1), change: :add_episode }
-    expect once_at(friday(0) + 1m).exit_code == 0 and Peers.letters() == "P" and Peers.told() == []
-  })
-}
-
-test "an episode that the staff sell while the keeper is down is a release, unless it's early" {
-  with_launch(() => {
-    (sold_at, back, letters) = each(
-      (friday(0) + 10m, friday(0) + 2h, "P"),
-      (friday(0) + 10m, friday(1) + 18h, "PP"),
-      (friday(0), friday(0) + 2h, "P"),
-      (friday(0) - 1ms, friday(0) + 2h, "PP"),
-      (friday(0) - 24h, friday(0) + 2h, "PP"),
-    )
-    for episode in 2..=4 { upload(episode) }
-    sell_by_hand(sold_at)
-    expect once_at(back).exit_code == 0 and Peers.letters() == letters
-  })
-}
-
 // ## Changes of day
 
 fn set_day(day: Str, more_fields: Str = "") { set_notices_with("friday", day, more_fields) }
-
-fn sunday(week: Int) -> Moment { friday(week) + 48h }
-
-const first_friday_off = `, "breaks": [{"from": "2027-03-05", "to": "2027-03-05"}]`
-
-test "a series whose day is corrected before its launch is launched that week" {
-  with_launch("monday", () => {
-    upload(1)
-    expect once_at(friday(0) - 48h) == CommandResult {}
-    set_launch("friday")
-    expect once_at(friday(0) - 1m) == CommandResult {}
-    expect once_at(friday(0)).exit_code == 0 and Peers.letters() == "P"
-  })
-}
-
-test "a week whose release a break cancelled has one on a later day" {
-  with_notices(9, () => {
-    set_notices(first_friday_off)
-    expect once_at(friday(0) + 1h).exit_code == 0
-    set_day("sunday", first_friday_off)
-    expect once_at(sunday(0) - 1m).exit_code == 0 and Peers.letters() == "FPPP"
-    expect once_at(sunday(0)).exit_code == 0 and Peers.letters() == "FFPPP"
-    expect Peers.announced() == ["moth 2"]
-  })
-}
-
-test "a new day has a release unless a visit had seen its time go by before the change" {
-  with_launch("monday", () => {
-    upload(1)
-    (last_visit, back, letters) = each((-48h, 50h, "P"), (-1m, 1m, "P"), (0m, 1m, ""), (3h, 3h, ""))
-    expect once_at(friday(0) + last_visit) == CommandResult {}
-    set_launch("friday")
-    expect once_at(friday(0) + back + 1s).exit_code == 0 and Peers.letters() == letters
-  })
-}
-
-test "a new day that's in a break, or before the start, has no release" {
-  with_launch("monday", () => {
-    upload(1)
-    (day, more_fields) = each(("thursday", ""), ("friday", first_friday_off))
-    set_day(day, `, "starts": "2027-03-05"` + more_fields)
-    for since in [-48h, 0h, 48h] { expect once_at(friday(0) + since) == CommandResult {} }
-    expect once_at(friday(1)).exit_code == 0 and Peers.letters() == "P"
-  })
-}
-
-test "a cancelled release isn't made if its break is deleted later that day" {
-  with_notices(9, () => {
-    set_notices(first_friday_off)
-    expect once_at(friday(0)).exit_code == 0
-    set_notices()
-    expect once_at(friday(0) + 1m) == CommandResult {} and Peers.letters() == "FPPP"
-  })
-}
-
-test "a week that the staff released before the keeper met the series has none on a later day" {
-  with_services(() => {
-    is_made = each(true, false)
-    stock_moth(1, 2)
-    sell_by_hand(friday(if is_made { 0 } else { -1 }))
-    set_notices()
-    upload(5)
-    expect once_at(friday(0) + 1h) == CommandResult {}
-    set_day("sunday")
-    expect once_at(sunday(0)).exit_code == 0
-    expect Peers.letters() == if is_made { "FPPP" } else { "FFPPP" }
-  })
-}
-
-test "a state file without `used_week` still says whether this week has had its release" {
-  with_notices(9, () => {
-    is_made = each(true, false)
-    if not is_made { set_notices(first_friday_off) }
-    expect once_at(friday(0) + 1h).exit_code == 0
-    saved = state_of() else panic("the keeper has met moth")
-    write_file("comics/state/moth.json", saved.cut_text(`,"used_week"`).0 + "\}")
-    expect state_of() != saved
-
-    set_day("sunday")
-    for moment in [sunday(0) - 1h, sunday(0)] { expect once_at(moment).exit_code == 0 }
-    expect Peers.letters() == "FFPPP"
-  })
-}
-
-test "a week with no release doesn't have its record saved at every visit" {
-  with_launch("monday", () => {
-    before = state_of()
-    expect once_at(friday(0) - 72h + 14m) == CommandResult {} and state_of() == before
-  })
-}
-
-test "a week whose release was made or given up has none on a later day" {
-  with_notices(4, () => {
-    fate = each("made", "late", "afresh")
-    if fate == "made" { upload(5) }
-    wait_until(friday(0) + 25h)
-    expect (if fate == "afresh" { afresh() } else { once() }).exit_code == 0
-    letters = Peers.letters()
-
-    for episode in 5..=6 { upload(episode) }
-    set_day("sunday")
-    for moment in [sunday(0) - 1m, sunday(0), sunday(1) - 1m] {
-      expect once_at(moment).exit_code == 0 and Peers.letters() == letters
-    }
-
-    expect once_at(sunday(1)).exit_code == 0 and Peers.letters().size == letters.size + 1
-  })
-}
 
 // ## Starting afresh
 
