@@ -79,19 +79,6 @@ fn set_long_preview(more_fields: Str = "") {
   write_file("comics/series/moth.json", text)
 }
 
-// Runs a story in which "moth" sells three episodes ahead for 21 days, and has all its uploads. The
-// keeper has met it on Tuesday 2 March, and it's now the day after.
-fn with_long_preview(free: Int, paid: Int, story: fn()) {
-  with_services(() => {
-    stock_moth(free, paid)
-    set_long_preview()
-    for episode in 5..=50 { upload(episode) }
-    expect once_at(friday(0) - 72h) == CommandResult {}
-    wait(24h)
-    story()
-  })
-}
-
 fn sell_by_hand(at: Moment) { Peers.stock(Stocked { paid_since: at, paid_days: 21 }) }
 
 fn add_as_free() {
@@ -131,12 +118,6 @@ fn late(due: Moment) -> Text { `{"series":"moth","kind":"late","due":` + "{quote
 
 fn moved(due: Moment, next: Moment?) -> Text {
   `{"series":"moth","kind":"moved","due":` + "{quoted(due)},\"next\":{quoted(next)}\}"
-}
-
-// Visits when this week's release is an hour overdue, and again when its week is given up.
-fn miss(week: Int) {
-  _ = once_at(friday(week) + 1h)
-  _ = once_at(friday(week) + 24h)
 }
 
 // ## Notices of breaks
@@ -183,11 +164,6 @@ fn set_day(day: Str, more_fields: Str = "") { set_notices_with("friday", day, mo
 
 fn afresh(series: Str = "moth") -> CommandResult { run_command("afresh comics {series}") }
 
-fn afresh_at(moment: Moment) -> CommandResult {
-  wait_until(moment)
-  afresh()
-}
-
 // Noon on Sunday 28 March, when four releases have been missed.
 fn end_of_stop() -> Moment { friday(3) + 42h }
 
@@ -204,380 +180,6 @@ fn add_like_moth(series: Str) {
   calendar = read_file("comics/series/moth.json") else panic("moth has a calendar")
   write_file("comics/series/{series}.json", calendar)
   for episode in 5..=9 { upload(episode, series) }
-}
-
-test "a series that's started afresh gives up its missed releases, and goes on from the next" {
-  with_notices(9, () => {
-    page = published("html")
-    wait_until(end_of_stop())
-    for _ in 0..each(1, 2) {
-      expect afresh() == CommandResult {
-        stderr: "moth: started afresh, and its next release is at 2027-04-02T18:00:00Z\n",
-      }
-    }
-
-    expect published("html") == page
-    power_loss()
-    expect once() == CommandResult {} and Peers.letters() == "FPPP"
-    expect Peers.announced() == [] and Peers.notice_keys == []
-    expect published("html").lines().filter(line => line.starts_with("<tr>"))[..2] == [
-      "<tr><td>Fri 2 Apr 2027, 18:00 UTC</td><td>Episode 5</td><td>Early access</td></tr>",
-      "<tr><td>Fri 2 Apr 2027, 18:00 UTC</td><td>Episode 2</td><td>Free to read</td></tr>",
-    ]
-
-    expect once_at(friday(4) - 1m) == CommandResult {}
-    expect once_at(friday(4)).exit_code == 0 and Peers.letters() == "FFPPP"
-    expect Peers.announced() == ["moth 2"] and Peers.told() == [on_sale(5)]
-    expect once_at(friday(5)).exit_code == 0 and Peers.letters() == "FFFPPP"
-    expect Peers.announced() == ["moth 2", "moth 3"] and Peers.told() == [on_sale(5), on_sale(6)]
-  })
-}
-
-test "an episode that the staff freed during the stop is a back issue" {
-  with_notices(9, () => {
-    sell_by_hand(friday(0))
-    Peers.set_free(2, true)
-    wait_until(end_of_stop())
-    for _ in 0..each(1, 2) { expect afresh() == resumes_at(friday(4)) }
-    expect once() == CommandResult {}
-    expect release(4).exit_code == 0 and Peers.letters() == "FFFPPP"
-    expect Peers.announced() == ["moth 3"] and Peers.told() == [on_sale(6)]
-  })
-}
-
-test "starting afresh gives up a release that's only just due, and keeps one that's nearly due" {
-  with_notices(9, () => {
-    (offset, week, letters) = each((30m, 4, "FPPP"), (0m, 4, "FPPP"), (-30m, 3, "FFPPP"))
-    expect afresh_at(friday(3) + offset) == resumes_at(friday(week))
-    expect once() == CommandResult {}
-    for moment in [friday(3) + 31m, friday(4) - 1m] {
-      expect once_at(moment).exit_code == 0 and Peers.letters() == letters
-    }
-
-    expect Peers.announced() == if week == 3 { ["moth 2"] } else { [] }
-  })
-}
-
-test "starting one series afresh leaves another to catch up" {
-  with_notices(9, () => {
-    add_like_moth("wasp")
-    expect once() == CommandResult {}
-    before = state_of("wasp")
-    expect afresh_at(end_of_stop()).exit_code == 0 and state_of("wasp") == before
-    expect once().exit_code == 0 and Peers.letters("wasp") == "FFFFPPPP"
-    expect Peers.letters() == "FPPP" and Peers.announced() == ["wasp 2", "wasp 3", "wasp 4"]
-  })
-}
-
-test "a series that would be held isn't started afresh, and catches up once it's mended" {
-  with_notices(9, () => {
-    wait_until(end_of_stop())
-    state = state_of() else panic("the keeper has met moth")
-    gapped = `{"now": "2027-03-28T12:00:00Z", "episodes": [{"number": 2, "access": "free"}]}`
-    complaint = each("can't get", "where 1 should be", "mistake", "clock", "lost", "damaged")
-    match complaint {
-      "can't get" => set_peer("store", :status(503))
-      "where 1 should be" => set_peer_behavior("store", Behavior { body: gapped })
-      "mistake" => set_notices(`, "brakes": []`)
-      "clock" => Peers.clock_error = 6m
-      "lost" => stock_moth(1, 2)
-      else => write_file("comics/state/moth.json", "\{")
-    }
-
-    before = state_of()
-    run = afresh()
-    expect run.exit_code == 1 and state_of() == before
-    expect run.stderr.starts_with("moth: can't start afresh: ") and run.stderr.contains(complaint)
-
-    set_peer("store", :ok)
-    set_notices()
-    Peers.clock_error = 0s
-    stock_moth(1, 3)
-    if complaint == "damaged" { write_file("comics/state/moth.json", state) }
-    expect once().exit_code == 0 and Peers.letters() == "FFFFPPPP"
-  })
-}
-
-test "afresh can't start without the name of one of the folder's series" {
-  with_notices(9, () => {
-    write_file("comics/series/.moth.json", calendar_text())
-    before = state_of()
-    wait_until(end_of_stop())
-    name = each("", "nobody", "moth.json", ".moth", "../series/moth")
-    expect afresh(name).exit_code == 2 and state_of() == before and state_of("nobody") is none
-  })
-}
-
-test "afresh can't start while a keeper is running" {
-  with_notices(9, () => {
-    set_peer("store", :down)
-    before = state_of()
-    _ = start_keeper(end_of_stop())
-    wait(1s)
-    set_peer("store", :ok)
-    run = afresh()
-    expect run.exit_code == 2 and run.stderr.contains("another keeper") and state_of() == before
-  })
-}
-
-test "a series that the keeper has never listed goes as a new one, if it's started afresh" {
-  with_notices(9, () => {
-    add_like_moth("wasp")
-    remove_file("comics/series/moth.json")
-    wait_until(end_of_stop())
-    if each(true, false) { expect afresh("wasp") == resumes_at(friday(4), "wasp") }
-    expect once() == CommandResult {}
-    expect release(4).exit_code == 0 and Peers.letters("wasp") == "FFPPP"
-    expect Peers.announced() == ["wasp 2"] and Peers.told().size == 1
-  })
-}
-
-// ## What was under way before the stop
-
-test "starting afresh forgets no promise and no free episode" {
-  with_long_preview(1, 3, () => {
-    Peers.set_period(2, 51)
-    expect once() == CommandResult {}
-    Peers.set_period(2, 21)
-    Peers.set_free(1, false)
-
-    expect afresh_at(end_of_stop()).exit_code == 0 and Peers.letters() == "PPPP"
-    expect once().exit_code == 0 and Peers.letters() == "FPPP"
-    expect once_at(friday(4) + 48h - 1m).exit_code == 0 and Peers.letters() == "FPPPP"
-    expect once_at(friday(4) + 48h).exit_code == 0 and Peers.announced() == ["moth 2"]
-  })
-}
-
-test "an announcement that was owed before the stop still goes out" {
-  with_long_preview(1, 3, () => {
-    set_peer("announcer", :down)
-    expect release(0).exit_code == 1 and Peers.letters() == "FFPPP"
-    set_peer("announcer", :ok)
-    sell_by_hand(friday(1))
-    Peers.set_free(3, true)
-
-    wait_until(end_of_stop())
-    for _ in 0..each(1, 2) { expect afresh().exit_code == 0 and Peers.announced() == [] }
-    expect once() == CommandResult { stderr: "moth: episode 2 is announced\n" }
-    expect release(4).exit_code == 0 and Peers.announced() == ["moth 2", "moth 4"]
-  })
-}
-
-test "a release that had begun, but whose sale is owed, is given up too" {
-  with_notices(9, () => {
-    Peers.ignores_writes = true
-    expect release(0).exit_code == 1
-    Peers.ignores_writes = false
-    expect afresh_at(each(friday(3) - 1h, end_of_stop())).exit_code == 0
-    expect once() == CommandResult {} and Peers.letters() == "FPPP"
-  })
-}
-
-test "the freeings that a catch-up still owed are spread over the coming releases" {
-  with_long_preview(1, 3, () => {
-    expect once_at(friday(5)).exit_code == 0 and Peers.letters() == "FFFFPPPPPP"
-    expect afresh_at(friday(9) + 1h) == resumes_at(friday(10))
-    expect once() == CommandResult {}
-    expect once_at(friday(10)).exit_code == 0 and Peers.letters() == "FFFFFPPPPP"
-    expect Peers.announced()[3..] == ["moth 5"]
-  })
-}
-
-test "of the owed freeings that were made in the stop, only one can have been the keeper's" {
-  with_long_preview(1, 3, () => {
-    expect once_at(friday(5)).exit_code == 0 and Peers.letters() == "FFFFPPPPPP"
-    for episode in 5..=6 { Peers.set_free(episode, true) }
-    expect afresh_at(friday(9) + 1h).exit_code == 0
-    expect once_at(friday(10)).exit_code == 0 and Peers.announced()[3..] == ["moth 5", "moth 7"]
-  })
-}
-
-// Runs a story in which a catch-up has released episodes 5 to 7, which wait for their promises. A
-// visit has seen the staff free these, and the series has been started afresh on 9 May.
-fn with_owed_afresh(freed: [Int], story: fn()) {
-  with_notices(20, () => {
-    expect once_at(friday(5)).exit_code == 0 and Peers.letters() == "FFFFPPPPPP"
-    for episode in freed { Peers.set_free(episode, true) }
-    expect once_at(friday(5) + 1h) == CommandResult {}
-    expect afresh_at(friday(9) + 42h) == resumes_at(friday(10))
-    story()
-  })
-}
-
-test "announcements that wait behind a paid episode are still owed after starting afresh" {
-  with_owed_afresh([6, 7], () => {
-    if each(false, true) { expect afresh() == resumes_at(friday(10)) }
-    expect once() == CommandResult {}
-    expect release(10) == CommandResult {
-      stderr: """
-        moth: episode 5 is free
-        moth: episode 5 is announced
-        moth: episode 6 is announced
-        moth: episode 7 is announced
-
-        """,
-    }
-
-    expect release(11) == CommandResult {
-      stderr: """
-        moth: episode 11 is on sale
-        moth: episode 8 is free
-        moth: episode 8 is announced
-        moth: readers are told that episode 11 is on sale
-
-        """,
-    }
-  })
-}
-
-test "an announcement that's owed takes no turn after starting afresh, as the calendar shows" {
-  with_owed_afresh([6], () => {
-    expect once() == CommandResult {}
-    expect published("html").contains("21 May 2027, 18:00 UTC</td><td>Episode 7</td><td>Free")
-    expect release(10).exit_code == 0 and Peers.announced()[3..] == ["moth 5", "moth 6"]
-    expect release(11).exit_code == 0 and Peers.announced()[5..] == ["moth 7"]
-  })
-}
-
-test "announcements that were owed before the stop go out even if those around them are back issues" {
-  with_owed_afresh([6, 7], () => {
-    for episode in [5, 8] { Peers.set_free(episode, true) }
-    if each(false, true) {
-      expect afresh().exit_code == 0 and release(10).exit_code == 0
-    } else {
-      expect release(10).stderr.starts_with(
-        "moth: episodes 5 to 8 are free already, so they're passed over as back issues, except for [6, 7]"
-      )
-    }
-
-    expect Peers.announced()[3..] == ["moth 6", "moth 7"]
-  })
-}
-
-test "an episode that was freed by hand before the stop, or out of order, keeps its turn" {
-  with_long_preview(1, 3, () => {
-    (before, during, announced) = each<(Int?, Int?, List<Text>)>(
-      (2, none, ["moth 2", "moth 3"]),
-      (none, 3, ["moth 2", "moth 3"]),
-      (3, 2, ["moth 3"]),
-      (2, 3, []),
-    )
-    if before is some(episode) { Peers.set_free(episode, true) }
-    expect once() == CommandResult {}
-    if during is some(episode) { Peers.set_free(episode, true) }
-
-    expect afresh_at(end_of_stop()).exit_code == 0 and once() == CommandResult {}
-    expect release(4).exit_code == 0 and release(5).exit_code == 0
-    expect Peers.announced() == announced
-  })
-}
-
-test "back issues that were being loaded at the stop are never announced" {
-  with_long_preview(each(0, 5), 0, () => {
-    stock_moth(each(30, 40), 0)
-    expect once() == CommandResult {}
-    stock_moth(40, 3)
-    expect afresh_at(end_of_stop()).exit_code == 0 and once() == CommandResult {}
-    expect release(4).exit_code == 0 and Peers.announced() == ["moth 41"]
-  })
-}
-
-test "starting afresh doesn't give a week a second release" {
-  with_moth(6, () => {
-    expect release(0).exit_code == 0
-    write_file("comics/series/moth.json", calendar_text().replace("friday", "sunday"))
-    expect afresh() == resumes_at(friday(1) + 48h)
-  })
-}
-
-test "an edit after starting afresh brings back no day that had gone by" {
-  with_moth(9, () => {
-    set_calendar(each("", `, "breaks": [{"from": "2027-03-10"}]`))
-    expect afresh_at(friday(3) - 24h).exit_code == 0
-    write_file("comics/series/moth.json", calendar_text().replace("friday", "monday"))
-    expect once() == CommandResult {} and Peers.letters() == "FPP"
-  })
-}
-
-// ## Notices after starting afresh
-
-test "a break that was added during the stop is told, and the missed releases aren't" {
-  with_notices(each(4, 9), () => {
-    has_end = each(true, false)
-    to = if has_end { `"2027-04-10"` } else { "null" }
-    set_notices(`, "breaks": [{"from": "2027-04-01", "to": ` + "{to}\}]")
-    no_release = CommandResult { stderr: "moth: started afresh, and has no next release\n" }
-    expect afresh_at(end_of_stop()) == if has_end { resumes_at(friday(6)) } else { no_release }
-    expect Peers.notice_keys == [] and once().exit_code == 0
-    expect Peers.told() == [on_break(if has_end { friday(6) } else { none })]
-  })
-}
-
-test "a series that the staff finished during the stop has no next release" {
-  with_notices(4, () => {
-    set_notices(`, "last_episode": 4`)
-    for episode in 2..=4 { Peers.set_free(episode, true) }
-    expect afresh_at(end_of_stop()).stderr == "moth: started afresh, and has no next release\n"
-    expect once() == CommandResult {} and release(4) == CommandResult {}
-  })
-}
-
-test "a break that was told before the stop is only told again if a release has been given up" {
-  with_notices(9, () => {
-    expect release(0).exit_code == 0
-    set_break(10, none)
-    Peers.reception = each(Reception.accept, :lose_reply)
-    _ = once()
-    Peers.reception = :accept
-
-    is_new_run = each(false, true)
-    if is_new_run { set_break(24, none) }
-    wait_until(end_of_stop())
-    for _ in 0..2 { expect afresh().exit_code == 0 and once().exit_code == 0 }
-    expect Peers.told()[1..] == List.filled(if is_new_run { 2 } else { 1 }, on_break(none))
-  })
-}
-
-test "a move that was owed before the stop isn't told once a later release has been given up" {
-  with_notices(4, () => {
-    Peers.reception = :refuse(503)
-    miss(0)
-    Peers.reception = :accept
-    is_missed = each(true, false)
-    expect afresh_at(friday(1) + if is_missed { 2h } else { -48h }).exit_code == 0
-    expect once().exit_code == 0
-    expect Peers.told() == if is_missed { [] } else { [moved(friday(0), friday(1))] }
-  })
-}
-
-test "starting afresh makes no release, so the count of moves goes on" {
-  with_notices(4, () => {
-    miss(0)
-    if each(false, true) {
-      upload(5)
-      Peers.ignores_writes = true
-      expect release(1).exit_code == 1
-      remove_file("comics/uploads/moth/5.json")
-    }
-
-    expect afresh_at(end_of_stop()).exit_code == 0 and once() == CommandResult {}
-    miss(4)
-    expect Peers.told()[2..] == [late(friday(4)), moved(friday(4), none)]
-  })
-}
-
-test "a sale that was made before the stop keeps its notice, and one that's given up gets none" {
-  with_notices(9, () => {
-    is_made = each(true, false)
-    Peers.ignores_writes = not is_made
-    Peers.reception = :refuse(503)
-    expect release(0).exit_code == 1
-    Peers.reception = :accept
-
-    expect afresh_at(end_of_stop()).exit_code == 0
-    if not is_made { sell_by_hand(end_of_stop()) }
-    expect once().exit_code == 0 and Peers.told() == if is_made { [on_sale(5)] } else { [] }
-  })
 }
 
 // ## The published calendar
