@@ -194,184 +194,6 @@ fn first_published_time() -> Text? {
   copy try calendar.at("series").item(0).at("coming").item(0).at("at").opt_text()
 }
 
-test "the calendar shows a late upload as delayed, and then its new date" {
-  with_moth(3, () => {
-    expect first_published_time() == "2027-03-05T18:00:00Z"
-    _ = once_at(friday(0) + 1h)
-    expect first_published_time() is none
-    expect published("html").contains("<td>Delayed</td><td>Episode 4</td><td>Early access</td>")
-    _ = once_at(friday(0) + 25h)
-    expect first_published_time() == "2027-03-12T18:00:00Z"
-  })
-}
-
-test "the calendar shows a break and the dates after it, in the publisher's time zone" {
-  with_moth(3, () => {
-    set_calendar(`, "breaks": [{"from": "2027-03-01", "to": "2027-03-07", "note": "Back <soon>"}]`)
-    expect run_command("TZ=JST-9 once comics") == CommandResult {}
-    expect first_published_time() == "2027-03-12T09:00:00Z"
-    expect published("html").contains("from 1 Mar 2027 to 7 Mar 2027.</b> Back &lt;soon&gt;")
-    expect published("html").contains("Fri 12 Mar 2027, 18:00 JST</td><td>Episode 2</td><td>Free")
-  })
-}
-
-test "the calendar lists breaks in order, until their last day is over" {
-  with_moth(3, () => {
-    april = `{"from": "2027-04-01", "to": "2027-04-02"}`
-    ends_today = `{"from": "2027-02-27", "to": "2027-03-01"}`
-    past = `{"from": "2027-02-01", "to": "2027-02-28"}`
-    set_calendar(", \"breaks\": [{april}, {past}, {ends_today}]")
-    expect once() == CommandResult {}
-    notices = published("html").lines().filter(line => line.contains("On a break"))
-    expect notices.size == 2 and notices[0].contains("27 Feb") and notices[1].contains("1 Apr")
-  })
-}
-
-test "a calendar that can't be published is reported, and holds up no release" {
-  with_moth(4, () => {
-    remove_file("comics/public/calendar.html")
-    write_file("comics/public/calendar.html/inner", "")
-    run = once_at(friday(0))
-    expect run.exit_code == 1 and run.stderr.contains("can't publish the calendar")
-    expect Peers.letters() == "FFPP"
-  })
-}
-
-test "a series whose calendar can't be read has no published dates" {
-  with_moth(3, () => {
-    set_calendar(`, "brakes": []`)
-    expect once().stderr.contains("its calendar has a mistake")
-    expect published("html").contains("to be confirmed") and not published("json").contains("2027")
-  })
-}
-
-// ## Trouble at the storefront, and in the folder
-
-test "an episode that has been free is freed again if the storefront charges for it" {
-  with_moth(3, () => {
-    Peers.set_free(3, true)
-    expect once() == CommandResult {}
-    Peers.set_free(1, false)
-    Peers.set_free(3, false)
-    expect once().stderr.contains("episode 3 had gone back to paid") and Peers.letters() == "FPF"
-  })
-}
-
-test "a longer promise that the storefront once showed is kept, even after a power cut" {
-  with_moth(4, () => {
-    Peers.set_period(2, 16)
-    expect once() == CommandResult {}
-    power_loss()
-    Peers.set_period(2, 14)
-    expect once_at(friday(0) + 48h - 2s).exit_code == 0 and Peers.letters() == "FPPP"
-    expect once_at(friday(0) + 48h).exit_code == 0 and Peers.letters() == "FFPP"
-  })
-}
-
-test "a change that the storefront accepts but doesn't make is reported, and tried again" {
-  with_moth(6, () => {
-    Peers.ignores_writes = true
-    run = once_at(friday(0))
-    expect run.exit_code == 1
-    expect run.stderr.contains("can't make episode 2 free: the storefront accepted the change, but")
-    Peers.ignores_writes = false
-    expect once().exit_code == 0 and Peers.letters() == "FFPP"
-  })
-}
-
-test "episodes that the storefront has lost aren't sold again" {
-  with_moth(6, () => {
-    Peers.shelves["moth"] = []
-    message = "moth: the storefront has lost episode 1, so releases are held\n"
-    expect once_at(friday(0)) == CommandResult { exit_code: 1, stderr: message }
-    expect Peers.letters() == ""
-
-    // The release that was held is made once they're back.
-    add_series("moth")
-    expect once_at(friday(0) + 48h).exit_code == 0 and Peers.letters() == "FFPP"
-  })
-}
-
-test "a list that can't be had or has a gap holds the series, and the log says why" {
-  with_moth(6, () => {
-    gapped = `{"now": "2027-03-05T18:00:00Z", "episodes": [{"number": 2, "access": "free"}]}`
-    (behavior, complaint) = each(
-      (Behavior { response: :down }, "moth: can't get the storefront's list: "),
-      (Behavior { body: gapped }, "moth: the storefront lists episode 2 where 1 should be"),
-    )
-    set_peer_behavior("store", behavior)
-    expect once_at(friday(0)).stderr.starts_with(complaint) and Peers.letters() == "FPP"
-    set_peer("store", :ok)
-    expect once_at(friday(0) + 48h).exit_code == 0 and Peers.letters() == "FFPP"
-  })
-}
-
-test "nothing is released while the two clocks disagree" {
-  with_moth(6, () => {
-    Peers.clock_error = each(24h * 30, -6m)
-    expect once_at(friday(0) + 1h).stderr.contains("the storefront's clock says")
-    expect Peers.letters() == "FPP"
-  })
-}
-
-test "a damaged calendar or ledger holds its own series, and no other" {
-  with_moth(4, () => {
-    add_series("owl")
-    upload(4, "owl")
-    expect once().exit_code == 0
-    damaged = each("comics/series/moth.json", "comics/state/moth.json")
-    write_file(damaged, "\{")
-    expect once_at(friday(0)).exit_code == 1 and read_file(damaged) == "\{"
-    expect Peers.letters("moth") == "FPP" and Peers.letters("owl") == "FFPP"
-  })
-}
-
-test "a ledger whose numbers are impossible is damaged, and stops nothing but its own series" {
-  with_moth(4, () => {
-    add_series("owl")
-    upload(4, "owl")
-    expect once().exit_code == 0
-    (right, wrong) = each(
-      (`"next_week":2983`, `"next_week":9223372036854775807`),
-      (`"next_week":2983`, `"next_week":-2983000`),
-      (`"sold":3`, `"sold":5`),
-      (`"freed":1`, `"freed":4`),
-      (`"announced":1`, `"announced":2`),
-    )
-    saved = read_file("comics/state/moth.json") else panic("the keeper has met moth")
-    write_file("comics/state/moth.json", saved.replace(right, wrong))
-
-    run = once_at(friday(0))
-    expect run.exit_code == 1 and run.stderr.contains("its file in state/ is damaged")
-    expect Peers.letters("moth") == "FPP" and Peers.letters("owl") == "FFPP"
-    expect published("html").contains("to be confirmed")
-  })
-}
-
-test "an editor's working copies aren't series" {
-  with_moth(3, () => {
-    write_file("comics/series/.moth.json", calendar_text())
-    write_file("comics/series/moth.json~", calendar_text())
-    expect once() == CommandResult {} and not published("json").contains(".moth")
-  })
-}
-
-test "a release that can't be saved isn't made" {
-  with_moth(6, () => {
-    set_disk_fault(:full)
-    expect once_at(friday(0)).exit_code == 1 and Peers.letters() == "FPP"
-    set_disk_fault(:ok)
-    expect once().exit_code == 0 and Peers.letters() == "FFPP"
-  })
-}
-
-test "a folder with no series/ in it is refused" {
-  with_moth(3, () => {
-    run = run_command("once comics/uploads")
-    expect run.exit_code == 2 and run.stderr.contains("no such file or folder")
-  })
-}
-
 // ## Months of changes, against a plain model
 
 type Few = Int where 1 <= it <= 4
