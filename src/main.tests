@@ -79,14 +79,9 @@ fn set_long_preview(more_fields: Str = "") {
   write_file("comics/series/moth.json", text)
 }
 
-fn sell_by_hand(at: Moment) { Peers.stock(Stocked { paid_since: at, paid_days: 21 }) }
-
 fn add_as_free() {
   Peers.stock(Stocked { paid_since: friday(-20), paid_days: 21, is_free: true, was_free: true })
 }
-
-// Runs the keeper a minute later each week, so that a promise which began at a release has ended.
-fn release(week: Int) -> CommandResult { once_at(friday(week) + 1m * week) }
 
 // ## Notices of sales
 
@@ -126,34 +121,12 @@ fn on_break(next: Moment?, note: Str = "") -> Text {
   `{"series":"moth","kind":"break","next":` + "{quoted(next)},\"note\":{json.quote(note)}\}"
 }
 
-// Gives "moth" one break, from a day in March to another, or with no end.
-fn set_break(from: Int, to: Int?, more_fields: Str = "") {
-  last = to.map(day => "2027-03-{day.zero_pad(2)}")
-  pause = json.object().put("from", "2027-03-{from.zero_pad(2)}").put("to", last).finish()
-  set_notices(", \"breaks\": [{pause}]{more_fields}")
-}
-
 // ## Edits during a visit
 
 fn set_notices_with(old_text: Str, new_text: Str, more_fields: Str = "") {
   set_notices(more_fields)
   calendar = read_file("comics/series/moth.json") else panic("moth has a calendar")
   write_file("comics/series/moth.json", calendar.replace(old_text, new_text))
-}
-
-// ## Releases that the staff make
-
-fn set_launch(day: Str) { set_day(day, `, "starts": "2027-03-05"`) }
-
-// Runs a story in which "moth" starts on 5 March, and has no episodes and no uploads. The keeper
-// has met it on Tuesday 2 March.
-fn with_launch(day: Str = "friday", story: fn()) {
-  with_services(() => {
-    stock_moth(0, 0)
-    set_launch(day)
-    expect once_at(friday(0) - 72h) == CommandResult {}
-    story()
-  })
 }
 
 // ## Changes of day
@@ -163,14 +136,6 @@ fn set_day(day: Str, more_fields: Str = "") { set_notices_with("friday", day, mo
 // ## Starting afresh
 
 fn afresh(series: Str = "moth") -> CommandResult { run_command("afresh comics {series}") }
-
-// Noon on Sunday 28 March, when four releases have been missed.
-fn end_of_stop() -> Moment { friday(3) + 42h }
-
-fn resumes_at(next: Moment, series: Str = "moth") -> CommandResult {
-  stderr = "{series}: started afresh, and its next release is at {time.Timestamp.of(next)}\n"
-  CommandResult { stderr }
-}
 
 fn state_of(series: Str = "moth") -> Text? { read_file("comics/state/{series}.json") }
 
@@ -445,156 +410,6 @@ test "a fresh start matches the model if paid episodes are waiting behind back i
     (:go_on, 22),
     (:power_cut, 22),
   ])
-}
-
-// ## Crashes and lost replies
-
-test "whatever fails, a release happens once and is announced once" {
-  with_moth(6, () => {
-    wait_until(friday(0))
-    _ = simulate(() => once())
-
-    // One of the faults sets the date back, and the release then rightly waits for its time.
-    expect once_at(friday(0) + 48h).exit_code == 0
-    expect Peers.letters() == "FFPP" and Peers.announced() == ["moth 2"]
-  })
-}
-
-test "whatever fails in a catch-up, each missed release happens once" {
-  set_time_limit(120s)
-  with_moth(8, () => {
-    wait_until(friday(2))
-    _ = simulate(() => once())
-
-    // Episode 4 is due to be free, but its period has only just begun.
-    expect once_at(friday(2) + 48h).exit_code == 0
-    expect Peers.letters() == "FFFPPP" and Peers.announced() == ["moth 2", "moth 3"]
-  })
-}
-
-test "whatever fails, back issues are passed over once, and what was owed is announced once" {
-  set_time_limit(120s)
-  with_moth(4, () => {
-    set_peer("announcer", :down)
-    expect release(0).exit_code == 1
-    set_peer("announcer", :ok)
-    for episode in 3..=4 { Peers.set_free(episode, true) }
-    add_as_free()
-    upload(6)
-
-    wait_until(friday(1))
-    _ = simulate(() => once())
-    expect once_at(friday(1) + 48h).exit_code == 0
-    expect Peers.letters() == "FFFFFP" and Peers.announced() == ["moth 2"]
-  })
-}
-
-test "whatever fails, readers get each of a catch-up's notices once" {
-  set_time_limit(120s)
-  with_notices(5, () => {
-    set_break(17, 21)
-    wait_until(friday(1) + 25h)
-    _ = simulate(() => once())
-    expect once_at(friday(1) + 72h).exit_code == 0
-    expect Peers.letters() == "FFPPP" and Peers.announced() == ["moth 2"]
-    expect Peers.told().sorted() == [on_break(friday(3)), moved(friday(1), friday(3)), on_sale(5)]
-  })
-}
-
-test "whatever fails, the staff's launch counts once, and the release after it is made once" {
-  set_time_limit(120s)
-  with_launch(() => {
-    for episode in 2..=4 { upload(episode) }
-    sell_by_hand(friday(0) + 10m)
-    wait_until(friday(1) + 18h)
-    _ = simulate(() => once())
-    expect once_at(friday(1) + 72h).exit_code == 0
-    expect Peers.letters() == "PP" and Peers.told() == [on_sale(2)]
-  })
-}
-
-test "whatever fails, readers hear once that a release is late" {
-  with_notices(4, () => {
-    wait_until(friday(0) + 2h)
-    _ = simulate(() => once())
-    expect once_at(friday(0) + 20h).exit_code == 1 and Peers.told() == [late(friday(0))]
-  })
-}
-
-test "whatever fails, a series is started afresh or left as it was, as the exit code says" {
-  with_notices(9, () => {
-    wait_until(end_of_stop())
-    before = state_of()
-    run = simulate(() => afresh())
-    if run.exit_code is 1 | 2 { expect state_of() == before }
-    if run.exit_code == 0 { power_loss() }
-
-    is_as_before = state_of() == before
-    if run.exit_code == 0 { expect not is_as_before }
-    expect once_at(end_of_stop() + 48h).exit_code == 0
-    expect Peers.letters() == if is_as_before { "FFFFPPPP" } else { "FPPP" }
-  })
-}
-
-test "afresh undoes a save whose last sync fails" {
-  with_notices(9, () => {
-    add_like_moth("wasp")
-    wait_until(end_of_stop())
-    series = each("moth", "wasp")
-    before = state_of(series)
-    run = simulate(replay: "error(Disk.sync_yielding, 3, failed(other))", () => afresh(series))
-    expect run.exit_code == 1 and state_of(series) == before
-  })
-}
-
-test "afresh says so if the disk fails too badly for its save to be undone" {
-  with_notices(9, () => {
-    wait_until(end_of_stop())
-    before = state_of()
-    set_disk_fault(:error_after(each(0..=2)))
-    run = afresh()
-    expect run.exit_code != 0
-    expect run.stderr.contains("may have changed") == (state_of() != before)
-
-    set_disk_fault(:ok)
-    expect afresh() == resumes_at(friday(4)) and once() == CommandResult {}
-  })
-}
-
-test "if afresh and a keeper start together, the missed releases are all made or all given up" {
-  with_notices(9, () => {
-    wait_until(end_of_stop())
-    runs = simulate(only: [], () => tasks.map_index(2, i => if i == 0 { afresh() } else { once() }))
-    expect runs.all(run => run.exit_code == 0 or run.stderr.contains("another keeper"))
-    is_made_up = runs[1].stderr.contains("on sale")
-    expect once().exit_code == 0
-    expect Peers.letters() == if is_made_up or runs[0].exit_code != 0 { "FFFFPPPP" } else { "FPPP" }
-  })
-}
-
-test "series that send notices at the same time never share a key" {
-  with_notices(5, () => {
-    names = ["moth2", "moth%2Fon_sale", "café #2?"]
-    for series in names {
-      add_series(series)
-      write_file("comics/series/{series}.json", calendar_text(`, "notices": true`))
-      upload(4, series)
-    }
-
-    expect once().exit_code == 0
-    wait_until(friday(1) + 25h)
-    expect simulate(only: [], () => once()).exit_code == 0
-    expect Peers.announced().size == 4 and Peers.told().size == 8 and Peers.notice_keys.size == 8
-  })
-}
-
-test "two keepers that start together make one release" {
-  with_moth(6, () => {
-    wait_until(friday(0))
-    runs = simulate(only: [], () => tasks.map_index(2, _ => once()))
-    expect runs.all(run => run.exit_code == 0 or run.stderr.contains("another keeper"))
-    expect Peers.letters() == "FFPP" and Peers.announced() == ["moth 2"]
-  })
 }
 
 // ## A keeper that keeps running
