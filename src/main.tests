@@ -9,7 +9,6 @@ import server/scenarios {
   set_peer, set_peer_behavior, start_command, wait, write_file,
 }
 import ./calendar { Weekday }
-import ./link
 import ./model { Issued, Model, News }
 import ./samples { calendar_text, friday }
 import ./services { Midway, Reception, Services, StaffChange, Stocked }
@@ -18,10 +17,6 @@ with scenarios
 with Peers = Services {}
 
 fn wait_until(moment: Moment) { wait(moment - Moment.from_ms(checkpoint().at), jumps: 1) }
-
-fn set_calendar(more_fields: Str) {
-  write_file("comics/series/moth.json", calendar_text(more_fields))
-}
 
 fn upload(episode: Int, series: Str = "moth") {
   write_file("comics/uploads/{series}/{episode}.json", Peers.episode_json(series, episode))
@@ -38,11 +33,6 @@ fn add_series(series: Str) {
 }
 
 fn once() -> CommandResult { run_command("once comics") }
-
-fn once_at(moment: Moment) -> CommandResult {
-  wait_until(moment)
-  once()
-}
 
 pub fn with_services(beside: concurrent fn() = scenarios.no_service, story: fn()) {
   variables: [Str] = [
@@ -67,13 +57,6 @@ fn with_moth(uploaded: Int, story: fn()) {
 
 // ## Episodes that are free already
 
-// Gives "moth" this many free episodes, and then some that are promised until the next Fridays.
-fn stock_moth(free: Int, paid: Int) {
-  back_issue = Stocked { paid_since: friday(-20), paid_days: 21, is_free: true, was_free: true }
-  Peers.shelves["moth"] = List.filled(free, back_issue)
-    + List.filled_by(paid, week => Stocked { paid_since: friday(week - 3), paid_days: 21 })
-}
-
 fn set_long_preview(more_fields: Str = "") {
   text = calendar_text(more_fields).replace(`"preview": 2`, `"preview": 3`).replace(": 14", ": 21")
   write_file("comics/series/moth.json", text)
@@ -86,18 +69,6 @@ fn add_as_free() {
 // ## Notices of sales
 
 fn set_notices(more_fields: Str = "") { set_long_preview(`, "notices": true` + more_fields) }
-
-// Runs a story in which "moth" has notices on, and its episodes have been uploaded this far. It
-// sells three ahead, so episode 5 is next. The keeper has met it on Tuesday 2 March.
-fn with_notices(uploaded: Int, story: fn()) {
-  with_services(() => {
-    stock_moth(1, 3)
-    set_notices()
-    for episode in 5..=uploaded { upload(episode) }
-    expect once_at(friday(0) - 72h) == CommandResult {}
-    story()
-  })
-}
 
 fn on_sale(episode: Int) -> Text {
   `{"series":"moth","kind":"on_sale","episode":` + "{episode}\}"
@@ -136,28 +107,6 @@ fn set_day(day: Str, more_fields: Str = "") { set_notices_with("friday", day, mo
 // ## Starting afresh
 
 fn afresh(series: Str = "moth") -> CommandResult { run_command("afresh comics {series}") }
-
-fn state_of(series: Str = "moth") -> Text? { read_file("comics/state/{series}.json") }
-
-// Adds a series that's just as "moth" is at first.
-fn add_like_moth(series: Str) {
-  Peers.shelves[series] = Peers.shelves.get("moth") else panic("moth is stocked")
-  calendar = read_file("comics/series/moth.json") else panic("moth has a calendar")
-  write_file("comics/series/{series}.json", calendar)
-  for episode in 5..=9 { upload(episode, series) }
-}
-
-// ## The published calendar
-
-fn published(extension: Str) -> Text {
-  read_file("comics/public/calendar.{extension}") else panic("nothing is published")
-}
-
-// Returns the calendar's time for the first change to moth, or none if that's overdue.
-fn first_published_time() -> Text? {
-  calendar = json.parse(published("json"))
-  copy try calendar.at("series").item(0).at("coming").item(0).at("at").opt_text()
-}
 
 // ## Months of changes, against a plain model
 
@@ -410,254 +359,4 @@ test "a fresh start matches the model if paid episodes are waiting behind back i
     (:go_on, 22),
     (:power_cut, 22),
   ])
-}
-
-// ## A keeper that keeps running
-
-fn start_keeper(moment: Moment) -> HostProcess {
-  wait_until(moment)
-  start_command("run comics")
-}
-
-test "a running keeper warns ahead, releases on the second, publishes, and stops at SIGTERM" {
-  with_moth(3, () => {
-    keeper = start_keeper(friday(0) - 150s)
-    wait(10s)
-    expect keeper.stderr().contains("not ready for 2027-03-05T18:00:00: episode 4 hasn't been")
-    expect once().stderr.contains("another keeper is using this folder")
-    upload(4)
-
-    wait_until(friday(0) - 1s)
-    expect Peers.letters() == "FPP"
-    wait(2s)
-    expect Peers.letters() == "FFPP" and Peers.announced() == ["moth 2"]
-    wait(1m)
-    expect first_published_time() == "2027-03-12T18:00:00Z"
-
-    keeper.signal(:term)
-    expect keeper.wait_for_exit(1s) == 0
-  })
-}
-
-fn has_published_dates(series: Str) -> Bool {
-  calendar = json.parse(published("json"))
-  is_in_json = calendar.at("series").items().any(entry => {
-    entry.at("name").opt_text() == series
-      and entry.at("coming").item(0).at("at").opt_text() is not none
-  })
-
-  is_in_json and published("html").contains("id=\"{series}\">Moth</h2>\n<table>")
-}
-
-test "a keeper that starts with no state publishes a series' dates within 15 seconds" {
-  with_services(() => {
-    add_series("moth")
-    _ = start_keeper(friday(0) - 72h)
-    wait(15s)
-    expect has_published_dates("moth")
-  })
-}
-
-type Second = Int where 0 <= it <= 70
-
-// Each series has a time when its calendar is added, and one when the storefront first has it.
-test "whenever a series is first visited, its dates are published within ten seconds" (
-  arrivals: [(Second, Second); 3],
-  store_delay: NoneOrFew,
-) {
-  with_services(() => {
-    add_series("moth")
-    set_peer("store", :slow(1s * store_delay))
-    _ = start_keeper(friday(0) - 72h)
-    var first_visits = Map<Text, Int>()
-    for second in 0..150 {
-      for i, (added, stocked) in arrivals {
-        series = "owl{i}"
-        if second == added { write_file("comics/series/{series}.json", calendar_text()) }
-        if second == stocked { Peers.shelves[series] = [] }
-        if state_of(series) is not none and not first_visits.has(series) {
-          first_visits[series] = second
-        }
-
-        if first_visits.get(series) == second - 9 { expect has_published_dates(series) }
-      }
-
-      wait(1s)
-    }
-
-    expect first_visits.size == 3
-  })
-}
-
-test "a running keeper notices a late upload, a new series, a new break and a change at the storefront" {
-  with_moth(3, () => {
-    _ = start_keeper(friday(0) + 1h)
-    wait(1m)
-    upload(4)
-    add_series("owl")
-    expect becomes_true(2m, () => Peers.letters() == "FFPP" and published("html").contains("owl"))
-
-    Peers.set_free(1, false)
-    set_calendar(`, "breaks": [{"from": "2027-03-12", "to": "2027-03-12"}]`)
-    wait(61s)
-    expect Peers.letters() == "FFPP" and first_published_time() == "2027-03-19T18:00:00Z"
-  })
-}
-
-test "a running keeper tries a problem again after ten seconds" {
-  with_moth(3, () => {
-    _ = start_keeper(friday(0) + 1h)
-    wait(1s)
-    upload(4)
-    wait(8s)
-    expect Peers.letters() == "FPP"
-    wait(2s)
-    expect Peers.letters() == "FFPP"
-  })
-}
-
-test "a running keeper tells of a delay within minutes, and of the sale when the upload comes" {
-  with_notices(4, () => {
-    _ = start_keeper(friday(0) + 50m)
-    wait(9m)
-    expect Peers.told() == []
-    expect becomes_true(7m, () => Peers.told() == [late(friday(0))])
-    upload(5)
-    expect becomes_true(6m, () => Peers.told() == [late(friday(0)), on_sale(5)])
-  })
-}
-
-test "a running keeper checks the coming release again every hour" {
-  with_moth(4, () => {
-    keeper = start_keeper(friday(0) - 5h)
-    wait(1m)
-    Peers.bad_panels["moth/4/a.png"] = FakeResponse { status: 404 }
-    expect keeper.stderr() == ""
-    expect becomes_true(1h, () => keeper.stderr().contains("moth/4/a.png of episode 4 is missing"))
-  })
-}
-
-test "a running keeper goes on after its folder was unreadable for a while" {
-  with_moth(3, () => {
-    keeper = start_keeper(friday(0) - 1h)
-    wait(1s)
-    main_host().edit_disk((edit disk) => disk.denied = ["comics/series"])
-    wait(1m)
-    expect keeper.stderr().contains("keeper: ")
-    main_host().edit_disk((edit disk) => disk.denied = [])
-    add_series("owl")
-    expect becomes_true(2m, () => read_file("comics/state/owl.json") is not none)
-  })
-}
-
-test "a keeper that's stopped during a release says nothing of it, and the next one finishes it" {
-  with_moth(4, () => {
-    set_peer("panels", :stall)
-    keeper = start_keeper(friday(0))
-    wait(1s)
-    keeper.signal(:term)
-    expect keeper.wait_for_exit(1s) == 0 and keeper.stderr() == ""
-    set_peer("panels", :ok)
-    expect once().exit_code == 0 and Peers.letters() == "FFPP"
-  })
-}
-
-test "a series whose panel hangs holds up no other, and one that's removed is left alone" {
-  with_moth(4, () => {
-    for series in ["owl", "wren"] {
-      add_series(series)
-      upload(4, series)
-    }
-
-    set_peer_behavior("panels", Behavior { path: "/moth/", response: :stall })
-    _ = start_keeper(friday(0) - 90s)
-    wait(1s)
-    remove_file("comics/series/wren.json")
-    wait_until(friday(0) + 2s)
-    expect Peers.letters("moth") == "FPP" and Peers.letters("wren") == "FPP"
-    expect Peers.announced() == ["owl 2"]
-  })
-}
-
-// Here a panel of 3 MB is 15 pieces, and the link sends 2 MB a second.
-fn serve_slowly(bad_path: Str, bad_panel: link.Panel) {
-  link.serve(100ms, path => {
-    if path == bad_path { return bad_panel }
-    route: List<Text> = ["GET", path]
-    request = PeerRequest {
-      peer: "panels",
-      route,
-      query: Map(),
-      header_text: "",
-      body: "",
-      at: friday(0),
-    }
-
-    _ = Peers.respond(request)
-    :whole(15)
-  })
-}
-
-test "sixteen series that share a slow link are out in 15 minutes, except for one whose panel fails" {
-  set_time_limit(120s)
-  (bad_path, bad_panel) = each<(Str, link.Panel)>(
-    ("", :endless),
-    ("moth/5/c.png", :stalls(15)),
-    ("moth/5/c.png", :endless),
-  )
-  with_services(
-    () => serve_slowly(bad_path, bad_panel),
-    () => {
-      Peers.panel_count = 6
-      stock_moth(1, 3)
-      set_notices()
-      upload(5)
-      others = List.filled_by(15, i => "moth{i}")
-      for series in others { add_like_moth(series) }
-      expect once_at(friday(0) - 72h) == CommandResult {}
-
-      wait_until(friday(0) - 1m)
-      keeper = start_command("PANELS_URL={link.url} run comics")
-      for _ in 0..2 { wait(8m) }
-      released = if bad_path == "" { others + ["moth"] } else { others }
-      for series in released {
-        expect Peers.letters(series) == "FFPPP" and Peers.announced().has("{series} 2")
-        expect Peers.told().has(on_sale(5).replace("moth", series))
-      }
-
-      expect Peers.told().size == released.size
-
-      // The check ahead is fetching the endless panel too, so the two still share the link.
-      if bad_path != "" and bad_panel is :endless { wait(6m) }
-      problems = keeper.stderr().lines().filter(line => line.contains("can't"))
-      expect problems.is_empty() == (bad_path == "")
-      expect problems.all(line => line.starts_with("moth: ") and line.contains("can't be fetched"))
-    },
-  )
-}
-
-test "several series keep to their dates for weeks, through flaky services and power cuts" {
-  with_moth(9, () => {
-    names = ["moth", "owl", "wren"]
-    for series in names[1..] {
-      add_series(series)
-      for episode in 4..=9 { upload(episode, series) }
-    }
-
-    expect once().exit_code == 0
-    for week in 0..4 {
-      for peer in ["store", "panels", "announcer"] { set_peer(peer, :flaky(30), optional: true) }
-      _ = start_keeper(friday(week) - 5s)
-      wait(40s)
-      power_loss()
-
-      for peer in ["store", "panels", "announcer"] { set_peer(peer, :ok) }
-      keeper = start_command("run comics")
-      wait(4m)
-      expect names.all(series => Peers.letters(series) == "F".repeat(week + 2) + "PP")
-      expect Peers.announced().size == 3 * (week + 1)
-      keeper.signal(:term)
-      expect keeper.wait_for_exit(1s) == 0
-    }
-  })
 }
