@@ -1,4 +1,4 @@
-// A plain version of NOTES.md for the series "moth", which main.tests compares with the keeper. It
+// A plain version of NOTES.md for the series "owl", which months.tests compares with the keeper. It
 // counts whole days from Monday 1 March 2027, and shares no code with the keeper.
 
 pub data Issued { promised_until: Int, is_free: Bool = false }
@@ -242,5 +242,5 @@ pub fn Model.announcements(self) -> List<Text> {
   List
     .filled_by(@announced, i => i + 1)
     .filter(episode => not @back_issues.has(episode))
-    .map(episode => "moth {episode}")
+    .map(episode => "owl {episode}")
 }
