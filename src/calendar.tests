@@ -20,7 +20,7 @@ test "nothing is released before the series starts" {
 }
 
 test "a break with no end leaves no release" {
-  end = each("", `, "to": "9999-12-31"`)
+  end = each("", `, "to": null`, `, "to": "9999-12-31"`)
   schedule = fridays(`, "breaks": [{"from": "2027-03-02"` + end + "}]")
   expect schedule.release_after("2027-03-01T00:00:00Z") is none
 }

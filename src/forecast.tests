@@ -1,11 +1,7 @@
 import time
 import ./calendar { Break }
 import ./ledger { Shelf }
-import ./samples { friday, fridays }
-
-fn usual_shelf() -> Shelf {
-  Shelf { as_of: friday(0) - 48h, episodes: [:free, :paid(friday(0)), :paid(friday(1))] }
-}
+import ./samples { friday, fridays, usual_shelf }
 
 fn events_at(now: Moment, more_fields: Str = "") -> List<(Moment, Int, Change)> {
   schedule = fridays(more_fields)

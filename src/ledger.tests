@@ -1,11 +1,6 @@
-import ./samples { friday, fridays }
+import ./samples { friday, fridays, usual_shelf }
 
-// Episode 1 is free, and 2 and 3 are promised until the next two Fridays.
-fn usual_shelf(as_of: Moment) -> Shelf {
-  Shelf { as_of, episodes: [:free, :paid(friday(0)), :paid(friday(1))] }
-}
-
-fn usual_ledger() -> Ledger { Ledger.adopt(usual_shelf(friday(0) - 48h), fridays()) }
+fn usual_ledger() -> Ledger { Ledger.adopt(usual_shelf(), fridays()) }
 
 fn booked_ledger() -> Ledger {
   var ledger = usual_ledger()

@@ -2,17 +2,19 @@
 import time
 import zone
 import ./calendar { Schedule }
+import ./ledger { Shelf }
 
 pub fn moment(text: Str) -> Moment { time.parse(text) else panic("that isn't a time") }
 
 // Returns the usual release time, counting weeks from Friday 5 March 2027.
 pub fn friday(week: Int) -> Moment { moment("2027-03-05T18:00:00Z") + 24h * 7 * week }
 
-pub fn calendar_text(more_fields: Str = "") -> Text {
-  fields = `"title": "Moth", "day": "friday", "at": "18:00", "preview": 2, "paid_days": 14`
-  "\{{fields}{more_fields}\}"
+pub fn fridays(more_fields: Str = "") -> Schedule {
+  fields = `"title": "Owl", "day": "friday", "at": "18:00", "preview": 2, "paid_days": 14`
+  Schedule { calendar: calendar.parse("\{{fields}{more_fields}\}"), local: zone.Zone.new_utc() }
 }
 
-pub fn fridays(more_fields: Str = "") -> Schedule {
-  Schedule { calendar: calendar.parse(calendar_text(more_fields)), local: zone.Zone.new_utc() }
+// Episode 1 is free, and 2 and 3 are promised until the next two Fridays.
+pub fn usual_shelf(as_of: Moment = friday(0) - 48h) -> Shelf {
+  Shelf { as_of, episodes: [:free, :paid(friday(0)), :paid(friday(1))] }
 }

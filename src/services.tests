@@ -34,7 +34,6 @@ pub shared type Services {
   pub moves_panels: Bool = false,  // each is redirected to a folder named moved
   pub midway: Midway? = none,
   pub panel_delay: Duration = 0s,
-  pub fetched: Set<Text> = Set(),
   pub downloads: List<Text> = [],              // each panel, every time that it's served
   pub announcements: Map<Text, Text> = Map(),  // by idempotency key
   pub notices: Map<Text, Text> = Map(),        // each body that readers got, by idempotency key
@@ -114,7 +113,6 @@ fn Services.panel(edit self, asked: Str) -> FakeResponse {
   }
 
   if @bad_panels.get(path) is some(response) { return response }
-  @fetched.add(path)
   @downloads.push(path)
   @change_midway(path)
   FakeResponse {
@@ -135,19 +133,19 @@ fn Services.change_midway(edit self, served: Str) {
   @midway = none
   series = served.cut('/').0
   match midway.change {
-    :set_period(episode, paid_days) => @set_period(episode, paid_days, series)
-    :charge_again(episode) => @set_free(episode, false, series)
+    :set_period(episode, paid_days) => @set_period(series, episode, paid_days)
+    :charge_again(episode) => @set_free(series, episode, false)
     :keep_paywall => @keeps_paywall = true
     :show_teaser(panels) => @teaser = panels
     :add_panel => @panel_count += 1
     :mend_panels => @bad_panels.clear()
-    :free_by_hand(episode) => @set_free(episode, true, series)
-    :add_episode => @stock(Stocked { paid_since: @latest, paid_days: 21 }, series)
+    :free_by_hand(episode) => @set_free(series, episode, true)
+    :add_episode => @stock(series, Stocked { paid_since: @latest, paid_days: 21 })
   }
 }
 
 fn Services.has_served(self, series: Str, episode: Int) -> Bool {
-  @panels_of(series, episode).all(panel => @fetched.has(panel) and not @bad_panels.has(panel))
+  @panels_of(series, episode).all(panel => @downloads.has(panel) and not @bad_panels.has(panel))
 }
 
 fn Services.listing(self, series: Str, now: Moment) -> FakeResponse {
@@ -248,29 +246,29 @@ pub fn Services.told(self) -> List<Text> { @notices.values() }
 pub fn Services.announced(self) -> List<Text> { @announcements.values() }
 
 // Returns a letter for each episode, which is F if it's free and P if it's paid.
-pub fn Services.letters(self, series: Str = "moth") -> Text {
+pub fn Services.letters(self, series: Str) -> Text {
   shelf = @shelves.get(series) else panic("there's no such series")
   shelf.map(stocked => if stocked.is_free { "F" } else { "P" }).join("")
 }
 
-pub fn Services.stocked(self, episode: Int, series: Str = "moth") -> Stocked {
+pub fn Services.stocked(self, series: Str, episode: Int) -> Stocked {
   shelf = @shelves.get(series) else panic("there's no such series")
   shelf[episode - 1]
 }
 
 // Changes an episode as the storefront's staff might.
-pub fn Services.set_free(edit self, episode: Int, is_free: Bool, series: Str = "moth") {
+pub fn Services.set_free(edit self, series: Str, episode: Int, is_free: Bool) {
   edit shelf = @shelves.get(series) else panic("there's no such series")
   shelf[episode - 1].is_free = is_free
   if is_free { shelf[episode - 1].was_free = true }
 }
 
-pub fn Services.set_period(edit self, episode: Int, paid_days: Int, series: Str = "moth") {
+pub fn Services.set_period(edit self, series: Str, episode: Int, paid_days: Int) {
   edit shelf = @shelves.get(series) else panic("there's no such series")
   shelf[episode - 1].paid_days = paid_days
 }
 
-pub fn Services.stock(edit self, episode: Stocked, series: Str = "moth") {
+pub fn Services.stock(edit self, series: Str, episode: Stocked) {
   edit shelf = @shelves.get(series) else panic("there's no such series")
   shelf.push(episode)
 }

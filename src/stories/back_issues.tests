@@ -51,8 +51,8 @@ test "a release that will sell and free nothing is warned of in the day before i
     expect once_at(friday(0) - 25h) == CommandResult {}
     expect once_at(friday(0) - 23h) == CommandResult {
       exit_code: 1,
-      stderr: "wren: nothing will be sold or freed at 2027-03-05T18:00:00, since that's the turn of "
-        + "episode 2, which is free already\n",
+      stderr: "wren: nothing will be sold or freed at 2027-03-05T18:00:00, since that's the turn "
+        + "of episode 2, which is free already\n",
     }
   })
 }
@@ -82,13 +82,13 @@ test "a series goes the same way whether its back issues or its calendar came fi
   letters = each_stock()
   with_wren("", () => {
     wren.stock(letters)
-    tit = wren.named("tit")
-    tit.add(letters, uploaded: 12)
+    lark = wren.named("lark")
+    lark.add(letters, uploaded: 12)
 
     _ = watch_wren()
-    expect wren.letters() == tit.letters()
+    expect wren.letters() == lark.letters()
     expect Peers.announced().filter_map(each => copy try each.strip_prefix("wren"))
-      == Peers.announced().filter_map(each => copy try each.strip_prefix("tit"))
+      == Peers.announced().filter_map(each => copy try each.strip_prefix("lark"))
   })
 }
 

@@ -85,10 +85,10 @@ pub fn Series.upload(self, episode: Int) {
 
 // ## The storefront
 
-// Returns a letter for each episode, which is F if it's free and P if it's paid.
 pub fn Series.letters(self) -> Text { Peers.letters(@name) }
 
-// Replaces all that the storefront has of the series with an episode for each letter.
+// Replaces all that the storefront has of the series with an episode for each letter, which is F
+// if it's free and P if it's paid.
 pub fn Series.stock(self, letters: Str) {
   Peers.shelves[@name] = []
   var week = @first_promise_week
@@ -103,7 +103,7 @@ pub fn Series.stock(self, letters: Str) {
 }
 
 pub fn Series.sell_by_hand(self, at: Moment) {
-  Peers.stock(Stocked { paid_since: at, paid_days: @paid_days }, @name)
+  Peers.stock(@name, Stocked { paid_since: at, paid_days: @paid_days })
 }
 
 pub fn Series.add_as_free(self) {
@@ -112,12 +112,12 @@ pub fn Series.add_as_free(self) {
 }
 
 pub fn Series.set_free(self, episode: Int, is_free: Bool) {
-  Peers.set_free(episode, is_free, @name)
+  Peers.set_free(@name, episode, is_free)
 }
 
-pub fn Series.set_period(self, episode: Int, days: Int) { Peers.set_period(episode, days, @name) }
+pub fn Series.set_period(self, episode: Int, days: Int) { Peers.set_period(@name, episode, days) }
 
-pub fn Series.stocked(self, episode: Int) -> Stocked { Peers.stocked(episode, @name) }
+pub fn Series.stocked(self, episode: Int) -> Stocked { Peers.stocked(@name, episode) }
 
 // ## What the keeper saves and sends
 
