@@ -247,6 +247,28 @@ test "announcements that wait behind a paid episode are still owed after startin
   })
 }
 
+test "a ledger that was saved after starting afresh is read, and saved again, field for field" {
+  with_moth("FFFF", () => {
+    for _ in 5..=10 { moth.sell_by_hand(friday(5)) }
+    for episode in [6, 7] { moth.set_free(episode, true) }
+    paid = `{"paid":"2027-04-30T18:00:00.000Z"}`
+    saved = `{"next_week":2993,"booked":{"sold":10,"freed":4},"episodes":`
+      + "[\"free\",\"free\",\"free\",\"free\",{paid},\"free\",\"free\",{paid},{paid},{paid}],"
+      + `"announced":4,"owed_earlier":[6,7],"clear_at":"2027-05-09T00:00:00.000Z",`
+      + `"notices":{"sales":[],"moves_told":[],"last_due":"2027-05-07T18:00:00.000Z"},`
+      + `"used_week":2992}`
+    write_file(moth.ledger_path(), saved)
+
+    wait_until(friday(9) + 42h + 5m)
+    if each(false, true) { expect afresh(moth).exit_code == 0 }
+    expect once() == CommandResult {} and moth.ledger() == saved
+    expect release(10).exit_code == 0 and moth.letters() == "FFFFFFFPPP"
+    expect Peers.announced() == ["moth 5", "moth 6", "moth 7"]
+    expect release(11).exit_code == 0 and moth.letters() == "FFFFFFFFPPP"
+    expect Peers.announced()[3..] == ["moth 8"]
+  })
+}
+
 test "an announcement that's owed takes no turn after starting afresh, as the calendar shows" {
   with_owed_afresh([6], () => {
     expect once() == CommandResult {}

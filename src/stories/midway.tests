@@ -109,6 +109,16 @@ test "a sale that's called off during its downloads isn't made, and the rest of 
   })
 }
 
+test "a preview that's shortened during the downloads stops a sale whose release hasn't begun" {
+  with_moth(() => {
+    has_begun = each(false, true)
+    run = once_with_edit(friday(0), 5, if has_begun { 2 } else { 1 }, () => moth.set("preview", 2))
+    expect run.exit_code == 0 and moth.letters() == if has_begun { "FFPPP" } else { "FFPP" }
+    expect Peers.announced() == ["moth 2"]
+    expect Peers.told() == if has_begun { [moth.on_sale(5)] } else { [] }
+  })
+}
+
 test "a calendar that's given a mistake during the downloads holds the release until it's mended" {
   with_moth(() => {
     run = once_with_edit(friday(0), 5, each(1, 2), () => moth.set("brakes", List<Pause>()))

@@ -3,7 +3,7 @@ import server/scenarios { CommandResult, Peers }
 import ../samples { friday }
 import ../services { Midway, Services }
 import ./series { gnat, owl }
-import ./stage { once_at, release, with_gnat, with_owl }
+import ./stage { miss, once_at, release, with_gnat, with_owl }
 
 with scenarios
 with Peers = Services {}
@@ -75,5 +75,41 @@ test "an episode that the staff sell while the keeper is down is a release, unle
     for episode in 2..=4 { gnat.upload(episode) }
     gnat.sell_by_hand(sold_at)
     expect once_at(back).exit_code == 0 and gnat.letters() == letters
+  })
+}
+
+test "a launch by hand after its week was given up is no release, and the next keeps its date" {
+  with_gnat(() => {
+    miss(0)
+    expect Peers.told() == [gnat.late(friday(0)), gnat.moved(friday(0), friday(1))]
+
+    gnat.sell_by_hand(friday(0) + 42h)
+    gnat.upload(2)
+    for moment in [friday(0) + 42h, friday(0) + 72h, friday(1) - 1m] {
+      expect once_at(moment) == CommandResult {} and gnat.letters() == "P"
+    }
+
+    expect once_at(friday(1)).exit_code == 0 and gnat.letters() == "PP"
+    expect Peers.told()[2..] == [gnat.on_sale(2)]
+  })
+}
+
+test "a launch by hand ends an absence, so the next delay is told" {
+  with_gnat(() => {
+    for week in 0..2 { miss(week) }
+    expect Peers.told() == [
+      gnat.late(friday(0)),
+      gnat.moved(friday(0), friday(1)),
+      gnat.late(friday(1)),
+      gnat.moved(friday(1), none),
+    ]
+
+    expect once_at(friday(2) + 5m).exit_code == 1
+    gnat.sell_by_hand(friday(2) + 10m)
+    for since in [15m, 1h, 24h] { expect once_at(friday(2) + since) == CommandResult {} }
+
+    expect once_at(friday(3) + 1h).exit_code == 1 and Peers.told()[4..] == [gnat.late(friday(3))]
+    expect once_at(friday(3) + 24h).exit_code == 0
+    expect Peers.told()[5..] == [gnat.moved(friday(3), friday(4))]
   })
 }

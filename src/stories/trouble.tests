@@ -1,12 +1,12 @@
 // Trouble at the storefront, and in the folder.
 import server/scenarios {
-  Behavior, CommandResult, Peers, power_loss, read_file, run_command, set_disk_fault, set_peer,
-  set_peer_behavior, write_file,
+  Behavior, CommandResult, Peers, power_loss, read_file, remove_file, run_command, set_disk_fault,
+  set_peer, set_peer_behavior, write_file,
 }
 import ../samples { friday }
 import ../services { Services }
-import ./series { owl }
-import ./stage { once, once_at, published, with_owl }
+import ./series { moth, owl }
+import ./stage { end_of_stop, once, once_at, published, release, with_moth, with_owl }
 
 with scenarios
 with Peers = Services {}
@@ -53,6 +53,22 @@ test "episodes that the storefront has lost aren't sold again" {
     // The release that was held is made once they're back.
     owl.stock("FPP")
     expect once_at(friday(0) + 48h).exit_code == 0 and owl.letters() == "FFPP"
+  })
+}
+
+test "a lost episode holds the next release's freeing as well as its sale" {
+  with_moth(() => {
+    expect release(0).exit_code == 0
+    lost = moth.stocked(5)
+    Peers.shelves["moth"] = List.filled_by(4, i => moth.stocked(i + 1))
+    message = "moth: the storefront has lost episode 5, so releases are held\n"
+    expect once_at(friday(1)) == CommandResult { exit_code: 1, stderr: message }
+    expect moth.letters() == "FFPP"
+
+    Peers.stock("moth", lost)
+    expect once_at(friday(1) + 42h).exit_code == 0 and moth.letters() == "FFFPPP"
+    expect Peers.announced() == ["moth 2", "moth 3"]
+    expect Peers.told() == [moth.on_sale(5), moth.on_sale(6)]
   })
 }
 
@@ -109,6 +125,29 @@ test "a ledger whose numbers are impossible is damaged, and stops nothing but it
     expect run.exit_code == 1 and run.stderr.contains("its file in state/ is damaged")
     expect owl.letters() == "FPP" and lark.letters() == "FFPP"
     expect published("html").contains("to be confirmed")
+  })
+}
+
+test "a series whose calendar is taken out and put back makes up the weeks between" {
+  with_moth(() => {
+    remove_file(moth.calendar_path())
+    for week in 0..2 {
+      expect release(week) == CommandResult {} and moth.letters() == "FPPP"
+    }
+
+    moth.write_calendar()
+    expect once_at(friday(1) + 18h).exit_code == 0 and moth.letters() == "FFFPPP"
+    expect Peers.announced() == ["moth 2", "moth 3"] and Peers.told() == [moth.on_sale(6)]
+  })
+}
+
+test "a series whose ledger is deleted is taken as new, with no word in the log" {
+  with_moth(() => {
+    expect release(0).exit_code == 0
+    remove_file(moth.ledger_path())
+    expect once_at(end_of_stop()) == CommandResult {} and moth.letters() == "FFPPP"
+    expect once_at(friday(4)).exit_code == 0 and moth.letters() == "FFFPPP"
+    expect Peers.announced() == ["moth 2", "moth 3"]
   })
 }
 
