@@ -51,27 +51,6 @@ pub type Notices {
 
 pub Notices is Json
 
-// The notice is true, going by this ledger, the storefront's list and the calendar.
-pub spec fn Ledger.bears_out(self, notice: Notice, shelf: Shelf, schedule: Schedule) -> Bool {
-  coming = schedule.next_release(@next_week)?.at
-  is_none_due = if coming is some(at) { at > shelf.as_of }
-  match notice {
-    :on_sale(episode) => episode == shelf.episodes.size
-      and episode == @episodes.size
-      and shelf.episodes.get(episode - 1) is some(:paid(_))
-      and not @was_free(episode)
-    :late(due, awaited) => due + 1h <= shelf.as_of
-      and awaited > shelf.episodes.size
-      and (due == coming or due == @notices.begun and awaited == @booked.sold)
-      and @notices.moves_told.size < 2
-    :moved(_, next) => if next is some(at) { at == coming and is_none_due }
-    :on_break(news, _) => not schedule.calendar.has_release(@next_week)
-      and is_none_due
-      and @booked.sold == @episodes.size
-      and news.next == coming.map(at => time.Timestamp.of(at))
-  }
-}
-
 fn Notices.note_booking(edit self, due: Moment?) {
   @last_due = due
   @begun = due
@@ -123,24 +102,6 @@ pub fn Ledger.note_acceptance(edit self, notice: Notice) {
     :moved(_, _) => @notices.moved = none
     :on_break(news, _) => @notices.break_accepted = news
   }
-}
-
-fn Ledger.owes_sale(self) -> Bool { @booked.sold > @episodes.size }
-
-// The series has ended, and its coming releases would only find episodes that are free already.
-fn Ledger.has_nothing_left(self, series: Calendar) -> Bool {
-  series.last_episode is some(last)
-    and last <= @booked.sold
-    and not @owes_sale()
-    and @episodes[@booked.freed..].all(access => access is :free)
-}
-
-pub fn Ledger.next_release_time(self, schedule: Schedule) -> Moment? {
-  if @has_nothing_left(schedule.calendar) { none } else { schedule.next_release(@next_week)?.at }
-}
-
-fn Ledger.is_release_due(self, schedule: Schedule, now: Moment) -> Bool {
-  @next_release_time(schedule) is some(next) and next <= now
 }
 
 // Notes a release that has been made, and drops what's owed but can never be sent.
@@ -231,4 +192,27 @@ pub fn Ledger.owed_notices(
   if @move_notice(schedule) is some(notice) { owed.push(notice) }
   if @break_notice(schedule, shelf.as_of) is some(notice) { owed.push(notice) }
   owed
+}
+
+// ## Terms for claims
+
+// The notice is true, going by this ledger, the storefront's list and the calendar.
+pub spec fn Ledger.bears_out(self, notice: Notice, shelf: Shelf, schedule: Schedule) -> Bool {
+  coming = schedule.next_release(@next_week)?.at
+  is_none_due = if coming is some(at) { at > shelf.as_of }
+  match notice {
+    :on_sale(episode) => episode == shelf.episodes.size
+      and episode == @episodes.size
+      and shelf.episodes.get(episode - 1) is some(:paid(_))
+      and not @was_free(episode)
+    :late(due, awaited) => due + 1h <= shelf.as_of
+      and awaited > shelf.episodes.size
+      and (due == coming or due == @notices.begun and awaited == @booked.sold)
+      and @notices.moves_told.size < 2
+    :moved(_, next) => if next is some(at) { at == coming and is_none_due }
+    :on_break(news, _) => not schedule.calendar.has_release(@next_week)
+      and is_none_due
+      and @booked.sold == @episodes.size
+      and news.next == coming.map(at => time.Timestamp.of(at))
+  }
 }
