@@ -1,6 +1,6 @@
 import time
 import ./calendar { Break }
-import ./ledger { Shelf }
+import ./ledger { Shelf, show_episodes }
 import ./samples { friday, fridays, usual_shelf }
 
 fn events_at(now: Moment, more_fields: Str = "") -> List<(Moment, Int, Change)> {
@@ -59,8 +59,7 @@ test "an endless series has twelve releases ahead, and an endless break has none
 // Takes every step that the ledger allows, with a storefront that never fails.
 fn act(edit ledger: Ledger, edit shelf: Shelf, schedule: Schedule, edit events: List<Event>) {
   loop {
-    ledger.observe(shelf)
-    ledger.pass_idle_time(schedule, shelf.as_of)
+    ledger.take_in(shelf, schedule)
     steps = ledger.steps(shelf, schedule)
     step = steps.first() else return
     match step {
@@ -99,7 +98,7 @@ test "whatever the staff have loaded, one of any two coming releases sells or fr
   schedule.calendar.paid_days = 7
   var ledger = Ledger.adopt(shelf, schedule)
   stock(edit shelf, are_free)
-  ledger.observe(shelf)
+  show_episodes(edit ledger, shelf)
 
   times = coming_events(ledger, schedule, shelf.as_of).map(event => event.at)
   for week in 1..12 {
@@ -114,7 +113,7 @@ test "a release is called vain only if the forecast has nothing for it, even wit
   schedule.calendar.last_episode = each(1..=6)
   var ledger = Ledger.adopt(shelf, schedule)
   stock(edit shelf, List.filled_by(each(0..=4), _ => each(false, true)))
-  ledger.observe(shelf)
+  show_episodes(edit ledger, shelf)
   _ = ledger.book(ledger.next_week, schedule, friday(0))
 
   if ledger.next_freed_in_vain(ledger.next_week, schedule, friday(0)) is some(episode) {
@@ -142,7 +141,7 @@ test "the forecast is what then happens, after any downtime" (
 
   var ledger = Ledger.adopt(shelf, schedule), happened = List<Event>()
   stock(edit shelf, are_free)
-  ledger.observe(shelf)
+  show_episodes(edit ledger, shelf)
   shelf.as_of += 24h * days_down
   expected = coming_events(ledger, schedule, shelf.as_of)
   end = shelf.as_of + 24h * 70

@@ -346,10 +346,8 @@ pub fn Keeper.tend(self, series: Str) -> Outcome {
         and last Folder.calendar(_, series) returned written
         and any was: Ledger {
           is_saved(was)
-            and (was.lacks_back_issues(shelf) or record.drops_only_staffs(was, shelf, Schedule {
-              calendar: written,
-              local: @local,
-            }))
+            and (was.lacks_back_issues(shelf)
+              or record.loses_no_release(was, shelf, Schedule { calendar: written, local: @local }))
         }
   }
 

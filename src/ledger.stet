@@ -28,7 +28,8 @@ pub fn Shelf.is_free(self, episode: Int) -> Bool {
 pub data Progress { sold: Size, freed: Size }
 
 pub type Ledger {
-  pub readonly next_week: Week,  // the first week whose release hasn't been booked or passed over
+  // ledger/weeks.stet explains this, along with `clear_at`, `used_week` and `unseen_from`.
+  pub readonly next_week: Week,
   pub readonly booked: Progress,
   pub readonly episodes: List<Access>,  // each one that the storefront has shown
   // The episodes up to this one have been announced or are back issues, except for `owed_earlier`.
@@ -42,7 +43,7 @@ pub type Ledger {
   pub readonly clear_at: Moment? = none,
   pub readonly notices: Notices = Notices {},
   pub readonly used_week: Week? = none,  // the latest whose release was made, begun or given up
-  // If this week has been passed over with no release, every visit so far was before this time.
+  // If this week has gone by idle, every visit so far was before this time.
   pub readonly unseen_from: Moment? = none,
 }
   // A second sale is never booked until the storefront has shown the first.
@@ -56,6 +57,7 @@ pub type Ledger {
 
 pub Ledger is Json { is_saved = true }
 
+// A release has been booked, and the storefront hasn't yet shown the episode that it sells.
 fn Ledger.owes_sale(self) -> Bool { @booked.sold > @episodes.size }
 
 // Takes over a series as the storefront has it. No earlier release or announcement counts as
@@ -93,7 +95,7 @@ pub fn Ledger.take_in(edit self, shelf: Shelf, schedule: Schedule) {
     @books_none(old self, shelf, schedule)
       and @announced == old @announced
       and @owed_earlier == old @owed_earlier
-      and @drops_only_staffs(old self, shelf, schedule)
+      and @loses_no_release(old self, shelf, schedule)
   }
 
   spec was = self
@@ -103,7 +105,7 @@ pub fn Ledger.take_in(edit self, shelf: Shelf, schedule: Schedule) {
   @observe(shelf)
   @cancel_sale_past_end(schedule.calendar)
   spec between = self
-  prove was.lacks_back_issues(shelf) or between.passes_only_staffs(was, shelf, schedule)
+  prove was.lacks_back_issues(shelf) or between.counts_staff_releases(was, shelf, schedule)
   @pass_idle_time(schedule, shelf.as_of)
   @review_notices(schedule, shelf.as_of)
 }
@@ -116,7 +118,7 @@ pub fn Ledger.lacks_back_issues(self, shelf: Shelf) -> Bool {
 }
 
 // Takes such a series over afresh, or its back issues would each use up a release.
-pub fn Ledger.adopt_back_issues(edit self, shelf: Shelf, schedule: Schedule) {
+fn Ledger.adopt_back_issues(edit self, shelf: Shelf, schedule: Schedule) {
   claim if (old self).lacks_back_issues(shelf) { @owes_nothing(shelf) } else { self == old self }
 
   if not @lacks_back_issues(shelf) { return }
@@ -128,7 +130,7 @@ pub fn Ledger.adopt_back_issues(edit self, shelf: Shelf, schedule: Schedule) {
 }
 
 // Notes what the storefront shows, including what its staff have changed by hand.
-pub fn Ledger.observe(edit self, shelf: Shelf) {
+fn Ledger.observe(edit self, shelf: Shelf) {
   claim covers(@episodes, shelf.episodes)
 
   // An episode only counts as free if the storefront has shown it so.
@@ -153,7 +155,7 @@ fn merge(remembered: Access, seen: Access) -> Access {
 }
 
 // Calls off a sale that hasn't gone through, if the series now ends before that episode.
-pub fn Ledger.cancel_sale_past_end(edit self, series: Calendar) {
+fn Ledger.cancel_sale_past_end(edit self, series: Calendar) {
   claim @owes_no_sale_past_end(series)
 
   if series.last_episode is some(last) and @booked.sold > last { @booked.sold = @episodes.size }

@@ -8,6 +8,9 @@ fn booked_ledger() -> Ledger {
   ledger
 }
 
+// Lets other modules' tests show a ledger some episodes, with none of the rest of `take_in`.
+pub fn show_episodes(edit ledger: Ledger, shelf: Shelf) { ledger.observe(shelf) }
+
 fn Ledger.next_time(self) -> Moment? { fridays().next_release(@next_week)?.at }
 
 test "a series fills its preview, moves on a step at a time, and drains after its last episode" {

@@ -105,7 +105,7 @@ pub fn Ledger.note_acceptance(edit self, notice: Notice) {
 }
 
 // Notes a release that has been made, and drops what's owed but can never be sent.
-pub fn Ledger.review_notices(edit self, schedule: Schedule, now: Moment) {
+fn Ledger.review_notices(edit self, schedule: Schedule, now: Moment) {
   if @notices.begun is not none and not @owes_sale() {
     @notices.begun = none
     @notices.moves_told = []

@@ -68,8 +68,7 @@ fn Ledger.to_sell(self, shelf: Shelf) -> Int? {
     episode == shelf.episodes.size + 1 and episode > @episodes.size
   }
 
-  is_owed = @booked.sold > @episodes.size
-  if is_owed and shelf.episodes.size == @episodes.size { @booked.sold } else { none }
+  if @owes_sale() and shelf.episodes.size == @episodes.size { @booked.sold } else { none }
 }
 
 fn Ledger.to_free(self, shelf: Shelf) -> Int? {
@@ -98,7 +97,7 @@ fn Ledger.to_book(self, shelf: Shelf, schedule: Schedule) -> Release? {
     release.at <= shelf.as_of and schedule.is_due(release.week, shelf.as_of)
   }
 
-  if @booked.sold > @episodes.size or shelf.episodes.size < @episodes.size { return none }
+  if @owes_sale() or shelf.episodes.size < @episodes.size { return none }
   if @is_over(schedule.calendar) { return none }
   release = try schedule.next_release(@next_week)
   if release.at <= shelf.as_of { release } else { none }

@@ -1,4 +1,17 @@
 // Which week's release a series is waiting for, and whether it has any more to come.
+//
+// A series waits for the first release in `next_week` or later, and owes it once its time has come.
+// `next_week` moves past a week in one of two ways. The week is used, if its release is booked,
+// made by the staff or given up. Or it's idle, if its time goes by with no release, as in a break.
+//
+// That would be all, if the calendar never changed. But an edit can give a week a release that it
+// didn't have, on either side of `next_week`, and the other three fields decide whether it's made.
+// - The week is at `next_week`, and its new day has gone by, which looks just like a release that
+//   was missed. `clear_at` tells them apart. Nothing was owed at that time, so a release before it
+//   is backdated, and is skipped.
+// - The week is the one before `next_week`, and its new time is later. `next_week` goes back to it
+//   only if it was idle, which `used_week` says, and no visit has seen the new time go by, which
+//   `unseen_from` says.
 part of ledger
 
 // How late an upload may be, and still go out in its own week.
@@ -10,8 +23,8 @@ const visit_rounding = 15m
 // Moves past the weeks and days with no release as they go by, so that they can't look like missed
 // ones if a break is later removed from the calendar, a finished series goes on, or its day
 // changes.
-pub fn Ledger.pass_idle_time(edit self, schedule: Schedule, now: Moment) {
-  claim @passes_no_release(old self, schedule) and @backdates_no_release(old self, schedule)
+fn Ledger.pass_idle_time(edit self, schedule: Schedule, now: Moment) {
+  claim @skips_nothing_owed(old self, schedule) and @backdates_no_release(old self, schedule)
 
   if schedule.next_release(@next_week) is some(release) and @is_backdated(release) {
     @next_week = release.week + 1
@@ -60,10 +73,10 @@ fn Ledger.is_unused(self, week: Week, schedule: Schedule) -> Bool {
 // Counts each paid episode that the staff have added to a short preview as the oldest due release,
 // unless it was on sale before that. This has to come before `observe`, which makes them known.
 fn Ledger.note_staff_releases(edit self, shelf: Shelf, schedule: Schedule) {
-  claim @passes_only_staffs(old self, shelf, schedule)
+  claim @counts_staff_releases(old self, shelf, schedule)
 
   for episode in @booked.sold + 1..=shelf.episodes.size {
-    invariant @passes_only_staffs(old self, shelf, schedule)
+    invariant @counts_staff_releases(old self, shelf, schedule)
 
     before = Progress { ..@booked, sold: episode - 1 }
     if before.after_release(schedule.calendar) != (Progress { ..@booked, sold: episode }) { return }
@@ -88,6 +101,7 @@ pub fn Ledger.postpone(edit self, schedule: Schedule, now: Moment) {
   @next_week = resumed
 }
 
+// Every episode has had its turn, so no more releases are booked.
 fn Ledger.is_over(self, series: Calendar) -> Bool {
   claim result
     == (series.last_episode is some(last)
@@ -97,7 +111,9 @@ fn Ledger.is_over(self, series: Calendar) -> Bool {
   @booked.after_release(series) == @booked
 }
 
-// The series has ended, and its coming releases would only find episodes that are free already.
+// The series has ended, and any turns that are left are those of episodes that are free already.
+// This can come before `is_over`. Those releases are still booked, to announce their episodes or
+// pass over them, but they change nothing at the storefront, so nobody is given their dates.
 fn Ledger.has_nothing_left(self, series: Calendar) -> Bool {
   series.last_episode is some(last)
     and last <= @booked.sold
@@ -135,26 +151,26 @@ pub spec fn Ledger.backdates_no_release(self, was: Ledger, schedule: Schedule) -
     or if schedule.next_release(@next_week) is some(next) { not @is_backdated(next) }
 }
 
-// The only releases that this has dropped since `was` are those that the staff have made.
-pub spec fn Ledger.drops_only_staffs(self, was: Ledger, shelf: Shelf, schedule: Schedule) -> Bool {
-  @drops_no_release(was, schedule, shelf.as_of) or any between: Ledger {
-    between.next_week >= was.next_week - 1
-      and between.passes_only_staffs(was, shelf, schedule)
-      and @passes_no_release(between, schedule)
-  }
+// Since `was`, this has gone past no release unless it has booked it, the staff have made it, or it
+// wasn't owed.
+pub spec fn Ledger.loses_no_release(self, was: Ledger, shelf: Shelf, schedule: Schedule) -> Bool {
+  @skips_nothing_owed(was, schedule)
+    or @books_awaited_release(was, schedule, shelf.as_of)
+    or any between: Ledger {
+      between.next_week >= was.next_week - 1
+        and between.counts_staff_releases(was, shelf, schedule)
+        and @skips_nothing_owed(between, schedule)
+    }
 }
 
-// If this has gone past the release that `was` waited for, it has booked that one and stopped
-// there.
-spec fn Ledger.drops_no_release(self, was: Ledger, schedule: Schedule, now: Moment) -> Bool {
-  @passes_no_release(was, schedule)
-    or schedule.next_release(was.next_week)?.week == @next_week - 1
-      and @books_one(was, schedule, now)
+// This has booked the release that `was` waited for, and stopped there.
+spec fn Ledger.books_awaited_release(self, was: Ledger, schedule: Schedule, now: Moment) -> Bool {
+  schedule.next_release(was.next_week)?.week == @next_week - 1 and @books_one(was, schedule, now)
 }
 
 // This hasn't gone past the release that `was` waited for. A series that has nothing left to sell
 // or free has no release to wait for, and nor is one owed that an edit has put in the past.
-pub spec fn Ledger.passes_no_release(self, was: Ledger, schedule: Schedule) -> Bool {
+spec fn Ledger.skips_nothing_owed(self, was: Ledger, schedule: Schedule) -> Bool {
   if schedule.next_release(was.next_week) is some(owed) and owed.week < @next_week {
     @is_over(schedule.calendar)
       or (was.is_backdated(owed)
@@ -163,7 +179,7 @@ pub spec fn Ledger.passes_no_release(self, was: Ledger, schedule: Schedule) -> B
 }
 
 // Each release that this has gone past since `was` has been made by the staff, or was backdated.
-spec fn Ledger.passes_only_staffs(self, was: Ledger, shelf: Shelf, schedule: Schedule) -> Bool {
+spec fn Ledger.counts_staff_releases(self, was: Ledger, shelf: Shelf, schedule: Schedule) -> Bool {
   @clear_at == was.clear_at and every week in was.next_week..@next_week {
     not schedule.calendar.has_release(week)
       or was.clear_at is some(clear_at) and schedule.is_due(week, clear_at - 1us)
