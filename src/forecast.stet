@@ -1,6 +1,6 @@
 // Works out a series' coming dates, supposing that every upload from now on is in time.
 import ./calendar { Schedule }
-import ./ledger { Ledger }
+import ./ledger { Ledger, Stride }
 
 // How far ahead a forecast looks, not counting releases that are overdue.
 const releases_ahead = 12
@@ -25,14 +25,13 @@ pub fn coming_events(ledger: Ledger, schedule: Schedule, now: Moment) -> List<Ev
   for episode in 1..=progress.freed { forecast.add_free(episode, now, ledger) }
 
   while releases < releases_ahead and schedule.next_release(week) is some(release) {
-    start = ledger.past_back_issues(progress, release.week, schedule, now)
-    next = start.after_release(schedule.calendar)
-    if next == progress { break }
+    Stride { start, turn, end } = ledger.stride(progress, release.week, schedule, now)
+    if turn == progress { break }
     at = max(release.at, now)
-    forecast.add_sales(next.sold, at, schedule)
-    if next.freed > start.freed { forecast.add_free(next.freed, at, ledger) }
+    forecast.add_sales(turn.sold, at, schedule)
+    if turn.freed > start.freed { forecast.add_free(turn.freed, at, ledger) }
 
-    progress = ledger.past_owed(next)
+    progress = end
     week = release.week + 1
     if release.at > now { releases += 1 }
   }

@@ -1,9 +1,23 @@
 // How far a release goes, which back issues it passes over, and booking it.
 part of ledger
 
+// How far one release goes, in its three stages.
+pub data Stride {
+  start: Progress,  // once it has passed over any back issues
+  turn: Progress,   // with its own sale and freeing
+  end: Progress,    // past any episodes after those that need no turn. The next goes on from here.
+}
+
+// Returns how far this week's release goes, if the earlier ones have got as far as `from`.
+pub fn Ledger.stride(self, from: Progress, week: Week, schedule: Schedule, now: Moment) -> Stride {
+  start = @past_back_issues(from, week, schedule, now)
+  turn = start.after_release(schedule.calendar)
+  Stride { start, turn, end: @past_owed(turn) }
+}
+
 // A release usually sells one episode and frees one. It does just one of those while the preview is
 // too short or too long, and once the last episode is on sale.
-pub fn Progress.after_release(self, series: Calendar) -> Progress {
+fn Progress.after_release(self, series: Calendar) -> Progress {
   claim @sold <= result.sold <= @sold + 1 and @freed <= result.freed <= @freed + 1
   claim result.freed == @freed or result.freed <= @sold
 
@@ -27,10 +41,10 @@ pub fn Progress.after_release(self, series: Calendar) -> Progress {
   }
 }
 
-// Returns where this week's release goes ahead from, if the earlier ones have got as far as `from`.
-// One that would sell nothing passes over a run of two or more episodes that are free already. It
-// doesn't if a later release is due, since the staff may have made both while the keeper was down.
-pub fn Ledger.past_back_issues(
+// A release that would sell nothing passes over a run of two or more episodes that are free
+// already. It doesn't if a later release is due, since the staff may have made both while the
+// keeper was down.
+fn Ledger.past_back_issues(
   self,
   from: Progress,
   week: Week,
@@ -58,7 +72,7 @@ pub fn Ledger.past_back_issues(
 
 // Goes on past the episodes that were released, and seen free, before the series was started
 // afresh.
-pub fn Ledger.past_owed(self, from: Progress) -> Progress {
+fn Ledger.past_owed(self, from: Progress) -> Progress {
   claim result.sold == from.sold and result.freed >= from.freed
   claim every episode in from.freed + 1..=result.freed { @owed_earlier.has(episode) }
   claim not @owed_earlier.has(result.freed + 1)
@@ -68,21 +82,16 @@ pub fn Ledger.past_owed(self, from: Progress) -> Progress {
   Progress { ..from, freed }
 }
 
-// Returns how far the next release sells and frees, if it's made in this week.
-fn Ledger.next_progress(self, week: Week, schedule: Schedule, now: Moment) -> Progress {
-  @past_back_issues(@booked, week, schedule, now).after_release(schedule.calendar)
-}
-
 // Returns the episode that the next release would put on sale.
 pub fn Ledger.next_for_sale(self, week: Week, schedule: Schedule, now: Moment) -> Int? {
-  sold = @next_progress(week, schedule, now).sold
+  sold = @stride(@booked, week, schedule, now).turn.sold
   if sold > @booked.sold { sold } else { none }
 }
 
 // If the next release would sell nothing and free only what's free already, returns the episode
 // whose turn it is.
 pub fn Ledger.next_freed_in_vain(self, week: Week, schedule: Schedule, now: Moment) -> Int? {
-  next = @next_progress(week, schedule, now)
+  next = @stride(@booked, week, schedule, now).turn
   only_frees = next.sold == @booked.sold and next.freed > @booked.freed
   if only_frees and @episodes.get(next.freed - 1) is some(:free) { @booked.freed + 1 } else { none }
 }
@@ -96,8 +105,8 @@ pub fn Ledger.book(edit self, week: Week, schedule: Schedule, now: Moment) -> Ba
   claim @settles_back_issues(old self, schedule, now)
 
   freed = @booked.freed
-  start = @past_back_issues(@booked, week, schedule, now)
-  @booked = @past_owed(start.after_release(schedule.calendar))
+  Stride { start, end, .. } = @stride(@booked, week, schedule, now)
+  @booked = end
   @next_week = week + 1
   @used_week = week
   @notices.note_booking(schedule.next_release(week)?.at)
@@ -119,11 +128,10 @@ pub proof fn never_stalls(ledger: Ledger, weeks: (Week, Week), schedule: Schedul
   require calendar.is_possible_week(weeks.0) and calendar.is_possible_week(weeks.1)
   require if schedule.calendar.last_episode is some(last) { ledger.booked.sold < last }
   require if schedule.next_release(weeks.0 + 1) is some(later) { later.at > now }
-  claim if ledger.next_progress(weeks.0, schedule, now) returns first
-      and ledger.past_owed(first) returns between
-      and ledger.past_back_issues(between, weeks.1, schedule, now) returns start
-      and start.after_release(schedule.calendar) returns second {
-    ledger.sells_or_frees(ledger.booked, first) or ledger.sells_or_frees(between, second)
+  claim if ledger.stride(ledger.booked, weeks.0, schedule, now) returns first
+      and ledger.stride(first.end, weeks.1, schedule, now) returns second {
+    ledger.sells_or_frees(ledger.booked, first.turn)
+      or ledger.sells_or_frees(first.end, second.turn)
   }
 }
 
@@ -146,7 +154,8 @@ spec fn Ledger.books_none(self, was: Ledger, shelf: Shelf, schedule: Schedule) -
     and (@booked.sold >= was.booked.sold or not was.owes_no_sale_past_end(schedule.calendar))
 }
 
-// Since `was`, this has booked the release of its latest week, as that goes at `now`.
+// Since `was`, this has booked the release of its latest week, as that goes at `now`. It doesn't
+// use `stride`, which it checks.
 pub spec fn Ledger.books_one(self, was: Ledger, schedule: Schedule, now: Moment) -> Bool {
   start = was.past_back_issues(was.booked, @next_week - 1, schedule, now)
   @next_week > was.next_week
