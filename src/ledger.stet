@@ -32,11 +32,14 @@ pub type Ledger {
   pub readonly next_week: Week,
   pub readonly booked: Progress,
   pub readonly episodes: List<Access>,  // each one that the storefront has shown
-  // The episodes up to this one have been announced or are back issues, except for `owed_earlier`.
+  // The episodes up to this one have been announced or are back issues, and those after it are owed
+  // their announcements as far as `booked.freed`.
   pub readonly announced: Size,
-  // The announcements that were still owed when a release passed over later episodes, or the series
-  // was started afresh. One that's past `booked.freed` waits for those before it, but needs no
-  // turn.
+  // The exceptions to that, whose announcements have been owed since before `announced` last
+  // jumped. So "earlier" is about time, and they can be on either side of it. One up to `announced`
+  // was left behind when later episodes became back issues. One past `booked.freed` was released
+  // before `afresh` took the turns back, so it waits for those before it, but needs no turn of its
+  // own.
   pub readonly owed_earlier: List<Int> = [],
   // The start of the latest day that began with no release owed. If the calendar has one before
   // this, an edit has put it there since.
@@ -55,16 +58,32 @@ pub type Ledger {
 
   claim every method { keeps_history(old self, self) }
 
+// Giving a field another name with `as` would keep the log from saying which rule a damaged file
+// breaks.
 pub Ledger is Json { is_saved = true }
 
 // A release has been booked, and the storefront hasn't yet shown the episode that it sells.
 fn Ledger.owes_sale(self) -> Bool { @booked.sold > @episodes.size }
 
+// Returns the episodes after `announced` that have been released.
+fn Ledger.owed_in_turn(self) -> List<Int> {
+  claim every episode: Int {
+    result.has(episode) == (@announced < episode <= @booked.freed)
+  }
+
+  owed = List.filled_by(@booked.freed - @announced, i => @announced + 1 + i)
+  prove every episode in @announced + 1..=@booked.freed {
+    owed[episode - @announced - 1] == episode
+  }
+
+  owed
+}
+
 // Takes over a series as the storefront has it. No earlier release or announcement counts as
 // missed.
 pub fn Ledger.adopt(shelf: Shelf, schedule: Schedule) -> Ledger {
   sold = shelf.episodes.size
-  freed = shelf.episodes.find_where(access => access is :paid(_)) else sold
+  freed = free_run(shelf.episodes)
   next_week = schedule.first_week_after(shelf.as_of)
 
   // A sale since the last release time shows that someone else has made that week's release.
@@ -148,6 +167,11 @@ fn Ledger.observe(edit self, shelf: Shelf) {
   })
 
   @booked.sold = max(@booked.sold, count)
+}
+
+// Returns how many episodes come before the oldest paid one.
+fn free_run(episodes: [Access]) -> Size {
+  episodes.find_where(access => access is :paid(_)) else episodes.size
 }
 
 fn merge(remembered: Access, seen: Access) -> Access {

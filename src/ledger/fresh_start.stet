@@ -36,7 +36,6 @@ fn Ledger.give_up_missed(edit self, schedule: Schedule, now: Moment) {
 }
 
 // Calls off the freeings that are owed, and makes back issues of what the staff freed in the stop.
-// `known` is the episodes as the keeper saw them before it.
 fn Ledger.resume_freeing(edit self, known: [Access]) {
   proved require covers(@episodes, known)
   claim every episode in old @announced + 1..=@booked.freed { @was_free(episode) }
@@ -49,29 +48,45 @@ fn Ledger.resume_freeing(edit self, known: [Access]) {
   claim @episodes == old @episodes and @booked.sold == old @booked.sold
   claim @next_week == old @next_week
 
-  free_run = @episodes.find_where(access => access is :paid(_)) else @episodes.size
+  stop = Stop { known, free_run_before: free_run(known), free_run_after: free_run(@episodes) }
+  resumed = @turns_used(stop)
+  @owed_earlier = @unannounced().filter(episode => @stays_owed(episode, stop))
+  @announced = resumed
+  @booked.freed = resumed
+  @booked = @past_owed(@booked)
+}
 
-  // An episode that was freed by hand before the stop keeps its turn.
-  var freed = free_run
-  while freed > @booked.freed and known.get(freed - 1) is some(:free) { freed -= 1 }
+// `known` is the episodes as the keeper saw them before the stop. The others are how many came
+// before the oldest paid one, then and now.
+type Stop { known: [Access], free_run_before: Size, free_run_after: Size }
+
+fn Stop.had_seen_free(self, episode: Int) -> Bool { @known.get(episode - 1) is some(:free) }
+
+// Returns how many episodes need no turn after the stop. They're the ones before the oldest that's
+// paid, except that any at their end which the staff had freed early keep their turns.
+fn Ledger.turns_used(self, stop: Stop) -> Size {
+  var count = stop.free_run_after
+  while count > @booked.freed and stop.had_seen_free(count) { count -= 1 }
 
   // Episodes that a release has passed over can't be given their turns again.
-  freed = max(freed, @announced)
-  for episode in @announced + 1..=@booked.freed {
-    if episode <= freed or known.get(episode - 1) is some(:free) {
-      @owed_earlier.push_unique(episode)
-    }
-  }
+  max(count, @announced)
+}
 
-  // The keeper may have freed the oldest paid one itself, just as it stopped.
-  oldest_paid = known.find_where(access => access is :paid(_))
-  @owed_earlier.retain(episode => {
-    episode > free_run or known.get(episode - 1) is some(:free) or episode - 1 == oldest_paid
-  })
+// Returns the episodes that have been released, and that readers haven't been told of.
+fn Ledger.unannounced(self) -> List<Int> {
+  @owed_earlier + @owed_in_turn().filter(episode => not @owed_earlier.has(episode))
+}
 
-  @booked.freed = freed
-  @announced = freed
-  @booked = @past_owed(@booked)
+// Returns true if an episode that was released, but not announced, is still to be announced without
+// a new turn.
+fn Ledger.stays_owed(self, episode: Int, stop: Stop) -> Bool {
+  if stop.had_seen_free(episode) { return true }
+
+  // It was freed in the stop, which makes it a back issue, unless the keeper may have done that.
+  if episode <= stop.free_run_after { return episode == stop.free_run_before + 1 }
+
+  // It gets a new turn, unless later episodes have been passed over.
+  episode <= @announced
 }
 
 // ## Terms for claims

@@ -105,6 +105,7 @@ pub fn Ledger.book(edit self, week: Week, schedule: Schedule, now: Moment) -> Ba
   claim @settles_back_issues(old self, schedule, now)
 
   freed = @booked.freed
+  owed = @owed_in_turn()
   Stride { start, end, .. } = @stride(@booked, week, schedule, now)
   @booked = end
   @next_week = week + 1
@@ -112,8 +113,6 @@ pub fn Ledger.book(edit self, week: Week, schedule: Schedule, now: Moment) -> Ba
   @notices.note_booking(schedule.next_release(week)?.at)
   if start.freed == freed { return none }
 
-  owed = List.filled_by(freed - @announced, i => @announced + 1 + i)
-  prove every episode in @announced + 1..=freed { owed[episode - @announced - 1] == episode }
   @owed_earlier += owed
   @announced = start.freed
   still_owed = @owed_earlier.filter(episode => freed < episode <= start.freed)

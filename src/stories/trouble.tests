@@ -128,6 +128,14 @@ test "a ledger whose numbers are impossible is damaged, and stops nothing but it
   })
 }
 
+test "the log says which fields of a damaged ledger disagree" {
+  with_owl(3, () => {
+    saved = owl.ledger() else panic("the keeper has met owl")
+    write_file(owl.ledger_path(), saved.replace(`"owed_earlier":[]`, `"owed_earlier":[3]`))
+    expect once().stderr.contains(`breaks a rule on "episodes", "announced" and "owed_earlier"`)
+  })
+}
+
 test "a series whose calendar is taken out and put back makes up the weeks between" {
   with_moth(() => {
     remove_file(moth.calendar_path())
