@@ -1,7 +1,8 @@
 import time
 import ./calendar { Break }
-import ./ledger { Shelf, show_episodes }
-import ./samples { friday, fridays, usual_shelf }
+import ./ledger { show_episodes }
+import ./samples { friday, fridays, paid_until, usual_shelf }
+import ./shelf { Shelf }
 
 fn events_at(now: Moment, more_fields: Str = "") -> List<(Moment, Int, Change)> {
   schedule = fridays(more_fields)
@@ -29,7 +30,7 @@ test "an overdue sale pushes back the day when that episode is free" {
 
 test "a long promise holds back the episodes after it, and events stay in order of time" {
   var shelf = usual_shelf()
-  shelf.episodes[1] = :paid(friday(1) + 5h)
+  shelf.episodes[1] = paid_until(friday(1) + 5h)
   schedule = fridays(`, "last_episode": 5`)
   events = coming_events(Ledger.adopt(shelf, schedule), schedule, shelf.as_of)
   expect events[..4].map(event => (event.at, event.episode, event.change)) == [
@@ -65,7 +66,7 @@ fn act(edit ledger: Ledger, edit shelf: Shelf, schedule: Schedule, edit events: 
     match step {
       :book(week, _) => _ = ledger.book(week, schedule, shelf.as_of)
       :sell(episode) => {
-        shelf.episodes.push(:paid(shelf.as_of + 24h * schedule.calendar.paid_days))
+        shelf.episodes.push(:paid(shelf.as_of, shelf.as_of + 24h * schedule.calendar.paid_days))
         events.push(Event { at: shelf.as_of, episode, change: :on_sale })
       }
       :free(episode) => {
@@ -85,7 +86,7 @@ type Days = Int where 1 <= it <= 40
 // Adds an episode by hand for each of these. One that's paid has no promise left to wait for.
 fn stock(edit shelf: Shelf, are_free: [Bool]) {
   for is_free in are_free {
-    shelf.episodes.push(if is_free { :free } else { :paid(friday(0)) })
+    shelf.episodes.push(if is_free { :free } else { paid_until(friday(0)) })
   }
 }
 
@@ -93,7 +94,8 @@ test "whatever the staff have loaded, one of any two coming releases sells or fr
   preview: Few,
   are_free: List<Bool>,
 ) {
-  var schedule = fridays(), shelf = Shelf { as_of: friday(0) - 48h, episodes: [:paid(friday(0))] }
+  var schedule = fridays()
+  var shelf = Shelf { as_of: friday(0) - 48h, episodes: [paid_until(friday(0))] }
   schedule.calendar.preview = preview
   schedule.calendar.paid_days = 7
   var ledger = Ledger.adopt(shelf, schedule)

@@ -7,10 +7,9 @@ import ./announcer { Announcer }
 import ./calendar { Schedule }
 import ./folder { Episode, Folder, Incomplete }
 import ./forecast
-import ./ledger {
-  Access, BackIssues, Ledger, Notice, Shelf, Step, covers, is_ready_to_free, keeps_history,
-}
+import ./ledger { BackIssues, Ledger, Notice, Step, is_ready_to_free, keeps_history }
 import ./panels { PanelHost }
+import ./shelf { Shelf }
 import ./storefront { Storefront }
 
 // How long before a release its panels are first checked.
@@ -135,18 +134,18 @@ spec fn has_been_free(episode: Int) -> Bool {
 }
 
 spec fn has_outlasted_promises(episode: Int, now: Moment) -> Bool {
-  (every Storefront.shelf returned seen { is_promise_over(seen.episodes, episode, now) })
+  (every Storefront.shelf returned seen {
+    if seen.episodes.get(episode - 1) is some(:paid(_, until)) { until <= now }
+  })
     and every Folder.ledger returned loaded {
-      if loaded is some(known) { is_promise_over(known.episodes, episode, now) }
+      if loaded is some(known) and known.episodes.get(episode - 1) is some(:paid(until)) {
+        until <= now
+      }
     }
 }
 
-spec fn is_promise_over(episodes: [Access], episode: Int, now: Moment) -> Bool {
-  if episodes.get(episode - 1) is some(:paid(until)) { until <= now }
-}
-
 spec fn remembers_all(record: Ledger) -> Bool {
-  (every Storefront.shelf returned seen { covers(record.episodes, seen.episodes) })
+  (every Storefront.shelf returned seen { record.remembers(seen) })
     and every Folder.ledger returned loaded {
       if loaded is some(known) { keeps_history(known, record) }
     }
@@ -460,9 +459,7 @@ pub fn Keeper.tend(self, series: Str) -> Outcome {
       if loaded is some(known) { keeps_history(known, visit.ledger) }
     }
 
-    invariant every Storefront.shelf returned seen {
-      seen == shelf or covers(visit.ledger.episodes, seen.episodes)
-    }
+    invariant every Storefront.shelf returned seen { seen == shelf or visit.ledger.remembers(seen) }
 
     invariant every episode in 1..=visit.ledger.episodes.size {
       if visit.ledger.was_free(episode) { has_been_free(episode) }

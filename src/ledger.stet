@@ -8,21 +8,10 @@ part ledger/weeks, ledger/releases, ledger/steps, ledger/notices, ledger/fresh_s
 import json { Json }
 import time
 import ./calendar { Calendar, Release, Schedule, Week }
+import ./shelf { Offer, Shelf }
 
+// An episode as a ledger remembers it, with the longest promise that has been seen for it.
 pub type Access = paid(until: Moment) | free
-
-// A series as the storefront showed it at `as_of`, by its own clock. Episode 1 comes first.
-pub data Shelf {
-  as_of: Moment,
-  episodes: List<Access>,
-  paid_since: List<Moment?> = [],  // for each episode, or none if it's free
-}
-
-pub fn Shelf.is_free(self, episode: Int) -> Bool {
-  claim result == (1 <= episode <= @episodes.size and @episodes[episode - 1] is :free)
-
-  @episodes.get(episode - 1) is some(:free)
-}
 
 // The releases so far put the episodes up to `sold` on sale, and make those up to `freed` free.
 pub data Progress { sold: Size, freed: Size }
@@ -82,18 +71,18 @@ fn Ledger.owed_in_turn(self) -> List<Int> {
 // Takes over a series as the storefront has it. No earlier release or announcement counts as
 // missed.
 pub fn Ledger.adopt(shelf: Shelf, schedule: Schedule) -> Ledger {
-  sold = shelf.episodes.size
-  freed = free_run(shelf.episodes)
+  episodes = shelf.episodes.map(access_of)
+  freed = free_run(episodes)
   next_week = schedule.first_week_after(shelf.as_of)
 
   // A sale since the last release time shows that someone else has made that week's release.
   made = schedule.last_release(next_week - 1, next_week)
-  is_made =
-    made is some(release) and shelf.paid_since.any(since => since is some(at) and at >= release.at)
+  is_made = made is some(release)
+    and shelf.episodes.any(offer => offer is :paid(since, _) and since >= release.at)
   Ledger {
     next_week,
-    booked: Progress { sold, freed },
-    episodes: shelf.episodes,
+    booked: Progress { sold: episodes.size, freed },
+    episodes,
     announced: freed,
     used_week: if is_made { next_week - 1 } else { none },
   }
@@ -101,7 +90,7 @@ pub fn Ledger.adopt(shelf: Shelf, schedule: Schedule) -> Ledger {
 
 // Brings this up to date with a new list and calendar, before any step is chosen.
 pub fn Ledger.take_in(edit self, shelf: Shelf, schedule: Schedule) {
-  claim covers(@episodes, shelf.episodes) and @owes_no_sale_past_end(schedule.calendar)
+  claim @remembers(shelf) and @owes_no_sale_past_end(schedule.calendar)
   claim @backdates_no_release(old self, schedule)
   claim @reopens_only_unseen(old self, schedule, shelf.as_of)
   claim every episode: Int {
@@ -150,7 +139,7 @@ fn Ledger.adopt_back_issues(edit self, shelf: Shelf, schedule: Schedule) {
 
 // Notes what the storefront shows, including what its staff have changed by hand.
 fn Ledger.observe(edit self, shelf: Shelf) {
-  claim covers(@episodes, shelf.episodes)
+  claim @remembers(shelf)
 
   // An episode only counts as free if the storefront has shown it so.
   claim every i in 0..@episodes.size {
@@ -161,7 +150,7 @@ fn Ledger.observe(edit self, shelf: Shelf) {
 
   count = max(@episodes.size, shelf.episodes.size)
   @episodes = List.filled_by(count, i => {
-    if i >= @episodes.size { return shelf.episodes[i] }
+    if i >= @episodes.size { return access_of(shelf.episodes[i]) }
     if i >= shelf.episodes.size { return @episodes[i] }
     merge(@episodes[i], shelf.episodes[i])
   })
@@ -174,8 +163,15 @@ fn free_run(episodes: [Access]) -> Size {
   episodes.find_where(access => access is :paid(_)) else episodes.size
 }
 
-fn merge(remembered: Access, seen: Access) -> Access {
-  if remembered is :paid(a) and seen is :paid(b) { :paid(max(a, b)) } else { :free }
+fn access_of(offer: Offer) -> Access {
+  match offer {
+    :paid(_, until) => :paid(until)
+    :free => :free
+  }
+}
+
+fn merge(remembered: Access, seen: Offer) -> Access {
+  if remembered is :paid(a) and seen is :paid(_, b) { :paid(max(a, b)) } else { :free }
 }
 
 // Calls off a sale that hasn't gone through, if the series now ends before that episode.
@@ -196,11 +192,21 @@ pub spec fn keeps_history(was: Ledger, now: Ledger) -> Bool {
     and covers(now.episodes, was.episodes)
 }
 
-pub spec fn covers(remembered: [Access], seen: [Access]) -> Bool {
+spec fn covers(remembered: [Access], seen: [Access]) -> Bool {
   seen.size <= remembered.size and every i in 0..seen.size {
     match remembered[i] {
       :free => true
       :paid(until) => seen[i] is :paid(promised) and promised <= until
+    }
+  }
+}
+
+// As `covers`, for what the storefront has shown.
+pub spec fn Ledger.remembers(self, shelf: Shelf) -> Bool {
+  shelf.episodes.size <= @episodes.size and every i in 0..shelf.episodes.size {
+    match @episodes[i] {
+      :free => true
+      :paid(until) => shelf.episodes[i] is :paid(_, promised) and promised <= until
     }
   }
 }

@@ -1,4 +1,4 @@
-import ./samples { friday, fridays, usual_shelf }
+import ./samples { friday, fridays, paid_until, usual_shelf }
 
 fn usual_ledger() -> Ledger { Ledger.adopt(usual_shelf(), fridays()) }
 
@@ -33,12 +33,12 @@ test "a series that's already past its last episode sells no more" {
 }
 
 test "a new series owes nothing, even if an episode was freed out of turn" {
-  shelf = Shelf { as_of: friday(0) + 1h, episodes: [:free, :paid(friday(-1)), :free] }
+  shelf = Shelf { as_of: friday(0) + 1h, episodes: [:free, paid_until(friday(-1)), :free] }
   expect Ledger.adopt(shelf, fridays()).steps(shelf, fridays()) == []
 }
 
 test "a release isn't booked while the storefront has lost an episode" {
-  shelf = Shelf { as_of: friday(0), episodes: [:free, :paid(friday(0))] }
+  shelf = Shelf { as_of: friday(0), episodes: [:free, paid_until(friday(0))] }
   expect usual_ledger().steps(shelf, fridays()) == []
 }
 
@@ -51,7 +51,7 @@ test "a release is booked at its time, and then sells one episode and frees one"
 
 test "a promise is kept even if the storefront later shows a shorter one" {
   var ledger = booked_ledger(), longer = usual_shelf(friday(0))
-  longer.episodes[1] = :paid(friday(0) + 1h)
+  longer.episodes[1] = paid_until(friday(0) + 1h)
   ledger.observe(longer)
   ledger.observe(usual_shelf(friday(0)))
   expect ledger.steps(usual_shelf(friday(0) + 59m), fridays()) == [:sell(4)]
@@ -59,11 +59,11 @@ test "a promise is kept even if the storefront later shows a shorter one" {
 }
 
 test "an episode whose promise is over still waits for the one before it" {
-  shelf = Shelf { as_of: friday(1), episodes: [:paid(friday(2)), :paid(friday(-1))] }
+  shelf = Shelf { as_of: friday(1), episodes: [paid_until(friday(2)), paid_until(friday(-1))] }
   ledger = Ledger {
     next_week: fridays().first_week_after(friday(1)),
     booked: Progress { sold: 2, freed: 2 },
-    episodes: shelf.episodes,
+    episodes: shelf.episodes.map(access_of),
     announced: 0,
   }
 
@@ -72,7 +72,7 @@ test "an episode whose promise is over still waits for the one before it" {
 
 test "a free episode that turns paid is restored, and one that vanishes isn't sold again" {
   var ledger = booked_ledger()
-  reverted = Shelf { as_of: friday(1), episodes: [:paid(friday(3))] }
+  reverted = Shelf { as_of: friday(1), episodes: [paid_until(friday(3))] }
   ledger.observe(reverted)
   expect ledger.steps(reverted, fridays()) == [:restore(1)]
   expect ledger.steps(Shelf { as_of: friday(1), episodes: [] }, fridays()) == []
@@ -97,7 +97,7 @@ test "the past weeks of a break are used up, but not its future ones or a missed
 test "a new release day doesn't give a week a second release" {
   var ledger = booked_ledger(), saturdays = fridays(), shelf = usual_shelf(friday(0) + 48h)
   saturdays.calendar.day = :saturday
-  shelf.episodes = [:free, :free, :paid(friday(1)), :paid(friday(2))]
+  shelf.episodes = [:free, :free, paid_until(friday(1)), paid_until(friday(2))]
   ledger.observe(shelf)
   expect ledger.steps(shelf, saturdays) == [:announce(2)]
 }

@@ -2,7 +2,7 @@
 import time
 import zone
 import ./calendar { Schedule }
-import ./ledger { Shelf }
+import ./shelf { Offer, Shelf }
 
 pub fn moment(text: Str) -> Moment { time.parse(text) else panic("that isn't a time") }
 
@@ -14,7 +14,10 @@ pub fn fridays(more_fields: Str = "") -> Schedule {
   Schedule { calendar: calendar.parse("\{{fields}{more_fields}\}"), local: zone.Zone.new_utc() }
 }
 
+// An episode that went on sale long before any release.
+pub fn paid_until(end: Moment) -> Offer { :paid(friday(-20), end) }
+
 // Episode 1 is free, and 2 and 3 are promised until the next two Fridays.
 pub fn usual_shelf(as_of: Moment = friday(0) - 48h) -> Shelf {
-  Shelf { as_of, episodes: [:free, :paid(friday(0)), :paid(friday(1))] }
+  Shelf { as_of, episodes: [:free, paid_until(friday(0)), paid_until(friday(1))] }
 }

@@ -4,7 +4,7 @@ import json { Json }
 import web
 import ./calendar { Positive }
 import ./folder { Episode }
-import ./ledger { Access, Shelf }
+import ./shelf { Offer, Shelf }
 
 // Releases go by the storefront's clock, as long as it's this close to the keeper's own.
 const max_clock_difference = 5m
@@ -39,15 +39,11 @@ fn Listed.number(self) -> Int {
   }
 }
 
-fn Listed.access(self) -> Access {
+fn Listed.offer(self) -> Offer {
   match self {
-    :paid(paid) => :paid(paid.paid_since + 24h * paid.paid_days)
+    :paid(paid) => :paid(paid.paid_since, paid.paid_since + 24h * paid.paid_days)
     :free(_) => :free
   }
-}
-
-fn Listed.paid_since(self) -> Moment? {
-  if self is :paid(paid) { paid.paid_since } else { none }
 }
 
 fn Listing.shelf(self, now: Moment) -> Shelf {
@@ -56,15 +52,10 @@ fn Listing.shelf(self, now: Moment) -> Shelf {
     result.episodes.size == @episodes.size and every listed in @episodes {
       match listed {
         :free(free) => result.episodes.get(free.number - 1) is some(:free)
-        :paid(paid) => result.episodes.get(paid.number - 1) is some(:paid(until))
+        :paid(paid) => result.episodes.get(paid.number - 1) is some(:paid(since, until))
+          and since == paid.paid_since
           and until == paid.paid_since + 24h * paid.paid_days
       }
-    }
-  }
-
-  claim if succeeds {
-    every listed in @episodes {
-      result.paid_since.get(listed.number() - 1) is some(since) and since == listed.paid_since()
     }
   }
 
@@ -86,11 +77,7 @@ fn Listing.shelf(self, now: Moment) -> Shelf {
     }
   }
 
-  Shelf {
-    as_of: @now,
-    episodes: in_order.map(listed => listed.access()),
-    paid_since: in_order.map(listed => listed.paid_since()),
-  }
+  Shelf { as_of: @now, episodes: in_order.map(listed => listed.offer()) }
 }
 
 pub fn Storefront.shelf(self, series: Str) -> Shelf {

@@ -5,7 +5,7 @@ part of ledger
 // `adopt`, it remembers the promises, the free episodes and what readers have been told.
 pub fn Ledger.start_afresh(edit self, shelf: Shelf, schedule: Schedule) {
   claim @has_none_to_make_up(old self, schedule, shelf.as_of)
-  claim @loses_no_announcement(old self) and covers(@episodes, shelf.episodes)
+  claim @loses_no_announcement(old self) and @remembers(shelf)
 
   known = @episodes
   @reopen_week(schedule, shelf.as_of)

@@ -127,7 +127,7 @@ fn Ledger.review_notices(edit self, schedule: Schedule, now: Moment) {
 
 fn Ledger.sale_notice(self, shelf: Shelf) -> Notice? {
   newest = shelf.episodes.size
-  is_paid = shelf.episodes.last() is some(:paid(_))
+  is_paid = shelf.episodes.last() is some(:paid(_, _))
   if is_paid and @notices.sales.has(newest) { :on_sale(newest) } else { none }
 }
 
@@ -203,7 +203,7 @@ pub spec fn Ledger.bears_out(self, notice: Notice, shelf: Shelf, schedule: Sched
   match notice {
     :on_sale(episode) => episode == shelf.episodes.size
       and episode == @episodes.size
-      and shelf.episodes.get(episode - 1) is some(:paid(_))
+      and shelf.episodes.get(episode - 1) is some(:paid(_, _))
       and not @was_free(episode)
     :late(due, awaited) => due + 1h <= shelf.as_of
       and awaited > shelf.episodes.size

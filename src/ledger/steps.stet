@@ -30,9 +30,7 @@ pub fn Ledger.steps(self, shelf: Shelf, schedule: Schedule) -> List<Step> {
     }
   }
 
-  claim if result.is_empty()
-      and @episodes.size == shelf.episodes.size
-      and covers(@episodes, shelf.episodes) {
+  claim if result.is_empty() and @episodes.size == shelf.episodes.size and @remembers(shelf) {
     @is_up_to_date(shelf, schedule)
   }
 
@@ -51,12 +49,12 @@ pub fn Ledger.steps(self, shelf: Shelf, schedule: Schedule) -> List<Step> {
 fn Ledger.to_restore(self, shelf: Shelf) -> List<Int> {
   claim every episode in result { @episodes.get(episode - 1) is some(:free) }
   claim every i in 0..min(@episodes.size, shelf.episodes.size) {
-    if @episodes[i] is :free and shelf.episodes[i] is :paid(_) { result.has(i + 1) }
+    if @episodes[i] is :free and shelf.episodes[i] is :paid(_, _) { result.has(i + 1) }
   }
 
   var episodes = List<Int>()
   for i in 0..min(@episodes.size, shelf.episodes.size) {
-    if @episodes[i] is :free and shelf.episodes[i] is :paid(_) { episodes.push(i + 1) }
+    if @episodes[i] is :free and shelf.episodes[i] is :paid(_, _) { episodes.push(i + 1) }
   }
 
   episodes
@@ -81,7 +79,7 @@ fn Ledger.to_free(self, shelf: Shelf) -> Int? {
     @episodes[episode - 1] is :paid(until) and until <= shelf.as_of
   }
 
-  oldest = try shelf.episodes.find_where(access => access is :paid(_))
+  oldest = try shelf.episodes.find_where(offer => offer is :paid(_, _))
   if oldest >= @booked.freed { return none }
   :paid(until) = merge(@episodes[oldest], shelf.episodes[oldest]) else return none
   if until <= shelf.as_of { oldest + 1 } else { none }
@@ -123,7 +121,7 @@ pub fn Ledger.note_announcement(edit self, episode: Int) {
 // This episode is the oldest that's paid, and its promised period is over.
 pub spec fn is_ready_to_free(shelf: Shelf, episode: Int) -> Bool {
   1 <= episode <= shelf.episodes.size
-    and shelf.episodes[episode - 1] is :paid(until)
+    and shelf.episodes[episode - 1] is :paid(_, until)
     and until <= shelf.as_of
     and every i in 0..episode - 1 { shelf.episodes[i] is :free }
 }
@@ -138,7 +136,7 @@ pub spec fn Ledger.is_next_to_announce(self, episode: Int) -> Bool {
 // No release is due, and those that are booked have been made and announced, as far as the promises
 // allow. Nothing that has been free is paid.
 pub spec fn Ledger.is_up_to_date(self, shelf: Shelf, schedule: Schedule) -> Bool {
-  oldest_paid = shelf.episodes.find_where(access => access is :paid(_)) else shelf.episodes.size
+  oldest_paid = shelf.episodes.find_where(offer => offer is :paid(_, _)) else shelf.episodes.size
   @booked.sold == shelf.episodes.size
     and (every i in 0..shelf.episodes.size {
       if @was_free(i + 1) { shelf.episodes[i] is :free }

@@ -80,7 +80,7 @@ fn Ledger.note_staff_releases(edit self, shelf: Shelf, schedule: Schedule) {
 
     before = Progress { ..@booked, sold: episode - 1 }
     if before.after_release(schedule.calendar) != (Progress { ..@booked, sold: episode }) { return }
-    some(some(since)) = shelf.paid_since.get(episode - 1) else continue
+    some(:paid(since, _)) = shelf.episodes.get(episode - 1) else continue
     release = @awaited_release(schedule) else return
     if release.at <= min(since, shelf.as_of) {
       @next_week = release.week + 1
@@ -193,7 +193,7 @@ spec fn Ledger.is_made_by_staff(self, week: Week, shelf: Shelf, schedule: Schedu
   any episode in @booked.sold + 1..=shelf.episodes.size {
     episode - @booked.freed <= schedule.calendar.preview
       and episode <= (schedule.calendar.last_episode else episode)
-      and shelf.paid_since.get(episode - 1) is some(some(since))
+      and shelf.episodes.get(episode - 1) is some(:paid(since, _))
       and schedule.is_due(week, min(since, shelf.as_of))
   }
 }
