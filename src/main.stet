@@ -18,7 +18,7 @@ import ./panels { PanelHost }
 import ./rounds
 import ./storefront { Storefront }
 
-// The claims in keeper.stet cover every sale, freeing, announcement, notice and saved ledger, since
+// The claims in keeper/ cover every sale, freeing, announcement, notice and saved ledger, since
 // no other code makes one.
 claim never uses Storefront.sell except [keeper.Visit.perform]
 claim never uses Storefront.make_free except [keeper.Visit.perform]
