@@ -42,13 +42,13 @@ fn Keeper.lacks_upload(self, series: Str, episode: Int) -> Bool {
   false
 }
 
-// Fetches the panels of an episode that's already at the storefront.
-fn Keeper.check_listed(self, series: Str, episode: Int) {
-  @panels.check(episode, @storefront.episode(series, episode))
-}
+// Whom the storefront gives an episode to. A buyer is given what the staff are.
+type Viewer = staff | reader
 
-// Returns the episode as a reader is given it, and fails if that's a teaser.
-fn Keeper.open_as_reader(self, series: Str, episode: Int) -> Episode {
+// Returns an episode as the storefront gives it, and fails if a reader is only given a teaser.
+fn Keeper.open(self, series: Str, episode: Int, viewer: Viewer) -> Episode {
+  if viewer is :staff { return @storefront.episode(series, episode) }
+
   given = @storefront.episode_as_reader(series, episode)
   if given.panels != @storefront.episode(series, episode).panels {
     fail error.other("a reader isn't given the same panels as the staff")
@@ -57,21 +57,18 @@ fn Keeper.open_as_reader(self, series: Str, episode: Int) -> Episode {
   given
 }
 
-// Reads the whole episode as a reader would. It's opened again afterward, since the storefront's
-// list wouldn't show a teaser or a panel that came during the downloads.
-fn Keeper.check_readable(self, series: Str, episode: Int) {
-  given = @open_as_reader(series, episode)
+// Returns an episode that's already at the storefront, once its panels have all been fetched.
+fn Keeper.checked_episode(self, series: Str, episode: Int, viewer: Viewer) -> Episode {
+  given = @open(series, episode, viewer)
   @panels.check(episode, given)
-  if @open_as_reader(series, episode).panels != given.panels {
-    fail error.other("its panels changed while they were downloading")
-  }
+  given
 }
 
-// Fetches all that a buyer would be given. As above, the episode is read again afterward.
-fn Keeper.check_buyable(self, series: Str, episode: Int) {
-  listed = @storefront.episode(series, episode)
-  @panels.check(episode, listed)
-  if @storefront.episode(series, episode).panels != listed.panels {
+// Checks an episode that readers are about to be told of. It's opened again afterward, since the
+// storefront's list wouldn't show a teaser or a panel that came during the downloads.
+fn Keeper.check_before_telling(self, series: Str, episode: Int, viewer: Viewer) {
+  checked = @checked_episode(series, episode, viewer)
+  if @open(series, episode, viewer).panels != checked.panels {
     fail error.other("its panels changed while they were downloading")
   }
 }

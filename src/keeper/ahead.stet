@@ -33,7 +33,7 @@ pub fn Keeper.look_ahead(self, series: Str) -> List<LogLine> {
 
 fn Keeper.check_coming(self, series: Str, episode: Int, ledger: Ledger) {
   if episode <= ledger.episodes.size {
-    @check_listed(series, episode)
+    _ = @checked_episode(series, episode, :staff)
   } else {
     _ = @checked_upload(series, episode)
   }

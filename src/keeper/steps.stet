@@ -27,9 +27,9 @@ fn Visit.check(edit self, keeper: Keeper, step: Step, now: Moment) -> Bool {
       @upload = keeper.checked_upload(@series, episode)
     }
 
-    if step is :free(episode) { keeper.check_listed(@series, episode) }
-    if step is :announce(episode) { keeper.check_readable(@series, episode) }
-    if step is :notify(:on_sale(episode)) { keeper.check_buyable(@series, episode) }
+    if step is :free(episode) { _ = keeper.checked_episode(@series, episode, :staff) }
+    if step is :announce(episode) { keeper.check_before_telling(@series, episode, :reader) }
+    if step is :notify(:on_sale(episode)) { keeper.check_before_telling(@series, episode, :staff) }
   } catch e {
     @attempts[step] = "{e}"
     if e is Incomplete(_) and step is :book(_, _) | :sell(_) { @postpone(now, "{e}") }
