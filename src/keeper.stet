@@ -7,7 +7,7 @@ import system
 import time
 import zone
 import ./announcer { Announcer }
-import ./calendar { Schedule }
+import ./calendar { Schedule, Week }
 import ./folder { Episode, Folder, Incomplete }
 import ./forecast
 import ./ledger { BackIssues, Ledger, Notice, Step, is_ready_to_free, keeps_history }

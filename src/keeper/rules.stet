@@ -78,6 +78,20 @@ spec fn has_checked_for(series: Str, notice: Notice) -> Bool {
   }
 }
 
+// The latest downloads were this action's own.
+spec fn has_checked(series: Str, action: Action) -> Bool {
+  match action {
+    :sell(episode, upload) => last Keeper.checked_upload(_, series, episode) returned _
+      and is_checked_upload(series, episode, upload)
+    :book(_, some(episode)) => last Keeper.checked_upload(_, series, episode) returned _
+    :free(episode) => has_checked_panels(series, episode)
+    :announce(episode) =>
+      has_checked_panels(series, episode) and has_shown_reader_all(series, episode)
+    :notify(notice) => has_checked_for(series, notice)
+    :book(_, none) | :restore(_) => true
+  }
+}
+
 spec fn keeps_owed(record: Ledger, was: Ledger) -> Bool {
   every episode: Int {
     if was.owes_announcement(episode) and not record.owes_announcement(episode) {

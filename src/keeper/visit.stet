@@ -7,9 +7,9 @@ type Visit {
   schedule: Schedule,
   ledger: Ledger,
   saved: Ledger?,
-  // Each step that was tried, with what to report if it turns out not to have taken effect.
+  // The gist of each step that was tried, with what to report if it hasn't taken effect.
   attempts: Map<Step, LogLine> = Map(),
-  upload: Episode? = none,          // the latest whose panels arrived for a sale
+  checked: Action? = none,          // the one whose panels arrived just before the latest list
   passed_over: BackIssues? = none,  // logged once their release is saved
   is_upload_late: Bool = false,     // a release was found to be waiting for one
 }
@@ -234,7 +234,6 @@ pub fn Keeper.tend(self, series: Str) -> Outcome {
   saved = @folder.ledger(series)
   var shelf = @storefront.shelf(series)
   var visit = Visit { series, ledger: saved else Ledger.adopt(shelf, schedule), schedule, saved }
-  var checked: Step? = none  // the step whose panels arrived just before `shelf` was read
   loop {
     invariant visit.series == series
       and last Storefront.shelf(_, series) returned latest
@@ -257,40 +256,17 @@ pub fn Keeper.tend(self, series: Str) -> Outcome {
     }
 
     invariant is_listed_since_panels()
-    invariant if checked is some(:sell(episode) | :book(_, some(episode))) {
-      last Keeper.checked_upload(_, series, episode) returned _
-        and visit.upload is some(upload)
-        and is_checked_upload(series, episode, upload)
-    }
-
-    invariant if checked is some(:free(episode)) { has_checked_panels(series, episode) }
-    invariant if checked is some(:announce(episode)) {
-      has_checked_panels(series, episode) and has_shown_reader_all(series, episode)
-    }
-
-    invariant if checked is some(:notify(notice)) { has_checked_for(series, notice) }
+    invariant if visit.checked is some(action) { has_checked(series, action) }
 
     // An editor may have changed the calendar during the last step, or its downloads.
     visit.schedule.calendar = @folder.calendar(series)
     visit.ledger.take_in(shelf, visit.schedule)
     visit.save(@folder)
 
-    steps = visit.ledger.steps(shelf, visit.schedule)
-    step = steps.first_where(each => each == checked)
-      else steps.first_where(each => not visit.attempts.has(each))
-      else visit.notice_steps(shelf).first_where(each => not visit.attempts.has(each.gist()))
-      else return visit.outcome(shelf)
-
+    step = visit.next_step(shelf) else return visit.outcome(shelf)
     spec was = visit.ledger
     prove is_saved(was) and not was.lacks_back_issues(shelf)
-    if needs_panels(step) and step != checked {
-      // Panels can take minutes, so the step is only taken if the next list and calendar allow it.
-      checked = if visit.check(self, step, shelf.as_of) { step } else { none }
-    } else {
-      checked = none
-      visit.attempt(self, step, shelf.as_of)
-    }
-
+    visit.advance(self, step, shelf.as_of)
     prove visit.ledger.books_only_due(was, shelf, visit.schedule)
     prove settles_rightly(visit.ledger, was, visit.schedule, shelf.as_of)
     prove keeps_owed(visit.ledger, was)
@@ -316,6 +292,19 @@ fn Visit.save(edit self, folder: Folder) {
   }
 }
 
+// A step that has just been checked comes first, if the ledger still calls for it. Any other is
+// only tried once in a visit.
+fn Visit.next_step(self, shelf: Shelf) -> Step? {
+  steps = @ledger.steps(shelf, @schedule)
+  if @checked is some(action) and steps.has(action.step()) { return action.step() }
+  if steps.first_where(step => @attempt_at(step) is none) is some(step) { return step }
+  copy try @notice_steps(shelf).first_where(step => @attempt_at(step) is none)
+}
+
+fn Visit.note_attempt(edit self, step: Step, reason: LogLine) { @attempts[step.gist()] = reason }
+
+fn Visit.attempt_at(self, step: Step) -> read LogLine? { @attempts.get(step.gist()) }
+
 fn Visit.notice_steps(self, shelf: Shelf) -> List<Step> {
   @ledger.owed_notices(shelf, @schedule, @is_upload_late).map(notice => Step.notify(notice))
 }
@@ -331,8 +320,7 @@ fn Visit.outcome(self, shelf: Shelf) -> Outcome {
   }
 
   for step in @ledger.steps(shelf, @schedule) + @notice_steps(shelf) {
-    reason =
-      @attempts.get(step.gist()) else panic("a visit only ends once every step has been tried")
+    reason = @attempt_at(step) else panic("a visit only ends once every step has been tried")
     problems.push("can't {describe(step)}: {reason}")
   }
 
