@@ -91,6 +91,7 @@ pub fn Ledger.adopt(shelf: Shelf, schedule: Schedule) -> Ledger {
 // Brings this up to date with a new list and calendar, before any step is chosen.
 pub fn Ledger.take_in(edit self, shelf: Shelf, schedule: Schedule) {
   claim @remembers(shelf) and @owes_no_sale_past_end(schedule.calendar)
+  claim @owes_no_stale_notice(schedule, shelf.as_of)
   claim @backdates_no_release(old self, schedule)
   claim @reopens_only_unseen(old self, schedule, shelf.as_of)
   claim every episode: Int {

@@ -61,6 +61,17 @@ fn Keeper.prepare(self, series: Str, step: Step) -> Prepared {
 
 // Takes the step if it has just been checked or needs no check, and otherwise checks it.
 fn Visit.advance(edit self, keeper: Keeper, step: Step, now: Moment) {
+  claim keeps_history(old @ledger, @ledger) and @ledger.episodes == old @ledger.episodes
+  claim @ledger.booked == old @ledger.booked and @ledger.next_week >= old @ledger.next_week
+    or step is :book(week, for_sale)
+      and (for_sale is none or (old @checked) is some(action) and action.step() == step)
+      and @ledger.next_week == week + 1
+      and @ledger.books_one(old @ledger, @schedule, now)
+      and @ledger.booked.sold
+        == ((old @ledger).next_for_sale(week, @schedule, now) else old @ledger.booked.sold)
+  claim settles_rightly(@ledger, old @ledger, @schedule, now)
+  claim keeps_owed(@ledger, old @ledger)
+
   if @checked.take() is some(action) and action.step() == step {
     @attempt(keeper, action, now)
     return

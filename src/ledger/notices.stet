@@ -81,6 +81,12 @@ fn Notices.moves_before(self, due: Moment) -> Int { @moves_told.count(told => to
 // This has to be saved before the step is taken, since a crash or a lost reply would hide what it
 // did.
 pub fn Ledger.note_request(edit self, step: Step, schedule: Schedule) {
+  claim every shelf: Shelf {
+    if step is :notify(notice) and (old self).bears_out(notice, shelf, schedule) {
+      @bears_out(notice, shelf, schedule)
+    }
+  }
+
   match step {
     :sell(episode) if schedule.calendar.notices => @notices.sales.push_unique(episode)
     :notify(:moved(due, _)) => @notices.moves_told.push_unique(due)
@@ -106,6 +112,8 @@ pub fn Ledger.note_acceptance(edit self, notice: Notice) {
 
 // Notes a release that has been made, and drops what's owed but can never be sent.
 fn Ledger.review_notices(edit self, schedule: Schedule, now: Moment) {
+  claim @owes_no_stale_notice(schedule, now)
+
   if @notices.begun is not none and not @owes_sale() {
     @notices.begun = none
     @notices.moves_told = []
@@ -185,6 +193,12 @@ pub fn Ledger.owed_notices(
   schedule: Schedule,
   is_upload_late: Bool,
 ) -> List<Notice> {
+  claim if @remembers(shelf) and @owes_no_stale_notice(schedule, shelf.as_of) {
+    every notice in result {
+      schedule.calendar.notices and @bears_out(notice, shelf, schedule)
+    }
+  }
+
   var owed = List<Notice>()
   if not schedule.calendar.notices { return owed }
   if @sale_notice(shelf) is some(notice) { owed.push(notice) }
@@ -196,8 +210,15 @@ pub fn Ledger.owed_notices(
 
 // ## Terms for claims
 
+// No notice is owed for a sale that's been overtaken, or for a move once another release is due.
+pub spec fn Ledger.owes_no_stale_notice(self, schedule: Schedule, now: Moment) -> Bool {
+  (every episode in @notices.sales { episode >= @episodes.size and not @was_free(episode) })
+    and (@notices.moved is none or not @is_release_due(schedule, now))
+}
+
 // The notice is true, going by this ledger, the storefront's list and the calendar.
 pub spec fn Ledger.bears_out(self, notice: Notice, shelf: Shelf, schedule: Schedule) -> Bool {
+  opaque
   coming = schedule.next_release(@next_week)?.at
   is_none_due = if coming is some(at) { at > shelf.as_of }
   match notice {
