@@ -52,39 +52,39 @@ pub fn Folder.upload(self, series: Str, episode: Int) -> Episode {
   }
 }
 
-// Returns none for a series that the keeper hasn't met. A damaged ledger is never started afresh,
-// since that would forget which episodes have been free.
+// Returns none for a series that the keeper hasn't met. A damaged ledger isn't taken for a new
+// series, since that would forget which episodes have been free.
 pub fn Folder.ledger(self, series: Str) -> Ledger? {
   text = io.read("{@top}/state/{series}.json") catch io.Error { reason: :missing, .. } {
     return none
   }
 
-  record = json.decode<Ledger>(text) catch e {
+  ledger = json.decode<Ledger>(text) catch e {
     fail error.other("its file in state/ is damaged: {e}")
   }
 
-  if not calendar.is_possible_week(record.next_week) {
-    fail error.other("its file in state/ is damaged: there's no week {record.next_week}")
+  if not calendar.is_possible_week(ledger.next_week) {
+    fail error.other("its file in state/ is damaged: there's no week {ledger.next_week}")
   }
 
-  record
+  ledger
 }
 
-pub fn Folder.save_ledger(self, series: Str, record: Ledger) {
+pub fn Folder.save_ledger(self, series: Str, ledger: Ledger) {
   claim if succeeds {
     last io.save(_, contents, is_durable) returned _
       and is_durable
-      and contents == json.encode(record).bytes
+      and contents == json.encode(ledger).bytes
   }
 
-  io.save("{@top}/state/{series}.json", json.encode(record))
+  io.save("{@top}/state/{series}.json", json.encode(ledger))
 }
 
 // Undoes a save that failed, which it can do after it has replaced the file.
 pub fn Folder.put_back_ledger(self, series: Str, earlier: Ledger?) {
   if @ledger(series) == earlier { return }
-  if earlier is some(record) {
-    @save_ledger(series, record)
+  if earlier is some(ledger) {
+    @save_ledger(series, ledger)
   } else {
     io.remove("{@top}/state/{series}.json")
   }

@@ -1,5 +1,5 @@
-// The keeper's folder and services, and how it checks an episode's panels. Its parts are the three
-// things that it does to a series: visiting it, checking ahead and starting it afresh.
+// The keeper's folder and services, and how it checks an episode's panels. Its parts have what it
+// does to a series. The first three are a visit: its loop, its steps and the rules that it keeps.
 part keeper/visit, keeper/steps, keeper/rules, keeper/ahead, keeper/afresh
 
 import error

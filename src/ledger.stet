@@ -1,5 +1,6 @@
-// What the keeper remembers about a series, and the rules for what it may do next. A release is
-// booked here before the storefront is touched, so that a crash can't repeat it or lose it.
+// What the keeper remembers about a series in state/, and the rules for what it may do next. A
+// release is booked here before the storefront is touched, so that a crash can't repeat it or lose
+// it.
 //
 // This file has the ledger itself, and how it takes in a list. Each part has one subject, and ends
 // with the spec functions for it.
@@ -126,7 +127,7 @@ pub fn Ledger.lacks_back_issues(self, shelf: Shelf) -> Bool {
   @booked.sold == 0 and shelf.is_free(1)
 }
 
-// Takes such a series over afresh, or its back issues would each use up a release.
+// Adopts such a series again, or its back issues would each use up a release.
 fn Ledger.adopt_back_issues(edit self, shelf: Shelf, schedule: Schedule) {
   claim if (old self).lacks_back_issues(shelf) { @owes_nothing(shelf) } else { self == old self }
 

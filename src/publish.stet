@@ -66,7 +66,7 @@ fn page(series: [Entry], local: zone.Zone) -> Html {
 }
 
 fn section(series: Entry, local: zone.Zone) -> Html {
-  breaks = series.breaks.map(pause => break_notice(pause))
+  breaks = series.breaks.map(pause => break_paragraph(pause))
   rows = series.coming.map(coming => row(coming, local))
   dates: Html = if not series.has_dates {
     "<p>Dates are to be confirmed.</p>"
@@ -81,7 +81,7 @@ fn section(series: Entry, local: zone.Zone) -> Html {
 
 fn day_text(date: time.Date) -> Text { zone.format("%-d %b %Y", date.start_of_day()) }
 
-fn break_notice(pause: Break) -> Html {
+fn break_paragraph(pause: Break) -> Html {
   end = if pause.to is some(last) { "to {day_text(last)}" } else { "until further notice" }
   "<p><b>On a break from {day_text(pause.from)} {end}.</b> {pause.note}</p>\n"
 }

@@ -14,7 +14,7 @@ type Turn {
   is_new: Bool = true,  // until a visit has gone well, any may be the one that gives it dates
 }
 
-pub type Roster { turns: Map<Text, Turn> = Map(), has_news: Bool = false }
+pub type Roster { turns: Map<Text, Turn> = Map(), has_first_visits: Bool = false }
 
 pub fn Roster.new() -> Roster { Roster {} }
 
@@ -73,9 +73,9 @@ pub fn Roster.end_visit(
   pause = if is_ok { poll_interval } else { turn.retry_after }
   turn.due = now + min(pause, next_change else pause)
   turn.retry_after = if is_ok { first_retry } else { min(turn.retry_after * 2, slowest_retry) }
-  if turn.is_new { @has_news = true }
+  if turn.is_new { @has_first_visits = true }
   if is_ok { turn.is_new = false }
 }
 
 // Returns true if a new series has been visited since this was last asked.
-pub fn Roster.take_news(edit self) -> Bool { replace(edit @has_news, false) }
+pub fn Roster.take_first_visits(edit self) -> Bool { replace(edit @has_first_visits, false) }

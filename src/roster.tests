@@ -32,11 +32,11 @@ test "a series with a problem is still visited when its next change is due" {
   expect roster.first_due() == ("moth", 3s)
 }
 
-test "a series' visits are news until one of them has gone well" {
+test "a series' visits may give it new dates, until one of them has gone well" {
   var roster = Roster.new()
   roster.enroll(["moth"], 0s)
-  for (is_ok, is_news) in [(false, true), (true, true), (true, false), (false, false)] {
+  for (is_ok, is_noted) in [(false, true), (true, true), (true, false), (false, false)] {
     roster.end_visit("moth", 0s, is_ok, none)
-    expect roster.take_news() == is_news and not roster.take_news()
+    expect roster.take_first_visits() == is_noted and not roster.take_first_visits()
   }
 }

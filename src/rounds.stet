@@ -73,7 +73,7 @@ pub fn start_afresh(keeper: Keeper, series: Str) -> Bool {
   true
 }
 
-shared port Turns = Roster { enroll, first_due, start_visit, end_visit, take_news }
+shared port Turns = Roster { enroll, first_due, start_visit, end_visit, take_first_visits }
 
 const roster_changed = tasks.Notify.new()
 
@@ -104,7 +104,7 @@ fn keep_published(keeper: Keeper) {
   while not tasks.is_canceled() {
     _ = write_calendar(keeper)
     if tasks.sleep(publishing_pause) is not :woke { return }
-    _ = roster_changed.wait_until(poll_interval - publishing_pause, () => Turns.take_news())
+    _ = roster_changed.wait_until(poll_interval - publishing_pause, () => Turns.take_first_visits())
   }
 }
 

@@ -83,11 +83,11 @@ for name in names[:WITH_NOTICES]:
 calendar = json.loads(Path("comics/public/calendar.json").read_text())
 assert [series["coming"][0]["episode"] for series in calendar["series"]] == [EPISODES + 2] * SERIES
 
-# One series' record is set back, as if the keeper had missed ten years of its releases. Its next
+# One series' ledger is set back, as if the keeper had missed ten years of its releases. Its next
 # upload is in, so any that were left to make up would sell it.
 state = Path(f"comics/state/{names[-1]}.json")
-record = json.loads(state.read_text())
-state.write_text(json.dumps({**record, "next_week": record["next_week"] - 520, "clear_at": None}))
+ledger = json.loads(state.read_text())
+state.write_text(json.dumps({**ledger, "next_week": ledger["next_week"] - 520, "clear_at": None}))
 publisher.write(f"uploads/{names[-1]}/{EPISODES + 2}.json", publisher.episode(names[-1], EPISODES + 2))
 afresh = subprocess.run([os.environ["PROGRAM"], "afresh", "comics", names[-1]], capture_output=True, text=True)
 next_time = (release + timedelta(weeks=1)).strftime("%Y-%m-%dT%H:%M:%SZ")

@@ -1,5 +1,5 @@
 // What readers are told besides announcements, and the rules for when. A notice is worked out
-// afresh from each list, so that one which is no longer true is never sent.
+// again from each list, so that one which is no longer true is never sent.
 part of ledger
 
 // How overdue a release has to be before readers hear that it's late.
