@@ -122,5 +122,5 @@ class Handler(BaseHTTPRequestHandler):
 
 
 if __name__ == "__main__":
-    Publisher(8400, sys.argv[1]).add_series("moth", 3, now() + timedelta(seconds=20), notices=True)
+    Publisher(8400, sys.argv[1]).add_series("owl", 3, now() + timedelta(seconds=20), notices=True)
     time.sleep(300)
