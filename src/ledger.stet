@@ -61,12 +61,7 @@ fn Ledger.owed_in_turn(self) -> List<Int> {
     result.has(episode) == (@announced < episode <= @booked.freed)
   }
 
-  owed = List.filled_by(@booked.freed - @announced, i => @announced + 1 + i)
-  prove every episode in @announced + 1..=@booked.freed {
-    owed[episode - @announced - 1] == episode
-  }
-
-  owed
+  List.filled_by(@booked.freed - @announced, i => @announced + 1 + i)
 }
 
 // Takes over a series as the storefront has it. No earlier release or announcement counts as
@@ -114,6 +109,8 @@ pub fn Ledger.take_in(edit self, shelf: Shelf, schedule: Schedule) {
   @note_staff_releases(shelf, schedule)
   @observe(shelf)
   @cancel_sale_past_end(schedule.calendar)
+
+  // This is the ledger that `loses_no_release` has between the staff's releases and the idle weeks.
   spec between = self
   prove was.lacks_back_issues(shelf) or between.counts_staff_releases(was, shelf, schedule)
   @pass_idle_time(schedule, shelf.as_of)
